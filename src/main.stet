@@ -1,0 +1,35 @@
+// The command line, and all of the program's input and output.
+import cli
+import error
+import io
+import ./readings
+import ./report
+import ./survey { Survey }
+
+// Builds a salt cavern's shape from a sonar survey, and compares it with an earlier one.
+data Options { command: Command }
+
+type Command =
+  | sweeps(survey: cli.File)  // list a survey's sweeps
+
+Options is cli.Cli { command as "COMMAND" }
+
+fn load(file: cli.File) -> Survey {
+  contents = io.read(file.path())
+  (survey, _) = readings.decode(contents) catch damage { fail error.other("{file}: {damage}") }
+  survey
+}
+
+// Carries out the command, and returns what to print.
+fn run(command: Command) -> Text {
+  match command {
+    :sweeps(file) => report.sweeps(load(file))
+  }
+}
+
+fn main() -> u8 {
+  options = cli.read<Options>("cavern") catch e { return cli.report(e) }
+  output = run(options.command) catch e { return io.report(1, "cavern: {e}") }
+  io.with_stdout(add => add(output)) catch e { return io.report(1, "cavern: {e}") }
+  0
+}

@@ -1,0 +1,52 @@
+// These tests run the real main on a simulated machine.
+import server/scenarios { CommandResult, run_command, write_file }
+import ./helpers { ring, survey_of }
+
+// A cylinder, 20 m in radius and 2 m tall.
+fn cylinder() -> Survey {
+  survey_of([ring(1_000_000, 20_000), ring(1_001_000, 20_000), ring(1_002_000, 20_000)])
+}
+
+// Runs a test's commands on a machine that has this survey in the file `a`.
+fn with_survey(survey: Survey, scene: fn()) {
+  scenarios.run(main, autostart: false, () => {
+    write_file("a", readings.encode(survey))
+    scene()
+  })
+}
+
+fn expect_output(command: Str, lines: Str) {
+  expect run_command(command) == CommandResult { stdout: "{lines}\n" }
+}
+
+fn expect_refusal(command: Str, message: Str) {
+  expect run_command(command) == CommandResult { exit_code: 1, stderr: "cavern: {message}\n" }
+}
+
+test "sweeps lists each sweep" with scenarios {
+  var survey = cylinder()
+  survey.sweeps[2].tilt = -1550
+  survey.sweeps[2].correction = 5
+  with_survey(
+    survey,
+    () => expect_output(
+      "sweeps a",
+      """
+        Cavern K1, surveyed 2026-03-09
+        sweep   depth m  tilt °  compass °  directions
+            1  1000.000    0.00       0.00          72
+            2  1001.000    0.00       0.00          72
+            3  1002.000  -15.50       0.05          72
+        """,
+    ),
+  )
+}
+
+test "a missing or foreign file is refused" with scenarios {
+  with_survey(cylinder(), () => {
+    write_file("letter", "Dear Sir")
+    expect_refusal("sweeps letter", "letter: this isn't a survey file")
+    expect_refusal("sweeps b", "\"b\": no such file or folder")
+    expect run_command("sweeps").exit_code == 2
+  })
+}

@@ -1,0 +1,34 @@
+// What the sonar recorded. Lengths are in millimeters, and angles in hundredths of a degree. The
+// ranges of these types are those of FORMAT.md.
+import time
+
+pub const full_turn = 36_000
+
+pub type Depth = Int where 0 <= it <= 5_000_000
+pub type Range = Int where 1 <= it <= 500_000
+pub type Tilt = Int where -9000 <= it <= 9000  // Upward is positive.
+pub type Correction = Int where -18_000 <= it <= 18_000
+pub type Bearing = Int where 0 <= it < full_turn  // Clockwise from true north.
+pub type CavernName = Text where 1 <= it.size <= 255
+
+pub data Echo { range: Range, strength: u8 }
+
+// One turn of the sonar, with the echoes that it heard in each direction.
+pub data Sweep { depth: Depth, tilt: Tilt, correction: Correction, directions: List<List<Echo>> }
+  where 1 <= directions.size <= 65_535
+
+pub data Survey { cavern: CavernName, date: time.Date, noise_floor: u8, sweeps: List<Sweep> }
+
+// Returns where a direction really pointed, once the compass is corrected.
+pub fn Sweep.bearing(self, direction: Size) -> Bearing {
+  require direction < @directions.size
+
+  (direction * full_turn / @directions.size + @correction).floor_mod(full_turn)
+}
+
+test "a compass correction turns every direction, and wraps at north" {
+  sweep = Sweep { depth: 0, tilt: 0, correction: -250, directions: [[], [], [], []] }
+  expect sweep.bearing(0) == 35_750
+  expect sweep.bearing(1) == 8750
+  expect Sweep { ..sweep, correction: 9000 }.bearing(3) == 0
+}
