@@ -4,13 +4,19 @@ import error
 import io
 import ./readings
 import ./report
+import ./sample
 import ./survey { Survey }
 
 // Builds a salt cavern's shape from a sonar survey, and compares it with an earlier one.
 data Options { command: Command }
 
 type Command =
-  | sweeps(survey: cli.File)  // list a survey's sweeps
+  | sweeps(survey: cli.File)          // list a survey's sweeps
+  | sample(survey: cli.File, Sample)  // write an invented survey to a new file
+
+data Sample {
+  later: Bool,  // survey the same cavern two years on
+}
 
 Options is cli.Cli { command as "COMMAND" }
 
@@ -24,6 +30,10 @@ fn load(file: cli.File) -> Survey {
 fn run(command: Command) -> Text {
   match command {
     :sweeps(file) => report.sweeps(load(file))
+    :sample(file, options) => {
+      io.save_new(file.path(), readings.encode(sample.make(options.later)))
+      ""
+    }
   }
 }
 

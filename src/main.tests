@@ -50,3 +50,11 @@ test "a missing or foreign file is refused" with scenarios {
     expect run_command("sweeps").exit_code == 2
   })
 }
+
+test "sample writes a survey, but never over another file" with scenarios {
+  with_survey(cylinder(), () => {
+    expect run_command("sample b --later") == CommandResult {}
+    expect run_command("sweeps b").stdout.starts_with("Cavern Salzgrund 7, surveyed 2026-05-14\n")
+    expect_refusal("sample a", "\"a\": it already exists")
+  })
+}
