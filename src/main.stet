@@ -11,8 +11,12 @@ import ./survey { Survey }
 data Options { command: Command }
 
 type Command =
-  | sweeps(survey: cli.File)          // list a survey's sweeps
-  | sample(survey: cli.File, Sample)  // write an invented survey to a new file
+  | sweeps(survey: cli.File)                 // list a survey's sweeps
+  | echoes(survey: cli.File, sweep: Number)  // list a sweep's echoes, and which are chosen
+  | sample(survey: cli.File, Sample)         // write an invented survey to a new file
+
+// People count sweeps, directions and echoes from 1.
+type Number = Int where it >= 1
 
 data Sample {
   later: Bool,  // survey the same cavern two years on
@@ -30,6 +34,11 @@ fn load(file: cli.File) -> Survey {
 fn run(command: Command) -> Text {
   match command {
     :sweeps(file) => report.sweeps(load(file))
+    :echoes(file, sweep) => {
+      survey = load(file)
+      if sweep > survey.sweeps.size { fail error.other("{file}: there's no sweep {sweep}") }
+      report.echoes(survey, sweep - 1)
+    }
     :sample(file, options) => {
       io.save_new(file.path(), readings.encode(sample.make(options.later)))
       ""

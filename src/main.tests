@@ -1,6 +1,7 @@
 // These tests run the real main on a simulated machine.
 import server/scenarios { CommandResult, run_command, write_file }
-import ./helpers { ring, survey_of }
+import ./helpers { echo, ring, survey_of }
+import ./survey { Sweep }
 
 // A cylinder, 20 m in radius and 2 m tall.
 fn cylinder() -> Survey {
@@ -56,5 +57,32 @@ test "sample writes a survey, but never over another file" with scenarios {
     expect run_command("sample b --later") == CommandResult {}
     expect run_command("sweeps b").stdout.starts_with("Cavern Salzgrund 7, surveyed 2026-05-14\n")
     expect_refusal("sample a", "\"a\": it already exists")
+  })
+}
+
+// One sweep, whose first direction has a loud stray and whose last has nothing.
+fn square() -> Survey {
+  var sweep = ring(1_000_000, 20_000, count: 4)
+  sweep.directions[0].insert(0, echo(7500, 250))
+  sweep.directions[3] = []
+  survey_of([Sweep { ..sweep, correction: -100 }])
+}
+
+test "echoes shows what was heard and what was chosen" with scenarios {
+  with_survey(square(), () => {
+    expect_output(
+      "echoes a 1",
+      """
+        Cavern K1, surveyed 2026-03-09
+        Sweep 1, at 1000.000 m, tilted 0.00°
+        direction  bearing °  wall       echoes: range m (strength)
+                1     359.00  echo 2     1: 7.500 (250)  2: 20.000 (100)
+                2      89.00  echo 1     1: 20.000 (100)
+                3     179.00  echo 1     1: 20.000 (100)
+                4     269.00  estimated  none
+        """,
+    )
+    expect_refusal("echoes a 2", "a: there's no sweep 2")
+    expect run_command("echoes a 0").exit_code == 2
   })
 }

@@ -1,0 +1,79 @@
+import ./helpers { echo, ring }
+import ./sample
+
+// A round wall at 20 m, with other echoes in the directions from `first` up to `end`.
+fn wall_with(first: Size, end: Size, echoes: List<Echo>) -> Sweep {
+  var sweep = ring(0, 20_000)
+  for direction in first..end { sweep.directions[direction % 72] = echoes }
+  sweep
+}
+
+fn chosen_ranges(sweep: Sweep) -> List<Int?> {
+  chosen = choose(sweep, 20)
+  List.filled_by(chosen.size, at => chosen[at].echo().map(n => Int(sweep.directions[at][n].range)))
+}
+
+// The ranges of that wall, if `range` is chosen in the directions from `first` up to `end`.
+fn ranges_with(first: Size, end: Size, range: Int?) -> List<Int?> {
+  var ranges = List<Int?>.filled(72, 20_000)
+  for direction in first..end { ranges[direction % 72] = range }
+  ranges
+}
+
+test "loud echoes lose to those that agree with their neighbors, wherever they are" {
+  first = each(0, 30, 70)
+  sweep = wall_with(first, first + each(1, 6), [echo(each(7000, 19_000), 130), echo(20_000, 100)])
+  expect chosen_ranges(sweep).count(range => range == 20_000) == 72
+}
+
+test "of two whole rings, the stronger is the wall" {
+  sweep = wall_with(0, 72, [echo(400, 60), echo(20_000, 150), echo(40_000, 70)])
+  expect chosen_ranges(sweep) == ranges_with(0, 0, none)
+}
+
+test "a direction with no echo, only noise or only a stray has no usable echo" {
+  echoes = each(List<Echo>(), [echo(20_000, 19)], [echo(40_000, 255)])
+  (first, end) = each((10, 11), (71, 74))
+  expect chosen_ranges(wall_with(first, end, echoes)) == ranges_with(first, end, none)
+}
+
+test "an echo at the noise floor is usable" {
+  expect chosen_ranges(wall_with(3, 4, [echo(20_000, 20)])) == ranges_with(0, 0, none)
+}
+
+test "a deep pocket is followed if several directions see it" {
+  first = each(20, 70)
+  expect chosen_ranges(wall_with(first, first + 4, [echo(29_000)]))
+    == ranges_with(first, first + 4, 29_000)
+}
+
+test "an echo is not its own neighbor" {
+  expect chosen_ranges(ring(0, 20_000, count: 1)) == [none]
+  expect chosen_ranges(ring(0, 20_000, count: 2)) == [20_000, 20_000]
+}
+
+test "any sweep gets a choice for each direction" (sweep: Sweep, noise_floor: u8) {
+  expect choose(sweep, noise_floor).size == sweep.directions.size
+}
+
+test "in the sample, every chosen echo is the true wall, and none is missed" {
+  survey = sample.make(false)
+  var chosen = 0
+  for sweep in survey.sweeps.filter(sweep => sweep.tilt == 0) {
+    for direction, choice in choose(sweep, survey.noise_floor) {
+      bearing = F64(sweep.bearing(direction)) / 100.0
+      truth = 1000.0 * sample.first_shape(F64(sweep.depth) / 1000.0, bearing)
+      errors = sweep.directions[direction].map(echo => (F64(echo.range) - truth).abs())
+      if choice.echo() is some(echo) {
+        expect errors[echo] < 150.0
+        chosen += 1
+      } else {
+        for index, echo in sweep.directions[direction] {
+          expect echo.strength < survey.noise_floor or errors[index] >= 150.0
+        }
+      }
+    }
+  }
+
+  expect chosen > 5000
+}
