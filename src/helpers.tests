@@ -1,6 +1,7 @@
 // Small surveys for the tests of several modules.
 import time
-import ./survey { Depth, Echo, Range, Survey, Sweep }
+import ./survey { Bearing, Depth, Echo, Range, Survey, Sweep }
+import ./wall { Radius, Source, WallDepth, WallPoint }
 
 pub fn echo(range: Range, strength: u8 = 100) -> Echo { Echo { range, strength } }
 
@@ -11,4 +12,8 @@ pub fn ring(depth: Depth, range: Range, count: Size = 72) -> Sweep {
 
 pub fn survey_of(take sweeps: List<Sweep>, year: time.Year = 2026) -> Survey {
   Survey { cavern: "K1", date: time.Date { year, month: 3, day: 9 }, noise_floor: 20, sweeps }
+}
+
+pub fn point_at(depth: WallDepth, bearing: Bearing, radius: Radius = 20_000) -> WallPoint {
+  WallPoint { source: Source { sweep: 0, direction: 0, echo: 0 }, depth, bearing, radius }
 }

@@ -1,0 +1,50 @@
+// The regular depths and bearings at which outlines are drawn. Each pair of them is a node, and the
+// piece of wall that's nearest to a node is its cell.
+import ./survey { full_turn }
+import ./wall { WallPoint }
+
+pub type Step = Int where 100 <= it <= 100_000
+pub type SectorCount = Int where 8 <= it <= 360
+
+// Level n is n steps below the wellhead, so that all surveys share their levels. Sector 0 is north.
+pub data Grid { step: Step = 1000, sectors: SectorCount = 72 }
+
+pub fn Grid.level_of(self, point: WallPoint) -> Int {
+  claim 2 * (point.depth - result * @step).abs() <= @step
+
+  (2 * point.depth + @step).floor_div(2 * @step)
+}
+
+pub fn Grid.sector_of(self, point: WallPoint) -> Size {
+  claim result < @sectors
+
+  @unwrapped_sector(point) % @sectors
+}
+
+// Just west of north, this is one past the last sector.
+fn Grid.unwrapped_sector(self, point: WallPoint) -> Size {
+  (point.bearing * @sectors + full_turn / 2) / full_turn
+}
+
+pub fn Grid.depth(self, level: Int) -> Int { level * @step }
+
+pub fn Grid.bearing(self, sector: Size) -> Int { sector * full_turn / @sectors }
+
+// How far a point is from its node, as a share of a cell's height and width.
+pub data Offset { down: F64, around: F64 }
+
+pub fn Offset.length(self) -> F64 { (@down.powi(2) + @around.powi(2)).sqrt() }
+
+pub fn Grid.offset(self, point: WallPoint) -> Offset {
+  Offset {
+    down: F64(point.depth - @depth(@level_of(point))) / F64(@step),
+    around: F64(point.bearing * @sectors - @unwrapped_sector(point) * full_turn) / F64(full_turn),
+  }
+}
+
+test "a point is within half a cell of its node" (grid: Grid, point: WallPoint) {
+  offset = grid.offset(point)
+  expect offset.down.abs() <= 0.5 and offset.around.abs() <= 0.5
+  apart = (point.bearing - grid.bearing(grid.sector_of(point))).abs()
+  expect 2 * (min(apart, full_turn - apart) - 1) * grid.sectors <= full_turn
+}

@@ -1,0 +1,19 @@
+import ./helpers { point_at }
+
+test "no points make no rows" { expect draw([], Grid {}).rows.is_empty() }
+
+test "the rows run from the highest point's level to the lowest's" {
+  (low, high) = (point_at(1_003_499, 9000), point_at(999_500, 35_750))
+  sketch = draw([low, high], Grid {})
+  expect (sketch.top_level, sketch.rows.size) == (1000, 4)
+  expect sketch.rows[0][0] == high
+  expect sketch.rows[3][18] == low
+  expect sketch.rows.sum(cells => cells.count(cell => cell is not none)) == 2
+}
+
+test "a cell keeps the point that's nearest to its node, in any order" {
+  var points: List<WallPoint> = [point_at(5100, 0), point_at(4700, 0), point_at(5000, 200)]
+  nearest = points[0]
+  points.swap(0, each(0..3))
+  expect draw(points, Grid {}).rows[0][0] == nearest
+}
