@@ -1,6 +1,6 @@
 // Sorts the wall points into the grid's cells, and keeps the best one in each.
 import ./grid { Grid }
-import ./wall { WallPoint }
+import ./wall { Radius, WallPoint }
 
 // There's a row for each level from the highest point to the lowest, with a cell for each sector.
 pub data Sketch { grid: Grid, top_level: Int, rows: List<List<WallPoint?>> }
@@ -24,16 +24,28 @@ pub fn draw(points: [WallPoint], grid: Grid) -> Sketch {
   (some(top_level), some(bottom_level)) = (levels.min(), levels.max())
     else return Sketch { grid, top_level: 0, rows: [] }
 
-  var rows = List.filled(bottom_level - top_level + 1, List<WallPoint?>.filled(grid.sectors, none))
+  row_count = bottom_level - top_level + 1
+  var widest = List.filled(row_count, List<Radius>.filled(grid.sectors, 0))
   for point in points {
-    edit cell = rows[grid.level_of(point) - top_level][grid.sector_of(point)]
-    if cell is some(held) and not is_better(point, held, grid) { continue }
+    edit radius = widest[grid.level_of(point) - top_level][grid.sector_of(point)]
+    radius = max(radius, point.radius)
+  }
+
+  var rows = List.filled(row_count, List<WallPoint?>.filled(grid.sectors, none))
+  for point in points {
+    (row, sector) = (grid.level_of(point) - top_level, grid.sector_of(point))
+    edit cell = rows[row][sector]
+    if cell is some(held) and not is_better(point, held, widest[row][sector], grid) { continue }
     cell = point
   }
 
   Sketch { grid, top_level, rows }
 }
 
-fn is_better(point: WallPoint, rival: WallPoint, grid: Grid) -> Bool {
+// The point that's nearest to the node is best. But a flat roof or floor puts points of any radius
+// in one cell, and its outline is its rim, so those that are well inside the widest come last.
+fn is_better(point: WallPoint, rival: WallPoint, widest: Radius, grid: Grid) -> Bool {
+  rim = widest - widest / 8
+  if (point.radius >= rim) != (rival.radius >= rim) { return point.radius >= rim }
   grid.offset(point).length() < grid.offset(rival).length()
 }

@@ -17,3 +17,10 @@ test "a cell keeps the point that's nearest to its node, in any order" {
   points.swap(0, each(0..3))
   expect draw(points, Grid {}).rows[0][0] == nearest
 }
+
+test "a cell on a flat roof keeps a point on the roof's rim" {
+  var points: List<WallPoint> = [point_at(5020, 0, 28_000), point_at(5000, 0, 3000)]
+  rim = points[0]
+  points.swap(0, each(0..2))
+  expect draw(points, Grid {}).rows[0][0] == rim
+}

@@ -1,0 +1,50 @@
+// Estimates the wall's radius in the cells that no echo measured.
+import math { tau }
+import ./neighbors { Finder, Neighbor }
+import ./sketch { Sketch }
+import ./wall { Radius }
+
+// Returns a radius for every cell. A measured cell keeps its own.
+pub fn radii(sketch: Sketch) -> List<List<Radius>> {
+  finder = Finder(sketch)
+  var rows = List.filled(sketch.rows.size, List<Radius>()), measured_rows = List<Int>()
+  for row, cells in sketch.rows {
+    if cells.all(cell => cell is none) { continue }
+    measured_rows.push(row)
+    for sector, cell in cells {
+      rows[row].push(cell?.radius else across_gap(sketch, finder, row, sector))
+    }
+  }
+
+  // A row with no echo at all lies between the rows above and below, which are now complete.
+  for row in 0..rows.size {
+    if not rows[row].is_empty() { continue }
+    (some(above), some(below)) =
+      neighbors.either_side(measured_rows, row) else panic("the top and bottom rows are measured")
+    rows[row] = List.filled_by(sketch.grid.sectors, sector => {
+      between(
+        Neighbor { radius: rows[above][sector], cells_away: row - above },
+        Neighbor { radius: rows[below][sector], cells_away: below - row },
+      )
+    })
+  }
+
+  rows
+}
+
+// Interpolates up and down, or around the outline, whichever gap is shorter on the wall.
+fn across_gap(sketch: Sketch, finder: Finder, row: Size, sector: Size) -> Radius {
+  (left, right) = finder.around(row, sector) else panic("the row has a measured cell")
+  radius = between(left, right)
+  (some(above), some(below)) = finder.vertical(row, sector) else return radius
+
+  width = tau * F64(radius * (left.cells_away + right.cells_away)) / F64(sketch.grid.sectors)
+  height = F64(sketch.grid.step * (above.cells_away + below.cells_away))
+  if height < width { between(above, below) } else { radius }
+}
+
+fn between(a: Neighbor, b: Neighbor) -> Radius {
+  claim min(a.radius, b.radius) <= result <= max(a.radius, b.radius)
+
+  (a.radius * b.cells_away + b.radius * a.cells_away) / (a.cells_away + b.cells_away)
+}

@@ -1,0 +1,75 @@
+// A cavern's shape: an outline of its wall at each level of the grid.
+import math { pi }
+import ./estimates
+import ./grid { Grid }
+import ./sketch
+import ./survey { Survey }
+import ./wall { Radius, WallPoint }
+
+pub type Vertex = measured(point: WallPoint) | estimated(radius: Radius)
+
+pub fn Vertex.radius(self) -> Radius {
+  match self {
+    :measured(point) => point.radius
+    :estimated(radius) => radius
+  }
+}
+
+// The outlines run downward from `top_level`, and each has a vertex for every sector.
+pub data Shape { grid: Grid, top_level: Int, outlines: List<List<Vertex>> }
+  where every outline in outlines { outline.size == grid.sectors }
+
+pub fn build(survey: Survey, grid: Grid) -> Shape {
+  claim result.grid == grid
+
+  // A measured vertex is one recorded echo, which came from that vertex's cell.
+  claim every row, outline in result.outlines {
+    every sector, vertex in outline {
+      if vertex is :measured(point) {
+        wall.traces_back(point, survey)
+          and grid.level_of(point) == result.top_level + row
+          and grid.sector_of(point) == sector
+      }
+    }
+  }
+
+  drawn = sketch.draw(wall.points(survey), grid)
+  radii = estimates.radii(drawn)
+  outlines = List.filled_by(drawn.rows.size, row => {
+    List.filled_by(grid.sectors, sector => {
+      if drawn.rows[row][sector] is some(point) {
+        Vertex.measured(point)
+      } else {
+        Vertex.estimated(radii[row][sector])
+      }
+    })
+  })
+
+  Shape { grid, top_level: drawn.top_level, outlines }
+}
+
+pub fn Shape.depth(self, row: Size) -> Int { @grid.depth(@top_level + row) }
+
+// In cubic meters. `estimated` is the part of `total` that lies toward estimated vertices.
+pub data Volume { total: F64, estimated: F64 }
+
+pub fn Shape.volume(self) -> Volume {
+  var total = 0.0, estimated = 0.0
+  for row, outline in @outlines {
+    for vertex in outline {
+      wedge = @wedge_volume(row, vertex.radius())
+      total += wedge
+      if vertex is :estimated(_) { estimated += wedge }
+    }
+  }
+
+  Volume { total, estimated }
+}
+
+// Returns the cubic meters between the well and a vertex of this radius. An outline stands for half
+// a step toward each of its neighbors, so the cavern ends at its top and bottom outlines.
+pub fn Shape.wedge_volume(self, row: Size, radius: Radius) -> F64 {
+  half_steps = min(row, 1) + min(@outlines.size - 1 - row, 1)
+  height = F64(half_steps * @grid.step) / 2000.0
+  pi * (F64(radius) / 1000.0).powi(2) * height / F64(@grid.sectors)
+}
