@@ -32,3 +32,13 @@ has the true bearing `360° × i / n + compass correction`.
 |-|-|-|
 | range | u32 | along the beam, from 1 mm to 500 m |
 | strength | u8 | |
+
+## The saved work
+The program adds this after the readings, and replaces it at each build. A file without it is a
+survey that hasn't been built.
+
+| Field | Type | Meaning |
+|-|-|-|
+| signature | 4 bytes | `SCW1` |
+| work | | the `Work` record of src/archive.stet, in Stet's binary format |
+| checksum | u32 | the CRC-32 of the readings' checksum, this signature and the work |

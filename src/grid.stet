@@ -5,11 +5,12 @@ import ./wall { WallPoint }
 
 pub type Step = Int where 100 <= it <= 100_000
 pub type SectorCount = Int where 8 <= it <= 360
+pub type Level = Int where -5000 <= it <= 55_000  // Any wall depth, at the smallest step.
 
 // Level n is n steps below the wellhead, so that all surveys share their levels. Sector 0 is north.
 pub data Grid { step: Step = 1000, sectors: SectorCount = 72 }
 
-pub fn Grid.level_of(self, point: WallPoint) -> Int {
+pub fn Grid.level_of(self, point: WallPoint) -> Level {
   claim 2 * (point.depth - result * @step).abs() <= @step
 
   (2 * point.depth + @step).floor_div(2 * @step)

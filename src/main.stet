@@ -2,15 +2,21 @@
 import cli
 import error
 import io
+import ./archive { Archive }
+import ./grid { Grid, SectorCount }
 import ./readings
 import ./report
 import ./sample
-import ./survey { Survey }
+
+// A file is only written by `revise`, or else made under a name that's free.
+claim never uses files except [files.read, revise, io.save_new]
 
 // Builds a salt cavern's shape from a sonar survey, and compares it with an earlier one.
 data Options { command: Command }
 
 type Command =
+  | build(survey: cli.File, Build)           // build and save the outlines, and report the volume
+  | outlines(survey: cli.File, Outlines)     // print the saved outlines as CSV
   | sweeps(survey: cli.File)                 // list a survey's sweeps
   | echoes(survey: cli.File, sweep: Number)  // list a sweep's echoes, and which are chosen
   | sample(survey: cli.File, Sample)         // write an invented survey to a new file
@@ -18,27 +24,80 @@ type Command =
 // People count sweeps, directions and echoes from 1.
 type Number = Int where it >= 1
 
+// Its units are millimeters, as in the other modules.
+type Meters = Decimal(3)
+
+type StepMeters = Meters where 0.1 <= it <= 100, "must be from 0.1 to 100"
+
+data Build {
+  step: StepMeters?,       // meters between outlines (default: as last time, or 1)
+  bearings: SectorCount?,  // points in each outline (default: as last time, or 72)
+}
+
+data Outlines {
+  depth: Meters?,  // print only the outline at this depth
+}
+
 data Sample {
   later: Bool,  // survey the same cavern two years on
 }
 
 Options is cli.Cli { command as "COMMAND" }
 
-fn load(file: cli.File) -> Survey {
-  contents = io.read(file.path())
-  (survey, _) = readings.decode(contents) catch damage { fail error.other("{file}: {damage}") }
-  survey
+fn refusal(file: cli.File, reason: LogLine) -> error.Error { error.other("{file}: {reason}") }
+
+fn decode(file: cli.File, contents: [u8]) -> Archive {
+  archive.decode(contents) catch damage { fail refusal(file, "{damage}") }
+}
+
+fn load(file: cli.File) -> Archive { decode(file, io.read(file.path())) }
+
+// Changes a survey's saved work, all or nothing, while other runs wait. Returns what `change` has
+// to report.
+fn revise(file: cli.File, change: pure fn(edit Archive) -> Text fails error.Error) -> Text {
+  var output = ""
+  io.update(file.path(), contents => {
+    var archive = decode(file, contents else fail io.error(file.path(), :missing))
+    output = change(edit archive)
+    archive.encode()
+  })
+
+  output
+}
+
+fn build(file: cli.File, options: Build) -> Text {
+  revise(file, (edit archive) => {
+    last = archive.grid()
+    archive.build(Grid {
+      step: options.step?.units else last.step,
+      sectors: options.bearings else last.sectors,
+    })
+
+    report.summary(archive.survey, archive.shape else panic("it was just built"))
+  })
+}
+
+fn outlines(file: cli.File, options: Outlines) -> Text {
+  archive = load(file)
+  shape = archive.shape else fail refusal(file, "it has no outlines until you run `cavern build`")
+  depth = options.depth else return report.outlines(shape, 0, shape.outlines.size)
+  row = shape.row_at(depth.units) else fail refusal(file, "there's no outline at {depth} m")
+  report.outlines(shape, row, row + 1)
+}
+
+fn echoes(file: cli.File, sweep: Number) -> Text {
+  archive = load(file)
+  if sweep > archive.survey.sweeps.size { fail refusal(file, "there's no sweep {sweep}") }
+  report.echoes(archive.survey, sweep - 1)
 }
 
 // Carries out the command, and returns what to print.
 fn run(command: Command) -> Text {
   match command {
-    :sweeps(file) => report.sweeps(load(file))
-    :echoes(file, sweep) => {
-      survey = load(file)
-      if sweep > survey.sweeps.size { fail error.other("{file}: there's no sweep {sweep}") }
-      report.echoes(survey, sweep - 1)
-    }
+    :build(file, options) => build(file, options)
+    :outlines(file, options) => outlines(file, options)
+    :sweeps(file) => report.sweeps(load(file).survey)
+    :echoes(file, sweep) => echoes(file, sweep)
     :sample(file, options) => {
       io.save_new(file.path(), readings.encode(sample.make(options.later)))
       ""

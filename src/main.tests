@@ -1,7 +1,9 @@
 // These tests run the real main on a simulated machine.
-import server/scenarios { CommandResult, run_command, write_file }
+import server/scenarios {
+  CommandResult, check_all_or_nothing, read_file_bytes, run_command, write_file,
+}
 import ./helpers { echo, ring, survey_of }
-import ./survey { Sweep }
+import ./survey { Survey, Sweep }
 
 // A cylinder, 20 m in radius and 2 m tall.
 fn cylinder() -> Survey {
@@ -85,4 +87,72 @@ test "echoes shows what was heard and what was chosen" with scenarios {
     expect_refusal("echoes a 2", "a: there's no sweep 2")
     expect run_command("echoes a 0").exit_code == 2
   })
+}
+
+test "build saves the outlines, and reports the volume" with scenarios {
+  with_survey(cylinder(), () => {
+    expect_refusal("outlines a", "a: it has no outlines until you run `cavern build`")
+    expect_output(
+      "build a",
+      """
+        Cavern K1, surveyed 2026-03-09
+        Outlines: 3, every 1.000 m from 1000.000 m to 1002.000 m
+        Points:   216 measured, 0 estimated
+        Volume:   2,513 m³, of which 0.0% is estimated
+        """,
+    )
+    expect run_command("outlines a").stdout.lines().size == 1 + 216
+    expect read_file_bytes("a") is some(file) and file.starts_with(readings.encode(cylinder()))
+    expect_refusal("build b", "\"b\": no such file or folder")
+  })
+}
+
+test "build keeps the last grid unless it's given another" with scenarios {
+  with_survey(cylinder(), () => {
+    first = run_command("build a --step 0.5 --bearings 36")
+    expect first.stdout.contains("108 measured, 72 estimated")
+    expect first.stdout.contains("2,513 m³, of which 50.0% is estimated")
+    expect run_command("build a") == first
+    expect run_command("build a --step 0").exit_code == 2
+    expect run_command("build a --bearings 361").exit_code == 2
+  })
+}
+
+test "an outline names each point's echo, or marks it as estimated" with scenarios {
+  with_survey(square(), () => {
+    _ = run_command("build a --bearings 8")
+    expect_output(
+      "outlines a --depth 1000",
+      """
+        depth_m,bearing_deg,radius_m,status,sweep,direction,echo
+        1000.000,0.00,20.000,measured,1,1,2
+        1000.000,45.00,20.000,estimated,,,
+        1000.000,90.00,20.000,measured,1,2,1
+        1000.000,135.00,20.000,estimated,,,
+        1000.000,180.00,20.000,measured,1,3,1
+        1000.000,225.00,20.000,estimated,,,
+        1000.000,270.00,20.000,estimated,,,
+        1000.000,315.00,20.000,estimated,,,
+        """,
+    )
+    expect_refusal("outlines a --depth 1000.5", "a: there's no outline at 1000.500 m")
+    expect_refusal("outlines a --depth 999", "a: there's no outline at 999.000 m")
+  })
+}
+
+test "a survey with no usable echo has no volume" with scenarios {
+  with_survey(
+    survey_of([]),
+    () => expect_output(
+      "build a",
+      """
+        Cavern K1, surveyed 2026-03-09
+        No echo is usable, so there are no outlines and no volume.
+        """,
+    ),
+  )
+}
+
+test "whatever fails during a build, the file is the old one or the new one" with scenarios {
+  with_survey(square(), () => check_all_or_nothing("build a", reads: ["sweeps a", "outlines a"]))
 }

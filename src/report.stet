@@ -3,7 +3,9 @@
 import printf
 import unicode { Align }
 import ./choices { Choice }
+import ./shape { Shape }
 import ./survey { Survey }
+import ./wall { Source }
 
 type Hundredths = Decimal(2)
 type Thousandths = Decimal(3)
@@ -59,4 +61,56 @@ pub fn echoes(survey: Survey, sweep_index: Size) -> Text {
 
   heading = "Sweep {sweep_index + 1}, at {meters(sweep.depth)} m, tilted {degrees(sweep.tilt)}°"
   "{title(survey)}\n{heading}\n{columns(rows, 2)}"
+}
+
+fn cubic_meters(volume: F64) -> Text { "{wall.nearest_int(volume).with_commas()} m³" }
+
+fn percent(part: F64, whole: F64) -> Text {
+  if whole == 0.0 { "0.0%" } else { "{(100.0 * part / whole).to_fixed(1)}%" }
+}
+
+fn extent(shape: Shape) -> Text {
+  "from {meters(shape.depth(0))} m to {meters(shape.depth(shape.outlines.size - 1))} m"
+}
+
+fn volume(shape: Shape) -> Text {
+  volume = shape.volume()
+  "{cubic_meters(volume.total)}, of which {percent(volume.estimated, volume.total)} is estimated"
+}
+
+pub fn summary(survey: Survey, shape: Shape) -> Text {
+  if shape.outlines.is_empty() {
+    return "{title(survey)}\nNo echo is usable, so there are no outlines and no volume.\n"
+  }
+
+  measured = shape.outlines.sum(outline => outline.count(vertex => vertex is :measured(_)))
+  estimated = shape.outlines.size * shape.grid.sectors - measured
+  """
+    {title(survey)}
+    Outlines: {shape.outlines.size}, every {meters(shape.grid.step)} m {extent(shape)}
+    Points:   {measured.with_commas()} measured, {estimated.with_commas()} estimated
+    Volume:   {volume(shape)}
+
+    """
+}
+
+// Returns the outlines from `first` up to `end` as CSV. No cell needs quotes.
+pub fn outlines(shape: Shape, first: Size, end: Size) -> Text {
+  var csv = "depth_m,bearing_deg,radius_m,status,sweep,direction,echo\n"
+  for row in first..end {
+    depth = meters(shape.depth(row))
+    for sector, vertex in shape.outlines[row] {
+      csv.add("{depth},{degrees(shape.grid.bearing(sector))},{meters(vertex.radius())},")
+      csv.add(match vertex {
+        :measured(point) => "measured,{source_cells(point.source)}\n"
+        :estimated(_) => "estimated,,,\n"
+      })
+    }
+  }
+
+  csv
+}
+
+fn source_cells(source: Source) -> Text {
+  "{source.sweep + 1},{source.direction + 1},{source.echo + 1}"
 }

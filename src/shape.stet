@@ -1,7 +1,7 @@
 // A cavern's shape: an outline of its wall at each level of the grid.
 import math { pi }
 import ./estimates
-import ./grid { Grid }
+import ./grid { Grid, Level }
 import ./sketch
 import ./survey { Survey }
 import ./wall { Radius, WallPoint }
@@ -16,7 +16,7 @@ pub fn Vertex.radius(self) -> Radius {
 }
 
 // The outlines run downward from `top_level`, and each has a vertex for every sector.
-pub data Shape { grid: Grid, top_level: Int, outlines: List<List<Vertex>> }
+pub data Shape { grid: Grid, top_level: Level, outlines: List<List<Vertex>> }
   where every outline in outlines { outline.size == grid.sectors }
 
 pub fn build(survey: Survey, grid: Grid) -> Shape {
@@ -49,6 +49,12 @@ pub fn build(survey: Survey, grid: Grid) -> Shape {
 }
 
 pub fn Shape.depth(self, row: Size) -> Int { @grid.depth(@top_level + row) }
+
+// Returns the position of the outline at exactly this depth.
+pub fn Shape.row_at(self, depth: Int) -> Size? {
+  row = depth / @grid.step - @top_level
+  if depth % @grid.step == 0 and 0 <= row < @outlines.size { row } else { none }
+}
 
 // In cubic meters. `estimated` is the part of `total` that lies toward estimated vertices.
 pub data Volume { total: F64, estimated: F64 }

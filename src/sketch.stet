@@ -1,9 +1,9 @@
 // Sorts the wall points into the grid's cells, and keeps the best one in each.
-import ./grid { Grid }
+import ./grid { Grid, Level }
 import ./wall { Radius, WallPoint }
 
 // There's a row for each level from the highest point to the lowest, with a cell for each sector.
-pub data Sketch { grid: Grid, top_level: Int, rows: List<List<WallPoint?>> }
+pub data Sketch { grid: Grid, top_level: Level, rows: List<List<WallPoint?>> }
 
 pub fn draw(points: [WallPoint], grid: Grid) -> Sketch {
   claim result.grid == grid

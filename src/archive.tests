@@ -1,0 +1,36 @@
+import ./helpers { ring, survey_of }
+
+fn small_file(year: Int = 2026) -> List<u8> {
+  readings.encode(survey_of([ring(0, 9000, count: 4), ring(2000, 9500, count: 4)], year))
+}
+
+fn built(file: [u8]) -> List<u8> {
+  var archive = decode(file)
+  archive.build(Grid { sectors: 8 })
+  archive.encode()
+}
+
+test "the outlines are saved after the readings, and read back" {
+  file = built(small_file())
+  archive = decode(file)
+  expect file.starts_with(small_file())
+  expect archive.shape == shape.build(archive.survey, Grid { sectors: 8 })
+  expect built(file) == file
+}
+
+test "saved work with a changed byte is refused" {
+  var file = built(small_file())
+  offset = small_file().size
+  file[each(offset..file.size)] ^= 1
+  expect decode(file) fails DamagedWork { .. }
+}
+
+test "saved work that's cut short is refused" {
+  file = built(small_file())
+  expect decode(file[..each(small_file().size + 1..file.size)]) fails DamagedWork { .. }
+}
+
+test "saved work is refused beside other readings" {
+  work = copy built(small_file())[small_file().size..]
+  expect decode(small_file(year: 2025) + work) fails DamagedWork { .. }
+}
