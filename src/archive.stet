@@ -2,6 +2,7 @@
 import bytes { Bytes }
 import crc
 import ./grid { Grid }
+import ./picks { Beam, Pick, Picks }
 import ./readings
 import ./shape { Shape }
 import ./survey { Survey }
@@ -9,12 +10,20 @@ import ./survey { Survey }
 const signature = "SCW1"
 const checksum_size = 4
 
-data Work { shape: Shape }
+data Work { picks: Picks, shape: Shape }
 Work is Bytes { is_saved = true }
 
 // `recorded` is the readings, byte for byte as the sonar wrote them.
-pub type Archive { recorded: List<u8>, pub readonly survey: Survey, pub readonly shape: Shape? }
+pub type Archive {
+  recorded: List<u8>,
+  pub readonly survey: Survey,
+  pub readonly picks: Picks,
+  pub readonly shape: Shape?,
+}
   claim every method { @recorded == old @recorded }
+
+  // Picks are only saved along with a shape, so there have to be none without one.
+  claim @shape is not none or @picks.is_empty()
 
 pub data DamagedWork { offset: Size }
 
@@ -29,10 +38,13 @@ pub fn decode(file: [u8]) -> Archive {
 
   (survey, size) = readings.decode(file)
   recorded = copy file[..size]
-  if size == file.size { return Archive { recorded, survey, shape: none } }
+  if size == file.size {
+    return Archive { recorded, survey, picks: Map(), shape: none }
+  }
 
   work = read_work(file, size) else fail DamagedWork { offset: size }
-  Archive { recorded, survey, shape: take work.shape }
+  if not picks.all_exist(work.picks, survey) { fail DamagedWork { offset: size } }
+  Archive { recorded, survey, picks: take work.picks, shape: take work.shape }
 }
 
 fn read_work(file: [u8], start: Size) -> Work? {
@@ -51,7 +63,7 @@ pub fn Archive.encode(self) -> List<u8> {
   var file = copy @recorded
   if @shape is some(shape) {
     file.extend(signature)
-    file.extend(bytes.encode(Work { shape }))
+    file.extend(bytes.encode(Work { picks: @picks, shape }))
     file.put_le32(work_checksum(file, @recorded.size))
   }
 
@@ -61,4 +73,22 @@ pub fn Archive.encode(self) -> List<u8> {
 // Returns the grid of the last build, or the default one.
 pub fn Archive.grid(self) -> Grid { @shape?.grid else Grid {} }
 
-pub fn Archive.build(edit self, grid: Grid) { @shape = shape.build(@survey, grid) }
+pub fn Archive.build(edit self, grid: Grid) {
+  claim identical(@picks, old @picks)
+
+  @shape = shape.build(@survey, @picks, grid)
+}
+
+// Records the operator's choice, or with none takes it back, and builds the outlines again.
+pub fn Archive.choose(edit self, beam: Beam, pick: Pick?) {
+  claim if succeeds { @picks.get(beam) == pick }
+  claim if fails { identical(self, old self) }
+  claim every other: Beam {
+    other == beam or @picks.get(other) == (old @picks).get(other)
+  }
+
+  if picks.find_absent(@survey, beam, pick) is some(absent) { fail absent }
+  grid = @grid()
+  if pick is some(decided) { @picks[beam] = decided } else { _ = @picks.swap_remove(beam) }
+  @shape = shape.build(@survey, @picks, grid)
+}

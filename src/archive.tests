@@ -14,7 +14,7 @@ test "the outlines are saved after the readings, and read back" {
   file = built(small_file())
   archive = decode(file)
   expect file.starts_with(small_file())
-  expect archive.shape == shape.build(archive.survey, Grid { sectors: 8 })
+  expect archive.shape == shape.build(archive.survey, Map(), Grid { sectors: 8 })
   expect built(file) == file
 }
 
@@ -33,4 +33,10 @@ test "saved work that's cut short is refused" {
 test "saved work is refused beside other readings" {
   work = copy built(small_file())[small_file().size..]
   expect decode(small_file(year: 2025) + work) fails DamagedWork { .. }
+}
+
+test "a saved pick of an echo that wasn't recorded is refused" {
+  var archive = decode(built(small_file()))
+  archive.picks[Beam { sweep: 0, direction: 0 }] = :accept(1)
+  expect decode(archive.encode()) fails DamagedWork { .. }
 }

@@ -1,18 +1,37 @@
 // Decides which echo, if any, is the wall in each direction of a sweep.
-import ./survey { Echo, Sweep }
+import ./picks { Beam, Pick, Picks }
+import ./survey { Echo, Survey, Sweep }
 import ./tracing { Candidate }
 
-pub type Choice = automatic(echo: Size) | no_usable_echo
+pub type Choice = automatic(echo: Size) | no_usable_echo | picked(echo: Size) | rejected
 
 pub fn Choice.echo(self) -> Size? {
   match self {
-    :automatic(echo) => echo
-    :no_usable_echo => none
+    :automatic(echo) | :picked(echo) => echo
+    :no_usable_echo | :rejected => none
   }
 }
 
-pub fn choose(sweep: Sweep, noise_floor: u8) -> List<Choice> {
+pub fn in_sweep(survey: Survey, picks: Picks, sweep: Size) -> List<Choice> {
+  count = survey.sweeps[sweep].directions.size
+  by_direction = List.filled_by(count, direction => picks.get(Beam { sweep, direction }))
+  choose(survey.sweeps[sweep], survey.noise_floor, by_direction)
+}
+
+// `picks` has an entry for each direction.
+fn choose(sweep: Sweep, noise_floor: u8, picks: [Pick?]) -> List<Choice> {
+  require picks.size == sweep.directions.size
+
   claim result.size == sweep.directions.size
+
+  // The operator's choice always overrides the automatic one.
+  claim every direction, choice in result {
+    match picks[direction] {
+      some(:accept(echo)) => choice == :picked(echo)
+      some(:reject) => choice == :rejected
+      none => choice is :automatic(_) | :no_usable_echo
+    }
+  }
 
   // An automatic choice is a recorded echo that's above the noise, and agrees with what was chosen
   // in a neighboring direction.
@@ -23,6 +42,7 @@ pub fn choose(sweep: Sweep, noise_floor: u8) -> List<Choice> {
         and any other in 0..result.size {
           are_neighbors(direction, other, result.size)
             and result[other].echo() is some(theirs)
+            and theirs < sweep.directions[other].size
             and are_close(
               sweep.directions[direction][echo].range,
               sweep.directions[other][theirs].range,
@@ -32,30 +52,44 @@ pub fn choose(sweep: Sweep, noise_floor: u8) -> List<Choice> {
   }
 
   count = sweep.directions.size
-  offered = List.filled_by(count, direction => candidates(sweep.directions[direction], noise_floor))
-  traced = tracing.trace(offered)
+  traced = tracing.trace(List.filled_by(count, direction => {
+    candidates(sweep.directions[direction], noise_floor, picks[direction])
+  }))
 
-  // Agreement is mutual, so dropping the echoes that have none takes it away from no other.
-  List.filled_by(count, direction => {
-    if traced[direction] is some(taken) and agreeing_neighbor(traced, direction) is not none {
-      Choice.automatic(taken.echo)
-    } else {
-      Choice.no_usable_echo
-    }
+  List.filled_by(count, direction => match picks[direction] {
+    some(:accept(echo)) => Choice.picked(echo)
+    some(:reject) => Choice.rejected
+    none => automatic_choice(traced, direction)
   })
 }
 
-fn candidates(echoes: [Echo], noise_floor: u8) -> List<Candidate> {
+// Agreement is mutual, so dropping the echoes that have none takes it away from no other.
+fn automatic_choice(traced: [Candidate?], direction: Size) -> Choice {
+  if traced[direction] is some(taken) and agreeing_neighbor(traced, direction) is not none {
+    :automatic(taken.echo)
+  } else {
+    :no_usable_echo
+  }
+}
+
+// Where the operator has spoken, the neighbors are offered only that answer to agree with.
+fn candidates(echoes: [Echo], noise_floor: u8, pick: Pick?) -> List<Candidate> {
   claim every candidate in result {
     candidate.echo < echoes.size
       and candidate.range == echoes[candidate.echo].range
-      and echoes[candidate.echo].strength >= noise_floor
+      and if pick is none {
+        echoes[candidate.echo].strength >= noise_floor
+      } else {
+        pick == :accept(candidate.echo)
+      }
   }
 
   var found = List<Candidate>()
   for index, echo in echoes {
-    if echo.strength < noise_floor { continue }
-    found.push(Candidate { echo: index, range: echo.range, strength: echo.strength })
+    is_picked = pick == :accept(index)
+    if is_picked or (pick is none and echo.strength >= noise_floor) {
+      found.push(Candidate { echo: index, range: echo.range, strength: echo.strength, is_picked })
+    }
   }
 
   found

@@ -1,4 +1,4 @@
-import ./helpers { echo, ring }
+import ./helpers { echo, ring, survey_of }
 import ./sample
 
 // A round wall at 20 m, with other echoes in the directions from `first` up to `end`.
@@ -8,8 +8,9 @@ fn wall_with(first: Size, end: Size, echoes: List<Echo>) -> Sweep {
   sweep
 }
 
-fn chosen_ranges(sweep: Sweep) -> List<Int?> {
-  chosen = choose(sweep, 20)
+fn chosen_ranges(sweep: Sweep, picks: [(Size, Pick)] = []) -> List<Int?> {
+  by_beam = Map.of(picks, ((direction, pick)) => (Beam { sweep: 0, direction }, pick))
+  chosen = in_sweep(survey_of([sweep]), by_beam, 0)
   List.filled_by(chosen.size, at => chosen[at].echo().map(n => Int(sweep.directions[at][n].range)))
 }
 
@@ -53,14 +54,15 @@ test "an echo is not its own neighbor" {
 }
 
 test "any sweep gets a choice for each direction" (sweep: Sweep, noise_floor: u8) {
-  expect choose(sweep, noise_floor).size == sweep.directions.size
+  expect choose(sweep, noise_floor, sweep.directions.map(_ => none)).size == sweep.directions.size
 }
 
 test "in the sample, every chosen echo is the true wall, and none is missed" {
   survey = sample.make(false)
   var chosen = 0
-  for sweep in survey.sweeps.filter(sweep => sweep.tilt == 0) {
-    for direction, choice in choose(sweep, survey.noise_floor) {
+  for number, sweep in survey.sweeps {
+    if sweep.tilt != 0 { continue }
+    for direction, choice in in_sweep(survey, Map(), number) {
       bearing = F64(sweep.bearing(direction)) / 100.0
       truth = 1000.0 * sample.first_shape(F64(sweep.depth) / 1000.0, bearing)
       errors = sweep.directions[direction].map(echo => (F64(echo.range) - truth).abs())
@@ -76,4 +78,19 @@ test "in the sample, every chosen echo is the true wall, and none is missed" {
   }
 
   expect chosen > 5000
+}
+
+test "the operator can pick an echo that's faint and agrees with nothing" {
+  sweep = wall_with(7, 8, [echo(20_000), echo(33_000, 1)])
+  expect chosen_ranges(sweep, [(7, :accept(1))]) == ranges_with(7, 8, 33_000)
+}
+
+test "the operator can reject a good echo" {
+  expect chosen_ranges(ring(0, 20_000), [(7, :reject)]) == ranges_with(7, 8, none)
+}
+
+test "the neighbors follow the operator into a narrow pocket" {
+  sweep = wall_with(7, 10, [echo(29_000)])
+  expect chosen_ranges(sweep) == ranges_with(7, 10, none)
+  expect chosen_ranges(sweep, [(8, :accept(0))]) == ranges_with(7, 10, 29_000)
 }

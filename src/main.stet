@@ -3,7 +3,9 @@ import cli
 import error
 import io
 import ./archive { Archive }
+import ./choices
 import ./grid { Grid, SectorCount }
+import ./picks { Beam, Pick }
 import ./readings
 import ./report
 import ./sample
@@ -19,10 +21,35 @@ type Command =
   | outlines(survey: cli.File, Outlines)     // print the saved outlines as CSV
   | sweeps(survey: cli.File)                 // list a survey's sweeps
   | echoes(survey: cli.File, sweep: Number)  // list a sweep's echoes, and which are chosen
-  | sample(survey: cli.File, Sample)         // write an invented survey to a new file
+  // overrule the automatic choice: ECHO is an echo's number, none or auto
+  | choose(survey: cli.File, sweep: Number, direction: Number, echo: Decision)
+  | sample(survey: cli.File, Sample)  // write an invented survey to a new file
 
-// People count sweeps, directions and echoes from 1.
-type Number = Int where it >= 1
+// People count sweeps, directions and echoes from 1. The format has room for no more than this.
+type Number = Int where 1 <= it <= 65_535
+
+// What the operator says about a direction. With no pick, it goes back to the automatic choice.
+type Decision { pick: Pick? }
+
+Decision is FromText {
+  fn read(word: Str) -> Decision? {
+    match word {
+      "auto" => Decision { pick: none }
+      "none" => Decision { pick: :reject }
+      else => Decision { pick: :accept((try Number.of(try word.to_int())) - 1) }
+    }
+  }
+}
+
+Decision is Shown {
+  fn text(self) -> Text {
+    match @pick {
+      none => "auto"
+      some(:reject) => "none"
+      some(:accept(echo)) => "{echo + 1}"
+    }
+  }
+}
 
 // Its units are millimeters, as in the other modules.
 type Meters = Decimal(3)
@@ -88,7 +115,17 @@ fn outlines(file: cli.File, options: Outlines) -> Text {
 fn echoes(file: cli.File, sweep: Number) -> Text {
   archive = load(file)
   if sweep > archive.survey.sweeps.size { fail refusal(file, "there's no sweep {sweep}") }
-  report.echoes(archive.survey, sweep - 1)
+  report.echoes(archive.survey, archive.picks, sweep - 1)
+}
+
+fn choose(file: cli.File, beam: Beam, pick: Pick?) -> Text {
+  revise(file, (edit archive) => {
+    earlier_picks = copy archive.picks
+    archive.choose(beam, pick) catch absent { fail refusal(file, "there's no such {absent.noun}") }
+    before = choices.in_sweep(archive.survey, earlier_picks, beam.sweep)
+    after = choices.in_sweep(archive.survey, archive.picks, beam.sweep)
+    report.changed_choices(beam, before, after)
+  })
 }
 
 // Carries out the command, and returns what to print.
@@ -96,8 +133,14 @@ fn run(command: Command) -> Text {
   match command {
     :build(file, options) => build(file, options)
     :outlines(file, options) => outlines(file, options)
-    :sweeps(file) => report.sweeps(load(file).survey)
+    :sweeps(file) => {
+      archive = load(file)
+      report.sweeps(archive.survey, archive.picks)
+    }
     :echoes(file, sweep) => echoes(file, sweep)
+    :choose(file, sweep, direction, decision) => {
+      choose(file, Beam { sweep: sweep - 1, direction: direction - 1 }, decision.pick)
+    }
     :sample(file, options) => {
       io.save_new(file.path(), readings.encode(sample.make(options.later)))
       ""

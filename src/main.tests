@@ -1,6 +1,6 @@
 // These tests run the real main on a simulated machine.
 import server/scenarios {
-  CommandResult, check_all_or_nothing, read_file_bytes, run_command, write_file,
+  CommandResult, check_all_or_nothing, check_concurrent, read_file_bytes, run_command, write_file,
 }
 import ./helpers { echo, ring, survey_of }
 import ./survey { Survey, Sweep }
@@ -36,10 +36,10 @@ test "sweeps lists each sweep" with scenarios {
       "sweeps a",
       """
         Cavern K1, surveyed 2026-03-09
-        sweep   depth m  tilt °  compass °  directions
-            1  1000.000    0.00       0.00          72
-            2  1001.000    0.00       0.00          72
-            3  1002.000  -15.50       0.05          72
+        sweep   depth m  tilt °  compass °  directions  estimated  operator
+            1  1000.000    0.00       0.00          72          0         0
+            2  1001.000    0.00       0.00          72          0         0
+            3  1002.000  -15.50       0.05          72          0         0
         """,
     ),
   )
@@ -155,4 +155,61 @@ test "a survey with no usable echo has no volume" with scenarios {
 
 test "whatever fails during a build, the file is the old one or the new one" with scenarios {
   with_survey(square(), () => check_all_or_nothing("build a", reads: ["sweeps a", "outlines a"]))
+}
+
+test "a choice lasts through builds, until it's taken back" with scenarios {
+  with_survey(square(), () => {
+    expect_output("choose a 1 1 1", "Sweep 1, direction 1: echo 2 -> echo 1 (operator)")
+    expect run_command("outlines a").stdout.contains("1000.000,0.00,7.500,operator,1,1,1\n")
+    _ = run_command("build a --bearings 8")
+    expect run_command("outlines a").stdout.contains("1000.000,0.00,7.500,operator,1,1,1\n")
+    expect run_command("sweeps a").stdout.ends_with("4          1         1\n")
+
+    expect_output(
+      "choose a 1 1 none",
+      "Sweep 1, direction 1: echo 1 (operator) -> estimated (operator)",
+    )
+    expect run_command("outlines a").stdout.contains("1000.000,0.00,20.000,estimated,,,\n")
+
+    expect_output("choose a 1 1 auto", "Sweep 1, direction 1: estimated (operator) -> echo 2")
+    expect run_command("outlines a").stdout.contains("1000.000,0.00,20.000,measured,1,1,2\n")
+  })
+}
+
+test "choose reports the neighbors that changed too" with scenarios {
+  with_survey(
+    survey_of([ring(0, 20_000, count: 2)]),
+    () => expect_output(
+      "choose a 1 2 none",
+      """
+        Sweep 1, direction 1: echo 1 -> estimated
+        Sweep 1, direction 2: echo 1 -> estimated (operator)
+        """,
+    ),
+  )
+}
+
+test "a choice of something that wasn't recorded changes nothing" with scenarios {
+  with_survey(square(), () => {
+    expect_refusal("choose a 2 1 1", "a: there's no such sweep")
+    expect_refusal("choose a 1 5 auto", "a: there's no such direction")
+    expect_refusal("choose a 1 1 3", "a: there's no such echo")
+    expect run_command("choose a 1 1 0").exit_code == 2
+    expect run_command("choose a 1 1 best").exit_code == 2
+    expect read_file_bytes("a") == readings.encode(square())
+  })
+}
+
+test "whatever fails during a choice, the earlier ones are kept" with scenarios {
+  with_survey(square(), () => {
+    _ = run_command("choose a 1 1 1")
+    check_all_or_nothing("choose a 1 2 none", reads: ["echoes a 1", "outlines a"])
+  })
+}
+
+test "two operators at once act as if one came after the other" with scenarios {
+  other = each("choose a 1 2 none", "choose a 1 1 none", "build a --bearings 8", "outlines a")
+  with_survey(square(), () => {
+    check_concurrent("choose a 1 1 1", other, reads: ["echoes a 1", "outlines a"])
+  })
 }

@@ -3,9 +3,10 @@
 import printf
 import unicode { Align }
 import ./choices { Choice }
+import ./picks { Beam, Picks }
 import ./shape { Shape }
 import ./survey { Survey }
-import ./wall { Source }
+import ./wall { WallPoint }
 
 type Hundredths = Decimal(2)
 type Thousandths = Decimal(3)
@@ -23,32 +24,39 @@ fn columns(rows: [List<Text>], numbers: Size) -> Text {
   unicode.format_table(rows, List.filled(numbers, Align.right))
 }
 
-pub fn sweeps(survey: Survey) -> Text {
-  var rows: List<List<Text>> = [["sweep", "depth m", "tilt °", "compass °", "directions"]]
+pub fn sweeps(survey: Survey, picks: Picks) -> Text {
+  var rows: List<List<Text>> = [
+    ["sweep", "depth m", "tilt °", "compass °", "directions", "estimated", "operator"],
+  ]
   for index, sweep in survey.sweeps {
+    chosen = choices.in_sweep(survey, picks, index)
     rows.push([
       "{index + 1}",
       meters(sweep.depth),
       degrees(sweep.tilt),
       degrees(sweep.correction),
-      "{sweep.directions.size}",
+      "{chosen.size}",
+      "{chosen.count(choice => choice.echo() is none)}",
+      "{chosen.count(choice => choice is :picked(_) | :rejected)}",
     ])
   }
 
-  "{title(survey)}\n{columns(rows, 5)}"
+  "{title(survey)}\n{columns(rows, 7)}"
 }
 
 fn describe(choice: Choice) -> Text {
   match choice {
     :automatic(echo) => "echo {echo + 1}"
     :no_usable_echo => "estimated"
+    :picked(echo) => "echo {echo + 1} (operator)"
+    :rejected => "estimated (operator)"
   }
 }
 
-pub fn echoes(survey: Survey, sweep_index: Size) -> Text {
+pub fn echoes(survey: Survey, picks: Picks, sweep_index: Size) -> Text {
   sweep = survey.sweeps[sweep_index]
   var rows: List<List<Text>> = [["direction", "bearing °", "wall", "echoes: range m (strength)"]]
-  for direction, choice in choices.choose(sweep, survey.noise_floor) {
+  for direction, choice in choices.in_sweep(survey, picks, sweep_index) {
     var row: List<Text> = ["{direction + 1}", degrees(sweep.bearing(direction)), describe(choice)]
     var heard = List<Text>()
     for index, echo in sweep.directions[direction] {
@@ -102,7 +110,7 @@ pub fn outlines(shape: Shape, first: Size, end: Size) -> Text {
     for sector, vertex in shape.outlines[row] {
       csv.add("{depth},{degrees(shape.grid.bearing(sector))},{meters(vertex.radius())},")
       csv.add(match vertex {
-        :measured(point) => "measured,{source_cells(point.source)}\n"
+        :measured(point) => measured_cells(point)
         :estimated(_) => "estimated,,,\n"
       })
     }
@@ -111,6 +119,20 @@ pub fn outlines(shape: Shape, first: Size, end: Size) -> Text {
   csv
 }
 
-fn source_cells(source: Source) -> Text {
-  "{source.sweep + 1},{source.direction + 1},{source.echo + 1}"
+fn measured_cells(point: WallPoint) -> Text {
+  status = if point.is_picked { "operator" } else { "measured" }
+  source = point.source
+  "{status},{source.sweep + 1},{source.direction + 1},{source.echo + 1}\n"
+}
+
+// Says what the operator's direction now has, and which of the sweep's others changed with it.
+pub fn changed_choices(beam: Beam, before: [Choice], after: [Choice]) -> Text {
+  var output = ""
+  for direction, choice in after {
+    if direction != beam.direction and choice == before[direction] { continue }
+    change = "{describe(before[direction])} -> {describe(choice)}"
+    output.add("Sweep {beam.sweep + 1}, direction {direction + 1}: {change}\n")
+  }
+
+  output
 }

@@ -2,6 +2,7 @@
 import math { pi }
 import ./estimates
 import ./grid { Grid, Level }
+import ./picks { Picks }
 import ./sketch
 import ./survey { Survey }
 import ./wall { Radius, WallPoint }
@@ -19,21 +20,23 @@ pub fn Vertex.radius(self) -> Radius {
 pub data Shape { grid: Grid, top_level: Level, outlines: List<List<Vertex>> }
   where every outline in outlines { outline.size == grid.sectors }
 
-pub fn build(survey: Survey, grid: Grid) -> Shape {
+pub fn build(survey: Survey, picks: Picks, grid: Grid) -> Shape {
   claim result.grid == grid
 
-  // A measured vertex is one recorded echo, which came from that vertex's cell.
+  // A measured vertex is one recorded echo, which came from that vertex's cell and which the
+  // operator hasn't overruled.
   claim every row, outline in result.outlines {
     every sector, vertex in outline {
       if vertex is :measured(point) {
         wall.traces_back(point, survey)
+          and wall.obeys(point, picks)
           and grid.level_of(point) == result.top_level + row
           and grid.sector_of(point) == sector
       }
     }
   }
 
-  drawn = sketch.draw(wall.points(survey), grid)
+  drawn = sketch.draw(wall.points(survey, picks), grid)
   radii = estimates.radii(drawn)
   outlines = List.filled_by(drawn.rows.size, row => {
     List.filled_by(grid.sectors, sector => {

@@ -8,11 +8,11 @@ fn is_near(value: F64, expected: F64, share: F64) -> Bool {
 test "a cylinder has a cylinder's volume, on any grid" {
   survey = survey_of([ring(1_010_000, 20_000), ring(1_000_000, 20_000)])
   grid = Grid { step: each(100, 1000, 5000), sectors: each(8, 72, 360) }
-  expect is_near(build(survey, grid).volume().total, pi * 400.0 * 10.0, 1e-9)
+  expect is_near(build(survey, Map(), grid).volume().total, pi * 400.0 * 10.0, 1e-9)
 }
 
 test "levels between sweeps are estimated from those above and below" {
-  shape = build(survey_of([ring(1_000_000, 20_000), ring(1_004_000, 24_000)]), Grid {})
+  shape = build(survey_of([ring(1_000_000, 20_000), ring(1_004_000, 24_000)]), Map(), Grid {})
   expect shape.outlines[1].all(vertex => vertex == :estimated(21_000))
   expect shape.outlines[4].all(vertex => vertex is :measured(_))
   expect is_near(shape.volume().estimated, pi * (441.0 + 484.0 + 529.0), 1e-9)
@@ -22,7 +22,7 @@ test "a gap in an outline is estimated across north" {
   var sweep = ring(0, 20_000)
   sweep.directions[70][0].range = 20_900
   (sweep.directions[71], sweep.directions[0]) = ([], [])
-  outline = build(survey_of([sweep]), Grid {}).outlines[0]
+  outline = build(survey_of([sweep]), Map(), Grid {}).outlines[0]
   expect (outline[71], outline[0]) == (:estimated(20_600), :estimated(20_300))
 }
 
@@ -30,12 +30,12 @@ test "a gap is estimated along its shorter side" {
   (apart, expected) = each((1000, 22_000), (10_000, 20_000))
   var middle = ring(apart, 20_000)
   middle.directions[9] = []
-  shape = build(survey_of([ring(0, 21_000), middle, ring(2 * apart, 23_000)]), Grid {})
+  shape = build(survey_of([ring(0, 21_000), middle, ring(2 * apart, 23_000)]), Map(), Grid {})
   expect shape.outlines[apart / 1000][9] == :estimated(expected)
 }
 
 test "an estimate is never outside the measured radii" (survey: Survey) {
-  vertices = build(survey, Grid { step: 50_000, sectors: 8 }).outlines.join([])
+  vertices = build(survey, Map(), Grid { step: 50_000, sectors: 8 }).outlines.join([])
   measured = vertices.filter(vertex => vertex is :measured(_)).map(vertex => vertex.radius())
   for vertex in vertices {
     expect measured.any(radius => radius <= vertex.radius())
@@ -50,11 +50,13 @@ fn drum(depth: F64, _bearing: F64) -> F64 {
 }
 
 test "tilted sweeps give the volume of a ball within 1%" {
-  shape = build(sample.record(ball, sample.stations(), 2026), Grid { step: each(250, 1000, 2000) })
+  shape =
+    build(sample.record(ball, sample.stations(), 2026), Map(), Grid { step: each(250, 1000, 2000) })
   expect is_near(shape.volume().total, 4.0 / 3.0 * pi * 125_000.0, 0.01)
 }
 
 test "tilted sweeps give the volume of a flat-roofed drum within 2%" {
-  shape = build(sample.record(drum, sample.stations(), 2026), Grid { step: each(250, 1000, 2000) })
+  shape =
+    build(sample.record(drum, sample.stations(), 2026), Map(), Grid { step: each(250, 1000, 2000) })
   expect is_near(shape.volume().total, pi * 900.0 * 100.0, 0.02)
 }

@@ -20,6 +20,12 @@ pub fn draw(points: [WallPoint], grid: Grid) -> Sketch {
     }
   }
 
+  // Every point's cell is measured, and an automatic point never displaces the operator's.
+  claim every point in points {
+    result.rows[grid.level_of(point) - result.top_level][grid.sector_of(point)] is some(held)
+      and (held.is_picked or not point.is_picked)
+  }
+
   levels = points.map(point => grid.level_of(point))
   (some(top_level), some(bottom_level)) = (levels.min(), levels.max())
     else return Sketch { grid, top_level: 0, rows: [] }
@@ -42,9 +48,11 @@ pub fn draw(points: [WallPoint], grid: Grid) -> Sketch {
   Sketch { grid, top_level, rows }
 }
 
-// The point that's nearest to the node is best. But a flat roof or floor puts points of any radius
-// in one cell, and its outline is its rim, so those that are well inside the widest come last.
+// The operator's point is best, and then the one that's nearest to the node. But a flat roof or
+// floor puts points of any radius in one cell, and its outline is its rim, so those that are well
+// inside the widest come last.
 fn is_better(point: WallPoint, rival: WallPoint, widest: Radius, grid: Grid) -> Bool {
+  if point.is_picked != rival.is_picked { return point.is_picked }
   rim = widest - widest / 8
   if (point.radius >= rim) != (rival.radius >= rim) { return point.radius >= rim }
   grid.offset(point).length() < grid.offset(rival).length()

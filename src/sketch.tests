@@ -24,3 +24,10 @@ test "a cell on a flat roof keeps a point on the roof's rim" {
   points.swap(0, each(0..2))
   expect draw(points, Grid {}).rows[0][0] == rim
 }
+
+test "a cell keeps the operator's point over a nearer and wider one" {
+  picked = WallPoint { ..point_at(5400, 200, 3000), is_picked: true }
+  var points: List<WallPoint> = [picked, point_at(5000, 0)]
+  points.swap(0, each(0..2))
+  expect draw(points, Grid {}).rows[0][0] == picked
+}

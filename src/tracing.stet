@@ -18,8 +18,11 @@ const step_cost = 500
 // about four echoes in a row to pay for it.
 const jump_cost = 1200
 
+// The operator's echo earns enough that no trace can afford to pass it by.
+const picked_score = 10 * jump_cost
+
 // An echo that the trace may take. `echo` is its position among its direction's echoes.
-pub data Candidate { echo: Size, range: Range, strength: u8 }
+pub data Candidate { echo: Size, range: Range, strength: u8, is_picked: Bool = false }
 
 // The best trace that ends at a candidate.
 data Link {
@@ -47,9 +50,10 @@ pub fn trace(directions: [List<Candidate>]) -> List<Candidate?> {
   var links = List<Link>(), best: Size? = none
   for position in 0..3 * count {
     earlier = links.size
+    oldest = position - min(reach, count - 1)  // In a short sweep, an echo isn't its own neighbor.
     for index, candidate in directions[position % count] {
-      (score, previous) = best_approach(candidate.range, position, links[..earlier], best)
-      worth = echo_score + Int(candidate.strength)
+      (score, previous) = best_approach(candidate.range, oldest, links[..earlier], best)
+      worth = if candidate.is_picked { picked_score } else { echo_score + Int(candidate.strength) }
       links.push(Link { position, index, range: candidate.range, score: score + worth, previous })
     }
 
@@ -71,15 +75,16 @@ pub fn trace(directions: [List<Candidate>]) -> List<Candidate?> {
 }
 
 // Finds the best way to reach an echo: a fresh start, a jump from the best trace so far, or a step
-// from a neighbor that agrees. Returns the score so far, and the link to come from.
-fn best_approach(range: Range, position: Size, earlier: [Link], best: Size?) -> (Int, Size?) {
+// from a neighbor that agrees, at position `oldest` or later. Returns the score so far, and the
+// link to come from.
+fn best_approach(range: Range, oldest: Int, earlier: [Link], best: Size?) -> (Int, Size?) {
   var score = 0, previous: Size? = none
   if best is some(index) and earlier[index].score > jump_cost {
     (score, previous) = (earlier[index].score - jump_cost, index)
   }
 
   for index, link in reverse earlier {
-    if position - link.position > reach { break }
+    if link.position < oldest { break }
     if not agree(link.range, range) { continue }
     cost = step_cost * (link.range - range).abs() / allowed_difference(link.range, range)
     if link.score - cost > score { (score, previous) = (link.score - cost, index) }

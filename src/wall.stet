@@ -1,5 +1,6 @@
 // Turns the chosen echoes into points on the cavern's wall.
 import ./choices
+import ./picks { Beam, Picks }
 import ./survey { Bearing, Survey }
 
 // Names one recorded echo.
@@ -10,7 +11,13 @@ pub type WallDepth = Int where -500_000 <= it <= 5_500_000
 pub type Radius = Int where 0 <= it <= 500_000
 
 // Where an echo came from. Its radius is its distance from the well.
-pub data WallPoint { source: Source, depth: WallDepth, bearing: Bearing, radius: Radius }
+pub data WallPoint {
+  source: Source,
+  is_picked: Bool = false,  // The operator chose this echo.
+  depth: WallDepth,
+  bearing: Bearing,
+  radius: Radius,
+}
 
 // The point is exactly where the echo that it names puts it.
 pub spec fn traces_back(point: WallPoint, survey: Survey) -> Bool {
@@ -18,17 +25,27 @@ pub spec fn traces_back(point: WallPoint, survey: Survey) -> Bool {
   source.sweep < survey.sweeps.size
     and source.direction < survey.sweeps[source.sweep].directions.size
     and source.echo < survey.sweeps[source.sweep].directions[source.direction].size
-    and point == locate(survey, source)
+    and point == locate(survey, source, point.is_picked)
 }
 
-pub fn locate(survey: Survey, source: Source) -> WallPoint {
-  claim result.source == source
+// The point goes against nothing that the operator said, and is marked as theirs only if it is.
+pub spec fn obeys(point: WallPoint, picks: Picks) -> Bool {
+  match picks.get(Beam { sweep: point.source.sweep, direction: point.source.direction }) {
+    some(:accept(echo)) => point.is_picked and point.source.echo == echo
+    some(:reject) => false
+    none => not point.is_picked
+  }
+}
+
+pub fn locate(survey: Survey, source: Source, is_picked: Bool) -> WallPoint {
+  claim result.source == source and result.is_picked == is_picked
 
   sweep = survey.sweeps[source.sweep]
   range = F64(sweep.directions[source.direction][source.echo].range)
   tilt = (F64(sweep.tilt) / 100.0).to_radians()
   WallPoint {
     source,
+    is_picked,
     depth: sweep.depth - nearest_int(range * tilt.sin()),
     bearing: sweep.bearing(source.direction),
     radius: nearest_int(range * tilt.cos()),
@@ -39,14 +56,14 @@ pub fn nearest_int(length: F64) -> Int {
   length.round().to_int() else panic("a length in a cavern is finite")
 }
 
-pub fn points(survey: Survey) -> List<WallPoint> {
-  claim every point in result { traces_back(point, survey) }
+pub fn points(survey: Survey, picks: Picks) -> List<WallPoint> {
+  claim every point in result { traces_back(point, survey) and obeys(point, picks) }
 
   var found = List<WallPoint>()
-  for index, sweep in survey.sweeps {
-    for direction, choice in choices.choose(sweep, survey.noise_floor) {
+  for sweep in 0..survey.sweeps.size {
+    for direction, choice in choices.in_sweep(survey, picks, sweep) {
       echo = choice.echo() else continue
-      found.push(locate(survey, Source { sweep: index, direction, echo }))
+      found.push(locate(survey, Source { sweep, direction, echo }, choice is :picked(_)))
     }
   }
 

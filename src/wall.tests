@@ -11,17 +11,17 @@ test "a tilted beam lands above or below the sonar, and nearer the well" {
   )
   survey = survey_of([Sweep { ..ring(1_000_000, 20_000), tilt, correction: -700 }])
   source = Source { sweep: 0, direction: 1, echo: 0 }
-  expect points(survey)[1] == WallPoint { source, depth, bearing: 35_800, radius }
+  expect points(survey, Map())[1] == WallPoint { source, depth, bearing: 35_800, radius }
 }
 
 test "a direction with no usable echo gives no point" {
   var sweep = ring(0, 20_000, count: 4)
   sweep.directions[2] = []
-  expect points(survey_of([sweep])).map(point => point.source.direction) == [0, 1, 3]
+  expect points(survey_of([sweep]), Map()).map(point => point.source.direction) == [0, 1, 3]
 }
 
 test "a point is as far from the sonar as its echo's range" (survey: Survey) {
-  for point in points(survey) {
+  for point in points(survey, Map()) {
     sweep = survey.sweeps[point.source.sweep]
     range = sweep.directions[point.source.direction][point.source.echo].range
     distance = (point.radius.pow(2) + (point.depth - sweep.depth).pow(2)).isqrt()
