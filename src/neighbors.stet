@@ -1,8 +1,13 @@
 // Finds the nearest measured cells on each side of a cell, however far away they are.
 import ./sketch { Sketch }
-import ./wall { Radius }
+import ./wall { Radius, WallPoint }
 
 pub data Neighbor { radius: Radius, cells_away: Int } where cells_away >= 1
+
+pub table Side | downward: Int {
+  above        | -1
+  below        | 1
+}
 
 pub type Finder {
   sketch: read Sketch,
@@ -33,6 +38,13 @@ pub fn Finder.vertical(self, row: Size, sector: Size) -> (Neighbor?, Neighbor?) 
   )
 }
 
+// Returns the row and the point of the neighbor on one side.
+pub fn Finder.next(self, side: Side, row: Size, sector: Size) -> (Size, WallPoint)? {
+  (above, below) = either_side(@rows_in_sector[sector], row)
+  other = try if side is :above { above } else { below }
+  (other, @point(other, sector))
+}
+
 // Returns the neighbors counterclockwise and clockwise, which may be the same cell.
 pub fn Finder.around(self, row: Size, sector: Size) -> (Neighbor, Neighbor)? {
   measured = @sectors_in_row[row]
@@ -50,8 +62,11 @@ pub fn Finder.around(self, row: Size, sector: Size) -> (Neighbor, Neighbor)? {
 }
 
 fn Finder.neighbor(self, row: Int, sector: Int, cells_away: Int) -> Neighbor {
-  point = @sketch.rows[row][sector] else panic("only measured cells are listed")
-  Neighbor { radius: point.radius, cells_away }
+  Neighbor { radius: @point(row, sector).radius, cells_away }
+}
+
+fn Finder.point(self, row: Int, sector: Int) -> WallPoint {
+  @sketch.rows[row][sector] else panic("only measured cells are listed")
 }
 
 // Returns the nearest of some sorted numbers below and above `middle`.

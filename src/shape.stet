@@ -3,7 +3,7 @@ import math { pi }
 import ./estimates
 import ./grid { Grid, Level }
 import ./picks { Picks }
-import ./sketch
+import ./sketch { Sketch }
 import ./survey { Survey }
 import ./wall { Radius, WallPoint }
 
@@ -13,6 +13,13 @@ pub fn Vertex.radius(self) -> Radius {
   match self {
     :measured(point) => point.radius
     :estimated(radius) => radius
+  }
+}
+
+pub fn Vertex.point(self) -> WallPoint? {
+  match self {
+    :measured(point) => point
+    :estimated(_) => none
   }
 }
 
@@ -52,6 +59,16 @@ pub fn build(survey: Survey, picks: Picks, grid: Grid) -> Shape {
 }
 
 pub fn Shape.depth(self, row: Size) -> Int { @grid.depth(@top_level + row) }
+
+// Returns the echo's point in a cell, or none if the cell is estimated or outside the shape.
+pub fn Shape.measured(self, level: Int, sector: Size) -> WallPoint? {
+  (try @outlines.get(level - @top_level))[sector].point()
+}
+
+pub fn Shape.without_estimates(self) -> Sketch {
+  rows = @outlines.map(outline => outline.map(vertex => vertex.point()))
+  Sketch { grid: @grid, top_level: @top_level, rows }
+}
 
 // Returns the position of the outline at exactly this depth.
 pub fn Shape.row_at(self, depth: Int) -> Size? {

@@ -14,6 +14,7 @@ pub type Radius = Int where 0 <= it <= 500_000
 pub data WallPoint {
   source: Source,
   is_picked: Bool = false,  // The operator chose this echo.
+  is_level: Bool = true,    // Its sweep wasn't tilted.
   depth: WallDepth,
   bearing: Bearing,
   radius: Radius,
@@ -46,6 +47,7 @@ pub fn locate(survey: Survey, source: Source, is_picked: Bool) -> WallPoint {
   WallPoint {
     source,
     is_picked,
+    is_level: sweep.tilt == 0,
     depth: sweep.depth - nearest_int(range * tilt.sin()),
     bearing: sweep.bearing(source.direction),
     radius: nearest_int(range * tilt.cos()),

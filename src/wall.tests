@@ -11,7 +11,8 @@ test "a tilted beam lands above or below the sonar, and nearer the well" {
   )
   survey = survey_of([Sweep { ..ring(1_000_000, 20_000), tilt, correction: -700 }])
   source = Source { sweep: 0, direction: 1, echo: 0 }
-  expect points(survey, Map())[1] == WallPoint { source, depth, bearing: 35_800, radius }
+  expect points(survey, Map())[1]
+    == WallPoint { source, is_level: tilt == 0, depth, bearing: 35_800, radius }
 }
 
 test "a direction with no usable echo gives no point" {
