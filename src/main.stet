@@ -9,6 +9,7 @@ import ./picks { Beam, Pick }
 import ./readings
 import ./report
 import ./sample
+import ./shape
 
 // A file is only written by `revise`, or else made under a name that's free.
 claim never uses files except [files.read, revise, io.save_new]
@@ -17,9 +18,10 @@ claim never uses files except [files.read, revise, io.save_new]
 data Options { command: Command }
 
 type Command =
-  | build(survey: cli.File, Build)           // build and save the outlines, and report the volume
-  | outlines(survey: cli.File, Outlines)     // print the saved outlines as CSV
-  | sweeps(survey: cli.File)                 // list a survey's sweeps
+  | build(survey: cli.File, Build)  // build and save the outlines, and report the volume
+  | compare(earlier: cli.File, later: cli.File, Compare)  // report where the wall has moved
+  | outlines(survey: cli.File, Outlines)  // print the saved outlines as CSV
+  | sweeps(survey: cli.File)  // list a survey's sweeps
   | echoes(survey: cli.File, sweep: Number)  // list a sweep's echoes, and which are chosen
   // overrule the automatic choice: ECHO is an echo's number, none or auto
   | choose(survey: cli.File, sweep: Number, direction: Number, echo: Decision)
@@ -59,6 +61,12 @@ type StepMeters = Meters where 0.1 <= it <= 100, "must be from 0.1 to 100"
 data Build {
   step: StepMeters?,       // meters between outlines (default: as last time, or 1)
   bearings: SectorCount?,  // points in each outline (default: as last time, or 72)
+}
+
+type Tolerance = Meters where it >= 0, "can't be negative"
+
+data Compare {
+  tolerance: Tolerance = 0.25,  // meters that the wall may differ by and not have moved
 }
 
 data Outlines {
@@ -104,6 +112,22 @@ fn build(file: cli.File, options: Build) -> Text {
   })
 }
 
+// Both shapes are built afresh on the later survey's grid, so that like is compared with like.
+fn compare(earlier_file: cli.File, later_file: cli.File, options: Compare) -> Text {
+  (earlier, later) = (load(earlier_file), load(later_file))
+  if earlier.survey.cavern != later.survey.cavern {
+    fail refusal(earlier_file, "it isn't of the same cavern as {later_file}")
+  }
+
+  if earlier.survey.date > later.survey.date {
+    fail refusal(earlier_file, "it's newer than {later_file}, and the earlier survey comes first")
+  }
+
+  before = shape.build(earlier.survey, earlier.picks, later.grid())
+  after = shape.build(later.survey, later.picks, later.grid())
+  report.comparison(earlier.survey, before, later.survey, after, options.tolerance.units)
+}
+
 fn outlines(file: cli.File, options: Outlines) -> Text {
   archive = load(file)
   shape = archive.shape else fail refusal(file, "it has no outlines until you run `cavern build`")
@@ -132,6 +156,7 @@ fn choose(file: cli.File, beam: Beam, pick: Pick?) -> Text {
 fn run(command: Command) -> Text {
   match command {
     :build(file, options) => build(file, options)
+    :compare(earlier, later, options) => compare(earlier, later, options)
     :outlines(file, options) => outlines(file, options)
     :sweeps(file) => {
       archive = load(file)

@@ -213,3 +213,73 @@ test "two operators at once act as if one came after the other" with scenarios {
     check_concurrent("choose a 1 1 1", other, reads: ["echoes a 1", "outlines a"])
   })
 }
+
+// The cylinder a year on, with a pocket across north in its lower two sweeps.
+fn pocketed() -> Survey {
+  var survey = survey_of(cylinder().sweeps, year: 2027)
+  for sweep in [1, 2] {
+    for direction in [71, 0, 1] { survey.sweeps[sweep].directions[direction][0].range = 20_500 }
+  }
+
+  survey.sweeps[2].directions[0][0].range = 20_800
+  survey
+}
+
+test "compare reports both volumes, and where the wall has moved" with scenarios {
+  with_survey(cylinder(), () => {
+    write_file("b", readings.encode(pocketed()))
+    expect_output(
+      "compare a b",
+      """
+        Cavern K1
+        Earlier:  2026-03-09: from 1000.000 m to 1002.000 m, 2,513 m³, of which 0.0% is estimated
+        Later:    2027-03-09: from 1000.000 m to 1002.000 m, 2,518 m³, of which 0.0% is estimated
+        Compared: 216 of 216 points, which both surveys measured
+        Unclear:  0 of those differ, but the wall's slope could explain it
+        The wall has moved by more than 0.250 m in 1 place:
+                     depth m       bearing °  points  mean m  most m  moved    earlier echo  later echo
+        1001.000 to 1002.000  355.00 to 5.00       6   0.550   0.800  outward  3/1/1         3/1/1
+        """,
+    )
+    expect run_command("compare a b --tolerance 0.8").stdout
+      .ends_with("No compared point has clearly moved by more than 0.800 m.\n")
+    expect run_command("compare a b --tolerance -1").exit_code == 2
+  })
+}
+
+test "an echo that the operator rejects, in either survey, is no longer evidence" with scenarios {
+  file = each("a", "b")
+  with_survey(cylinder(), () => {
+    write_file("b", readings.encode(pocketed()))
+    expect run_command("compare a b --tolerance 0.6").stdout.contains("in 1 place")
+    _ = run_command("choose {file} 3 1 none")
+    output = run_command("compare a b --tolerance 0.6").stdout
+    expect output.contains("215 of 216 points") and output.contains("No compared point has")
+  })
+}
+
+test "compare uses the later survey's grid" with scenarios {
+  with_survey(cylinder(), () => {
+    write_file("b", readings.encode(pocketed()))
+    _ = run_command("build a --step 0.5")
+    _ = run_command("build b --step 2 --bearings 8")
+    expect run_command("compare a b").stdout.contains("16 of 16 points")
+  })
+}
+
+test "compare refuses the wrong order or another cavern" with scenarios {
+  with_survey(cylinder(), () => {
+    write_file("b", readings.encode(pocketed()))
+    write_file("c", readings.encode(Survey { ..pocketed(), cavern: "K2" }))
+    expect_refusal("compare b a", "b: it's newer than a, and the earlier survey comes first")
+    expect_refusal("compare a c", "a: it isn't of the same cavern as c")
+  })
+}
+
+test "with nothing to compare, the wall isn't called steady" with scenarios {
+  with_survey(cylinder(), () => {
+    write_file("b", readings.encode(survey_of([])))
+    expect run_command(each("compare a b", "compare b a")).stdout
+      .ends_with("Nothing could be compared, so it isn't known whether the wall has moved.\n")
+  })
+}

@@ -3,10 +3,13 @@
 import printf
 import unicode { Align }
 import ./choices { Choice }
+import ./grid { Grid }
+import ./movement
+import ./patches { Patch }
 import ./picks { Beam, Picks }
 import ./shape { Shape }
 import ./survey { Survey }
-import ./wall { WallPoint }
+import ./wall { Source, WallPoint }
 
 type Hundredths = Decimal(2)
 type Thousandths = Decimal(3)
@@ -121,8 +124,11 @@ pub fn outlines(shape: Shape, first: Size, end: Size) -> Text {
 
 fn measured_cells(point: WallPoint) -> Text {
   status = if point.is_picked { "operator" } else { "measured" }
-  source = point.source
-  "{status},{source.sweep + 1},{source.direction + 1},{source.echo + 1}\n"
+  "{status},{source_numbers(point.source, ",")}\n"
+}
+
+fn source_numbers(source: Source, separator: Str) -> Text {
+  "{source.sweep + 1}{separator}{source.direction + 1}{separator}{source.echo + 1}"
 }
 
 // Says what the operator's direction now has, and which of the sweep's others changed with it.
@@ -135,4 +141,72 @@ pub fn changed_choices(beam: Beam, before: [Choice], after: [Choice]) -> Text {
   }
 
   output
+}
+
+fn overview(survey: Survey, shape: Shape) -> Text {
+  if shape.outlines.is_empty() { return "{survey.date}: no echo is usable" }
+  "{survey.date}: {extent(shape)}, {volume(shape)}"
+}
+
+// The two shapes have to be on the same grid.
+pub fn comparison(
+  earlier: Survey,
+  before: Shape,
+  later: Survey,
+  after: Shape,
+  tolerance: Size,
+) -> Text {
+  pairs = movement.pairs(before, after)
+  unclear = pairs.count(pair => pair.verdict(tolerance) is :unclear)
+  points = after.outlines.size * after.grid.sectors
+  var output = """
+    Cavern {printf.replace_control_chars(later.cavern)}
+    Earlier:  {overview(earlier, before)}
+    Later:    {overview(later, after)}
+    Compared: {pairs.size.with_commas()} of {points.with_commas()} points, which both surveys measured
+    Unclear:  {unclear.with_commas()} of those differ, but the wall's slope could explain it
+
+    """
+
+  found = patches.find(pairs, after.grid, tolerance)
+  if pairs.is_empty() {
+    output.add("Nothing could be compared, so it isn't known whether the wall has moved.\n")
+  } else if found.is_empty() {
+    output.add("No compared point has clearly moved by more than {meters(tolerance)} m.\n")
+  } else {
+    output.add(
+      "The wall has moved by more than {meters(tolerance)} m in {found.size.with_noun("place", "places")}:\n"
+    )
+    output.add(patch_table(found, after.grid))
+  }
+
+  output
+}
+
+// The last two columns name the echoes behind the largest shift, as sweep/direction/echo.
+fn patch_table(found: [Patch], grid: Grid) -> Text {
+  var rows: List<List<Text>> = [
+    ["depth m", "bearing °", "points", "mean m", "most m", "moved", "earlier echo", "later echo"],
+  ]
+  for patch in found {
+    (top, bottom) = (grid.depth(patch[0].level), grid.depth(patch[patch.size - 1].level))
+    largest = patches.largest_shift(patch)
+    rows.push([
+      "{meters(top)} to {meters(bottom)}",
+      bearings(patch, grid),
+      patch.size.with_commas(),
+      meters(patch.sum(pair => pair.shift().abs()) / patch.size),
+      meters(largest.shift().abs()),
+      if largest.shift() > 0 { "outward" } else { "inward" },
+      source_numbers(largest.earlier.source, "/"),
+      source_numbers(largest.later.source, "/"),
+    ])
+  }
+
+  columns(rows, 5)
+}
+
+fn bearings(patch: Patch, grid: Grid) -> Text {
+  (first, last) = patches.arc(patch, grid) else return "all around"
+  "{degrees(grid.bearing(first))} to {degrees(grid.bearing(last))}"
 }

@@ -1,0 +1,75 @@
+// Gathers the cells that moved into patches of wall.
+import graph { UnionFind }
+import ./grid { Grid }
+import ./movement { Pair }
+
+// Sweeps and directions may be sparser than the grid, so a patch carries on across cells that
+// weren't compared, up to this height and this angle.
+const max_gap_height = 5000
+const max_gap_angle = 2000
+
+// Neighboring cells that moved the same way, from the top down.
+pub type Patch = List<Pair> where it.size > 0
+
+// `pairs` has to be in the order that `movement.pairs` gives. The patches come from the top down.
+pub fn find(pairs: [Pair], grid: Grid, tolerance: Size) -> List<Patch> {
+  var joined = UnionFind.new()
+  for (a, b) in adjacent(pairs, grid) {
+    if pairs[a].verdict(tolerance) == pairs[b].verdict(tolerance) { _ = joined.union(a, b) }
+  }
+
+  var by_root = Map<Size, List<Pair>>()
+  for index, pair in pairs {
+    if pair.verdict(tolerance) is :outward | :inward {
+      by_root.get_or_insert(joined.find(index), []).push(pair)
+    }
+  }
+
+  by_root.values().map(members => Patch.of(members) else panic("each list got a member"))
+}
+
+// Returns the positions of every two pairs that are next to each other on the wall.
+fn adjacent(pairs: [Pair], grid: Grid) -> List<(Size, Size)> {
+  var found = List<(Size, Size)>(), last_in_sector = List<Size?>.filled(grid.sectors, none)
+  var first_in_level = 0
+  for index, pair in pairs {
+    if last_in_sector[pair.sector] is some(above) {
+      levels = pair.level - pairs[above].level
+      if levels == 1 or levels * grid.step <= max_gap_height { found.push((above, index)) }
+    }
+
+    last_in_sector[pair.sector] = index
+
+    // Past north, the last pair of a level meets the first.
+    if pair.level != pairs[first_in_level].level { first_in_level = index }
+    next = if pairs.get(index + 1)?.level == pair.level { index + 1 } else { first_in_level }
+    sectors = (pairs[next].sector - pair.sector).floor_mod(grid.sectors)
+    if sectors == 1 or grid.bearing(sectors) <= max_gap_angle { found.push((index, next)) }
+  }
+
+  found
+}
+
+// Returns the first and last sectors of the shortest clockwise arc that holds a patch, or none if
+// it goes all the way around.
+pub fn arc(patch: Patch, grid: Grid) -> (Size, Size)? {
+  var sectors = patch.map(pair => pair.sector).sorted()
+  sectors.dedup()
+  if sectors.size == grid.sectors { return none }
+
+  // The arc is what the widest gap leaves.
+  var first = sectors[0], last = sectors[sectors.size - 1]
+  var widest = first + grid.sectors - last
+  for index in 1..sectors.size {
+    gap = sectors[index] - sectors[index - 1]
+    if gap > widest {
+      (first, last, widest) = (sectors[index], sectors[index - 1], gap)
+    }
+  }
+
+  (first, last)
+}
+
+pub fn largest_shift(patch: Patch) -> Pair {
+  patch.max_by(pair => pair.shift().abs()) else panic("a patch isn't empty")
+}
