@@ -13,6 +13,13 @@ pub fn Choice.echo(self) -> Size? {
 }
 
 pub fn in_sweep(survey: Survey, picks: Picks, sweep: Size) -> List<Choice> {
+  claim result.size == survey.sweeps[sweep].directions.size
+  claim every beam, pick in picks {
+    if beam.sweep == sweep and beam.direction < result.size and pick is :accept(echo) {
+      result[beam.direction] == :picked(echo)
+    }
+  }
+
   count = survey.sweeps[sweep].directions.size
   by_direction = List.filled_by(count, direction => picks.get(Beam { sweep, direction }))
   choose(survey.sweeps[sweep], survey.noise_floor, by_direction)

@@ -2,6 +2,7 @@ import ./grid { Grid }
 import ./helpers { ring, survey_of }
 import ./sample { Station }
 import ./survey { Survey, Sweep }
+import ./wall { Radius }
 
 fn compare(earlier: Survey, later: Survey, grid: Grid = Grid {}) -> List<Pair> {
   pairs(shape.build(earlier, Map(), grid), shape.build(later, Map(), grid))
@@ -100,4 +101,22 @@ test "tilted sweeps show a roof that has fallen by two meters" {
   found = moved(compare(earlier, sample.record(fallen_roof, sample.stations(), 2026)))
   expect found.size > 100
   expect found.all(pair => pair.shift() > 0 and pair.level <= 1012)
+}
+
+test "changing the estimates changes no comparison" (radius: Radius) {
+  var earlier = cone(), later = cone(lower: 300, wider: 900)
+  for direction in 5..15 {
+    earlier.sweeps[1].directions[direction] = []
+    later.sweeps[0].directions[direction] = []
+  }
+
+  var shapes = [earlier, later].map(survey => shape.build(survey, Map(), Grid { step: 500 }))
+  expected = pairs(shapes[0], shapes[1])
+  for edit each_shape in shapes {
+    each_shape.outlines = each_shape.outlines.map(outline => {
+      outline.map(vertex => if vertex is :estimated(_) { :estimated(radius) } else { vertex })
+    })
+  }
+
+  expect pairs(shapes[0], shapes[1]) == expected
 }

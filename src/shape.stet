@@ -5,7 +5,7 @@ import ./grid { Grid, Level }
 import ./picks { Picks }
 import ./sketch { Sketch }
 import ./survey { Survey }
-import ./wall { Radius, WallPoint }
+import ./wall { Radius, Source, WallPoint }
 
 pub type Vertex = measured(point: WallPoint) | estimated(radius: Radius)
 
@@ -43,6 +43,15 @@ pub fn build(survey: Survey, picks: Picks, grid: Grid) -> Shape {
     }
   }
 
+  // An echo that the operator picked is in the outline, unless another of theirs has its cell.
+  claim every beam, pick in picks {
+    if wall.has_direction(survey, beam) and pick is :accept(echo) {
+      point =
+        wall.locate(survey, Source { sweep: beam.sweep, direction: beam.direction, echo }, true)
+      result.measured(grid.level_of(point), grid.sector_of(point)) is some(held) and held.is_picked
+    }
+  }
+
   drawn = sketch.draw(wall.points(survey, picks), grid)
   radii = estimates.radii(drawn)
   outlines = List.filled_by(drawn.rows.size, row => {
@@ -66,6 +75,12 @@ pub fn Shape.measured(self, level: Int, sector: Size) -> WallPoint? {
 }
 
 pub fn Shape.without_estimates(self) -> Sketch {
+  claim result.rows.size == @outlines.size
+  claim every row, cells in result.rows {
+    cells.size == @grid.sectors
+      and every sector, cell in cells { cell == @outlines[row][sector].point() }
+  }
+
   rows = @outlines.map(outline => outline.map(vertex => vertex.point()))
   Sketch { grid: @grid, top_level: @top_level, rows }
 }

@@ -1,5 +1,5 @@
 // Turns the chosen echoes into points on the cavern's wall.
-import ./choices
+import ./choices { Choice }
 import ./picks { Beam, Picks }
 import ./survey { Bearing, Survey }
 
@@ -38,6 +38,14 @@ pub spec fn obeys(point: WallPoint, picks: Picks) -> Bool {
   }
 }
 
+pub spec fn has_direction(survey: Survey, beam: Beam) -> Bool {
+  beam.sweep < survey.sweeps.size and beam.direction < survey.sweeps[beam.sweep].directions.size
+}
+
+pub spec fn is_from(point: WallPoint, beam: Beam) -> Bool {
+  point.source.sweep == beam.sweep and point.source.direction == beam.direction
+}
+
 pub fn locate(survey: Survey, source: Source, is_picked: Bool) -> WallPoint {
   claim result.source == source and result.is_picked == is_picked
 
@@ -61,12 +69,53 @@ pub fn nearest_int(length: F64) -> Int {
 pub fn points(survey: Survey, picks: Picks) -> List<WallPoint> {
   claim every point in result { traces_back(point, survey) and obeys(point, picks) }
 
+  // Every direction in which the operator picked an echo is there.
+  claim every beam, pick in picks {
+    if has_direction(survey, beam) and pick is :accept(_) {
+      result.any(point => is_from(point, beam))
+    }
+  }
+
   var found = List<WallPoint>()
   for sweep in 0..survey.sweeps.size {
-    for direction, choice in choices.in_sweep(survey, picks, sweep) {
-      echo = choice.echo() else continue
-      found.push(locate(survey, Source { sweep, direction, echo }, choice is :picked(_)))
+    invariant every beam, pick in picks {
+      if beam.sweep < sweep and has_direction(survey, beam) and pick is :accept(_) {
+        found.any(point => is_from(point, beam))
+      }
     }
+
+    chosen = choices.in_sweep(survey, picks, sweep)
+    more = sweep_points(survey, sweep, chosen)
+    prove every beam, pick in picks {
+      if beam.sweep == sweep and has_direction(survey, beam) and pick is :accept(_) {
+        chosen[beam.direction].echo() is not none and more.any(point => is_from(point, beam))
+      }
+    }
+
+    found.append(more)
+  }
+
+  found
+}
+
+fn sweep_points(survey: Survey, sweep: Size, chosen: [Choice]) -> List<WallPoint> {
+  // Each point is a chosen echo, so a direction with no usable echo gives none.
+  claim every point in result {
+    traces_back(point, survey)
+      and point.source.sweep == sweep
+      and point.source.direction < chosen.size
+      and chosen[point.source.direction].echo() == point.source.echo
+      and point.is_picked == (chosen[point.source.direction] is :picked(_))
+  }
+
+  claim every direction, choice in chosen {
+    if choice.echo() is not none { result.any(point => point.source.direction == direction) }
+  }
+
+  var found = List<WallPoint>()
+  for direction, choice in chosen {
+    echo = choice.echo() else continue
+    found.push(locate(survey, Source { sweep, direction, echo }, choice is :picked(_)))
   }
 
   found
