@@ -1,5 +1,26 @@
 #!/bin/sh
-# Tries the built program, $PROGRAM, in an empty folder.
+# Follows README.md's tour with the built program, $PROGRAM, in an empty folder.
 set -e
 
-"$PROGRAM" --help | grep -q sweeps
+"$PROGRAM" sample 2024.scs
+"$PROGRAM" sample 2026.scs --later
+cp 2026.scs recorded
+
+"$PROGRAM" build 2026.scs | grep -q 'Volume:   241,869 m³'
+"$PROGRAM" compare 2024.scs 2026.scs > report
+grep -q 'in 2 places' report
+grep -q '^1030.000 to 1036.000   75.00 to 105.00 .* outward' report
+grep -q '^1062.000 to 1074.000  200.00 to 250.00 .* inward' report
+
+"$PROGRAM" echoes 2026.scs 39 | grep -q 'Sweep 39, at 1031.000 m'
+"$PROGRAM" choose 2026.scs 39 16 none | grep -q 'echo 1 -> estimated (operator)'
+"$PROGRAM" outlines 2026.scs --depth 1031 | grep -q '^1031.000,75.00,.*,estimated,,,$'
+
+# Operators who work at the same time all keep their choices.
+for direction in 1 2 3 4 5 6 7 8; do
+  "$PROGRAM" choose 2026.scs 50 "$direction" none > /dev/null &
+done
+wait
+test "$("$PROGRAM" echoes 2026.scs 50 | grep -c operator)" = 8
+
+cmp -n "$(wc -c < recorded)" recorded 2026.scs

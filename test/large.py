@@ -1,0 +1,69 @@
+#!/usr/bin/env python3
+# Writes a large survey from FORMAT.md alone, and checks the built program, $PROGRAM, against plain
+# geometry. The cavern is a ball, and every direction has a false echo as well as the wall's.
+import csv
+import math
+import os
+import struct
+import subprocess
+import zlib
+
+CENTER = 1200.0
+DIRECTIONS = 720
+
+
+def stations():
+    level = [(CENTER + n / 10, 0.0) for n in range(-400, 401)]
+    tilted = [(CENTER - sign * 40, sign * n / 2) for sign in (1, -1) for n in range(1, 180)]
+    return level + tilted
+
+
+def correction(sweep, year):
+    return (sweep * year % 1201 - 600) / 100
+
+
+def wall_range(radius, depth, tilt):
+    height = CENTER - depth
+    along = height * math.sin(math.radians(tilt))
+    return round(1000 * (math.sqrt(along**2 + radius**2 - height**2) - along))
+
+
+def write_survey(name, year, radius):
+    out = bytearray(b"SCS1\x04Ball" + struct.pack("<HBBBH", year, 6, 1, 10, len(stations())))
+    for sweep, (depth, tilt) in enumerate(stations()):
+        turn = round(100 * correction(sweep, year))
+        out += struct.pack("<IhhH", round(1000 * depth), round(100 * tilt), turn, DIRECTIONS)
+        wall = wall_range(radius, depth, tilt)
+        out += struct.pack("<BIBIB", 2, 2 * wall, 60, wall, 150) * DIRECTIONS
+    with open(name, "wb") as file:
+        file.write(out + struct.pack("<I", zlib.crc32(out)))
+
+
+def run(*arguments):
+    return subprocess.check_output([os.environ["PROGRAM"], *arguments], encoding="utf-8")
+
+
+write_survey("earlier", 2024, 50.0)
+write_survey("later", 2026, 49.0)
+
+summary = run("build", "later", "--step", "0.25", "--bearings", "360")
+volume = float(summary.split("Volume:")[1].split()[0].replace(",", ""))
+assert abs(volume / (4 / 3 * math.pi * 49.0**3) - 1) < 0.002, summary
+
+# Each measured point is the wall's echo, and lies where the readings that it names put it.
+all_stations = stations()
+rows = csv.DictReader(run("outlines", "later").splitlines())
+measured = [row for row in rows if row["status"] == "measured"]
+assert len(measured) > 130_000
+for row in measured:
+    sweep, direction = int(row["sweep"]) - 1, int(row["direction"]) - 1
+    depth, tilt = all_stations[sweep]
+    distance = wall_range(49.0, depth, tilt) / 1000
+    bearing = 360 * direction / DIRECTIONS + correction(sweep, 2026)
+    assert row["echo"] == "2", row
+    assert abs(float(row["radius_m"]) - distance * math.cos(math.radians(tilt))) < 0.001, row
+    assert abs(float(row["depth_m"]) - depth + distance * math.sin(math.radians(tilt))) < 0.126, row
+    assert abs((float(row["bearing_deg"]) - bearing + 180) % 360 - 180) < 0.501, row
+
+report = run("compare", "earlier", "later")
+assert "all around" in report and "inward" in report and "outward" not in report, report
