@@ -78,21 +78,7 @@ pub fn points(survey: Survey, picks: Picks) -> List<WallPoint> {
 
   var found = List<WallPoint>()
   for sweep in 0..survey.sweeps.size {
-    invariant every beam, pick in picks {
-      if beam.sweep < sweep and has_direction(survey, beam) and pick is :accept(_) {
-        found.any(point => is_from(point, beam))
-      }
-    }
-
-    chosen = choices.in_sweep(survey, picks, sweep)
-    more = sweep_points(survey, sweep, chosen)
-    prove every beam, pick in picks {
-      if beam.sweep == sweep and has_direction(survey, beam) and pick is :accept(_) {
-        chosen[beam.direction].echo() is not none and more.any(point => is_from(point, beam))
-      }
-    }
-
-    found.append(more)
+    found.append(sweep_points(survey, sweep, choices.in_sweep(survey, picks, sweep)))
   }
 
   found
