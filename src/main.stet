@@ -63,7 +63,8 @@ data Build {
   bearings: SectorCount?,  // points in each outline (default: as last time, or 72)
 }
 
-type Tolerance = Meters where it >= 0, "can't be negative"
+// No two radii can differ by more than the sonar's range.
+type Tolerance = Meters where 0 <= it <= 500, "must be from 0 to 500"
 
 data Compare {
   tolerance: Tolerance = 0.25,  // meters that the wall may differ by and not have moved

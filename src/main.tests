@@ -244,6 +244,7 @@ test "compare reports both volumes, and where the wall has moved" with scenarios
     expect run_command("compare a b --tolerance 0.8").stdout
       .ends_with("No compared point has clearly moved by more than 0.800 m.\n")
     expect run_command("compare a b --tolerance -1").exit_code == 2
+    expect run_command("compare a b --tolerance 99999999999999").exit_code == 2
   })
 }
 
