@@ -17,3 +17,38 @@
 5. Where both surveys measured the wall and it clearly moved, I'm told.
 6. My readings are never changed, and a crash or a second operator never loses a saved choice.
 7. A damaged file is refused, and never read as some other cavern shape.
+
+## Other rules
+Choosing echoes
+- A direction's neighbors are the five on each side. Two echoes agree if their ranges differ by at
+  most an eighth of the shorter, or by at most 0.3 m.
+- Of the ways around a sweep, the smoothest and strongest wins. A pocket or a spur that's deeper
+  than that eighth needs about four directions to be believed. A narrower one is left estimated, and
+  `sweeps` counts it as such, until the operator picks one of its echoes.
+- The operator may pick any recorded echo, even one below the noise floor. The neighbors then agree
+  with that choice where they can, and `choose` lists each direction that changed.
+- `choose` builds and saves the outlines again, on the last grid or else the default one.
+
+Outlines
+- Outlines lie at whole multiples of the step, from the highest chosen echo to the lowest. The volume
+  ends at the top and bottom ones, so a roof that no sweep reached isn't in it.
+- A point is measured if a chosen echo fell within half a step and half a sector of it, and it has
+  that echo's radius. Among several, the operator's come first, then those within an eighth of the
+  widest, and then the nearest. So the echo of an adjacent direction may fill a rejected one's cell.
+- Any other point is estimated, by a straight line across the shorter of its vertical and horizontal
+  gaps. The volume includes estimates, and says what share they are.
+- The step is from 0.1 to 100 m, and an outline has 8 to 360 bearings.
+
+Comparing
+- The surveys must have the same cavern name, and the first mustn't be dated after the second.
+- Both are built afresh, with their operators' choices, on the later one's grid. Nothing is saved.
+- A difference is "unclear", and not movement, if the earlier wall's measured neighbors on the later
+  echo's side could explain it. So a hollow that lay wholly between the earlier beams is reported.
+- Depths that only one survey reached aren't compared, and show only in the depth ranges and volumes.
+- Points that moved the same way are one place across gaps of up to 5 m or 20°. Even a single point
+  is listed. Finding movement doesn't change the exit code.
+
+Files
+- A file with damaged work is refused, and not rebuilt, since that would lose the operator's choices.
+  The message says how many bytes to keep to get the readings back.
+- `sample` never replaces a file.
