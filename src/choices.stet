@@ -6,6 +6,8 @@ import ./tracing { Candidate }
 pub type Choice = automatic(echo: Size) | no_usable_echo | picked(echo: Size) | rejected
 
 pub fn Choice.echo(self) -> Size? {
+  claim (result is none) == (self is :no_usable_echo | :rejected)
+
   match self {
     :automatic(echo) | :picked(echo) => echo
     :no_usable_echo | :rejected => none

@@ -71,6 +71,10 @@ pub fn Shape.depth(self, row: Size) -> Int { @grid.depth(@top_level + row) }
 
 // Returns the echo's point in a cell, or none if the cell is estimated or outside the shape.
 pub fn Shape.measured(self, level: Int, sector: Size) -> WallPoint? {
+  claim (result is not none)
+    == (0 <= level - @top_level < @outlines.size
+      and @outlines[level - @top_level][sector] is :measured(_))
+
   (try @outlines.get(level - @top_level))[sector].point()
 }
 
