@@ -7,6 +7,7 @@ pub type Choice = automatic(echo: Size) | no_usable_echo | picked(echo: Size) | 
 
 pub fn Choice.echo(self) -> Size? {
   claim (result is none) == (self is :no_usable_echo | :rejected)
+  claim if result is some(echo) { self == :automatic(echo) or self == :picked(echo) }
 
   match self {
     :automatic(echo) | :picked(echo) => echo
@@ -14,12 +15,70 @@ pub fn Choice.echo(self) -> Size? {
   }
 }
 
+// The operator's choice always overrides the automatic one.
+pub spec fn follows(choice: Choice, pick: Pick?) -> Bool {
+  match pick {
+    some(:accept(echo)) => choice == :picked(echo)
+    some(:reject) => choice == :rejected
+    none => choice is :automatic(_) | :no_usable_echo
+  }
+}
+
+// The echo was recorded, isn't below the noise floor, and agrees with the one that was chosen in a
+// neighboring direction.
+pub spec fn is_supported(
+  sweep: Sweep,
+  noise_floor: u8,
+  chosen: [Choice],
+  direction: Int,
+  echo: Size,
+) -> Bool {
+  0 <= direction < chosen.size
+    and chosen.size == sweep.directions.size
+    and echo < sweep.directions[direction].size
+    and sweep.directions[direction][echo].strength >= noise_floor
+    and any other in 0..chosen.size {
+      are_neighbors(direction, other, chosen.size)
+        and chosen[other].echo() is some(theirs)
+        and theirs < sweep.directions[other].size
+        and are_close(
+          sweep.directions[direction][echo].range,
+          sweep.directions[other][theirs].range,
+        )
+    }
+}
+
+// Says, from the readings and the picks alone, whether a direction has an echo that could be the
+// wall. That's the operator's, or else one that's allowed and that a neighbor's could agree with.
+pub spec fn has_usable_echo(survey: Survey, picks: Picks, sweep: Size, direction: Size) -> Bool {
+  if sweep >= survey.sweeps.size { return false }
+  directions = survey.sweeps[sweep].directions
+  if direction >= directions.size { return false }
+  if picks.get(Beam { sweep, direction }) is some(pick) { return pick is :accept(_) }
+
+  any ours in directions[direction] {
+    ours.strength >= survey.noise_floor and any other, echoes in directions {
+      are_neighbors(direction, other, directions.size) and any index, theirs in echoes {
+        are_close(ours.range, theirs.range) and match picks.get(Beam { sweep, direction: other }) {
+          some(pick) => pick == :accept(index)
+          none => theirs.strength >= survey.noise_floor
+        }
+      }
+    }
+  }
+}
+
 pub fn in_sweep(survey: Survey, picks: Picks, sweep: Size) -> List<Choice> {
   claim result.size == survey.sweeps[sweep].directions.size
-  claim every beam, pick in picks {
-    if beam.sweep == sweep and beam.direction < result.size and pick is :accept(echo) {
-      result[beam.direction] == :picked(echo)
+  claim every direction, choice in result { follows(choice, picks.get(Beam { sweep, direction })) }
+  claim every direction, choice in result {
+    if choice is :automatic(echo) {
+      is_supported(survey.sweeps[sweep], survey.noise_floor, result, direction, echo)
     }
+  }
+
+  claim every direction, choice in result {
+    if choice.echo() is not none { has_usable_echo(survey, picks, sweep, direction) }
   }
 
   count = survey.sweeps[sweep].directions.size
@@ -32,32 +91,9 @@ fn choose(sweep: Sweep, noise_floor: u8, picks: [Pick?]) -> List<Choice> {
   require picks.size == sweep.directions.size
 
   claim result.size == sweep.directions.size
-
-  // The operator's choice always overrides the automatic one.
+  claim every direction, choice in result { follows(choice, picks[direction]) }
   claim every direction, choice in result {
-    match picks[direction] {
-      some(:accept(echo)) => choice == :picked(echo)
-      some(:reject) => choice == :rejected
-      none => choice is :automatic(_) | :no_usable_echo
-    }
-  }
-
-  // An automatic choice is a recorded echo that's above the noise, and agrees with what was chosen
-  // in a neighboring direction.
-  claim every direction, choice in result {
-    if choice is :automatic(echo) {
-      echo < sweep.directions[direction].size
-        and sweep.directions[direction][echo].strength >= noise_floor
-        and any other in 0..result.size {
-          are_neighbors(direction, other, result.size)
-            and result[other].echo() is some(theirs)
-            and theirs < sweep.directions[other].size
-            and are_close(
-              sweep.directions[direction][echo].range,
-              sweep.directions[other][theirs].range,
-            )
-        }
-    }
+    if choice is :automatic(echo) { is_supported(sweep, noise_floor, result, direction, echo) }
   }
 
   count = sweep.directions.size

@@ -1,5 +1,6 @@
 // A cavern's shape: an outline of its wall at each level of the grid.
 import math { pi }
+import ./choices
 import ./estimates
 import ./grid { Grid, Level }
 import ./picks { Picks }
@@ -17,6 +18,8 @@ pub fn Vertex.radius(self) -> Radius {
 }
 
 pub fn Vertex.point(self) -> WallPoint? {
+  claim if result is some(point) { self == :measured(point) } else { self is :estimated(_) }
+
   match self {
     :measured(point) => point
     :estimated(_) => none
@@ -41,6 +44,21 @@ pub fn build(survey: Survey, picks: Picks, grid: Grid) -> Shape {
           and grid.sector_of(point) == sector
       }
     }
+  }
+
+  // It's also the echo that was chosen in its direction, and that direction has a usable one.
+  claim every outline in result.outlines {
+    every vertex in outline {
+      if vertex is :measured(point) {
+        wall.is_chosen(point, survey, choices.in_sweep(survey, picks, point.source.sweep))
+          and choices.has_usable_echo(survey, picks, point.source.sweep, point.source.direction)
+      }
+    }
+  }
+
+  // A cell is only estimated if no chosen echo fell in it.
+  claim every point in wall.points(survey, picks) {
+    result.measured(grid.level_of(point), grid.sector_of(point)) is not none
   }
 
   // An echo that the operator picked is in the outline, unless another of theirs has its cell.

@@ -38,6 +38,17 @@ pub spec fn obeys(point: WallPoint, picks: Picks) -> Bool {
   }
 }
 
+// The point is the echo that was chosen in its direction, so a direction that's listed as estimated
+// gives none. Unless the operator chose it, it's loud enough and agrees with a neighbor's.
+pub spec fn is_chosen(point: WallPoint, survey: Survey, chosen: [Choice]) -> Bool {
+  Source { sweep, direction, echo } = point.source
+  sweep < survey.sweeps.size
+    and direction < chosen.size
+    and chosen[direction].echo() == echo
+    and (point.is_picked
+      or choices.is_supported(survey.sweeps[sweep], survey.noise_floor, chosen, direction, echo))
+}
+
 pub spec fn has_direction(survey: Survey, beam: Beam) -> Bool {
   beam.sweep < survey.sweeps.size and beam.direction < survey.sweeps[beam.sweep].directions.size
 }
@@ -68,6 +79,23 @@ pub fn nearest_int(length: F64) -> Int {
 
 pub fn points(survey: Survey, picks: Picks) -> List<WallPoint> {
   claim every point in result { traces_back(point, survey) and obeys(point, picks) }
+  claim every point in result {
+    is_chosen(point, survey, choices.in_sweep(survey, picks, point.source.sweep))
+  }
+
+  // A direction with no usable echo gives no point.
+  claim every point in result {
+    choices.has_usable_echo(survey, picks, point.source.sweep, point.source.direction)
+  }
+
+  // No chosen echo is dropped.
+  claim every sweep in 0..survey.sweeps.size {
+    every direction, choice in choices.in_sweep(survey, picks, sweep) {
+      if choice.echo() is not none {
+        result.any(point => is_from(point, Beam { sweep, direction }))
+      }
+    }
+  }
 
   // Every direction in which the operator picked an echo is there.
   claim every beam, pick in picks {
