@@ -20,7 +20,17 @@ pub type Archive {
   pub readonly picks: Picks,
   pub readonly shape: Shape?,
 }
-  claim every method { @recorded == old @recorded }
+  claim every method { @recorded == old @recorded and @survey == old @survey }
+  claim every beam, pick in @picks { picks.is_recorded(@survey, beam, pick) }
+
+  // The readings end with their checksum.
+  claim @recorded.size >= checksum_size
+
+  // No method leaves outlines behind that were built from other picks.
+  claim every method {
+    identical(self, old self)
+      or (@shape is some(built) and built == shape.build(@survey, @picks, built.grid))
+  }
 
   // Picks are only saved along with a shape, so there have to be none without one.
   claim @shape is not none or @picks.is_empty()
@@ -35,6 +45,22 @@ DamagedWork is Shown {
 
 pub fn decode(file: [u8]) -> Archive {
   claim if succeeds { result.recorded == file[..readings.decode(file).1] }
+  claim if succeeds { result.survey == readings.decode(file).0 }
+
+  // Whatever follows the readings has to be sealed work, and what `encode` wrote there reads back.
+  claim if succeeds {
+    if result.shape is none {
+      result.recorded == file
+    } else {
+      is_sealed(file, result.recorded.size)
+    }
+  }
+
+  claim every work: Work {
+    if succeeds and holds_work(file, result.recorded.size, work) {
+      result.picks == work.picks and result.shape == work.shape
+    }
+  }
 
   (survey, size) = readings.decode(file)
   recorded = copy file[..size]
@@ -47,7 +73,24 @@ pub fn decode(file: [u8]) -> Archive {
   Archive { recorded, survey, picks: take work.picks, shape: take work.shape }
 }
 
+// From `start` on, the file has the signature, something else, and then the right checksum.
+spec fn is_sealed(file: [u8], start: Size) -> Bool {
+  end = file.size - 4
+  4 <= start <= end - 4
+    and file[start..start + 4] == signature.bytes
+    and file.le32(end) == crc.crc32(0, file[start - 4..end])
+}
+
+spec fn holds_work(file: [u8], start: Size, work: Work) -> Bool {
+  is_sealed(file, start) and bytes.spells(file[start + 4..file.size - 4], work)
+}
+
 fn read_work(file: [u8], start: Size) -> Work? {
+  claim if result is not none { is_sealed(file, start) }
+  claim every work: Work {
+    if holds_work(file, start, work) { result == work }
+  }
+
   end = file.size - checksum_size
   payload = try (try file.slice(start, end)).strip_prefix(signature)
   if file.le32(end) != work_checksum(file[..end], start) { return none }
@@ -59,6 +102,12 @@ fn work_checksum(file: [u8], start: Size) -> u32 { crc.crc32(0, file[start - che
 
 pub fn Archive.encode(self) -> List<u8> {
   claim result.starts_with(@recorded)
+
+  claim if @shape is some(shape) {
+    holds_work(result, @recorded.size, Work { picks: @picks, shape })
+  } else {
+    result == @recorded
+  }
 
   var file = copy @recorded
   if @shape is some(shape) {
@@ -75,13 +124,16 @@ pub fn Archive.grid(self) -> Grid { @shape?.grid else Grid {} }
 
 pub fn Archive.build(edit self, grid: Grid) {
   claim identical(@picks, old @picks)
+  claim @shape == shape.build(@survey, @picks, grid)
 
   @shape = shape.build(@survey, @picks, grid)
 }
 
 // Records the operator's choice, or with none takes it back, and builds the outlines again.
 pub fn Archive.choose(edit self, beam: Beam, pick: Pick?) {
+  claim succeeds == picks.is_recorded(@survey, beam, pick)
   claim if succeeds { @picks.get(beam) == pick }
+  claim if succeeds { @shape == shape.build(@survey, @picks, (old self).grid()) }
   claim if fails { identical(self, old self) }
   claim every other: Beam {
     other == beam or @picks.get(other) == (old @picks).get(other)

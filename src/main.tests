@@ -200,6 +200,60 @@ test "a choice of something that wasn't recorded changes nothing" with scenarios
   })
 }
 
+type Direction = Int where 0 <= it <= 4  // `square` has no direction 4.
+type EchoIndex = Int where 0 <= it <= 2
+
+type Action =
+  | accept(Direction, EchoIndex)
+  | reject(Direction)
+  | auto(Direction)
+  | rebuild(fine: Bool)
+
+type Actions = List<Action> where it.size <= 10
+
+// Runs `choose` on `square`, and keeps `model` in step with it.
+fn choose_in_both(edit model: picks.Picks, direction: Direction, word: Str, pick: Pick?) {
+  heard = square().sweeps[0].directions.get(direction)
+  exists = heard is some(all) and not (pick is some(:accept(index)) and index >= all.size)
+  expect run_command("choose a 1 {direction + 1} {word}").exit_code == if exists { 0 } else { 1 }
+  if not exists { return }
+  beam = Beam { sweep: 0, direction }
+  if pick is some(decided) { model[beam] = decided } else { _ = model.swap_remove(beam) }
+}
+
+test "after any commands, the file has the readings, the choices and their outlines" (
+  actions: Actions,
+) with scenarios {
+  with_survey(square(), () => {
+    var model: picks.Picks = Map(), grid = Grid {}
+    _ = run_command("build a")
+    for action in actions {
+      match action {
+        :accept(direction, index) =>
+          choose_in_both(edit model, direction, "{index + 1}", :accept(index))
+        :reject(direction) => choose_in_both(edit model, direction, "none", :reject)
+        :auto(direction) => choose_in_both(edit model, direction, "auto", none)
+        :rebuild(fine) => {
+          grid = if fine {
+            Grid { step: 100, sectors: 12 }
+          } else {
+            Grid { step: 3000, sectors: 8 }
+          }
+
+          options = if fine { "--step 0.1 --bearings 12" } else { "--step 3 --bearings 8" }
+          expect run_command("build a {options}").exit_code == 0
+        }
+      }
+
+      file = read_file_bytes("a") else panic("the survey is still there")
+      saved = archive.decode(file)
+      expect file.starts_with(readings.encode(square()))
+      expect saved.picks == model
+      expect saved.shape == shape.build(square(), model, grid)
+    }
+  })
+}
+
 test "whatever fails during a choice, the earlier ones are kept" with scenarios {
   with_survey(square(), () => {
     _ = run_command("choose a 1 1 1")

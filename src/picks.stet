@@ -15,8 +15,19 @@ pub table Absent | noun: LogLine {
   echo           | "echo"
 }
 
+// The survey has this direction, and the echo too if the pick names one.
+pub spec fn is_recorded(survey: Survey, beam: Beam, pick: Pick?) -> Bool {
+  beam.sweep < survey.sweeps.size
+    and beam.direction < survey.sweeps[beam.sweep].directions.size
+    and if pick is some(:accept(echo)) {
+      echo < survey.sweeps[beam.sweep].directions[beam.direction].size
+    }
+}
+
 // Returns the first thing that's named here and that the survey doesn't have.
 pub fn find_absent(survey: Survey, beam: Beam, pick: Pick?) -> Absent? {
+  claim (result is none) == is_recorded(survey, beam, pick)
+
   sweep = survey.sweeps.get(beam.sweep) else return :sweep
   echoes = sweep.directions.get(beam.direction) else return :direction
   if pick is some(:accept(echo)) and echo >= echoes.size { :echo } else { none }

@@ -31,6 +31,14 @@ Damage is Shown {
 
 // Returns the survey at the start of `file`, and how many bytes it takes up.
 pub fn decode(file: [u8]) -> (Survey, Size) {
+  // The readings are only accepted if they end with the checksum of all the rest.
+  claim if succeeds {
+    size = result.1
+    8 <= size <= file.size
+      and file.starts_with(signature)
+      and file.le32(size - 4) == crc.crc32(0, file[..size - 4])
+  }
+
   if not file.starts_with(signature) { fail Damage.not_a_survey }
   var input = cursor.new(file)
   {
