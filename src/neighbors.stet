@@ -10,16 +10,58 @@ pub table Side | downward: Int {
 }
 
 pub type Finder {
-  sketch: read Sketch,
-  rows_in_sector: List<List<Int>>,  // These lists hold the measured cells, in order.
+  pub readonly sketch: read Sketch,
+  rows_in_sector: List<List<Int>>,
   sectors_in_row: List<List<Int>>,
+}
+  // The lists hold just the measured cells, in order.
+  claim @rows_in_sector.size == @sketch.grid.sectors and @sectors_in_row.size == @sketch.rows.size
+  claim every sector, rows in @rows_in_sector {
+    lists_rows(rows, @sketch, sector, @sketch.rows.size)
+  }
+  claim every row, sectors in @sectors_in_row {
+    lists_sectors(sectors, @sketch, row, @sketch.grid.sectors)
+  }
+
+spec fn is_rising(numbers: [Int]) -> Bool {
+  every i in 0..numbers.size {
+    every j in 0..i { numbers[j] < numbers[i] }
+  }
+}
+
+spec fn lists_rows(rows: [Int], sketch: Sketch, sector: Int, end: Int) -> Bool {
+  is_rising(rows)
+    and every row in rows { 0 <= row < end and sketch.at(row, sector) is not none }
+    and every row in 0..end { sketch.at(row, sector) is none or rows.has(row) }
+}
+
+spec fn lists_sectors(sectors: [Int], sketch: Sketch, row: Int, end: Int) -> Bool {
+  is_rising(sectors)
+    and every sector in sectors { 0 <= sector < end and sketch.at(row, sector) is not none }
+    and every sector in 0..end { sketch.at(row, sector) is none or sectors.has(sector) }
 }
 
 pub fn Finder.new(sketch: Sketch) -> Finder {
+  claim result.sketch == sketch
+
   var rows_in_sector = List.filled(sketch.grid.sectors, List<Int>())
   var sectors_in_row = List.filled(sketch.rows.size, List<Int>())
   for row, cells in sketch.rows {
+    invariant every at, rows in rows_in_sector { lists_rows(rows, sketch, at, row) }
+    invariant every at, sectors in sectors_in_row {
+      lists_sectors(sectors, sketch, at, if at < row { sketch.grid.sectors } else { 0 })
+    }
+
     for sector, cell in cells {
+      invariant every at, rows in rows_in_sector {
+        lists_rows(rows, sketch, at, if at < sector { row + 1 } else { row })
+      }
+
+      invariant every at, sectors in sectors_in_row {
+        end = if at < row { sketch.grid.sectors } else if at == row { sector } else { 0 }
+        lists_sectors(sectors, sketch, at, end)
+      }
+
       if cell is none { continue }
       rows_in_sector[sector].push(row)
       sectors_in_row[row].push(sector)
@@ -40,13 +82,64 @@ pub fn Finder.vertical(self, row: Size, sector: Size) -> (Neighbor?, Neighbor?) 
 
 // Returns the row and the point of the neighbor on one side.
 pub fn Finder.next(self, side: Side, row: Size, sector: Size) -> (Size, WallPoint)? {
+  claim if result is some((found, point)) {
+    @sketch.at(found, sector) == point and side.downward * (found - row) > 0
+  }
+
+  // No measured cell on that side is passed over.
+  claim every other in 0..@sketch.rows.size {
+    if side.downward * (other - row) > 0 and @sketch.at(other, sector) is not none {
+      result is some((found, _)) and side.downward * (other - found) >= 0
+    }
+  }
+
   (above, below) = either_side(@rows_in_sector[sector], row)
   other = try if side is :above { above } else { below }
   (other, @point(other, sector))
 }
 
+// How many sectors it is from one to another, going one way around.
+pub spec fn turn(from: Int, to: Int, is_clockwise: Bool, count: Int) -> Int {
+  steps = if is_clockwise { to - from } else { from - to }
+  if steps < 0 { steps + count } else { steps }
+}
+
+// Going one way around a row from `sector`, the first measured cell is `found`.
+pub spec fn is_next_around(
+  sketch: Sketch,
+  row: Int,
+  sector: Int,
+  is_clockwise: Bool,
+  found: Int,
+) -> Bool {
+  count = sketch.grid.sectors
+  found != sector and sketch.at(row, found) is not none and every other in 0..count {
+    if other != sector and sketch.at(row, other) is not none {
+      turn(sector, found, is_clockwise, count) <= turn(sector, other, is_clockwise, count)
+    }
+  }
+}
+
 // Returns the neighbors counterclockwise and clockwise, which may be the same cell.
 pub fn Finder.around(self, row: Size, sector: Size) -> (Neighbor, Neighbor)? {
+  require sector < @sketch.grid.sectors
+
+  claim (result is none)
+    == every other in 0..@sketch.grid.sectors { other == sector or @sketch.at(row, other) is none }
+  claim if result is some((left, _)) {
+    any found in 0..@sketch.grid.sectors {
+      is_next_around(@sketch, row, sector, false, found)
+        and @sketch.at(row, found)?.radius == left.radius
+    }
+  }
+
+  claim if result is some((_, right)) {
+    any found in 0..@sketch.grid.sectors {
+      is_next_around(@sketch, row, sector, true, found)
+        and @sketch.at(row, found)?.radius == right.radius
+    }
+  }
+
   measured = @sectors_in_row[row]
   (before, after) = either_side(measured, sector)
   if before is none and after is none { return none }
@@ -71,6 +164,15 @@ fn Finder.point(self, row: Int, sector: Int) -> WallPoint {
 
 // Returns the nearest of some sorted numbers below and above `middle`.
 pub fn either_side(sorted: [Int], middle: Int) -> (Int?, Int?) {
+  claim if result.0 is some(below) { below < middle and sorted.has(below) }
+  claim if result.1 is some(above) { above > middle and sorted.has(above) }
+  claim if is_rising(sorted) {
+    every number in sorted {
+      (number >= middle or (result.0 is some(below) and number <= below))
+        and (number <= middle or (result.1 is some(above) and above <= number))
+    }
+  }
+
   (
     sorted.get(sorted.partition_point(number => number < middle) - 1),
     sorted.get(sorted.partition_point(number => number <= middle)),

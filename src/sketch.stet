@@ -4,6 +4,12 @@ import ./wall { Radius, WallPoint }
 
 // There's a row for each level from the highest point to the lowest, with a cell for each sector.
 pub data Sketch { grid: Grid, top_level: Level, rows: List<List<WallPoint?>> }
+  where every cells in rows { cells.size == grid.sectors }
+
+// The point in a cell, or none if the cell is empty or outside the sketch.
+pub spec fn Sketch.at(self, row: Int, sector: Int) -> WallPoint? {
+  if 0 <= row < @rows.size and 0 <= sector < @rows[row].size { @rows[row][sector] } else { none }
+}
 
 pub fn draw(points: [WallPoint], grid: Grid) -> Sketch {
   claim result.grid == grid
