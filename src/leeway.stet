@@ -1,6 +1,7 @@
 // Two surveys seldom strike the wall at the same spot, so on a sloping or broken wall their radii
 // differ even if nothing has moved. This works out how much of a difference that could explain.
 import ./neighbors { Finder, Side }
+import ./sketch { Sketch }
 import ./survey { full_turn }
 import ./wall { Radius, WallPoint }
 
@@ -24,31 +25,148 @@ pub fn between(
   row: Size,
   sector: Size,
 ) -> Leeway {
-  claim if is_same_spot(earlier, later) { result == Leeway {} }
+  proved require finder.sketch.at(row, sector) == earlier
 
+  claim if is_same_spot(earlier, later) { result == Leeway {} }
+  claim is_justified(result, Spot { row, sector, earlier, later }, finder.sketch)
+
+  vertical = up_and_down(earlier, later, finder, row, sector)
+  around = sideways(earlier, later, finder, row, sector)
+  Leeway { outward: vertical.outward + around.outward, inward: vertical.inward + around.inward }
+}
+
+fn up_and_down(
+  earlier: WallPoint,
+  later: WallPoint,
+  finder: Finder,
+  row: Size,
+  sector: Size,
+) -> Leeway {
+  proved require finder.sketch.at(row, sector) == earlier
+
+  claim if is_same_spot(earlier, later) { result == Leeway {} }
+  claim every bound: Leeway {
+    if covers_up_and_down(bound, Spot { row, sector, earlier, later }, finder.sketch) {
+      result.outward <= bound.outward and result.inward <= bound.inward
+    }
+  }
+
+  spec spot = Spot { row, sector, earlier, later }
   reach = if earlier.is_level and later.is_level { -same_depth } else { tilted_depth_error }
-  var vertical = Leeway {}
+  var found = Leeway {}
   for side in Side.all {
+    invariant every bound: Leeway {
+      if covers_up_and_down(bound, spot, finder.sketch) {
+        found.outward <= bound.outward and found.inward <= bound.inward
+      }
+    }
+
     // Cover the neighbors on this side, until one of them is past the later echo.
     var at = row, depth = earlier.depth
     while side.downward * (depth - later.depth) < reach {
+      invariant finder.sketch.at(at, sector)?.depth == depth and side.downward * (at - row) >= 0
+      invariant at == row or is_in_reach(at, spot, finder.sketch)
+      invariant every bound: Leeway {
+        if covers_up_and_down(bound, spot, finder.sketch) {
+          found.outward <= bound.outward and found.inward <= bound.inward
+        }
+      }
+
       (next_row, next) = finder.next(side, at, sector) else {
-        vertical.cover(earlier, 0)  // Past the last echo, the cavern may close at once.
+        prove is_in_reach(
+          if side is :above { -1 } else { finder.sketch.rows.size },
+          spot,
+          finder.sketch,
+        )
+        found.cover(earlier, 0)  // Past the last echo, the cavern may close at once.
         break
       }
 
-      vertical.cover(earlier, next.radius)
+      prove is_in_reach(next_row, spot, finder.sketch)
+      found.cover(earlier, next.radius)
       (at, depth) = (next_row, next.depth)
     }
   }
 
-  var around = Leeway {}
-  if later.bearing != earlier.bearing and finder.around(row, sector) is some((left, right)) {
-    is_clockwise = (later.bearing - earlier.bearing).floor_mod(full_turn) < full_turn / 2
-    around.cover(earlier, if is_clockwise { right.radius } else { left.radius })
+  found
+}
+
+fn sideways(
+  earlier: WallPoint,
+  later: WallPoint,
+  finder: Finder,
+  row: Size,
+  sector: Size,
+) -> Leeway {
+  claim if earlier.bearing == later.bearing { result == Leeway {} }
+  claim every bound: Leeway {
+    if covers_sideways(bound, Spot { row, sector, earlier, later }, finder.sketch) {
+      result.outward <= bound.outward and result.inward <= bound.inward
+    }
   }
 
-  Leeway { outward: vertical.outward + around.outward, inward: vertical.inward + around.inward }
+  var found = Leeway {}
+  if later.bearing != earlier.bearing and finder.around(row, sector) is some((left, right)) {
+    is_clockwise = (later.bearing - earlier.bearing).floor_mod(full_turn) < full_turn / 2
+    found.cover(earlier, if is_clockwise { right.radius } else { left.radius })
+  }
+
+  found
+}
+
+// A cell of the earlier survey's sketch, and the echoes that the two surveys got from it.
+pub spec data Spot { row: Int, sector: Int, earlier: WallPoint, later: WallPoint }
+
+// The leeway is no more than the earlier wall was measured to vary by on the later echo's side:
+// once up or down, and once sideways.
+pub spec fn is_justified(leeway: Leeway, spot: Spot, sketch: Sketch) -> Bool {
+  every vertical: Leeway {
+    every around: Leeway {
+      if covers_up_and_down(vertical, spot, sketch) and covers_sideways(around, spot, sketch) {
+        leeway.outward <= vertical.outward + around.outward
+          and leeway.inward <= vertical.inward + around.inward
+      }
+    }
+  }
+}
+
+pub spec fn covers(bound: Leeway, point: WallPoint, radius: Int) -> Bool {
+  point.radius - bound.inward <= radius <= point.radius + bound.outward
+}
+
+// The bound covers each measured cell that's in reach, and a closed cavern if an end is in reach.
+pub spec fn covers_up_and_down(bound: Leeway, spot: Spot, sketch: Sketch) -> Bool {
+  (every row in 0..sketch.rows.size {
+    if sketch.at(row, spot.sector) is some(point) and is_in_reach(row, spot, sketch) {
+      covers(bound, spot.earlier, point.radius)
+    }
+  })
+    and if is_in_reach(-1, spot, sketch) or is_in_reach(sketch.rows.size, spot, sketch) {
+      covers(bound, spot.earlier, 0)
+    }
+}
+
+// On the way from the spot to this row, no earlier echo has got past the later one. Two level beams
+// have when they're within 50 mm, and otherwise it takes 250 mm beyond.
+pub spec fn is_in_reach(row: Int, spot: Spot, sketch: Sketch) -> Bool {
+  margin = if spot.earlier.is_level and spot.later.is_level { -50 } else { 250 }
+  row != spot.row and every nearer in 0..sketch.rows.size {
+    if sketch.at(nearer, spot.sector) is some(point) {
+      (not (row < nearer <= spot.row) or spot.later.depth - point.depth < margin)
+        and (not (spot.row <= nearer < row) or point.depth - spot.later.depth < margin)
+    }
+  }
+}
+
+// The bound covers the next measured cell of the outline, toward the later echo's bearing.
+pub spec fn covers_sideways(bound: Leeway, spot: Spot, sketch: Sketch) -> Bool {
+  turned = neighbors.turn(spot.earlier.bearing, spot.later.bearing, true, 36_000)
+  turned == 0 or every sector in 0..sketch.grid.sectors {
+    if neighbors.is_next_around(sketch, spot.row, spot.sector, turned < 18_000, sector)
+        and sketch.at(spot.row, sector) is some(point) {
+      covers(bound, spot.earlier, point.radius)
+    }
+  }
 }
 
 pub spec fn is_same_spot(a: WallPoint, b: WallPoint) -> Bool {

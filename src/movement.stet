@@ -1,6 +1,6 @@
 // Compares two shapes, in the cells that both of them measured.
 import ./grid { Level }
-import ./leeway { Leeway }
+import ./leeway { Leeway, Spot }
 import ./neighbors { Finder }
 import ./shape { Shape }
 import ./wall { WallPoint }
@@ -53,6 +53,18 @@ pub fn pairs(earlier: Shape, later: Shape) -> List<Pair> {
   // Where both struck the same spot, nothing but the tolerance can hide a movement.
   claim every pair in result {
     if leeway.is_same_spot(pair.earlier, pair.later) { pair.leeway == Leeway {} }
+  }
+
+  // Elsewhere, only the earlier wall's measured slope can.
+  claim every pair in result {
+    spot = Spot {
+      row: pair.level - earlier.top_level,
+      sector: pair.sector,
+      earlier: pair.earlier,
+      later: pair.later,
+    }
+
+    leeway.is_justified(pair.leeway, spot, earlier.without_estimates())
   }
 
   // The leeway comes from a sketch, which has no estimates in it.

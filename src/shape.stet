@@ -97,7 +97,7 @@ pub fn Shape.measured(self, level: Int, sector: Size) -> WallPoint? {
 }
 
 pub fn Shape.without_estimates(self) -> Sketch {
-  claim result.rows.size == @outlines.size
+  claim result.grid == @grid and result.rows.size == @outlines.size
   claim every row, cells in result.rows {
     cells.size == @grid.sectors
       and every sector, cell in cells { cell == @outlines[row][sector].point() }
