@@ -1,6 +1,6 @@
 // Gathers the cells that moved into patches of wall.
 import graph { UnionFind }
-import ./grid { Grid }
+import ./grid { Grid, Level }
 import ./movement { Pair }
 
 // Sweeps and directions may be sparser than the grid, so a patch carries on across cells that
@@ -13,13 +13,44 @@ pub type Patch = List<Pair> where it.size > 0
 
 // `pairs` has to be in the order that `movement.pairs` gives. The patches come from the top down.
 pub fn find(pairs: [Pair], grid: Grid, tolerance: Size) -> List<Patch> {
+  // Every pair that moved is in a patch.
+  claim every pair in pairs {
+    if pair.verdict(tolerance) is :outward | :inward { result.any(patch => patch.has(pair)) }
+  }
+
+  // A patch holds nothing else, and all of it moved the same way.
+  claim every patch in result {
+    every pair in patch {
+      pairs.has(pair)
+        and pair.verdict(tolerance) is :outward | :inward
+        and pair.verdict(tolerance) == patch[0].verdict(tolerance)
+    }
+  }
+
   var joined = UnionFind.new()
   for (a, b) in adjacent(pairs, grid) {
+    invariant joins_alike(joined, pairs, tolerance)
+
     if pairs[a].verdict(tolerance) == pairs[b].verdict(tolerance) { _ = joined.union(a, b) }
   }
 
   var by_root = Map<Size, List<Pair>>()
   for index, pair in pairs {
+    invariant joins_alike(joined, pairs, tolerance)
+    invariant every done in pairs[..index] {
+      if done.verdict(tolerance) is :outward | :inward {
+        any _, members in by_root { members.has(done) }
+      }
+    }
+
+    invariant every root, members in by_root {
+      root < pairs.size and every member in members {
+        pairs.has(member)
+          and member.verdict(tolerance) is :outward | :inward
+          and member.verdict(tolerance) == pairs[root].verdict(tolerance)
+      }
+    }
+
     if pair.verdict(tolerance) is :outward | :inward {
       by_root.get_or_insert(joined.find(index), []).push(pair)
     }
@@ -28,14 +59,21 @@ pub fn find(pairs: [Pair], grid: Grid, tolerance: Size) -> List<Patch> {
   by_root.values().map(members => Patch.of(members) else panic("each list got a member"))
 }
 
+spec fn joins_alike(joined: UnionFind, pairs: [Pair], tolerance: Size) -> Bool {
+  every index, pair in pairs {
+    root = joined.smallest_in_set(index)
+    0 <= root < pairs.size and pairs[root].verdict(tolerance) == pair.verdict(tolerance)
+  }
+}
+
 // Returns the positions of every two pairs that are next to each other on the wall.
 fn adjacent(pairs: [Pair], grid: Grid) -> List<(Size, Size)> {
   var found = List<(Size, Size)>(), last_in_sector = List<Size?>.filled(grid.sectors, none)
   var first_in_level = 0
   for index, pair in pairs {
     if last_in_sector[pair.sector] is some(above) {
-      levels = pair.level - pairs[above].level
-      if levels == 1 or levels * grid.step <= max_gap_height { found.push((above, index)) }
+      steps = pair.level - pairs[above].level
+      if steps == 1 or steps * grid.step <= max_gap_height { found.push((above, index)) }
     }
 
     last_in_sector[pair.sector] = index
@@ -50,9 +88,33 @@ fn adjacent(pairs: [Pair], grid: Grid) -> List<(Size, Size)> {
   found
 }
 
+// Returns the highest and lowest levels of a patch.
+pub fn levels(patch: Patch) -> (Level, Level) {
+  claim every pair in patch { result.0 <= pair.level <= result.1 }
+  claim patch.any(pair => pair.level == result.0) and patch.any(pair => pair.level == result.1)
+
+  var top = patch[0].level, bottom = top
+  for pair in patch {
+    (top, bottom) = (min(top, pair.level), max(bottom, pair.level))
+  }
+
+  (top, bottom)
+}
+
+// Going clockwise from `first` to `last`, you pass this sector.
+pub spec fn is_on_arc(sector: Int, first: Int, last: Int) -> Bool {
+  if first <= last { first <= sector <= last } else { sector >= first or sector <= last }
+}
+
 // Returns the first and last sectors of the shortest clockwise arc that holds a patch, or none if
 // it goes all the way around.
 pub fn arc(patch: Patch, grid: Grid) -> (Size, Size)? {
+  claim if result is some((first, last)) {
+    patch.all(pair => is_on_arc(pair.sector, first, last))
+      and patch.any(pair => pair.sector == first)
+      and patch.any(pair => pair.sector == last)
+  }
+
   var sectors = patch.map(pair => pair.sector).sorted()
   sectors.dedup()
   if sectors.size == grid.sectors { return none }
@@ -71,5 +133,7 @@ pub fn arc(patch: Patch, grid: Grid) -> (Size, Size)? {
 }
 
 pub fn largest_shift(patch: Patch) -> Pair {
+  claim patch.has(result) and every pair in patch { pair.shift().abs() <= result.shift().abs() }
+
   patch.max_by(pair => pair.shift().abs()) else panic("a patch isn't empty")
 }

@@ -189,10 +189,10 @@ fn patch_table(found: [Patch], grid: Grid) -> Text {
     ["depth m", "bearing °", "points", "mean m", "most m", "moved", "earlier echo", "later echo"],
   ]
   for patch in found {
-    (top, bottom) = (grid.depth(patch[0].level), grid.depth(patch[patch.size - 1].level))
+    (top, bottom) = patches.levels(patch)
     largest = patches.largest_shift(patch)
     rows.push([
-      "{meters(top)} to {meters(bottom)}",
+      "{meters(grid.depth(top))} to {meters(grid.depth(bottom))}",
       bearings(patch, grid),
       patch.size.with_commas(),
       meters(patch.sum(pair => pair.shift().abs()) / patch.size),
