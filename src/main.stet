@@ -4,6 +4,7 @@ import error
 import io
 import ./archive { Archive }
 import ./choices
+import ./comparison
 import ./grid { Grid, SectorCount }
 import ./picks { Beam, Pick }
 import ./readings
@@ -113,7 +114,6 @@ fn build(file: cli.File, options: Build) -> Text {
   })
 }
 
-// Both shapes are built afresh on the later survey's grid, so that like is compared with like.
 fn compare(earlier_file: cli.File, later_file: cli.File, options: Compare) -> Text {
   (earlier, later) = (load(earlier_file), load(later_file))
   if earlier.survey.cavern != later.survey.cavern {
@@ -124,9 +124,8 @@ fn compare(earlier_file: cli.File, later_file: cli.File, options: Compare) -> Te
     fail refusal(earlier_file, "it's newer than {later_file}, and the earlier survey comes first")
   }
 
-  before = shape.build(earlier.survey, earlier.picks, later.grid())
-  after = shape.build(later.survey, later.picks, later.grid())
-  report.comparison(earlier.survey, before, later.survey, after, options.tolerance.units)
+  found = comparison.of(earlier, later, options.tolerance.units)
+  report.comparison(earlier.survey, later.survey, found)
 }
 
 fn outlines(file: cli.File, options: Outlines) -> Text {

@@ -25,20 +25,14 @@ pub fn Pair.verdict(self, tolerance: Size) -> Verdict {
   if -shift - @leeway.inward > tolerance { :inward } else { :unclear }
 }
 
-spec fn is_measured_as(shape: Shape, level: Int, sector: Int, point: WallPoint) -> Bool {
-  0 <= level - shape.top_level < shape.outlines.size
-    and 0 <= sector < shape.grid.sectors
-    and shape.outlines[level - shape.top_level][sector] == :measured(point)
-}
-
 // The pairs come from the top down, and clockwise from north within a level.
 pub fn pairs(earlier: Shape, later: Shape) -> List<Pair> {
   require earlier.grid == later.grid
 
   // An estimate is never evidence.
   claim every pair in result {
-    is_measured_as(earlier, pair.level, pair.sector, pair.earlier)
-      and is_measured_as(later, pair.level, pair.sector, pair.later)
+    earlier.at(pair.level, pair.sector) == pair.earlier
+      and later.at(pair.level, pair.sector) == pair.later
   }
 
   // No cell that both surveys measured is passed over.

@@ -3,8 +3,8 @@
 import printf
 import unicode { Align }
 import ./choices { Choice }
+import ./comparison { Comparison }
 import ./grid { Grid }
-import ./movement
 import ./patches { Patch }
 import ./picks { Beam, Picks }
 import ./shape { Shape }
@@ -148,15 +148,8 @@ fn overview(survey: Survey, shape: Shape) -> Text {
   "{survey.date}: {extent(shape)}, {volume(shape)}"
 }
 
-// The two shapes have to be on the same grid.
-pub fn comparison(
-  earlier: Survey,
-  before: Shape,
-  later: Survey,
-  after: Shape,
-  tolerance: Size,
-) -> Text {
-  pairs = movement.pairs(before, after)
+pub fn comparison(earlier: Survey, later: Survey, found: Comparison) -> Text {
+  Comparison { before, after, tolerance, pairs, places } = found
   unclear = pairs.count(pair => pair.verdict(tolerance) is :unclear)
   points = after.outlines.size * after.grid.sectors
   var output = """
@@ -168,16 +161,15 @@ pub fn comparison(
 
     """
 
-  found = patches.find(pairs, after.grid, tolerance)
   if pairs.is_empty() {
     output.add("Nothing could be compared, so it isn't known whether the wall has moved.\n")
-  } else if found.is_empty() {
+  } else if places.is_empty() {
     output.add("No compared point has clearly moved by more than {meters(tolerance)} m.\n")
   } else {
     output.add(
-      "The wall has moved by more than {meters(tolerance)} m in {found.size.with_noun("place", "places")}:\n"
+      "The wall has moved by more than {meters(tolerance)} m in {places.size.with_noun("place", "places")}:\n"
     )
-    output.add(patch_table(found, after.grid))
+    output.add(patch_table(places, after.grid))
   }
 
   output

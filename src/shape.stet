@@ -87,6 +87,18 @@ pub fn build(survey: Survey, picks: Picks, grid: Grid) -> Shape {
 
 pub fn Shape.depth(self, row: Size) -> Int { @grid.depth(@top_level + row) }
 
+// The point in a cell, or none if the cell is estimated or outside the shape.
+pub spec fn Shape.at(self, level: Int, sector: Int) -> WallPoint? {
+  row = level - @top_level
+  if 0 <= row < @outlines.size
+      and 0 <= sector < @grid.sectors
+      and @outlines[row][sector] is :measured(point) {
+    point
+  } else {
+    none
+  }
+}
+
 // Returns the echo's point in a cell, or none if the cell is estimated or outside the shape.
 pub fn Shape.measured(self, level: Int, sector: Size) -> WallPoint? {
   claim (result is not none)

@@ -1,0 +1,145 @@
+// A whole comparison, from two surveys and their operators' choices to the places that moved.
+import ./archive { Archive }
+import ./choices
+import ./leeway { Leeway, Spot }
+import ./movement { Pair }
+import ./patches { Patch }
+import ./shape { Shape }
+import ./sketch { Sketch }
+import ./wall { WallPoint }
+
+pub data Comparison {
+  before: Shape,
+  after: Shape,
+  tolerance: Size,
+  pairs: List<Pair>,
+  places: List<Patch>,
+}
+
+// Both shapes are built afresh on the later survey's grid, so that like is compared with like.
+pub fn of(earlier: Archive, later: Archive, tolerance: Size) -> Comparison {
+  claim result.tolerance == tolerance
+  claim result.before == shape.build(earlier.survey, earlier.picks, later.grid())
+  claim result.after == shape.build(later.survey, later.picks, later.grid())
+  claim result.pairs == movement.pairs(result.before, result.after)
+  claim every pair in result.pairs {
+    (pair.verdict(tolerance) is :outward | :inward) == result.places.any(place => place.has(pair))
+  }
+
+  // No place rests on an estimate, on an echo that an operator ruled out, or on too small a shift.
+  claim every place in result.places {
+    every pair in place {
+      is_evidence(pair.earlier, earlier)
+        and is_evidence(pair.later, later)
+        and (pair.later.radius - pair.earlier.radius).abs() > tolerance
+    }
+  }
+
+  // However the leeway is worked out, it can't hide a movement of a smooth wall.
+  claim every level: Int {
+    every sector in 0..result.before.grid.sectors {
+      if plainly_moved(result.before, result.after, level, sector, tolerance) {
+        result.places.any(place => place.any(pair => pair.level == level and pair.sector == sector))
+      }
+    }
+  }
+
+  before = shape.build(earlier.survey, earlier.picks, later.grid())
+  after = shape.build(later.survey, later.picks, later.grid())
+  pairs = movement.pairs(before, after)
+  spec sketch = before.without_estimates()
+  prove every pair in pairs {
+    if plainly_moved(before, after, pair.level, pair.sector, tolerance) {
+      pair.verdict(tolerance) is :outward | :inward
+    }
+  } by {
+    is_not_hidden(before, after, sketch, pair, tolerance)
+  }
+
+  prove every level: Int {
+    every sector in 0..before.grid.sectors {
+      if plainly_moved(before, after, level, sector, tolerance) {
+        pairs.any(pair => pair.level == level and pair.sector == sector)
+      }
+    }
+  }
+
+  places = patches.find(pairs, after.grid, tolerance)
+  Comparison { before, after, tolerance, pairs, places }
+}
+
+spec fn is_evidence(point: WallPoint, archive: Archive) -> Bool {
+  wall.traces_back(point, archive.survey)
+    and wall.obeys(point, archive.picks)
+    and choices.has_usable_echo(
+      archive.survey, archive.picks, point.source.sweep, point.source.direction,
+    )
+}
+
+// Level beams measured this cell in both surveys, and the earlier one measured the four cells
+// around it. The shift is more than the tolerance plus twice the most that any of those four
+// differed by.
+spec fn plainly_moved(
+  before: Shape,
+  after: Shape,
+  level: Int,
+  sector: Int,
+  tolerance: Int,
+) -> Bool {
+  last = before.grid.sectors - 1
+  before.at(level, sector) is some(was)
+    and after.at(level, sector) is some(now)
+    and was.is_level
+    and now.is_level
+    and before.at(level - 1, sector) is some(above)
+    and before.at(level + 1, sector) is some(below)
+    and before.at(level, if sector == 0 { last } else { sector - 1 }) is some(left)
+    and before.at(level, if sector == last { 0 } else { sector + 1 }) is some(right)
+    and (now.radius - was.radius).abs()
+      > tolerance
+        + 2 * max(max(gap(was, above), gap(was, below)), max(gap(was, left), gap(was, right)))
+}
+
+spec fn gap(a: WallPoint, b: WallPoint) -> Int { (a.radius - b.radius).abs() }
+
+// Only the four adjacent cells are in reach of the leeway, so twice their roughness bounds it.
+proof fn is_not_hidden(before: Shape, after: Shape, sketch: Sketch, pair: Pair, tolerance: Size) {
+  require plainly_moved(before, after, pair.level, pair.sector, tolerance)
+  require before.at(pair.level, pair.sector) == pair.earlier
+    and after.at(pair.level, pair.sector) == pair.later
+  require sketch.grid == before.grid and sketch.rows.size == before.outlines.size
+  require every row in 0..sketch.rows.size {
+    every sector in 0..sketch.grid.sectors {
+      sketch.at(row, sector) == before.at(before.top_level + row, sector)
+    }
+  }
+
+  require before.at(pair.level - 1, pair.sector) is some(above) and above.depth <= pair.later.depth
+  require before.at(pair.level + 1, pair.sector) is some(below) and below.depth >= pair.later.depth
+  require leeway.is_justified(
+    pair.leeway,
+    Spot {
+      row: pair.level - before.top_level,
+      sector: pair.sector,
+      earlier: pair.earlier,
+      later: pair.later,
+    },
+    sketch,
+  )
+
+  claim (pair.later.radius - pair.earlier.radius).abs()
+    > tolerance + max(pair.leeway.outward, pair.leeway.inward)
+
+  (row, sector, was, last) =
+    (pair.level - before.top_level, pair.sector, pair.earlier, before.grid.sectors - 1)
+  spot = Spot { row, sector, earlier: was, later: pair.later }
+  if sketch.at(row - 1, sector) is some(up)
+      and sketch.at(row + 1, sector) is some(down)
+      and sketch.at(row, if sector == 0 { last } else { sector - 1 }) is some(left)
+      and sketch.at(row, if sector == last { 0 } else { sector + 1 }) is some(right) {
+    most = max(max(gap(was, up), gap(was, down)), max(gap(was, left), gap(was, right)))
+    bound = Leeway { outward: most, inward: most }
+    prove leeway.covers_up_and_down(bound, spot, sketch)
+    prove leeway.covers_sideways(bound, spot, sketch)
+  }
+}
