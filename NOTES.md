@@ -1,6 +1,12 @@
 # Notes
 
 ## Open questions about the spec
+- **Is a flat roof or floor part of "the wall" that may have moved?** Today only horizontal shifts
+  give a place, so a flat roof that fell by 4 m gives none, and shows only in the depth ranges and
+  the volumes. If it should give one, the comparison needs a vertical measure too.
+- **Should sweeps at different depths be compared?** Today they are only if they fall in the same
+  outline, since what lies between sweeps is an estimate. So a slab is missed if two surveys' sweeps
+  alternate, until the step is widened. README.md lists what else is missed.
 - **Does "beside the readings" mean in the same file?** Taken as yes. The outlines and the
   operator's choices follow the readings in the survey's own file, so they can't be parted from them.
 - **Which are an echo's neighbors?** Taken as the nearby directions of its own sweep. The sweeps
@@ -14,7 +20,8 @@
 2. What I chose for a direction is what's used, until I take it back.
 3. An echo that the program chose agrees with a neighbor's.
 4. A direction with no usable echo is marked as estimated, and is never evidence of movement.
-5. Where both surveys measured the wall and it clearly moved, I'm told.
+5. Where both surveys measured the wall and it clearly moved, I'm told. (The first two questions
+   above are cases in which one could expect to be told, and isn't.)
 6. My readings are never changed, and a crash or a second operator never loses a saved choice.
 7. A damaged file is refused, and never read as some other cavern shape.
 

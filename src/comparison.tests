@@ -1,6 +1,8 @@
+import math
 import ./grid { Grid }
 import ./helpers { ring, survey_of }
 import ./readings
+import ./sample { Station }
 import ./survey { Survey, Sweep }
 
 fn compare(earlier: Survey, later: Survey, grid: Grid = Grid {}) -> Comparison {
@@ -27,4 +29,83 @@ test "with another compass correction and depth, only the ripple is allowed for"
     each((1, 451, 1), (1, 450, 0), (1, -251, 1), (0, -451, 1), (0, -450, 0))
   later.sweeps[1].directions[direction][0].range += shift
   expect compare(rippled(0, 0), later, Grid { sectors: 8 }).places.size == count
+}
+
+// The tests below are behind README.md's account of what's shown and what's missed.
+
+// A drum of 30 m radius, in meters. `slab` is how thick a slab has left its east wall.
+data Drum { roof: F64 = 1000.0, floor: F64 = 1100.0, slab: F64 = 0.0 }
+
+fn Drum.radius(self, depth: F64, bearing: F64) -> F64 {
+  if not (@roof < depth < @floor) { return 0.0 }
+  if 1039.5 < depth < 1050.5 and 72.5 < bearing < 107.5 { 30.0 + @slab } else { 30.0 }
+}
+
+// Surveys the drum with level sweeps that are `apart`, and with every station `lower` than usual.
+fn Drum.survey(self, year: Int, apart: Int = 1000, lower: Int = 0) -> Survey {
+  stations = sample.stations()
+    .filter(station => station.tilt != 0 or station.depth % apart == 0)
+    .map(station => Station { ..station, depth: station.depth + lower })
+  sample.record((depth, bearing) => @radius(depth, bearing), stations, year)
+}
+
+fn expect_slab(found: Comparison, thickness: Int, levels: (Int, Int)) {
+  expect found.places.size == 1
+  expect patches.levels(found.places[0]) == levels
+  expect patches.arc(found.places[0], found.after.grid) == (15, 21)
+  expect found.places[0].all(pair => (pair.shift() - thickness).abs() < 150)
+}
+
+test "a slab is shown if both surveys' sweeps fall in the same outlines" {
+  (apart, lower) = each((1000, 0), (1000, 300), (2000, 0))
+  found = compare(Drum {}.survey(2024, apart), Drum { slab: 3.0 }.survey(2026, apart, lower))
+  expect_slab(found, 3000, (1040, 1050))
+}
+
+test "a slab is missed if the sweeps fall in alternate outlines, until the step is as wide" {
+  earlier = Drum {}.survey(2024, apart: 2000)
+  later = Drum { slab: 3.0 }.survey(2026, apart: 2000, lower: 1000)
+  missed = compare(earlier, later)
+  expect missed.places.is_empty()
+  expect missed.pairs.size == 144
+  expect_slab(compare(earlier, later, Grid { step: 2000 }), 3000, (521, 525))
+}
+
+test "a flat roof or floor that moved gives no place, and shows only in the depths and the volume" {
+  (roof, floor) = each((996, 1100), (1004, 1100), (1000, 1094))
+  later = Drum { roof: F64(roof), floor: F64(floor) }
+  found = compare(Drum {}.survey(2024), later.survey(2026))
+  expect found.places.is_empty()
+  expect (found.before.top_level, found.before.outlines.size) == (1000, 101)
+  expect (found.after.top_level, found.after.outlines.size) == (roof, floor - roof + 1)
+
+  // The change of volume, as meters of the drum's height.
+  change = (found.after.volume().total - found.before.volume().total) / (math.pi * 900.0)
+  expect (change - F64(floor - roof - 100)).abs() < 0.5
+}
+
+// Level sweeps at 10, 11 and 12 m, or `lower` than that.
+fn stack(ranges: [Int; 3], lower: Int = 0) -> Survey {
+  survey_of(List.filled_by(3, row => ring(10_000 + 1000 * row + lower, ranges[row])))
+}
+
+fn verdicts(found: Comparison, level: Int) -> List<movement.Verdict> {
+  var all = found.pairs.filter(pair => pair.level == level).map(pair => pair.verdict(250))
+  all.dedup()
+  all
+}
+
+test "past the last earlier echo, any inward movement is unclear" {
+  (lower, level) = each((-51, 10), (51, 12))
+  found = compare(stack([20_000; 3]), stack([5000; 3], lower))
+  expect verdicts(found, level) == [:unclear]
+  expect verdicts(found, 11) == [:inward]
+  expect verdicts(compare(stack([20_000; 3]), stack([5000; 3], lower - lower.sign())), level)
+    == [:inward]
+}
+
+test "beside a ledge, a movement that's within the ledge's width is unclear" {
+  (range, verdict) = each((25_250, movement.Verdict.unclear), (25_251, :outward))
+  found = compare(stack([20_000, 20_000, 25_000]), stack([20_000, range, 25_000], lower: 100))
+  expect verdicts(found, 11) == [verdict]
 }

@@ -96,7 +96,7 @@ fn fallen_roof(depth: F64, bearing: F64) -> F64 {
   sample.first_shape(if depth < 1012.0 { min(depth + 2.0, 1012.0) } else { depth }, bearing)
 }
 
-test "tilted sweeps show a roof that has fallen by two meters" {
+test "tilted sweeps show a rounded roof that has fallen by two meters" {
   earlier = sample.record(sample.first_shape, sample.stations(), 2024)
   found = moved(compare(earlier, sample.record(fallen_roof, sample.stations(), 2026)))
   expect found.size > 100
