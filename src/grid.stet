@@ -19,6 +19,10 @@ pub fn Grid.level_of(self, point: WallPoint) -> Level {
 pub fn Grid.sector_of(self, point: WallPoint) -> Size {
   claim result < @sectors
 
+  // The point is within half a sector of the node, which for sector 0 may be across north.
+  claim 2 * (point.bearing * @sectors - result * 36_000).abs() <= 36_000
+    or (result == 0 and 2 * (36_000 - point.bearing) * @sectors <= 36_000)
+
   @unwrapped_sector(point) % @sectors
 }
 

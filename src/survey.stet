@@ -23,6 +23,11 @@ pub data Survey { cavern: CavernName, date: time.Date, noise_floor: u8, sweeps: 
 pub fn Sweep.bearing(self, direction: Size) -> Bearing {
   require direction < @directions.size
 
+  // Take the correction off again, and it's the direction's share of a turn, rounded down.
+  claim 0
+    <= direction * 36_000 - (result - @correction).floor_mod(36_000) * @directions.size
+    < @directions.size
+
   (direction * full_turn / @directions.size + @correction).floor_mod(full_turn)
 }
 

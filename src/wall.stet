@@ -59,6 +59,8 @@ pub spec fn is_from(point: WallPoint, beam: Beam) -> Bool {
 
 pub fn locate(survey: Survey, source: Source, is_picked: Bool) -> WallPoint {
   claim result.source == source and result.is_picked == is_picked
+  claim result.is_level == (survey.sweeps[source.sweep].tilt == 0)
+  claim result.bearing == survey.sweeps[source.sweep].bearing(source.direction)
 
   sweep = survey.sweeps[source.sweep]
   range = F64(sweep.directions[source.direction][source.echo].range)
