@@ -338,3 +338,158 @@ test "with nothing to compare, the wall isn't called steady" with scenarios {
       .ends_with("Nothing could be compared, so it isn't known whether the wall has moved.\n")
   })
 }
+
+// The cylinder a year on. It has a new sweep on top, has crept in all around at 1,000 m, and was
+// struck a little lower at 1,002 m, where it's narrower but for a pocket in the east.
+fn reshaped() -> Survey {
+  var bottom = ring(1_002_100, 19_000)
+  for direction in [18, 19] {
+    bottom.directions[direction] = [echo(500, 5), echo(21_000 + direction)]
+  }
+
+  var crept = ring(1_000_000, 19_400)
+  crept.directions[40][0].range = 19_328
+  survey_of([ring(999_000, 20_000), crept, ring(1_001_000, 20_100), bottom], year: 2027)
+}
+
+test "compare prints every place, and counts what was unclear or not compared" with scenarios {
+  with_survey(cylinder(), () => {
+    write_file("b", readings.encode(reshaped()))
+    expect_output(
+      "compare a b",
+      """
+        Cavern K1
+        Earlier:  2026-03-09: from 1000.000 m to 1002.000 m, 2,513 m³, of which 0.0% is estimated
+        Later:    2027-03-09: from 999.000 m to 1002.000 m, 3,650 m³, of which 0.0% is estimated
+        Compared: 216 of 288 points, which both surveys measured
+        Unclear:  70 of those differ, but the wall's slope could explain it
+        The wall has moved by more than 0.250 m in 2 places:
+                     depth m       bearing °  points  mean m  most m  moved    earlier echo  later echo
+        1000.000 to 1000.000      all around      72   0.601   0.672  inward   1/41/1        2/41/1
+        1002.000 to 1002.000  90.00 to 95.00       2   1.018   1.019  outward  3/20/1        4/20/2
+        """,
+    )
+  })
+}
+
+table Shift | millimeters: Int {
+  inward    | -251
+  steady    | 250
+  outward   | 251
+}
+
+// Says whether a printed place, as its words, has this cell within its depths and its bearings.
+fn holds_cell(words: [Str], depth: Int, bearing: Int) -> Bool {
+  if not (number_in(words[0]) <= depth <= number_in(words[2])) { return false }
+  if words[3] == "all" { return true }
+  first = number_in(words[3])
+  (bearing - first).floor_mod(360) <= (number_in(words[5]) - first).floor_mod(360)
+}
+
+fn number_in(word: Str) -> Int { word.cut('.').0.to_int() else panic("expected a number") }
+
+test "every cell that moved is in a printed place that says which way" (shifts: [[Shift; 8]; 3])
+    with scenarios {
+  var later = survey_of(List.filled_by(3, row => ring(1_000_000 + 1000 * row, 20_000, count: 8)))
+  with_survey(copy later, () => {
+    for row, edit sweep in later.sweeps {
+      for direction, edit heard in sweep.directions {
+        heard[0].range += shifts[row][direction].millimeters
+      }
+    }
+
+    write_file("b", readings.encode(later))
+    _ = run_command("build b --bearings 8")
+    output = run_command("compare a b").stdout
+    places = output.lines().filter(line => line.contains("/")).map(line => line.words().list())
+    expect places.sum(words => number_in(words[words.size - 6]))
+      == shifts.sum(row => row.count(shift => shift != :steady))
+    for row, cells in shifts {
+      for sector, shift in cells {
+        expect shift == :steady
+          or places.any(
+            words => words.has(shift.name) and holds_cell(words, 1000 + row, 45 * sector)
+          )
+      }
+    }
+  })
+}
+
+test "each command shows the sweep or the outline that was asked for, with its choices"
+    with scenarios {
+  var survey = square()
+  survey.sweeps.push(ring(1_002_000, 21_000, count: 3))
+  with_survey(survey, () => {
+    expect_output("choose a 2 1 1", "Sweep 2, direction 1: echo 1 -> echo 1 (operator)")
+    expect_output("choose a 2 3 none", "Sweep 2, direction 3: echo 1 -> estimated (operator)")
+    expect run_command("sweeps a").stdout.lines()[3].words().list()[4..] == ["3", "1", "2"]
+    expect_output(
+      "echoes a 2",
+      """
+        Cavern K1, surveyed 2026-03-09
+        Sweep 2, at 1002.000 m, tilted 0.00°
+        direction  bearing °  wall                  echoes: range m (strength)
+                1       0.00  echo 1 (operator)     1: 21.000 (100)
+                2     120.00  echo 1                1: 21.000 (100)
+                3     240.00  estimated (operator)  1: 21.000 (100)
+        """,
+    )
+
+    _ = run_command("build a --bearings 9")
+    expect_output(
+      "outlines a --depth 1002",
+      """
+        depth_m,bearing_deg,radius_m,status,sweep,direction,echo
+        1002.000,0.00,21.000,operator,2,1,1
+        1002.000,40.00,21.000,estimated,,,
+        1002.000,80.00,21.000,estimated,,,
+        1002.000,120.00,21.000,measured,2,2,1
+        1002.000,160.00,21.000,estimated,,,
+        1002.000,200.00,21.000,estimated,,,
+        1002.000,240.00,21.000,estimated,,,
+        1002.000,280.00,21.000,estimated,,,
+        1002.000,320.00,21.000,estimated,,,
+        """,
+    )
+    expect_refusal("outlines a --depth 1003", "a: there's no outline at 1003.000 m")
+  })
+}
+
+test "a cavern's name can't add lines to a report, or steer the terminal" with scenarios {
+  with_survey(Survey { ..cylinder(), cavern: "K1\n\u{1b}[2J" }, () => {
+    output = run_command(each("sweeps a", "echoes a 1", "build a", "compare a a")).stdout
+    expect output.lines()[0].contains("[2J") and not output.contains("\u{1b}")
+  })
+}
+
+test "every command refuses a damaged file, and leaves it as it is" with scenarios {
+  command = each(
+    "build a",
+    "choose a 1 2 none",
+    "outlines a",
+    "sweeps a",
+    "echoes a 1",
+    "compare a b",
+    "compare b a",
+  )
+  with_survey(square(), () => {
+    write_file("b", readings.encode(square()))
+    _ = run_command("choose a 1 1 1")
+    var file = read_file_bytes("a") else panic("the survey is still there")
+    size = readings.encode(square()).size
+    (at, kept, message) = each(
+      (size - 6, file.size, "the readings are damaged: their checksum is wrong"),
+      (size, size - 1, "the readings are cut short"),
+      (
+        size + 9,
+        file.size,
+        "the saved work is damaged, but the readings in the first 52 bytes are sound",
+      ),
+    )
+    file[at] ^= 1
+    write_file("a", file[..kept])
+    expect_refusal(command, "a: {message}")
+    expect read_file_bytes("a") == file[..kept]
+    expect size == 52
+  })
+}
