@@ -94,3 +94,69 @@ test "the neighbors follow the operator into a narrow pocket" {
   expect chosen_ranges(sweep) == ranges_with(7, 10, none)
   expect chosen_ranges(sweep, [(8, :accept(0))]) == ranges_with(7, 10, 29_000)
 }
+
+test "one neighbor follows the operator too" {
+  sweep = wall_with(7, 9, [echo(29_000)])
+  expect chosen_ranges(sweep, [(8, :accept(0))]) == ranges_with(7, 9, 29_000)
+}
+
+test "an echo that the operator rejects supports no neighbor" {
+  sweep = wall_with(2, 72, [])
+  expect chosen_ranges(sweep) == ranges_with(2, 72, none)
+  expect chosen_ranges(sweep, [(1, :reject)]) == ranges_with(0, 72, none)
+}
+
+test "an echo agrees with a wall up to five directions, and an eighth or 0.3 m, away" {
+  (steps, near, far, is_chosen) = each(
+    (5, 8000, 9000, true),
+    (6, 8000, 8000, false),
+    (1, 8000, 9001, false),
+    (1, 1000, 1300, true),
+    (1, 1000, 1301, false),
+  )
+  last = each(20, 71)
+  var sweep = wall_with(0, 72, [])
+  for direction in last - 9..=last { sweep.directions[direction] = [echo(near)] }
+  sweep.directions[(last + steps) % 72] = [echo(far)]
+  expect (chosen_ranges(sweep)[(last + steps) % 72] == far) == is_chosen
+}
+
+test "between long gaps, two echoes that barely agree are too few" {
+  var sweep = wall_with(0, 72, [])
+  (sweep.directions[10], sweep.directions[15]) = ([echo(8000)], [echo(9000)])
+  expect chosen_ranges(sweep) == ranges_with(0, 72, none)
+
+  (sweep.directions[10], sweep.directions[11]) = ([echo(9000, 20)], [echo(9000, 20)])
+  expect chosen_ranges(sweep).count(range => range == 9000) == 3
+}
+
+type Ripple = Int where 0 <= it <= 300
+type Strength = u8 where it >= 20
+type StrayRange = Int where 1 <= it <= 15_000
+
+// One direction of a wall that's about 20 m away, with perhaps a stray of any strength before it.
+data Heard { ripple: Ripple, strength: Strength, stray: (StrayRange, u8)? }
+
+// The claims would all hold if nothing were ever chosen.
+test "all of a smooth wall is chosen, through gaps and lone strays" (
+  heard: [Heard; 24],
+  gap_start: u8,
+  gap_size: u8,
+) {
+  var sweep = ring(0, 20_000, count: 24), expected = List<Int?>()
+  for direction, one in heard {
+    is_heard = (direction - Int(gap_start)).floor_mod(24) >= Int(gap_size) % 5
+    sweep.directions[direction] = if is_heard {
+      [echo(20_000 + one.ripple, one.strength)]
+    } else {
+      []
+    }
+
+    expected.push(if is_heard { 20_000 + one.ripple } else { none })
+    if direction % 6 == 0 and one.stray is some((range, strength)) {
+      sweep.directions[direction].insert(0, echo(range, strength))
+    }
+  }
+
+  expect chosen_ranges(sweep) == expected
+}

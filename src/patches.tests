@@ -36,6 +36,10 @@ test "a patch crosses a short gap, but not a long one" {
   expect sizes(["+   +    +"]) == [2, 1]
 }
 
+test "cells that touch are joined on the coarsest grid too" {
+  expect find(pairs_of(["++", "+"]), Grid { step: 100_000, sectors: 8 }, 250).size == 1
+}
+
 test "a patch and its arc carry on past north" {
   grid = Grid { sectors: 8 }
   (line, expected) =

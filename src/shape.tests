@@ -34,6 +34,23 @@ test "a gap is estimated along its shorter side" {
   expect shape.outlines[apart / 1000][9] == :estimated(expected)
 }
 
+test "the shorter gap wins by any margin, and the nearer end counts for more" {
+  // The gap around the outline is two sectors of a 20 m circle, or 3.49 m.
+  (step, expected) = each((1100, 22_000), (1200, 20_000))
+  var middle = ring(2 * step, 20_000)
+  middle.directions[9] = []
+  survey = survey_of([ring(0, 24_000), middle, ring(3 * step, 21_000)])
+  expect build(survey, Map(), Grid { step }).outlines[2][9] == :estimated(expected)
+}
+
+test "a level between sweeps follows each bearing's own radii" {
+  var upper = ring(0, 20_000), lower = ring(2000, 20_000)
+  upper.directions[9][0].range = 21_000
+  lower.directions[30][0].range = 19_000
+  outline = build(survey_of([upper, lower]), Map(), Grid {}).outlines[1]
+  expect [0, 9, 30].map(sector => outline[sector].radius()) == [20_000, 20_500, 19_500]
+}
+
 test "an estimate is never outside the measured radii" (survey: Survey) {
   vertices = build(survey, Map(), Grid { step: 50_000, sectors: 8 }).outlines.join([])
   measured = vertices.filter(vertex => vertex is :measured(_)).map(vertex => vertex.radius())

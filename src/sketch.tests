@@ -25,6 +25,12 @@ test "a cell on a flat roof keeps a point on the roof's rim" {
   expect draw(points, Grid {}).rows[0][0] == rim
 }
 
+test "the rim is whatever is within an eighth of the widest point" {
+  (radius, kept) = each((28_000, 28_000), (27_999, 32_000))
+  points = [point_at(5400, 0, 32_000), point_at(5000, 0, radius)]
+  expect draw(points, Grid {}).rows[0][0]?.radius == kept
+}
+
 test "a cell keeps the operator's point over a nearer and wider one" {
   picked = WallPoint { ..point_at(5400, 200, 3000), is_picked: true }
   var points: List<WallPoint> = [picked, point_at(5000, 0)]
