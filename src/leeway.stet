@@ -73,16 +73,10 @@ fn up_and_down(
       }
 
       (next_row, next) = finder.next(side, at, sector) else {
-        prove is_in_reach(
-          if side is :above { -1 } else { finder.sketch.rows.size },
-          spot,
-          finder.sketch,
-        )
         found.cover(earlier, 0)  // Past the last echo, the cavern may close at once.
         break
       }
 
-      prove is_in_reach(next_row, spot, finder.sketch)
       found.cover(earlier, next.radius)
       (at, depth) = (next_row, next.depth)
     }

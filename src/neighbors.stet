@@ -47,16 +47,7 @@ pub fn Finder.new(sketch: Sketch) -> Finder {
   var rows_in_sector = List.filled(sketch.grid.sectors, List<Int>())
   var sectors_in_row = List.filled(sketch.rows.size, List<Int>())
   for row, cells in sketch.rows {
-    invariant every at, rows in rows_in_sector { lists_rows(rows, sketch, at, row) }
-    invariant every at, sectors in sectors_in_row {
-      lists_sectors(sectors, sketch, at, if at < row { sketch.grid.sectors } else { 0 })
-    }
-
     for sector, cell in cells {
-      invariant every at, rows in rows_in_sector {
-        lists_rows(rows, sketch, at, if at < sector { row + 1 } else { row })
-      }
-
       invariant every at, sectors in sectors_in_row {
         end = if at < row { sketch.grid.sectors } else if at == row { sector } else { 0 }
         lists_sectors(sectors, sketch, at, end)

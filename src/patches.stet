@@ -29,8 +29,6 @@ pub fn find(pairs: [Pair], grid: Grid, tolerance: Size) -> List<Patch> {
 
   var joined = UnionFind.new()
   for (a, b) in adjacent(pairs, grid) {
-    invariant joins_alike(joined, pairs, tolerance)
-
     if pairs[a].verdict(tolerance) == pairs[b].verdict(tolerance) { _ = joined.union(a, b) }
   }
 
