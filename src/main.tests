@@ -347,6 +347,7 @@ fn reshaped() -> Survey {
     bottom.directions[direction] = [echo(500, 5), echo(21_000 + direction)]
   }
 
+  bottom.directions[50][0].range = 19_750  // This is within the tolerance, so it isn't unclear.
   var crept = ring(1_000_000, 19_400)
   crept.directions[40][0].range = 19_328
   survey_of([ring(999_000, 20_000), crept, ring(1_001_000, 20_100), bottom], year: 2027)
@@ -360,9 +361,9 @@ test "compare prints every place, and counts what was unclear or not compared" w
       """
         Cavern K1
         Earlier:  2026-03-09: from 1000.000 m to 1002.000 m, 2,513 m³, of which 0.0% is estimated
-        Later:    2027-03-09: from 999.000 m to 1002.000 m, 3,650 m³, of which 0.0% is estimated
+        Later:    2027-03-09: from 999.000 m to 1002.000 m, 3,651 m³, of which 0.0% is estimated
         Compared: 216 of 288 points, which both surveys measured
-        Unclear:  70 of those differ, but the wall's slope could explain it
+        Unclear:  69 of those differ, but the wall's slope could explain it
         The wall has moved by more than 0.250 m in 2 places:
                      depth m       bearing °  points  mean m  most m  moved    earlier echo  later echo
         1000.000 to 1000.000      all around      72   0.601   0.672  inward   1/41/1        2/41/1
