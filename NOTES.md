@@ -53,6 +53,7 @@ Comparing
 - Both are built afresh, with their operators' choices, on the later one's grid. Nothing is saved.
 - A difference is "unclear", and not movement, if the earlier wall's measured neighbors on the later
   echo's side could explain it. So a hollow that lay wholly between the earlier beams is reported.
+  Those neighbors are the nearest measured cells, however far away they are.
 - Depths that only one survey reached aren't compared, and show only in the depth ranges and volumes.
 - Points that moved the same way are one place across gaps of up to 5 m or 20°. Even a single point
   is listed. Finding movement doesn't change the exit code.
