@@ -109,3 +109,11 @@ test "beside a ledge, a movement that's within the ledge's width is unclear" {
   found = compare(stack([20_000, 20_000, 25_000]), stack([20_000, range, 25_000], lower: 100))
   expect verdicts(found, 11) == [verdict]
 }
+
+test "a groove that's one direction wide is shown, up to an eighth of the range deep" {
+  shift = each(1000, 2000, 2500, -2000)
+  var later = stack([20_000; 3])
+  for edit sweep in later.sweeps { sweep.directions[18][0].range += shift }
+  found = compare(stack([20_000; 3]), later)
+  expect found.places.map(place => place.map(pair => pair.shift())) == [[shift, shift, shift]]
+}
