@@ -48,6 +48,18 @@ pub spec fn is_supported(
     }
 }
 
+// One of the direction's echoes isn't below the noise floor, and agrees with the one that was
+// chosen in the direction next to it.
+spec fn continues_wall(sweep: Sweep, noise_floor: u8, chosen: [Choice], direction: Int) -> Bool {
+  any other in 0..chosen.size {
+    are_adjacent(direction, other, chosen.size)
+      and chosen[other].echo() is some(theirs)
+      and sweep.directions.get(other)?.get(theirs) is some(wall)
+      and sweep.directions.get(direction) is some(echoes)
+      and echoes.any(echo => echo.strength >= noise_floor and are_close(echo.range, wall.range))
+  }
+}
+
 // Says, from the readings and the picks alone, whether a direction has an echo that could be the
 // wall. That's the operator's, or else one that's allowed and that a neighbor's could agree with.
 pub spec fn has_usable_echo(survey: Survey, picks: Picks, sweep: Size, direction: Size) -> Bool {
@@ -79,6 +91,13 @@ pub fn in_sweep(survey: Survey, picks: Picks, sweep: Size) -> List<Choice> {
 
   claim every direction, choice in result {
     if choice.echo() is not none { has_usable_echo(survey, picks, sweep, direction) }
+  }
+
+  // The wall is never given up while an echo would carry it on.
+  claim every direction, choice in result {
+    if choice is :no_usable_echo {
+      not continues_wall(survey.sweeps[sweep], survey.noise_floor, result, direction)
+    }
   }
 
   count = survey.sweeps[sweep].directions.size
@@ -168,6 +187,10 @@ spec fn agree_at(traced: [Candidate?], a: Int, b: Int) -> Bool {
 
 spec fn are_neighbors(a: Int, b: Int, count: Int) -> Bool {
   a != b and ((a - b).abs() <= 5 or count - (a - b).abs() <= 5)
+}
+
+spec fn are_adjacent(a: Int, b: Int, count: Int) -> Bool {
+  a != b and ((a - b).abs() == 1 or count - (a - b).abs() == 1)
 }
 
 spec fn are_close(a: Int, b: Int) -> Bool { (a - b).abs() <= 300 or 8 * (a - b).abs() <= min(a, b) }
