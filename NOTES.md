@@ -32,6 +32,8 @@ Choosing echoes
 - Of the ways around a sweep, the smoothest and strongest wins. A pocket or a spur that's deeper
   than that eighth needs about four directions to be believed. A narrower one is left estimated, and
   `sweeps` counts it as such, until the operator picks one of its echoes.
+- A direction that this leaves empty gets its strongest echo that agrees with the one chosen next to
+  it, if it has any.
 - A run of echoes with five or more empty directions on each side needs about three directions to be
   believed, so two that agree there may still be left estimated.
 - The operator may pick any recorded echo, even one below the noise floor. The neighbors then agree

@@ -115,16 +115,84 @@ fn choose(sweep: Sweep, noise_floor: u8, picks: [Pick?]) -> List<Choice> {
     if choice is :automatic(echo) { is_supported(sweep, noise_floor, result, direction, echo) }
   }
 
+  claim every direction, choice in result {
+    if choice is :no_usable_echo { not continues_wall(sweep, noise_floor, result, direction) }
+  }
+
   count = sweep.directions.size
   traced = tracing.trace(List.filled_by(count, direction => {
     candidates(sweep.directions[direction], noise_floor, picks[direction])
   }))
 
-  List.filled_by(count, direction => match picks[direction] {
+  var chosen = List.filled_by(count, direction => match picks[direction] {
     some(:accept(echo)) => Choice.picked(echo)
     some(:reject) => Choice.rejected
     none => automatic_choice(traced, direction)
   })
+
+  fill_gaps(edit chosen, sweep, noise_floor)
+  chosen
+}
+
+// The trace steps over an echo if the way is smoother without it, even where it takes no other.
+// This puts those back. It needs few rounds, since a long run of them is worth the trace's while.
+fn fill_gaps(edit chosen: List<Choice>, sweep: Sweep, noise_floor: u8) {
+  require chosen.size == sweep.directions.size
+
+  claim only_fills(old chosen, chosen, sweep, noise_floor)
+  claim every direction, choice in chosen {
+    if choice is :no_usable_echo { not continues_wall(sweep, noise_floor, chosen, direction) }
+  }
+
+  loop {
+    invariant only_fills(old chosen, chosen, sweep, noise_floor)
+
+    var has_grown = false
+    for direction in 0..sweep.directions.size {
+      invariant only_fills(old chosen, chosen, sweep, noise_floor)
+      invariant has_grown or every done in 0..direction {
+        if chosen[done] is :no_usable_echo { not continues_wall(sweep, noise_floor, chosen, done) }
+      }
+
+      if chosen[direction] is not :no_usable_echo { continue }
+      echo = continuation(sweep, noise_floor, chosen, direction) else continue
+      chosen[direction] = :automatic(echo)
+      has_grown = true
+    }
+
+    if not has_grown { return }
+  }
+}
+
+spec fn only_fills(before: [Choice], after: [Choice], sweep: Sweep, noise_floor: u8) -> Bool {
+  after.size == before.size and every direction, choice in after {
+    choice == before[direction]
+      or (before[direction] is :no_usable_echo
+        and choice is :automatic(echo)
+        and is_supported(sweep, noise_floor, after, direction, echo))
+  }
+}
+
+// Returns the strongest of a direction's echoes that agrees with the wall on either side of it.
+fn continuation(sweep: Sweep, noise_floor: u8, chosen: [Choice], direction: Size) -> Size? {
+  require direction < chosen.size and chosen.size == sweep.directions.size
+  require chosen[direction] is :no_usable_echo
+
+  claim if result is some(echo) {
+    is_supported(sweep, noise_floor, chosen, direction, echo)
+  } else {
+    not continues_wall(sweep, noise_floor, chosen, direction)
+  }
+
+  (before, after) = ((direction + chosen.size - 1) % chosen.size, (direction + 1) % chosen.size)
+  left = chosen[before].echo().map(echo => sweep.directions[before][echo].range)
+  right = chosen[after].echo().map(echo => sweep.directions[after][echo].range)
+  candidates(sweep.directions[direction], noise_floor, none)
+    .filter(ours => {
+      (left is some(range) and tracing.agree(ours.range, range))
+        or (right is some(range) and tracing.agree(ours.range, range))
+    })
+    .max_by(ours => ours.strength)?.echo
 }
 
 // Agreement is mutual, so dropping the echoes that have none takes it away from no other.
@@ -146,6 +214,12 @@ fn candidates(echoes: [Echo], noise_floor: u8, pick: Pick?) -> List<Candidate> {
       } else {
         pick == :accept(candidate.echo)
       }
+  }
+
+  claim every echo in echoes {
+    if pick is none and echo.strength >= noise_floor {
+      result.any(candidate => candidate.range == echo.range)
+    }
   }
 
   var found = List<Candidate>()

@@ -48,6 +48,16 @@ test "a deep pocket is followed if several directions see it" {
     == ranges_with(first, first + 4, 29_000)
 }
 
+test "all of a jagged wall is chosen, by the strongest echo that agrees" {
+  var sweep = ring(0, 20_000)
+  for direction in 1..72 by 2 {
+    sweep.directions[direction] = [echo(22_400, 50), echo(22_450, 60)]
+  }
+
+  sweep.directions[9].insert(0, echo(9000, 255))
+  expect chosen_ranges(sweep) == List.filled_by(72, at => some(20_000 + at % 2 * 2450))
+}
+
 test "an echo is not its own neighbor" {
   expect chosen_ranges(ring(0, 20_000, count: 1)) == [none]
   expect chosen_ranges(ring(0, 20_000, count: 2)) == [20_000, 20_000]
