@@ -1,5 +1,6 @@
-import ./helpers { ring, survey_of }
+import ./helpers { echo, ring, survey_of }
 import ./sample
+import ./survey { Sweep }
 
 fn is_near(value: F64, expected: F64, share: F64) -> Bool {
   (value - expected).abs() <= share * expected
@@ -9,6 +10,19 @@ test "a cylinder has a cylinder's volume, on any grid" {
   survey = survey_of([ring(1_010_000, 20_000), ring(1_000_000, 20_000)])
   grid = Grid { step: each(100, 1000, 5000), sectors: each(8, 72, 360) }
   expect is_near(build(survey, Map(), grid).volume().total, pi * 400.0 * 10.0, 1e-9)
+}
+
+test "an oval cavern keeps its volume when every direction also hears a pipe, faintly" {
+  var sweeps: List<Sweep> = [ring(1_000_000, 1), ring(1_010_000, 1)]
+  for edit sweep in sweeps {
+    for direction, edit echoes in sweep.directions {
+      angle = F64(5 * direction).to_radians()
+      meters = ((angle.cos() / 30.0).powi(2) + (angle.sin() / 20.0).powi(2)).pow(-0.5)
+      echoes = [echo(400, 60), echo(wall.nearest_int(1000.0 * meters), 150)]
+    }
+  }
+
+  expect is_near(build(survey_of(sweeps), Map(), Grid {}).volume().total, pi * 600.0 * 10.0, 0.001)
 }
 
 test "levels between sweeps are estimated from those above and below" {
