@@ -170,3 +170,34 @@ test "all of a smooth wall is chosen, through gaps and lone strays" (
 
   expect chosen_ranges(sweep) == expected
 }
+
+type Relief = Int where 0 <= it <= 2500
+
+// One direction of a wall whose echoes all agree, if only just. `other` is an echo from something
+// else, as a share of the wall's strength.
+data Rough { relief: Relief, strength: Strength, other: (Ripple, u8)? }
+
+test "a wall that's strongest all the way around is chosen, however rough it is" (
+  heard: [Rough; 24],
+) {
+  distance = each(400, 9000, 40_000)
+  var sweep = ring(0, 20_000, count: 24)
+  for direction, one in heard {
+    sweep.directions[direction] = [echo(20_000 + one.relief, one.strength)]
+    if one.other is some((ripple, share)) {
+      strength = u8(Int(one.strength) * Int(share) / 256)
+      sweep.directions[direction].insert(0, echo(distance + ripple, strength))
+    }
+  }
+
+  expect chosen_ranges(sweep) == heard.map(one => some(20_000 + one.relief))
+}
+
+test "a whole jagged wall beats a louder, smoother thing that's heard half as often" {
+  var sweep = ring(0, 20_000)
+  for direction in 1..72 by 2 {
+    sweep.directions[direction] = [echo(9000, 255), echo(22_450, 60)]
+  }
+
+  expect chosen_ranges(sweep) == List.filled_by(72, at => some(20_000 + at % 2 * 2450))
+}
