@@ -29,10 +29,12 @@
 Choosing echoes
 - A direction's neighbors are the five on each side. Two echoes agree if their ranges differ by at
   most an eighth of the shorter, or by at most 0.3 m.
-- Of the ways around a sweep, the smoothest and strongest wins. A pocket or a spur that's deeper
-  than that eighth needs about four directions to be believed. A narrower one is left estimated, and
-  `sweeps` counts it as such, until the operator picks one of its echoes.
-- A direction that this leaves empty gets its strongest echo that agrees with the one chosen next to
+- Of the ways around a sweep, the one with the most and the strongest agreeing echoes is the wall.
+  Smoothness only decides among the echoes that agree with that way.
+- A pocket or a spur that's deeper than that eighth needs about four directions to be believed. A
+  narrower one is left estimated, and `sweeps` counts it as such, until the operator picks one of its
+  echoes.
+- A direction that's left empty gets its strongest echo that agrees with the one chosen next to
   it, if it has any.
 - A run of echoes with five or more empty directions on each side needs about three directions to be
   believed, so two that agree there may still be left estimated.
