@@ -117,3 +117,26 @@ test "a groove that's one direction wide is shown, up to an eighth of the range 
   found = compare(stack([20_000; 3]), later)
   expect found.places.map(place => place.map(pair => pair.shift())) == [[shift, shift, shift]]
 }
+
+// Level sweeps every half meter, so that each outline passes over every other one. The sweep at
+// 10.5 m is in a groove.
+fn grooved() -> Survey {
+  survey_of(List.filled_by(5, at => ring(10_000 + 500 * at, if at == 1 { 21_000 } else { 20_000 })))
+}
+
+test "a lost echo doesn't turn a groove that both surveys heard into movement" {
+  var later = grooved()
+  later.sweeps[2].directions[9] = []
+  expect compare(grooved(), later).places == []
+}
+
+fn layered(depth: F64, _bearing: F64) -> F64 {
+  if 1000.0 < depth < 1100.0 { 30.0 + 0.6 * (math.tau * depth / 2.3).sin() } else { 0.0 }
+}
+
+test "a layered wall that's surveyed again, with two sweeps to an outline, hasn't moved" {
+  stations = List.filled_by(41, at => Station { depth: 1_040_000 + 500 * at, tilt: 0 })
+  found = compare(sample.record(layered, stations, 2024), sample.record(layered, stations, 2026))
+  expect found.pairs.size > 1400
+  expect found.places.size == 0
+}
