@@ -35,6 +35,17 @@ pub fn of(earlier: Archive, later: Archive, tolerance: Size) -> Comparison {
     }
   }
 
+  // The wall hasn't moved where the earlier survey heard it just as it is now, whether or not that
+  // echo is in an outline. Only a rival echo from the very same spot can say otherwise.
+  claim every place in result.places {
+    every pair in place {
+      leeway.is_same_spot(pair.earlier, pair.later)
+        or every heard in wall.points(earlier.survey, earlier.picks) {
+          not is_repeated(heard, pair.later, tolerance)
+        }
+    }
+  }
+
   // However the leeway is worked out, it can't hide a movement of a smooth wall.
   claim every level: Int {
     every sector in 0..result.before.grid.sectors {
@@ -74,6 +85,10 @@ spec fn is_evidence(point: WallPoint, archive: Archive) -> Bool {
     and choices.has_usable_echo(
       archive.survey, archive.picks, point.source.sweep, point.source.direction,
     )
+}
+
+spec fn is_repeated(was: WallPoint, now: WallPoint, tolerance: Int) -> Bool {
+  was.bearing == now.bearing and (was.depth - now.depth).abs() <= 50 and gap(was, now) <= tolerance
 }
 
 // Level beams measured this cell in both surveys, and the earlier one measured the four cells
