@@ -57,7 +57,9 @@ Comparing
 - Both are built afresh, with their operators' choices, on the later one's grid. Nothing is saved.
 - A difference is "unclear", and not movement, if the earlier wall's measured neighbors on the later
   echo's side could explain it. So a hollow that lay wholly between the earlier beams is reported.
-  Those neighbors are the nearest measured cells, however far away they are.
+  Those neighbors are the nearest measured cells, however far away they are, and any chosen echo
+  within half a step and half a sector of the later one, even if no outline has it. With a tilted
+  beam, those echoes count on every side.
 - Depths that only one survey reached aren't compared, and show only in the depth ranges and volumes.
 - Points that moved the same way are one place across gaps of up to 5 m or 20°. Even a single point
   is listed. Finding movement doesn't change the exit code.

@@ -3,6 +3,7 @@ import ./archive { Archive }
 import ./choices
 import ./leeway { Leeway, Spot }
 import ./movement { Pair }
+import ./nearby
 import ./patches { Patch }
 import ./shape { Shape }
 import ./sketch { Sketch }
@@ -21,7 +22,8 @@ pub fn of(earlier: Archive, later: Archive, tolerance: Size) -> Comparison {
   claim result.tolerance == tolerance
   claim result.before == shape.build(earlier.survey, earlier.picks, later.grid())
   claim result.after == shape.build(later.survey, later.picks, later.grid())
-  claim result.pairs == movement.pairs(result.before, result.after)
+  claim result.pairs
+    == movement.pairs(result.before, result.after, wall.points(earlier.survey, earlier.picks))
   claim every pair in result.pairs {
     (pair.verdict(tolerance) is :outward | :inward) == result.places.any(place => place.has(pair))
   }
@@ -49,7 +51,14 @@ pub fn of(earlier: Archive, later: Archive, tolerance: Size) -> Comparison {
   // However the leeway is worked out, it can't hide a movement of a smooth wall.
   claim every level: Int {
     every sector in 0..result.before.grid.sectors {
-      if plainly_moved(result.before, result.after, level, sector, tolerance) {
+      if plainly_moved(
+        result.before,
+        result.after,
+        wall.points(earlier.survey, earlier.picks),
+        level,
+        sector,
+        tolerance,
+      ) {
         result.places.any(place => place.any(pair => pair.level == level and pair.sector == sector))
       }
     }
@@ -57,19 +66,20 @@ pub fn of(earlier: Archive, later: Archive, tolerance: Size) -> Comparison {
 
   before = shape.build(earlier.survey, earlier.picks, later.grid())
   after = shape.build(later.survey, later.picks, later.grid())
-  pairs = movement.pairs(before, after)
+  heard = wall.points(earlier.survey, earlier.picks)
+  pairs = movement.pairs(before, after, heard)
   spec sketch = before.without_estimates()
   prove every pair in pairs {
-    if plainly_moved(before, after, pair.level, pair.sector, tolerance) {
+    if plainly_moved(before, after, heard, pair.level, pair.sector, tolerance) {
       pair.verdict(tolerance) is :outward | :inward
     }
   } by {
-    is_not_hidden(before, after, sketch, pair, tolerance)
+    is_not_hidden(before, after, heard, sketch, pair, tolerance)
   }
 
   prove every level: Int {
     every sector in 0..before.grid.sectors {
-      if plainly_moved(before, after, level, sector, tolerance) {
+      if plainly_moved(before, after, heard, level, sector, tolerance) {
         pairs.any(pair => pair.level == level and pair.sector == sector)
       }
     }
@@ -93,10 +103,11 @@ spec fn is_repeated(was: WallPoint, now: WallPoint, tolerance: Int) -> Bool {
 
 // Level beams measured this cell in both surveys, and the earlier one measured the four cells
 // around it. The shift is more than the tolerance plus twice the most that any of those four
-// differed by.
+// differed by, or any earlier echo within half a cell of the later one.
 spec fn plainly_moved(
   before: Shape,
   after: Shape,
+  heard: [WallPoint],
   level: Int,
   sector: Int,
   tolerance: Int,
@@ -110,16 +121,27 @@ spec fn plainly_moved(
     and before.at(level + 1, sector) is some(below)
     and before.at(level, if sector == 0 { last } else { sector - 1 }) is some(left)
     and before.at(level, if sector == last { 0 } else { sector + 1 }) is some(right)
-    and (now.radius - was.radius).abs()
+    and gap(was, now)
       > tolerance
         + 2 * max(max(gap(was, above), gap(was, below)), max(gap(was, left), gap(was, right)))
+    and every point in heard {
+      if nearby.is_near(point, now, before.grid) { gap(was, now) > tolerance + 2 * gap(was, point) }
+    }
 }
 
 spec fn gap(a: WallPoint, b: WallPoint) -> Int { (a.radius - b.radius).abs() }
 
-// Only the four adjacent cells are in reach of the leeway, so twice their roughness bounds it.
-proof fn is_not_hidden(before: Shape, after: Shape, sketch: Sketch, pair: Pair, tolerance: Size) {
-  require plainly_moved(before, after, pair.level, pair.sector, tolerance)
+// Only the four adjacent cells and the nearby echoes are in reach of the leeway, so twice their
+// roughness bounds it.
+proof fn is_not_hidden(
+  before: Shape,
+  after: Shape,
+  heard: [WallPoint],
+  sketch: Sketch,
+  pair: Pair,
+  tolerance: Size,
+) {
+  require plainly_moved(before, after, heard, pair.level, pair.sector, tolerance)
   require before.at(pair.level, pair.sector) == pair.earlier
     and after.at(pair.level, pair.sector) == pair.later
   require sketch.grid == before.grid and sketch.rows.size == before.outlines.size
@@ -140,6 +162,7 @@ proof fn is_not_hidden(before: Shape, after: Shape, sketch: Sketch, pair: Pair, 
       later: pair.later,
     },
     sketch,
+    heard,
   )
 
   claim (pair.later.radius - pair.earlier.radius).abs()
@@ -148,13 +171,14 @@ proof fn is_not_hidden(before: Shape, after: Shape, sketch: Sketch, pair: Pair, 
   (row, sector, was, last) =
     (pair.level - before.top_level, pair.sector, pair.earlier, before.grid.sectors - 1)
   spot = Spot { row, sector, earlier: was, later: pair.later }
-  if sketch.at(row - 1, sector) is some(up)
-      and sketch.at(row + 1, sector) is some(down)
-      and sketch.at(row, if sector == 0 { last } else { sector - 1 }) is some(left)
-      and sketch.at(row, if sector == last { 0 } else { sector + 1 }) is some(right) {
-    most = max(max(gap(was, up), gap(was, down)), max(gap(was, left), gap(was, right)))
+  if sketch.at(row - 1, sector) is not none
+      and sketch.at(row + 1, sector) is not none
+      and sketch.at(row, if sector == 0 { last } else { sector - 1 }) is not none
+      and sketch.at(row, if sector == last { 0 } else { sector + 1 }) is not none {
+    most = (gap(was, pair.later) - tolerance - 1) / 2
     bound = Leeway { outward: most, inward: most }
     prove leeway.covers_up_and_down(bound, spot, sketch)
     prove leeway.covers_sideways(bound, spot, sketch)
+    prove leeway.covers_nearby(bound, was, pair.later, sketch.grid, heard)
   }
 }

@@ -134,9 +134,30 @@ fn layered(depth: F64, _bearing: F64) -> F64 {
   if 1000.0 < depth < 1100.0 { 30.0 + 0.6 * (math.tau * depth / 2.3).sin() } else { 0.0 }
 }
 
-test "a layered wall that's surveyed again, with two sweeps to an outline, hasn't moved" {
+test "with two sweeps to an outline, a layered wall only seems to move where it wasn't heard before" {
   stations = List.filled_by(41, at => Station { depth: 1_040_000 + 500 * at, tilt: 0 })
-  found = compare(sample.record(layered, stations, 2024), sample.record(layered, stations, 2026))
+  earlier = sample.record(layered, stations, 2024)
+  found = compare(earlier, sample.record(layered, stations, 2026))
   expect found.pairs.size > 1400
-  expect found.places.size == 0
+
+  // The earlier sweep at 1,054 m has a shadow, and so missed the bottom of a hollow.
+  expect found.places.map(place => patches.levels(place)) == [(1054, 1054)]
+  heard = wall.points(earlier, Map()).filter(point => point.depth == 1_054_000)
+  expect found.places[0].all(pair => heard.all(point => Grid {}.sector_of(point) != pair.sector))
+}
+
+test "an echo that was passed over only counts on the later echo's side" {
+  // The later echo is 0.1 m above or below the node at 11 m. The groove is 0.3 m above that node.
+  (lower, verdict) = each((-100, movement.Verdict.unclear), (0, :outward), (100, :outward))
+  var earlier = stack([20_000; 3])
+  earlier.sweeps.push(ring(10_700, 21_000))
+  expect verdicts(compare(earlier, stack([20_000, 21_000, 20_000], lower)), 11) == [verdict]
+}
+
+test "the same goes for an echo beside it, in a sweep with more directions than the grid" {
+  (correction, count) = each((300, 0), (0, 1), (-300, 1))
+  var earlier = ring(0, 20_000), later = Sweep { ..ring(0, 20_000, count: 8), correction }
+  earlier.directions[10][0].range = 21_000  // This is 5° clockwise from the node at 45°.
+  later.directions[1][0].range = 21_000
+  expect compare(survey_of([earlier]), survey_of([later]), Grid { sectors: 8 }).places.size == count
 }

@@ -1,5 +1,7 @@
 // Two surveys seldom strike the wall at the same spot, so on a sloping or broken wall their radii
 // differ even if nothing has moved. This works out how much of a difference that could explain.
+import ./grid { Grid }
+import ./nearby { Index }
 import ./neighbors { Finder, Side }
 import ./sketch { Sketch }
 import ./survey { full_turn }
@@ -16,23 +18,71 @@ const tilted_depth_error = 250
 pub data Leeway { outward: Size = 0, inward: Size = 0 }
 
 // The later echo lies between the earlier one and its neighbors on that side, and the earlier wall
-// there may have had any radius between theirs. `finder` searches the earlier survey, in which
-// `earlier` is at this row and sector.
+// there may have had any radius between theirs. `finder` searches the earlier survey's outlines, in
+// which `earlier` is at this row and sector, and `heard` has all of that survey's chosen echoes.
 pub fn between(
   earlier: WallPoint,
   later: WallPoint,
   finder: Finder,
+  heard: Index,
   row: Size,
   sector: Size,
 ) -> Leeway {
-  proved require finder.sketch.at(row, sector) == earlier
+  proved require finder.sketch.at(row, sector) == earlier and heard.grid == finder.sketch.grid
 
   claim if is_same_spot(earlier, later) { result == Leeway {} }
-  claim is_justified(result, Spot { row, sector, earlier, later }, finder.sketch)
+  claim is_justified(result, Spot { row, sector, earlier, later }, finder.sketch, heard.points)
+  claim allows_for_repeats(result, earlier, later, heard.points)
 
-  vertical = up_and_down(earlier, later, finder, row, sector)
-  around = sideways(earlier, later, finder, row, sector)
+  var vertical = up_and_down(earlier, later, finder, row, sector)
+  var around = sideways(earlier, later, finder, row, sector)
+  closer = passed_over(earlier, later, heard)
+  if is_same_depth(earlier, later) { around.widen(closer) } else { vertical.widen(closer) }
   Leeway { outward: vertical.outward + around.outward, inward: vertical.inward + around.inward }
+}
+
+// An outline keeps one echo to a cell, so others may have struck closer to the later echo.
+fn passed_over(earlier: WallPoint, later: WallPoint, heard: Index) -> Leeway {
+  claim if is_same_spot(earlier, later) { result == Leeway {} }
+  claim allows_for_repeats(result, earlier, later, heard.points)
+  claim every bound: Leeway {
+    if covers_nearby(bound, earlier, later, heard.grid, heard.points) {
+      result.outward <= bound.outward and result.inward <= bound.inward
+    }
+  }
+
+  others = heard.around(later)
+  var found = Leeway {}
+  for index, other in others {
+    invariant allows_for_repeats(found, earlier, later, others[..index])
+
+    if is_toward(earlier, later, other) { found.cover(earlier, other.radius) }
+  }
+
+  found
+}
+
+// Says whether `other` is on the same side of the earlier echo as the later one is. With a tilted
+// beam there's no telling.
+fn is_toward(earlier: WallPoint, later: WallPoint, other: WallPoint) -> Bool {
+  if is_same_depth(earlier, later) {
+    (other.depth - later.depth).abs() <= same_depth
+      and later.bearing != earlier.bearing
+      and other.bearing != earlier.bearing
+      and is_clockwise(earlier, other) == is_clockwise(earlier, later)
+  } else if earlier.is_level and later.is_level {
+    (other.depth - earlier.depth).sign() == (later.depth - earlier.depth).sign()
+  } else {
+    true
+  }
+}
+
+fn is_same_depth(a: WallPoint, b: WallPoint) -> Bool {
+  a.is_level and b.is_level and (a.depth - b.depth).abs() <= same_depth
+}
+
+fn is_clockwise(from: WallPoint, to: WallPoint) -> Bool {
+  (to.bearing - from.bearing).floor_mod(full_turn) < full_turn / 2
 }
 
 fn up_and_down(
@@ -101,8 +151,7 @@ fn sideways(
 
   var found = Leeway {}
   if later.bearing != earlier.bearing and finder.around(row, sector) is some((left, right)) {
-    is_clockwise = (later.bearing - earlier.bearing).floor_mod(full_turn) < full_turn / 2
-    found.cover(earlier, if is_clockwise { right.radius } else { left.radius })
+    found.cover(earlier, if is_clockwise(earlier, later) { right.radius } else { left.radius })
   }
 
   found
@@ -112,11 +161,21 @@ fn sideways(
 pub spec data Spot { row: Int, sector: Int, earlier: WallPoint, later: WallPoint }
 
 // The leeway is no more than the earlier wall was measured to vary by on the later echo's side:
-// once up or down, and once sideways.
-pub spec fn is_justified(leeway: Leeway, spot: Spot, sketch: Sketch) -> Bool {
+// once up or down, and once sideways. The echoes near the later one count in just one of those.
+pub spec fn is_justified(leeway: Leeway, spot: Spot, sketch: Sketch, heard: [WallPoint]) -> Bool {
+  Spot { earlier, later, .. } = spot
+  is_beside = earlier.is_level and later.is_level and (earlier.depth - later.depth).abs() <= 50
   every vertical: Leeway {
     every around: Leeway {
-      if covers_up_and_down(vertical, spot, sketch) and covers_sideways(around, spot, sketch) {
+      if covers_up_and_down(vertical, spot, sketch)
+          and covers_sideways(around, spot, sketch)
+          and covers_nearby(
+            if is_beside { around } else { vertical },
+            earlier,
+            later,
+            sketch.grid,
+            heard,
+          ) {
         leeway.outward <= vertical.outward + around.outward
           and leeway.inward <= vertical.inward + around.inward
       }
@@ -163,8 +222,40 @@ pub spec fn covers_sideways(bound: Leeway, spot: Spot, sketch: Sketch) -> Bool {
   }
 }
 
+// The bound covers each earlier echo that's within half a cell of the later one.
+pub spec fn covers_nearby(
+  bound: Leeway,
+  earlier: WallPoint,
+  later: WallPoint,
+  grid: Grid,
+  heard: [WallPoint],
+) -> Bool {
+  every point in heard {
+    if nearby.is_near(point, later, grid) { covers(bound, earlier, point.radius) }
+  }
+}
+
+// The leeway covers each earlier echo from the later one's spot, unless the outline's own is one.
+pub spec fn allows_for_repeats(
+  leeway: Leeway,
+  earlier: WallPoint,
+  later: WallPoint,
+  heard: [WallPoint],
+) -> Bool {
+  is_same_spot(earlier, later) or every point in heard {
+    if point.bearing == later.bearing and (point.depth - later.depth).abs() <= 50 {
+      covers(leeway, earlier, point.radius)
+    }
+  }
+}
+
 pub spec fn is_same_spot(a: WallPoint, b: WallPoint) -> Bool {
   a.is_level and b.is_level and (a.depth - b.depth).abs() <= 50 and a.bearing == b.bearing
+}
+
+fn Leeway.widen(edit self, other: Leeway) {
+  @outward = max(@outward, other.outward)
+  @inward = max(@inward, other.inward)
 }
 
 fn Leeway.cover(edit self, point: WallPoint, radius: Radius) {

@@ -1,6 +1,7 @@
 // Compares two shapes, in the cells that both of them measured.
 import ./grid { Level }
 import ./leeway { Leeway, Spot }
+import ./nearby { Index }
 import ./neighbors { Finder }
 import ./shape { Shape }
 import ./wall { WallPoint }
@@ -25,8 +26,9 @@ pub fn Pair.verdict(self, tolerance: Size) -> Verdict {
   if -shift - @leeway.inward > tolerance { :inward } else { :unclear }
 }
 
-// The pairs come from the top down, and clockwise from north within a level.
-pub fn pairs(earlier: Shape, later: Shape) -> List<Pair> {
+// The pairs come from the top down, and clockwise from north within a level. `heard` is the points
+// that the earlier shape was built from.
+pub fn pairs(earlier: Shape, later: Shape, heard: [WallPoint]) -> List<Pair> {
   require earlier.grid == later.grid
 
   // An estimate is never evidence.
@@ -58,19 +60,24 @@ pub fn pairs(earlier: Shape, later: Shape) -> List<Pair> {
       later: pair.later,
     }
 
-    leeway.is_justified(pair.leeway, spot, earlier.without_estimates())
+    leeway.is_justified(pair.leeway, spot, earlier.without_estimates(), heard)
+  }
+
+  claim every pair in result {
+    leeway.allows_for_repeats(pair.leeway, pair.earlier, pair.later, heard)
   }
 
   // The leeway comes from a sketch, which has no estimates in it.
   sketch = earlier.without_estimates()
   finder = Finder(sketch)
+  index = Index(heard, earlier.grid)
   var found = List<Pair>()
   for row, outline in earlier.outlines {
     level = earlier.top_level + row
     for sector, vertex in outline {
       :measured(before) = vertex else continue
       after = later.measured(level, sector) else continue
-      allowed = leeway.between(before, after, finder, row, sector)
+      allowed = leeway.between(before, after, finder, index, row, sector)
       found.push(Pair { level, sector, earlier: before, later: after, leeway: allowed })
     }
   }

@@ -5,7 +5,11 @@ import ./survey { Survey, Sweep }
 import ./wall { Radius }
 
 fn compare(earlier: Survey, later: Survey, grid: Grid = Grid {}) -> List<Pair> {
-  pairs(shape.build(earlier, Map(), grid), shape.build(later, Map(), grid))
+  pairs(
+    shape.build(earlier, Map(), grid),
+    shape.build(later, Map(), grid),
+    wall.points(earlier, Map()),
+  )
 }
 
 fn moved(found: [Pair]) -> List<Pair> {
@@ -111,12 +115,13 @@ test "changing the estimates changes no comparison" (radius: Radius) {
   }
 
   var shapes = [earlier, later].map(survey => shape.build(survey, Map(), Grid { step: 500 }))
-  expected = pairs(shapes[0], shapes[1])
+  heard = wall.points(earlier, Map())
+  expected = pairs(shapes[0], shapes[1], heard)
   for edit each_shape in shapes {
     each_shape.outlines = each_shape.outlines.map(outline => {
       outline.map(vertex => if vertex is :estimated(_) { :estimated(radius) } else { vertex })
     })
   }
 
-  expect pairs(shapes[0], shapes[1]) == expected
+  expect pairs(shapes[0], shapes[1], heard) == expected
 }
