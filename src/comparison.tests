@@ -1,6 +1,7 @@
 import math
 import ./grid { Grid }
 import ./helpers { ring, survey_of }
+import ./picks { Beam }
 import ./readings
 import ./sample { Station }
 import ./survey { Survey, Sweep }
@@ -118,10 +119,32 @@ test "a groove that's one direction wide is shown, up to an eighth of the range 
   expect found.places.map(place => place.map(pair => pair.shift())) == [[shift, shift, shift]]
 }
 
+test "a deeper pocket is missed unless four directions see it, or the operator picks its echo" {
+  (width, is_picked, count) = each((3, false, 0), (4, false, 1), (3, true, 1))
+  var later = stack([20_000; 3])
+  for direction in 18..18 + width { later.sweeps[1].directions[direction][0].range = 24_000 }
+  var built = archive.decode(readings.encode(later))
+  if is_picked { built.choose(Beam { sweep: 1, direction: 19 }, :accept(0)) }
+  expect of(archive.decode(readings.encode(stack([20_000; 3]))), built, 250).places.size == count
+}
+
+test "sparse directions that alternate aren't compared, until the bearings are as few" {
+  earlier = survey_of([ring(0, 20_000, count: 36)])
+  later = survey_of([Sweep { ..ring(0, 17_000, count: 36), correction: 400 }])
+  expect compare(earlier, later).pairs.is_empty()
+  expect verdicts(compare(earlier, later, Grid { sectors: 36 }), 0) == [:inward]
+}
+
 // Level sweeps every half meter, so that each outline passes over every other one. The sweep at
 // 10.5 m is in a groove.
 fn grooved() -> Survey {
   survey_of(List.filled_by(5, at => ring(10_000 + 500 * at, if at == 1 { 21_000 } else { 20_000 })))
+}
+
+test "a new groove that the outlines pass over is missed, until the step is as fine as the sweeps" {
+  smooth = survey_of(List.filled_by(5, at => ring(10_000 + 500 * at, 20_000)))
+  expect compare(smooth, grooved()).places.is_empty()
+  expect verdicts(compare(smooth, grooved(), Grid { step: 500 }), 21) == [:outward]
 }
 
 test "a lost echo doesn't turn a groove that both surveys heard into movement" {
