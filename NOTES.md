@@ -7,6 +7,17 @@
 - **Should sweeps at different depths be compared?** Today they are only if they fall in the same
   outline, since what lies between sweeps is an estimate. So a slab is missed if two surveys' sweeps
   alternate, until the step is widened. README.md lists what else is missed.
+- **Can the sonar hear a pipe, or anything else that's steady and isn't the wall?** Today that's
+  taken for the wall where the wall's own echoes are missing or disagree for about five directions,
+  and then shows as movement. It takes the whole sweep if it's louder, or if the wall is unheard in
+  about one direction in six. A shortest range, or a look at the sweeps above and below, would stop it.
+- **Should a narrow, deep pocket be believed?** Today it's taken for strays (see below), so a fall
+  that three directions see gives no place. Believing it would let more strays in.
+- **Should the volume end at the last echo?** Today it ends at the nearest outline, so it can be off
+  by half a step of height at each end, and that isn't counted as estimated. A cavern that's 20 m
+  tall can get no volume at `--step 25`, and five times too much at `--step 100`.
+- **Should a file that's cut exactly where its readings end be noticed?** Today it passes as never
+  built, and its choices are gone. Telling would take a mark in the readings, or a second file.
 - **Does "beside the readings" mean in the same file?** Taken as yes. The outlines and the
   operator's choices follow the readings in the survey's own file, so they can't be parted from them.
 - **Which are an echo's neighbors?** Taken as the nearby directions of its own sweep. The sweeps
@@ -20,8 +31,8 @@
 2. What I chose for a direction is what's used, until I take it back.
 3. An echo that the program chose agrees with a neighbor's.
 4. A direction with no usable echo is marked as estimated, and is never evidence of movement.
-5. Where both surveys measured the wall and it clearly moved, I'm told. (The first two questions
-   above are cases in which one could expect to be told, and isn't.)
+5. Where both surveys measured the wall and it clearly moved, I'm told. (README.md lists the cases
+   in which one could expect to be told, and isn't.)
 6. My readings are never changed, and a crash or a second operator never loses a saved choice.
 7. A damaged file is refused, and never read as some other cavern shape.
 
@@ -38,13 +49,14 @@ Choosing echoes
   it, if it has any.
 - A run of echoes with five or more empty directions on each side needs about three directions to be
   believed, so two that agree there may still be left estimated.
-- The operator may pick any recorded echo, even one below the noise floor. The neighbors then agree
-  with that choice where they can, and `choose` lists each direction that changed.
+- The operator may pick any recorded echo, even one below the noise floor. The neighbors follow that
+  choice into a pocket, but don't leave a stronger wall for it. `choose` lists each direction that
+  changed.
 - `choose` builds and saves the outlines again, on the last grid or else the default one.
 
 Outlines
-- Outlines lie at whole multiples of the step, from the highest chosen echo to the lowest. The volume
-  ends at the top and bottom ones, so a roof that no sweep reached isn't in it.
+- Outlines lie at whole multiples of the step, from the one nearest the highest chosen echo to the
+  one nearest the lowest. The volume ends at those, so a roof that no sweep reached isn't in it.
 - A point is measured if a chosen echo fell within half a step and half a sector of it, and it has
   that echo's radius. Among several, the operator's come first, then those within an eighth of the
   widest, and then the nearest. So the echo of an adjacent direction may fill a rejected one's cell.
