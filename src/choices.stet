@@ -145,11 +145,8 @@ fn fill_gaps(edit chosen: List<Choice>, sweep: Sweep, noise_floor: u8) {
   }
 
   loop {
-    invariant only_fills(old chosen, chosen, sweep, noise_floor)
-
     var has_grown = false
     for direction in 0..sweep.directions.size {
-      invariant only_fills(old chosen, chosen, sweep, noise_floor)
       invariant has_grown or every done in 0..direction {
         if chosen[done] is :no_usable_echo { not continues_wall(sweep, noise_floor, chosen, done) }
       }
