@@ -27,6 +27,11 @@ test "loud echoes lose to those that agree with their neighbors, wherever they a
   expect chosen_ranges(sweep).count(range => range == 20_000) == 72
 }
 
+test "loud echoes that agree with the wall beside them, and not the wall behind, still lose" {
+  sweep = wall_with(30, 33, [echo(17_800, 130), echo(20_100, 100)])
+  expect chosen_ranges(sweep) == ranges_with(30, 33, 20_100)
+}
+
 test "of two whole rings, the stronger is the wall" {
   sweep = wall_with(0, 72, [echo(400, 60), echo(20_000, 150), echo(40_000, 70)])
   expect chosen_ranges(sweep) == ranges_with(0, 0, none)
@@ -108,6 +113,12 @@ test "the neighbors follow the operator into a narrow pocket" {
 test "one neighbor follows the operator too" {
   sweep = wall_with(7, 9, [echo(29_000)])
   expect chosen_ranges(sweep, [(8, :accept(0))]) == ranges_with(7, 9, 29_000)
+}
+
+test "a neighbor follows the operator across an empty direction" {
+  var sweep = wall_with(7, 10, [echo(29_000)])
+  sweep.directions[8] = []
+  expect chosen_ranges(sweep, [(9, :accept(0))])[7..10] == [some(29_000), none, some(29_000)]
 }
 
 test "an echo that the operator rejects supports no neighbor" {
