@@ -3,7 +3,7 @@ import server/scenarios {
   CommandResult, check_all_or_nothing, check_concurrent, read_file_bytes, run_command, write_file,
 }
 import ./helpers { echo, ring, survey_of }
-import ./survey { Survey, Sweep }
+import ./survey { Range, Survey, Sweep }
 
 // A cylinder, 20 m in radius and 2 m tall.
 fn cylinder() -> Survey {
@@ -492,5 +492,29 @@ test "every command refuses a damaged file, and leaves it as it is" with scenari
     expect_refusal(command, "a: {message}")
     expect read_file_bytes("a") == file[..kept]
     expect size == 52
+  })
+}
+
+// Level sweeps a meter apart, of a drum that's 20 m in radius and reaches from 1,040 to 1,060 m.
+fn drum() -> Survey {
+  survey_of(List.filled_by(21, row => ring(1_040_000 + 1000 * row, 20_000)))
+}
+
+// Every direction also hears a pipe, faintly, and one in six hears nothing else.
+fn with_pipe(take survey: Survey, range: Range) -> Survey {
+  for edit sweep in survey.sweeps {
+    for direction, edit heard in sweep.directions {
+      if direction % 6 == 0 { heard.clear() }
+      heard.insert(0, echo(range, 60))
+    }
+  }
+
+  survey
+}
+
+test "a pipe isn't taken for a wall that's unheard in one direction in six" with scenarios {
+  with_survey(with_pipe(drum(), 400), () => {
+    expect run_command("build a").stdout.lines()[3]
+      == "Volume:   25,133 m³, of which 16.7% is estimated"
   })
 }
