@@ -28,7 +28,8 @@ pub fn of(earlier: Archive, later: Archive, tolerance: Size) -> Comparison {
     (pair.verdict(tolerance) is :outward | :inward) == result.places.any(place => place.has(pair))
   }
 
-  // No place rests on an estimate, on an echo that an operator ruled out, or on too small a shift.
+  // No place rests on an estimate, on an echo that an operator ruled out or that's too near, or on
+  // too small a shift.
   claim every place in result.places {
     every pair in place {
       is_evidence(pair.earlier, earlier)
@@ -92,6 +93,7 @@ pub fn of(earlier: Archive, later: Archive, tolerance: Size) -> Comparison {
 spec fn is_evidence(point: WallPoint, archive: Archive) -> Bool {
   wall.traces_back(point, archive.survey)
     and wall.obeys(point, archive.picks)
+    and wall.keeps_distance(point, archive.survey, archive.picks)
     and choices.has_usable_echo(
       archive.survey, archive.picks, point.source.sweep, point.source.direction,
     )

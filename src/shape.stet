@@ -33,13 +33,14 @@ pub data Shape { grid: Grid, top_level: Level, outlines: List<List<Vertex>> }
 pub fn build(survey: Survey, picks: Picks, grid: Grid) -> Shape {
   claim result.grid == grid
 
-  // A measured vertex is one recorded echo, which came from that vertex's cell and which the
-  // operator hasn't overruled.
+  // A measured vertex is one recorded echo, which came from that vertex's cell, which the operator
+  // hasn't overruled, and which isn't too near unless they picked it.
   claim every row, outline in result.outlines {
     every sector, vertex in outline {
       if vertex is :measured(point) {
         wall.traces_back(point, survey)
           and wall.obeys(point, picks)
+          and wall.keeps_distance(point, survey, picks)
           and grid.level_of(point) == result.top_level + row
           and grid.sector_of(point) == sector
       }

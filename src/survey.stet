@@ -6,6 +6,7 @@ pub const full_turn = 36_000
 
 pub type Depth = Int where 0 <= it <= 5_000_000
 pub type Range = Int where 1 <= it <= 500_000
+pub type MinRange = Int where 0 <= it <= 500_000
 pub type Tilt = Int where -9000 <= it <= 9000  // Upward is positive.
 pub type Correction = Int where -18_000 <= it <= 18_000
 pub type Bearing = Int where 0 <= it < full_turn  // Clockwise from true north.
@@ -17,7 +18,13 @@ pub data Echo { range: Range, strength: u8 }
 pub data Sweep { depth: Depth, tilt: Tilt, correction: Correction, directions: List<List<Echo>> }
   where 1 <= directions.size <= 65_535
 
-pub data Survey { cavern: CavernName, date: time.Date, noise_floor: u8, sweeps: List<Sweep> }
+pub data Survey {
+  cavern: CavernName,
+  date: time.Date,
+  noise_floor: u8,
+  sweeps: List<Sweep>,
+  min_range: MinRange = 0,  // The shortest range. It's the operator's, and isn't in the readings.
+}
 
 // Returns where a direction really pointed, once the compass is corrected.
 pub fn Sweep.bearing(self, direction: Size) -> Bearing {

@@ -38,6 +38,14 @@ pub spec fn obeys(point: WallPoint, picks: Picks) -> Bool {
   }
 }
 
+// The point's echo was recorded at the survey's shortest range or beyond, or the operator picked
+// it.
+pub spec fn keeps_distance(point: WallPoint, survey: Survey, picks: Picks) -> Bool {
+  Source { sweep, direction, echo } = point.source
+  survey.sweeps.get(sweep)?.directions.get(direction)?.get(echo) is some(heard)
+    and (heard.range >= survey.min_range or picks.get(Beam { sweep, direction }) == :accept(echo))
+}
+
 // The point is the echo that was chosen in its direction, so a direction that's listed as estimated
 // gives none. Unless the operator chose it, it's loud enough and agrees with a neighbor's.
 pub spec fn is_chosen(point: WallPoint, survey: Survey, chosen: [Choice]) -> Bool {
@@ -84,6 +92,10 @@ pub fn points(survey: Survey, picks: Picks) -> List<WallPoint> {
   claim every point in result {
     is_chosen(point, survey, choices.in_sweep(survey, picks, point.source.sweep))
   }
+
+  // Outlines, volumes and comparisons all come from these points, so none rests on too near an
+  // echo.
+  claim every point in result { keeps_distance(point, survey, picks) }
 
   // A direction with no usable echo gives no point.
   claim every point in result {

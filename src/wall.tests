@@ -1,5 +1,5 @@
 import ./helpers { ring, survey_of }
-import ./survey { Sweep }
+import ./survey { Echo, Sweep }
 
 test "a tilted beam lands above or below the sonar, and nearer the well" {
   (tilt, depth, radius) = each(
@@ -28,4 +28,26 @@ test "a point is as far from the sonar as its echo's range" (survey: Survey) {
     distance = (point.radius.pow(2) + (point.depth - sweep.depth).pow(2)).isqrt()
     expect (distance - range).abs() <= 1
   }
+}
+
+type Near = Int where 1 <= it <= 2000
+type Heard = List<(Near, u8)> where it.size <= 3
+
+test "an echo under the shortest range counts for as little as one below the noise floor" (
+  heard: [Heard; 12],
+  min_range: Near,
+  is_picked: Bool,
+) {
+  directions = heard.map(all => all.map(((range, strength)) => Echo { range, strength }))
+  survey = survey_of([Sweep { ..ring(0, 1), tilt: each(0, 6000), directions }])
+  var faint = copy survey
+  for edit echoes in faint.sweeps[0].directions {
+    for edit echo in echoes {
+      if echo.range < min_range { echo.strength = 0 }
+    }
+  }
+
+  var chosen: Picks = Map()
+  if is_picked and not heard[0].is_empty() { chosen[Beam { sweep: 0, direction: 0 }] = :accept(0) }
+  expect points(Survey { ..survey, min_range }, chosen) == points(faint, chosen)
 }
