@@ -7,10 +7,6 @@
 - **Should sweeps at different depths be compared?** Today they are only if they fall in the same
   outline, since what lies between sweeps is an estimate. So a slab is missed if two surveys' sweeps
   alternate, until the step is widened. README.md lists what else is missed.
-- **Can the sonar hear a pipe, or anything else that's steady and isn't the wall?** Today that's
-  taken for the wall where the wall's own echoes are missing or disagree for about five directions,
-  and then shows as movement. It takes the whole sweep if it's louder, or if the wall is unheard in
-  about one direction in six. A shortest range, or a look at the sweeps above and below, would stop it.
 - **Should a narrow, deep pocket be believed?** Today it's taken for strays (see below), so a fall
   that three directions see gives no place. Believing it would let more strays in.
 - **Should the volume end at the last echo?** Today it ends at the nearest outline, so it can be off
@@ -35,9 +31,15 @@
    in which one could expect to be told, and isn't.)
 6. My readings are never changed, and a crash or a second operator never loses a saved choice.
 7. A damaged file is refused, and never read as some other cavern shape.
+8. An echo under the survey's shortest range is never a wall point or evidence of movement, unless I
+   picked it.
 
 ## Other rules
 Choosing echoes
+- An echo whose range along the beam is under the survey's shortest range is treated like one below
+  the noise floor. One at exactly that range is allowed.
+- The shortest range is saved with the work, and every command uses it. It's 1 m in a survey that has
+  never been built, and 0 in one that was built before there were shortest ranges.
 - A direction's neighbors are the five on each side. Two echoes agree if their ranges differ by at
   most an eighth of the shorter, or by at most 0.3 m.
 - Of the ways around a sweep, the one with the most and the strongest agreeing echoes is the wall.
@@ -49,9 +51,9 @@ Choosing echoes
   it, if it has any.
 - A run of echoes with five or more empty directions on each side needs about three directions to be
   believed, so two that agree there may still be left estimated.
-- The operator may pick any recorded echo, even one below the noise floor. The neighbors follow that
-  choice into a pocket, but don't leave a stronger wall for it. `choose` lists each direction that
-  changed.
+- The operator may pick any recorded echo, even one that's too faint or too near. The neighbors
+  follow that choice into a pocket, but don't leave a stronger wall for it. `choose` lists each
+  direction that changed.
 - `choose` builds and saves the outlines again, on the last grid or else the default one.
 
 Outlines
@@ -66,7 +68,8 @@ Outlines
 
 Comparing
 - The surveys must have the same cavern name, and the first mustn't be dated after the second.
-- Both are built afresh, with their operators' choices, on the later one's grid. Nothing is saved.
+- Both are built afresh, each with its own choices and shortest range, on the later one's grid.
+  Nothing is saved.
 - A difference is "unclear", and not movement, if the earlier wall's measured neighbors on the later
   echo's side could explain it. So a hollow that lay wholly between the earlier beams is reported.
   Those neighbors are the nearest measured cells, however far away they are, and any chosen echo

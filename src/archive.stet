@@ -5,12 +5,16 @@ import ./grid { Grid }
 import ./picks { Beam, Pick, Picks }
 import ./readings
 import ./shape { Shape }
-import ./survey { Survey }
+import ./survey { MinRange, Survey }
 
 const signature = "SCW1"
 const checksum_size = 4
 
-data Work { picks: Picks, shape: Shape }
+// A survey that has never been built has this shortest range.
+const default_min_range = 1000
+
+// Work that was saved before surveys had a shortest range was done without one.
+data Work { picks: Picks, shape: Shape, min_range: MinRange = 0 }
 Work is Bytes { is_saved = true }
 
 // `recorded` is the readings, byte for byte as the sonar wrote them.
@@ -45,12 +49,14 @@ DamagedWork is Shown {
 
 pub fn decode(file: [u8]) -> Archive {
   claim if succeeds { result.recorded == file[..readings.decode(file).1] }
-  claim if succeeds { result.survey == readings.decode(file).0 }
+  claim if succeeds {
+    result.survey == Survey { ..readings.decode(file).0, min_range: result.survey.min_range }
+  }
 
   // Whatever follows the readings has to be sealed work, and what `encode` wrote there reads back.
   claim if succeeds {
     if result.shape is none {
-      result.recorded == file
+      result.recorded == file and result.survey.min_range == 1000
     } else {
       is_sealed(file, result.recorded.size)
     }
@@ -58,18 +64,22 @@ pub fn decode(file: [u8]) -> Archive {
 
   claim every work: Work {
     if succeeds and holds_work(file, result.recorded.size, work) {
-      result.picks == work.picks and result.shape == work.shape
+      result.picks == work.picks
+        and result.shape == work.shape
+        and result.survey.min_range == work.min_range
     }
   }
 
-  (survey, size) = readings.decode(file)
+  var (survey, size) = readings.decode(file)
   recorded = copy file[..size]
   if size == file.size {
+    survey.min_range = default_min_range
     return Archive { recorded, survey, picks: Map(), shape: none }
   }
 
   work = read_work(file, size) else fail DamagedWork { offset: size }
   if not picks.all_exist(work.picks, survey) { fail DamagedWork { offset: size } }
+  survey.min_range = work.min_range
   Archive { recorded, survey, picks: take work.picks, shape: take work.shape }
 }
 
@@ -104,7 +114,7 @@ pub fn Archive.encode(self) -> List<u8> {
   claim result.starts_with(@recorded)
 
   claim if @shape is some(shape) {
-    holds_work(result, @recorded.size, Work { picks: @picks, shape })
+    holds_work(result, @recorded.size, Work { picks: @picks, shape, min_range: @survey.min_range })
   } else {
     result == @recorded
   }
@@ -112,7 +122,7 @@ pub fn Archive.encode(self) -> List<u8> {
   var file = copy @recorded
   if @shape is some(shape) {
     file.extend(signature)
-    file.extend(bytes.encode(Work { picks: @picks, shape }))
+    file.extend(bytes.encode(Work { picks: @picks, shape, min_range: @survey.min_range }))
     file.put_le32(work_checksum(file, @recorded.size))
   }
 

@@ -1,6 +1,6 @@
 // Decides which echo, if any, is the wall in each direction of a sweep.
 import ./picks { Beam, Pick, Picks }
-import ./survey { Echo, Survey, Sweep }
+import ./survey { Echo, MinRange, Survey, Sweep }
 import ./tracing { Candidate }
 
 pub type Choice = automatic(echo: Size) | no_usable_echo | picked(echo: Size) | rejected
@@ -15,6 +15,19 @@ pub fn Choice.echo(self) -> Size? {
   }
 }
 
+// An echo that's fainter or nearer than this is never chosen automatically.
+pub data Threshold { strength: u8, range: MinRange }
+
+pub fn threshold_of(survey: Survey) -> Threshold {
+  claim result.strength == survey.noise_floor and result.range == survey.min_range
+
+  Threshold { strength: survey.noise_floor, range: survey.min_range }
+}
+
+spec fn is_allowed(echo: Echo, threshold: Threshold) -> Bool {
+  echo.strength >= threshold.strength and echo.range >= threshold.range
+}
+
 // The operator's choice always overrides the automatic one.
 pub spec fn follows(choice: Choice, pick: Pick?) -> Bool {
   match pick {
@@ -24,11 +37,11 @@ pub spec fn follows(choice: Choice, pick: Pick?) -> Bool {
   }
 }
 
-// The echo was recorded, isn't below the noise floor, and agrees with the one that was chosen in a
+// The echo was recorded, isn't too faint or too near, and agrees with the one that was chosen in a
 // neighboring direction.
 pub spec fn is_supported(
   sweep: Sweep,
-  noise_floor: u8,
+  threshold: Threshold,
   chosen: [Choice],
   direction: Int,
   echo: Size,
@@ -36,7 +49,7 @@ pub spec fn is_supported(
   0 <= direction < chosen.size
     and chosen.size == sweep.directions.size
     and echo < sweep.directions[direction].size
-    and sweep.directions[direction][echo].strength >= noise_floor
+    and is_allowed(sweep.directions[direction][echo], threshold)
     and any other in 0..chosen.size {
       are_neighbors(direction, other, chosen.size)
         and chosen[other].echo() is some(theirs)
@@ -48,15 +61,20 @@ pub spec fn is_supported(
     }
 }
 
-// One of the direction's echoes isn't below the noise floor, and agrees with the one that was
+// One of the direction's echoes isn't too faint or too near, and agrees with the one that was
 // chosen in the direction next to it.
-spec fn continues_wall(sweep: Sweep, noise_floor: u8, chosen: [Choice], direction: Int) -> Bool {
+spec fn continues_wall(
+  sweep: Sweep,
+  threshold: Threshold,
+  chosen: [Choice],
+  direction: Int,
+) -> Bool {
   any other in 0..chosen.size {
     are_adjacent(direction, other, chosen.size)
       and chosen[other].echo() is some(theirs)
       and sweep.directions.get(other)?.get(theirs) is some(wall)
       and sweep.directions.get(direction) is some(echoes)
-      and echoes.any(echo => echo.strength >= noise_floor and are_close(echo.range, wall.range))
+      and echoes.any(echo => is_allowed(echo, threshold) and are_close(echo.range, wall.range))
   }
 }
 
@@ -69,11 +87,11 @@ pub spec fn has_usable_echo(survey: Survey, picks: Picks, sweep: Size, direction
   if picks.get(Beam { sweep, direction }) is some(pick) { return pick is :accept(_) }
 
   any ours in directions[direction] {
-    ours.strength >= survey.noise_floor and any other, echoes in directions {
+    is_allowed(ours, threshold_of(survey)) and any other, echoes in directions {
       are_neighbors(direction, other, directions.size) and any index, theirs in echoes {
         are_close(ours.range, theirs.range) and match picks.get(Beam { sweep, direction: other }) {
           some(pick) => pick == :accept(index)
-          none => theirs.strength >= survey.noise_floor
+          none => is_allowed(theirs, threshold_of(survey))
         }
       }
     }
@@ -85,7 +103,7 @@ pub fn in_sweep(survey: Survey, picks: Picks, sweep: Size) -> List<Choice> {
   claim every direction, choice in result { follows(choice, picks.get(Beam { sweep, direction })) }
   claim every direction, choice in result {
     if choice is :automatic(echo) {
-      is_supported(survey.sweeps[sweep], survey.noise_floor, result, direction, echo)
+      is_supported(survey.sweeps[sweep], threshold_of(survey), result, direction, echo)
     }
   }
 
@@ -96,32 +114,32 @@ pub fn in_sweep(survey: Survey, picks: Picks, sweep: Size) -> List<Choice> {
   // The wall is never given up while an echo would carry it on.
   claim every direction, choice in result {
     if choice is :no_usable_echo {
-      not continues_wall(survey.sweeps[sweep], survey.noise_floor, result, direction)
+      not continues_wall(survey.sweeps[sweep], threshold_of(survey), result, direction)
     }
   }
 
   count = survey.sweeps[sweep].directions.size
   by_direction = List.filled_by(count, direction => picks.get(Beam { sweep, direction }))
-  choose(survey.sweeps[sweep], survey.noise_floor, by_direction)
+  choose(survey.sweeps[sweep], threshold_of(survey), by_direction)
 }
 
 // `picks` has an entry for each direction.
-fn choose(sweep: Sweep, noise_floor: u8, picks: [Pick?]) -> List<Choice> {
+fn choose(sweep: Sweep, threshold: Threshold, picks: [Pick?]) -> List<Choice> {
   require picks.size == sweep.directions.size
 
   claim result.size == sweep.directions.size
   claim every direction, choice in result { follows(choice, picks[direction]) }
   claim every direction, choice in result {
-    if choice is :automatic(echo) { is_supported(sweep, noise_floor, result, direction, echo) }
+    if choice is :automatic(echo) { is_supported(sweep, threshold, result, direction, echo) }
   }
 
   claim every direction, choice in result {
-    if choice is :no_usable_echo { not continues_wall(sweep, noise_floor, result, direction) }
+    if choice is :no_usable_echo { not continues_wall(sweep, threshold, result, direction) }
   }
 
   count = sweep.directions.size
   traced = tracing.trace(List.filled_by(count, direction => {
-    candidates(sweep.directions[direction], noise_floor, picks[direction])
+    candidates(sweep.directions[direction], threshold, picks[direction])
   }))
 
   var chosen = List.filled_by(count, direction => match picks[direction] {
@@ -130,29 +148,29 @@ fn choose(sweep: Sweep, noise_floor: u8, picks: [Pick?]) -> List<Choice> {
     none => automatic_choice(traced, direction)
   })
 
-  fill_gaps(edit chosen, sweep, noise_floor)
+  fill_gaps(edit chosen, sweep, threshold)
   chosen
 }
 
 // The trace steps over an echo if the way is smoother without it, even where it takes no other.
 // This puts those back. It needs few rounds, since a long run of them is worth the trace's while.
-fn fill_gaps(edit chosen: List<Choice>, sweep: Sweep, noise_floor: u8) {
+fn fill_gaps(edit chosen: List<Choice>, sweep: Sweep, threshold: Threshold) {
   require chosen.size == sweep.directions.size
 
-  claim only_fills(old chosen, chosen, sweep, noise_floor)
+  claim only_fills(old chosen, chosen, sweep, threshold)
   claim every direction, choice in chosen {
-    if choice is :no_usable_echo { not continues_wall(sweep, noise_floor, chosen, direction) }
+    if choice is :no_usable_echo { not continues_wall(sweep, threshold, chosen, direction) }
   }
 
   loop {
     var has_grown = false
     for direction in 0..sweep.directions.size {
       invariant has_grown or every done in 0..direction {
-        if chosen[done] is :no_usable_echo { not continues_wall(sweep, noise_floor, chosen, done) }
+        if chosen[done] is :no_usable_echo { not continues_wall(sweep, threshold, chosen, done) }
       }
 
       if chosen[direction] is not :no_usable_echo { continue }
-      echo = continuation(sweep, noise_floor, chosen, direction) else continue
+      echo = continuation(sweep, threshold, chosen, direction) else continue
       chosen[direction] = :automatic(echo)
       has_grown = true
     }
@@ -161,30 +179,30 @@ fn fill_gaps(edit chosen: List<Choice>, sweep: Sweep, noise_floor: u8) {
   }
 }
 
-spec fn only_fills(before: [Choice], after: [Choice], sweep: Sweep, noise_floor: u8) -> Bool {
+spec fn only_fills(before: [Choice], after: [Choice], sweep: Sweep, threshold: Threshold) -> Bool {
   after.size == before.size and every direction, choice in after {
     choice == before[direction]
       or (before[direction] is :no_usable_echo
         and choice is :automatic(echo)
-        and is_supported(sweep, noise_floor, after, direction, echo))
+        and is_supported(sweep, threshold, after, direction, echo))
   }
 }
 
 // Returns the strongest of a direction's echoes that agrees with the wall on either side of it.
-fn continuation(sweep: Sweep, noise_floor: u8, chosen: [Choice], direction: Size) -> Size? {
+fn continuation(sweep: Sweep, threshold: Threshold, chosen: [Choice], direction: Size) -> Size? {
   require direction < chosen.size and chosen.size == sweep.directions.size
   require chosen[direction] is :no_usable_echo
 
   claim if result is some(echo) {
-    is_supported(sweep, noise_floor, chosen, direction, echo)
+    is_supported(sweep, threshold, chosen, direction, echo)
   } else {
-    not continues_wall(sweep, noise_floor, chosen, direction)
+    not continues_wall(sweep, threshold, chosen, direction)
   }
 
   (before, after) = ((direction + chosen.size - 1) % chosen.size, (direction + 1) % chosen.size)
   left = chosen[before].echo().map(echo => sweep.directions[before][echo].range)
   right = chosen[after].echo().map(echo => sweep.directions[after][echo].range)
-  candidates(sweep.directions[direction], noise_floor, none)
+  candidates(sweep.directions[direction], threshold, none)
     .filter(ours => {
       (left is some(range) and tracing.agree(ours.range, range))
         or (right is some(range) and tracing.agree(ours.range, range))
@@ -202,19 +220,19 @@ fn automatic_choice(traced: [Candidate?], direction: Size) -> Choice {
 }
 
 // Where the operator has spoken, the neighbors are offered only that answer to agree with.
-fn candidates(echoes: [Echo], noise_floor: u8, pick: Pick?) -> List<Candidate> {
+fn candidates(echoes: [Echo], threshold: Threshold, pick: Pick?) -> List<Candidate> {
   claim every candidate in result {
     candidate.echo < echoes.size
       and candidate.range == echoes[candidate.echo].range
       and if pick is none {
-        echoes[candidate.echo].strength >= noise_floor
+        is_allowed(echoes[candidate.echo], threshold)
       } else {
         pick == :accept(candidate.echo)
       }
   }
 
   claim every echo in echoes {
-    if pick is none and echo.strength >= noise_floor {
+    if pick is none and is_allowed(echo, threshold) {
       result.any(candidate => candidate.range == echo.range)
     }
   }
@@ -222,7 +240,8 @@ fn candidates(echoes: [Echo], noise_floor: u8, pick: Pick?) -> List<Candidate> {
   var found = List<Candidate>()
   for index, echo in echoes {
     is_picked = pick == :accept(index)
-    if is_picked or (pick is none and echo.strength >= noise_floor) {
+    is_clear = echo.strength >= threshold.strength and echo.range >= threshold.range
+    if is_picked or (pick is none and is_clear) {
       found.push(Candidate { echo: index, range: echo.range, strength: echo.strength, is_picked })
     }
   }

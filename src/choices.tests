@@ -68,8 +68,8 @@ test "an echo is not its own neighbor" {
   expect chosen_ranges(ring(0, 20_000, count: 2)) == [20_000, 20_000]
 }
 
-test "any sweep gets a choice for each direction" (sweep: Sweep, noise_floor: u8) {
-  expect choose(sweep, noise_floor, sweep.directions.map(_ => none)).size == sweep.directions.size
+test "any sweep gets a choice for each direction" (sweep: Sweep, threshold: Threshold) {
+  expect choose(sweep, threshold, sweep.directions.map(_ => none)).size == sweep.directions.size
 }
 
 test "in the sample, every chosen echo is the true wall, and none is missed" {

@@ -1,4 +1,5 @@
 // These tests run the real main on a simulated machine.
+import codec
 import server/scenarios {
   CommandResult, check_all_or_nothing, check_concurrent, read_file_bytes, run_command, write_file,
 }
@@ -249,7 +250,7 @@ test "after any commands, the file has the readings, the choices and their outli
       saved = archive.decode(file)
       expect file.starts_with(readings.encode(square()))
       expect saved.picks == model
-      expect saved.shape == shape.build(square(), model, grid)
+      expect saved.shape == shape.build(Survey { ..square(), min_range: 1000 }, model, grid)
     }
   })
 }
@@ -516,5 +517,56 @@ test "a pipe isn't taken for a wall that's unheard in one direction in six" with
   with_survey(with_pipe(drum(), 400), () => {
     expect run_command("build a").stdout.lines()[3]
       == "Volume:   25,133 m³, of which 16.7% is estimated"
+  })
+}
+
+test "every command passes over a pipe, even before a build, and the operator may still pick it"
+    with scenarios {
+  with_survey(with_pipe(drum(), 999), () => {
+    write_file("b", readings.encode(drum()))
+    expect run_command("sweeps a").stdout.ends_with("72         12         0\n")
+    expect run_command("echoes a 2").stdout.contains("0.00  estimated  1: 0.999 (60)\n")
+    expect run_command(each("compare a b", "compare b a")).stdout.contains("No compared point has")
+
+    expect_output("choose a 2 1 1", "Sweep 2, direction 1: estimated -> echo 1 (operator)")
+    expect run_command("outlines a").stdout.lines().filter(line => line.contains(",0.999,"))
+      == ["1041.000,0.00,0.999,operator,2,1,1"]
+  })
+}
+
+fn neck() -> Survey { survey_of([ring(1_000_000, 400, count: 4)]) }
+
+// What `build --bearings 8` and `choose 1 2 none` saved for `neck`, before surveys had a shortest
+// range.
+const old_work = """
+  5343573182e544197183df3716b509b619e80382bb6c4bdd0819e8036168c1611a8617321734aa3909419f607b678319
+  000718676300000000011990011a40420f00c12525199001c12525199001c12525199001c1611a8617321734aa390941
+  9f607b6783190007186763000200195046011990011a40420f00c12525199001c1611a8617321734aa3909419f607b67
+  83190007186763000300197869011990011a40420f00c125251990016282071867630100c0f24fb70f3303
+  """
+
+fn old_file() -> List<u8> {
+  readings.encode(neck()) + (codec.from_hex(old_work.replace("\n", "")) else panic("it's hex"))
+}
+
+test "an old file keeps its choices and outlines, and has no shortest range" with scenarios {
+  with_survey(neck(), () => {
+    write_file("a", old_file())
+    expect run_command(each("sweeps a", "build a", "choose a 1 2 none")).exit_code == 0
+    expect run_command("sweeps a").stdout.ends_with("4          1         1\n")
+    expect_output(
+      "outlines a",
+      """
+        depth_m,bearing_deg,radius_m,status,sweep,direction,echo
+        1000.000,0.00,0.400,measured,1,1,1
+        1000.000,45.00,0.400,estimated,,,
+        1000.000,90.00,0.400,estimated,,,
+        1000.000,135.00,0.400,estimated,,,
+        1000.000,180.00,0.400,measured,1,3,1
+        1000.000,225.00,0.400,estimated,,,
+        1000.000,270.00,0.400,measured,1,4,1
+        1000.000,315.00,0.400,estimated,,,
+        """,
+    )
   })
 }

@@ -47,14 +47,20 @@ pub spec fn keeps_distance(point: WallPoint, survey: Survey, picks: Picks) -> Bo
 }
 
 // The point is the echo that was chosen in its direction, so a direction that's listed as estimated
-// gives none. Unless the operator chose it, it's loud enough and agrees with a neighbor's.
+// gives none. Unless the operator chose it, it's allowed and agrees with a neighbor's.
 pub spec fn is_chosen(point: WallPoint, survey: Survey, chosen: [Choice]) -> Bool {
   Source { sweep, direction, echo } = point.source
   sweep < survey.sweeps.size
     and direction < chosen.size
     and chosen[direction].echo() == echo
     and (point.is_picked
-      or choices.is_supported(survey.sweeps[sweep], survey.noise_floor, chosen, direction, echo))
+      or choices.is_supported(
+        survey.sweeps[sweep],
+        choices.threshold_of(survey),
+        chosen,
+        direction,
+        echo,
+      ))
 }
 
 pub spec fn has_direction(survey: Survey, beam: Beam) -> Bool {
