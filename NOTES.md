@@ -33,13 +33,15 @@
 7. A damaged file is refused, and never read as some other cavern shape.
 8. An echo under the survey's shortest range is never a wall point or evidence of movement, unless I
    picked it.
+9. Changing the shortest range never loses one of my choices.
 
 ## Other rules
 Choosing echoes
 - An echo whose range along the beam is under the survey's shortest range is treated like one below
   the noise floor. One at exactly that range is allowed.
 - The shortest range is saved with the work, and every command uses it. It's 1 m in a survey that has
-  never been built, and 0 in one that was built before there were shortest ranges.
+  never been built, and 0 in one that was built before there were shortest ranges. `build` keeps
+  it unless it's given another, from 0 to 500 m and to the millimeter.
 - A direction's neighbors are the five on each side. Two echoes agree if their ranges differ by at
   most an eighth of the shorter, or by at most 0.3 m.
 - Of the ways around a sweep, the one with the most and the strongest agreeing echoes is the wall.

@@ -24,13 +24,16 @@ pub type Archive {
   pub readonly picks: Picks,
   pub readonly shape: Shape?,
 }
-  claim every method { @recorded == old @recorded and @survey == old @survey }
+  claim every method {
+    @recorded == old @recorded and @survey == Survey { ..old @survey, min_range: @survey.min_range }
+  }
+
   claim every beam, pick in @picks { picks.is_recorded(@survey, beam, pick) }
 
   // The readings end with their checksum.
   claim @recorded.size >= checksum_size
 
-  // No method leaves outlines behind that were built from other picks.
+  // No method leaves outlines behind that were built from other picks, or another shortest range.
   claim every method {
     identical(self, old self)
       or (@shape is some(built) and built == shape.build(@survey, @picks, built.grid))
@@ -132,10 +135,12 @@ pub fn Archive.encode(self) -> List<u8> {
 // Returns the grid of the last build, or the default one.
 pub fn Archive.grid(self) -> Grid { @shape?.grid else Grid {} }
 
-pub fn Archive.build(edit self, grid: Grid) {
+pub fn Archive.build(edit self, grid: Grid, min_range: MinRange) {
   claim identical(@picks, old @picks)
+  claim @survey.min_range == min_range
   claim @shape == shape.build(@survey, @picks, grid)
 
+  @survey.min_range = min_range
   @shape = shape.build(@survey, @picks, grid)
 }
 
@@ -145,6 +150,7 @@ pub fn Archive.choose(edit self, beam: Beam, pick: Pick?) {
   claim if succeeds { @picks.get(beam) == pick }
   claim if succeeds { @shape == shape.build(@survey, @picks, (old self).grid()) }
   claim if fails { identical(self, old self) }
+  claim @survey == old @survey
   claim every other: Beam {
     other == beam or @picks.get(other) == (old @picks).get(other)
   }

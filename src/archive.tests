@@ -6,7 +6,7 @@ fn small_file(year: Int = 2026) -> List<u8> {
 
 fn built(file: [u8]) -> List<u8> {
   var archive = decode(file)
-  archive.build(Grid { sectors: 8 })
+  archive.build(Grid { sectors: 8 }, min_range: 1000)
   archive.encode()
 }
 

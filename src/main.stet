@@ -59,16 +59,18 @@ type Meters = Decimal(3)
 
 type StepMeters = Meters where 0.1 <= it <= 100, "must be from 0.1 to 100"
 
+// No echo's range, and no difference between two radii, is more than the sonar's range.
+type RangeMeters = Meters where 0 <= it <= 500, "must be from 0 to 500"
+
 data Build {
   step: StepMeters?,       // meters between outlines (default: as last time, or 1)
   bearings: SectorCount?,  // points in each outline (default: as last time, or 72)
+  // meters under which an echo isn't the wall (default: as last time, or 1)
+  min_range: RangeMeters?,
 }
 
-// No two radii can differ by more than the sonar's range.
-type Tolerance = Meters where 0 <= it <= 500, "must be from 0 to 500"
-
 data Compare {
-  tolerance: Tolerance = 0.25,  // meters that the wall may differ by and not have moved
+  tolerance: RangeMeters = 0.25,  // meters that the wall may differ by and not have moved
 }
 
 data Outlines {
@@ -80,6 +82,7 @@ data Sample {
 }
 
 Options is cli.Cli { command as "COMMAND" }
+Build is cli.Cli { min_range as "--min-range METERS" }
 
 fn refusal(file: cli.File, reason: LogLine) -> error.Error { error.other("{file}: {reason}") }
 
@@ -105,11 +108,12 @@ fn revise(file: cli.File, change: pure fn(edit Archive) -> Text fails error.Erro
 fn build(file: cli.File, options: Build) -> Text {
   revise(file, (edit archive) => {
     last = archive.grid()
-    archive.build(Grid {
+    grid = Grid {
       step: options.step?.units else last.step,
       sectors: options.bearings else last.sectors,
-    })
+    }
 
+    archive.build(grid, options.min_range?.units else archive.survey.min_range)
     report.summary(archive.survey, archive.shape else panic("it was just built"))
   })
 }

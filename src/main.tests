@@ -4,7 +4,7 @@ import server/scenarios {
   CommandResult, check_all_or_nothing, check_concurrent, read_file_bytes, run_command, write_file,
 }
 import ./helpers { echo, ring, survey_of }
-import ./survey { Range, Survey, Sweep }
+import ./survey { MinRange, Range, Survey, Sweep }
 
 // A cylinder, 20 m in radius and 2 m tall.
 fn cylinder() -> Survey {
@@ -209,6 +209,7 @@ type Action =
   | reject(Direction)
   | auto(Direction)
   | rebuild(fine: Bool)
+  | set_min_range(MinRange)
 
 type Actions = List<Action> where it.size <= 10
 
@@ -226,7 +227,7 @@ test "after any commands, the file has the readings, the choices and their outli
   actions: Actions,
 ) with scenarios {
   with_survey(square(), () => {
-    var model: picks.Picks = Map(), grid = Grid {}
+    var model: picks.Picks = Map(), grid = Grid {}, min_range = 1000
     _ = run_command("build a")
     for action in actions {
       match action {
@@ -244,13 +245,18 @@ test "after any commands, the file has the readings, the choices and their outli
           options = if fine { "--step 0.1 --bearings 12" } else { "--step 3 --bearings 8" }
           expect run_command("build a {options}").exit_code == 0
         }
+        :set_min_range(millimeters) => {
+          min_range = millimeters
+          expect run_command("build a --min-range {Meters.units(millimeters)}").exit_code == 0
+        }
       }
 
       file = read_file_bytes("a") else panic("the survey is still there")
       saved = archive.decode(file)
       expect file.starts_with(readings.encode(square()))
       expect saved.picks == model
-      expect saved.shape == shape.build(Survey { ..square(), min_range: 1000 }, model, grid)
+      expect saved.survey == Survey { ..square(), min_range }
+      expect saved.shape == shape.build(saved.survey, model, grid)
     }
   })
 }
@@ -263,7 +269,13 @@ test "whatever fails during a choice, the earlier ones are kept" with scenarios 
 }
 
 test "two operators at once act as if one came after the other" with scenarios {
-  other = each("choose a 1 2 none", "choose a 1 1 none", "build a --bearings 8", "outlines a")
+  other = each(
+    "choose a 1 2 none",
+    "choose a 1 1 none",
+    "build a --bearings 8",
+    "build a --min-range 25",
+    "outlines a",
+  )
   with_survey(square(), () => {
     check_concurrent("choose a 1 1 1", other, reads: ["echoes a 1", "outlines a"])
   })
@@ -568,5 +580,52 @@ test "an old file keeps its choices and outlines, and has no shortest range" wit
         1000.000,315.00,0.400,estimated,,,
         """,
     )
+  })
+}
+
+test "an echo at exactly the shortest range is allowed" with scenarios {
+  (meters, is_allowed) = each(("0", true), ("0.4", true), ("0.401", false), ("500", false))
+  with_survey(neck(), () => {
+    if each(false, true) { write_file("a", old_file()) }
+    built = run_command("build a --min-range {meters}")
+    expect built.exit_code == 0 and built.stdout.contains("No echo is usable") != is_allowed
+    expect run_command("build a") == built
+  })
+}
+
+test "a shortest range is from 0 to 500 m, to the millimeter" with scenarios {
+  with_survey(neck(), () => {
+    meters = each("-0.001", "500.001", "0.0005", "1m", "nan", "99999999999999999999", "")
+    expect run_command("build a --min-range {meters}").exit_code == 2
+    expect read_file_bytes("a") == readings.encode(neck())
+  })
+}
+
+// The cylinder, with a pipe at 2.1 m that's louder than the wall.
+fn loud_pipe() -> Survey {
+  var survey = cylinder()
+  for edit sweep in survey.sweeps {
+    for edit heard in sweep.directions { heard.insert(0, echo(2100, 127)) }
+  }
+
+  survey
+}
+
+test "a steady echo beyond the shortest range still wins, until that's raised" with scenarios {
+  with_survey(loud_pipe(), () => {
+    expect run_command("build a").stdout.contains("Volume:   28 m³")
+    expect run_command("build a --min-range 2.5").stdout.contains("Volume:   2,513 m³")
+  })
+}
+
+test "compare uses each survey's own shortest range" with scenarios {
+  (raised, earlier, later, moved) =
+    each(("a", " 2,513 m³", " 28 m³", "inward"), ("b", " 28 m³", " 2,513 m³", "outward"))
+  with_survey(loud_pipe(), () => {
+    write_file("b", readings.encode(loud_pipe()))
+    _ = run_command("build {raised} --min-range 2.5")
+    output = run_command("compare a b").stdout
+    expect output.lines()[1].contains(earlier) and output.lines()[2].contains(later)
+    expect output.contains(moved)
   })
 }
