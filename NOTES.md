@@ -42,6 +42,8 @@ Choosing echoes
 - The shortest range is saved with the work, and every command uses it. It's 1 m in a survey that has
   never been built, and 0 in one that was built before there were shortest ranges. `build` keeps
   it unless it's given another, from 0 to 500 m and to the millimeter.
+- If any recorded echo is under it, whatever its strength and picked or not, `build` ends with a count
+  of them, even when no echo is usable.
 - A direction's neighbors are the five on each side. Two echoes agree if their ranges differ by at
   most an eighth of the shorter, or by at most 0.3 m.
 - Of the ways around a sweep, the one with the most and the strongest agreeing echoes is the wall.

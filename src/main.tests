@@ -527,8 +527,16 @@ fn with_pipe(take survey: Survey, range: Range) -> Survey {
 
 test "a pipe isn't taken for a wall that's unheard in one direction in six" with scenarios {
   with_survey(with_pipe(drum(), 400), () => {
-    expect run_command("build a").stdout.lines()[3]
-      == "Volume:   25,133 m³, of which 16.7% is estimated"
+    expect_output(
+      "build a",
+      """
+        Cavern K1, surveyed 2026-03-09
+        Outlines: 21, every 1.000 m from 1040.000 m to 1060.000 m
+        Points:   1,260 measured, 252 estimated
+        Volume:   25,133 m³, of which 16.7% is estimated
+        Too near: 1,512 echoes under 1.000 m
+        """,
+    )
   })
 }
 
@@ -627,5 +635,36 @@ test "compare uses each survey's own shortest range" with scenarios {
     output = run_command("compare a b").stdout
     expect output.lines()[1].contains(earlier) and output.lines()[2].contains(later)
     expect output.contains(moved)
+  })
+}
+
+test "build counts an echo that's too near, however faint, and picked or not" with scenarios {
+  var survey = survey_of([ring(1_117_000, 300, count: 12), ring(1_137_000, 300, count: 12)])
+  survey.sweeps[0].directions[3].insert(0, echo(299, each(1, 127)))
+  with_survey(survey, () => {
+    if each(false, true) { expect run_command("choose a 1 4 1").exit_code == 0 }
+    expect_output(
+      "build a --step 1 --bearings 12 --min-range 0.3",
+      """
+        Cavern K1, surveyed 2026-03-09
+        Outlines: 21, every 1.000 m from 1117.000 m to 1137.000 m
+        Points:   24 measured, 228 estimated
+        Volume:   6 m³, of which 95.0% is estimated
+        Too near: 1 echo under 0.300 m
+        """,
+    )
+  })
+}
+
+test "build says so when every echo is too near" with scenarios {
+  with_survey(neck(), () => {
+    expect_output(
+      "build a",
+      """
+        Cavern K1, surveyed 2026-03-09
+        No echo is usable, so there are no outlines and no volume.
+        Too near: 4 echoes under 1.000 m
+        """,
+    )
   })
 }

@@ -90,19 +90,32 @@ fn volume(shape: Shape) -> Text {
 }
 
 pub fn summary(survey: Survey, shape: Shape) -> Text {
+  "{title(survey)}\n{totals(shape)}{too_near(survey)}"
+}
+
+fn totals(shape: Shape) -> Text {
   if shape.outlines.is_empty() {
-    return "{title(survey)}\nNo echo is usable, so there are no outlines and no volume.\n"
+    return "No echo is usable, so there are no outlines and no volume.\n"
   }
 
   measured = shape.outlines.sum(outline => outline.count(vertex => vertex is :measured(_)))
   estimated = shape.outlines.size * shape.grid.sectors - measured
   """
-    {title(survey)}
     Outlines: {shape.outlines.size}, every {meters(shape.grid.step)} m {extent(shape)}
     Points:   {measured.with_commas()} measured, {estimated.with_commas()} estimated
     Volume:   {volume(shape)}
 
     """
+}
+
+// This counts every recorded echo, whatever its strength, and picked or not.
+fn too_near(survey: Survey) -> Text {
+  count = survey.sweeps.sum(sweep => {
+    sweep.directions.sum(heard => heard.count(echo => echo.range < survey.min_range))
+  })
+
+  if count == 0 { return "" }
+  "Too near: {count.with_noun("echo", "echoes")} under {meters(survey.min_range)} m\n"
 }
 
 // Returns the outlines from `first` up to `end` as CSV. No cell needs quotes.
