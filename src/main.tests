@@ -668,3 +668,42 @@ test "build says so when every echo is too near" with scenarios {
     )
   })
 }
+
+test "a drum has the same volume at every step, in build and in compare" with scenarios {
+  with_survey(drum(), () => {
+    volume = "25,133 m³, of which 0.0% is estimated"
+    expect run_command("build a --step {each(1, 7, 25, 100)}").stdout.lines()[3]
+      == "Volume:   {volume}"
+    expect run_command("compare a a").stdout.lines()[1..3].all(line => line.ends_with(volume))
+  })
+}
+
+test "a single outline stands for all the depths between the echoes" with scenarios {
+  survey = survey_of([ring(1_117_000, 20_000, count: 12), ring(1_137_000, 20_000, count: 12)])
+  with_survey(survey, () => {
+    expect_output(
+      "build a --step 100 --bearings 12",
+      """
+        Cavern K1, surveyed 2026-03-09
+        Outlines: 1, every 100.000 m from 1100.000 m to 1100.000 m
+        Points:   12 measured, 0 estimated
+        Volume:   25,133 m³, of which 0.0% is estimated
+        """,
+    )
+  })
+}
+
+test "the end outlines of a cone count as far as its echoes reach" with scenarios {
+  survey = survey_of([ring(1_002_300, 20_000, count: 12), ring(1_004_400, 10_000, count: 12)])
+  with_survey(survey, () => {
+    expect_output(
+      "build a --bearings 12",
+      """
+        Cavern K1, surveyed 2026-03-09
+        Outlines: 3, every 1.000 m from 1002.000 m to 1004.000 m
+        Points:   24 measured, 12 estimated
+        Volume:   1,241 m³, of which 57.0% is estimated
+        """,
+    )
+  })
+}
