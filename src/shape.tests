@@ -1,6 +1,6 @@
 import ./helpers { echo, ring, survey_of }
 import ./sample
-import ./survey { Sweep }
+import ./survey { Range, Sweep, Tilt }
 
 fn is_near(value: F64, expected: F64, share: F64) -> Bool {
   (value - expected).abs() <= share * expected
@@ -10,6 +10,70 @@ test "a cylinder has a cylinder's volume, on any grid" {
   survey = survey_of([ring(1_010_000, 20_000), ring(1_000_000, 20_000)])
   grid = Grid { step: each(100, 1000, 5000), sectors: each(8, 72, 360) }
   expect is_near(build(survey, Map(), grid).volume().total, pi * 400.0 * 10.0, 1e-9)
+}
+
+type Down = Int where 0 <= it <= 30_000
+type Downs = List<Down> where 1 <= it.size <= 4
+
+test "echoes of one radius give a cylinder from the highest to the lowest, on any grid" (
+  downs: Downs,
+  radius: Range,
+  grid: Grid,
+) {
+  survey = survey_of(downs.map(down => ring(1_000_000 + down, radius, count: 5)))
+  sorted = downs.sorted()
+  height = F64(sorted[sorted.size - 1] - sorted[0]) / 1000.0
+  expected = pi * (F64(radius) / 1000.0).powi(2) * height
+  expect is_near(build(survey, Map(), grid).volume().total, expected, 1e-9)
+}
+
+// The slow way: go down from the highest point to the lowest, by half millimeters, and give each
+// slice to the outline that's nearest to it.
+fn sliced_volume(shape: Shape, points: [WallPoint]) -> Volume {
+  depths = points.map(point => Int(point.depth))
+  (some(top), some(bottom)) = (depths.min(), depths.max())
+    else return Volume { total: 0.0, estimated: 0.0 }
+
+  var slices = List.filled(shape.outlines.size, 0), row = 0
+  for slice in 2 * top..2 * bottom {
+    middle = 2 * slice + 1  // In quarters of a millimeter.
+    while row + 1 < slices.size
+        and (middle - 4 * shape.depth(row + 1)).abs() < (middle - 4 * shape.depth(row)).abs() {
+      row += 1
+    }
+
+    slices[row] += 1
+  }
+
+  var volume = Volume { total: 0.0, estimated: 0.0 }
+  for at, outline in shape.outlines {
+    for vertex in outline {
+      area = pi * (F64(vertex.radius()) / 1000.0).powi(2) / F64(outline.size)
+      volume.total += area * F64(slices[at]) / 2000.0
+      if vertex is :estimated(_) { volume.estimated += area * F64(slices[at]) / 2000.0 }
+    }
+  }
+
+  volume
+}
+
+type Short = Int where 1 <= it <= 10_000
+type Stops = List<(Down, Tilt, Short)> where it.size <= 4
+
+test "each outline stands for the depths that are nearest to it, between the chosen echoes" (
+  stops: Stops,
+  grid: Grid,
+) {
+  survey = survey_of(stops.map(((down, tilt, range)) => {
+    var sweep = Sweep { ..ring(down, range, count: 9), tilt }
+    sweep.directions[0].push(echo(2 * range + 400, 1))  // This one is never chosen.
+    sweep
+  }))
+
+  shape = build(survey, Map(), grid)
+  expected = sliced_volume(shape, wall.points(survey, Map()))
+  expect is_near(shape.volume().total, expected.total, 1e-9)
+  expect is_near(shape.volume().estimated, expected.estimated, 1e-9)
 }
 
 test "an oval cavern keeps its volume when every direction also hears a pipe, faintly" {
