@@ -9,9 +9,6 @@
   alternate, until the step is widened. README.md lists what else is missed.
 - **Should a narrow, deep pocket be believed?** Today it's taken for strays (see below), so a fall
   that three directions see gives no place. Believing it would let more strays in.
-- **Should the volume end at the last echo?** Today it ends at the nearest outline, so it can be off
-  by half a step of height at each end, and that isn't counted as estimated. A cavern that's 20 m
-  tall can get no volume at `--step 25`, and five times too much at `--step 100`.
 - **Should a file that's cut exactly where its readings end be noticed?** Today it passes as never
   built, and its choices are gone. Telling would take a mark in the readings, or a second file.
 - **Does "beside the readings" mean in the same file?** Taken as yes. The outlines and the
@@ -34,6 +31,7 @@
 8. An echo under the survey's shortest range is never a wall point or evidence of movement, unless I
    picked it.
 9. Changing the shortest range never loses one of my choices.
+10. If all chosen echoes have one radius, the volume is the same at every step, up to rounding.
 
 ## Other rules
 Choosing echoes
@@ -62,7 +60,10 @@ Choosing echoes
 
 Outlines
 - Outlines lie at whole multiples of the step, from the one nearest the highest chosen echo to the
-  one nearest the lowest. The volume ends at those, so a roof that no sweep reached isn't in it.
+  one nearest the lowest.
+- The volume runs from the depth of the highest chosen echo to that of the lowest, whether or not an
+  outline kept them, so a roof that no sweep reached isn't in it. Each outline stands for the depths in
+  that span that are nearest to it, in the estimated share too. The printed depths are the outlines'.
 - A point is measured if a chosen echo fell within half a step and half a sector of it, and it has
   that echo's radius. Among several, the operator's come first, then those within an eighth of the
   widest, and then the nearest. So the echo of an adjacent direction may fill a rejected one's cell.

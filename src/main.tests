@@ -374,7 +374,7 @@ test "compare prints every place, and counts what was unclear or not compared" w
       """
         Cavern K1
         Earlier:  2026-03-09: from 1000.000 m to 1002.000 m, 2,513 m³, of which 0.0% is estimated
-        Later:    2027-03-09: from 999.000 m to 1002.000 m, 3,651 m³, of which 0.0% is estimated
+        Later:    2027-03-09: from 999.000 m to 1002.000 m, 3,765 m³, of which 0.0% is estimated
         Compared: 216 of 288 points, which both surveys measured
         Unclear:  69 of those differ, but the wall's slope could explain it
         The wall has moved by more than 0.250 m in 2 places:

@@ -6,7 +6,7 @@ import ./grid { Grid, Level }
 import ./picks { Picks }
 import ./sketch { Sketch }
 import ./survey { Survey }
-import ./wall { Radius, Source, WallPoint }
+import ./wall { Radius, Source, WallDepth, WallPoint }
 
 pub type Vertex = measured(point: WallPoint) | estimated(radius: Radius)
 
@@ -26,8 +26,12 @@ pub fn Vertex.point(self) -> WallPoint? {
   }
 }
 
-// The outlines run downward from `top_level`, and each has a vertex for every sector.
-pub data Shape { grid: Grid, top_level: Level, outlines: List<List<Vertex>> }
+// The depths of the highest chosen echo and the lowest, whether or not an outline kept them.
+pub data Span { top: WallDepth, bottom: WallDepth }
+
+// The outlines run downward from `top_level`, and each has a vertex for every sector. There's no
+// span if there are no outlines, or if they were saved before shapes had one.
+pub data Shape { grid: Grid, top_level: Level, outlines: List<List<Vertex>>, span: Span? = none }
   where every outline in outlines { outline.size == grid.sectors }
 
 pub fn build(survey: Survey, picks: Picks, grid: Grid) -> Shape {
@@ -71,7 +75,17 @@ pub fn build(survey: Survey, picks: Picks, grid: Grid) -> Shape {
     }
   }
 
-  drawn = sketch.draw(wall.points(survey, picks), grid)
+  // The volume runs from the highest chosen echo to the lowest, and has outlines for all of that.
+  claim if result.span is some(ends) {
+    spans(ends, wall.points(survey, picks)) and result.covers(ends)
+  } else {
+    wall.points(survey, picks).is_empty() and result.outlines.is_empty()
+  }
+
+  points = wall.points(survey, picks)
+  drawn = sketch.draw(points, grid)
+  span = span_of(points)
+  proof ends_meet(span, points, grid, drawn.top_level, drawn.top_level + drawn.rows.size - 1)
   radii = estimates.radii(drawn)
   outlines = List.filled_by(drawn.rows.size, row => {
     List.filled_by(grid.sectors, sector => {
@@ -83,7 +97,43 @@ pub fn build(survey: Survey, picks: Picks, grid: Grid) -> Shape {
     })
   })
 
-  Shape { grid, top_level: drawn.top_level, outlines }
+  Shape { grid, top_level: drawn.top_level, outlines, span }
+}
+
+fn span_of(points: [WallPoint]) -> Span? {
+  claim if result is some(span) { spans(span, points) } else { points.is_empty() }
+
+  depths = points.map(point => point.depth)
+  Span { top: try depths.min(), bottom: try depths.max() }
+}
+
+spec fn spans(span: Span, points: [WallPoint]) -> Bool {
+  points.any(point => point.depth == span.top)
+    and points.any(point => point.depth == span.bottom)
+    and every point in points { span.top <= point.depth <= span.bottom }
+}
+
+// The first and the last outline are within half a step of the span's ends.
+spec fn Shape.covers(self, span: Span) -> Bool {
+  @outlines.size > 0
+    and span.top <= span.bottom
+    and 2 * (span.top - @top_level * @grid.step).abs() <= @grid.step
+    and 2 * (span.bottom - (@top_level + @outlines.size - 1) * @grid.step).abs() <= @grid.step
+}
+
+// The highest point has the first level, and the lowest has the last.
+proof fn ends_meet(span: Span?, points: [WallPoint], grid: Grid, first: Int, last: Int) {
+  require if span is some(ends) {
+    spans(ends, points)
+      and points.any(point => grid.level_of(point) == first)
+      and points.any(point => grid.level_of(point) == last)
+      and every point in points { first <= grid.level_of(point) <= last }
+  }
+
+  claim if span is some(ends) {
+    2 * (ends.top - first * grid.step).abs() <= grid.step
+      and 2 * (ends.bottom - last * grid.step).abs() <= grid.step
+  }
 }
 
 pub fn Shape.depth(self, row: Size) -> Int { @grid.depth(@top_level + row) }
@@ -131,9 +181,13 @@ pub data Volume { total: F64, estimated: F64 }
 
 pub fn Shape.volume(self) -> Volume {
   var total = 0.0, estimated = 0.0
+  if @outlines.is_empty() { return Volume { total, estimated } }
+
+  heights = @heights(@span else panic("a volume is only asked of a shape that was just built"))
   for row, outline in @outlines {
+    height = F64(heights[row]) / 2000.0
     for vertex in outline {
-      wedge = @wedge_volume(row, vertex.radius())
+      wedge = pi * (F64(vertex.radius()) / 1000.0).powi(2) * height / F64(@grid.sectors)
       total += wedge
       if vertex is :estimated(_) { estimated += wedge }
     }
@@ -142,10 +196,25 @@ pub fn Shape.volume(self) -> Volume {
   Volume { total, estimated }
 }
 
-// Returns the cubic meters between the well and a vertex of this radius. An outline stands for half
-// a step toward each of its neighbors, so the cavern ends at its top and bottom outlines.
-pub fn Shape.wedge_volume(self, row: Size, radius: Radius) -> F64 {
-  half_steps = min(row, 1) + min(@outlines.size - 1 - row, 1)
-  height = F64(half_steps * @grid.step) / 2000.0
-  pi * (F64(radius) / 1000.0).powi(2) * height / F64(@grid.sectors)
+// Each outline stands for the depths in the span that are nearest to it. Returns how much that is
+// for each, in half millimeters, since a step may be odd.
+fn Shape.heights(self, span: Span) -> List<Int> {
+  claim result.size == @outlines.size
+
+  // Whatever the step, the outlines share out just the span's height.
+  claim if @covers(span) {
+    result.sum() == 2 * (span.bottom - span.top)
+      and every height in result { 0 <= height <= 2 * @grid.step }
+  }
+
+  var heights = List<Int>(), from = 2 * span.top
+  for row in 0..@outlines.size {
+    invariant heights.sum() == from - 2 * span.top
+
+    to = min(2 * @depth(row) + @grid.step, 2 * span.bottom)
+    heights.push(to - from)
+    from = to
+  }
+
+  heights
 }

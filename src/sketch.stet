@@ -32,6 +32,12 @@ pub fn draw(points: [WallPoint], grid: Grid) -> Sketch {
       and (held.is_picked or not point.is_picked)
   }
 
+  // The rows reach no farther than the points.
+  claim result.rows.is_empty() == points.is_empty()
+  claim points.is_empty()
+    or (points.any(point => grid.level_of(point) == result.top_level)
+      and points.any(point => grid.level_of(point) == result.top_level + result.rows.size - 1))
+
   levels = points.map(point => grid.level_of(point))
   (some(top_level), some(bottom_level)) = (levels.min(), levels.max())
     else return Sketch { grid, top_level: 0, rows: [] }

@@ -6,7 +6,7 @@ set -e
 "$PROGRAM" sample 2026.scs --later
 cp 2026.scs recorded
 
-"$PROGRAM" build 2026.scs | grep -q 'Volume:   241,869 m³'
+"$PROGRAM" build 2026.scs | grep -q 'Volume:   241,878 m³'
 "$PROGRAM" compare 2024.scs 2026.scs > report
 grep -q 'in 2 places' report
 grep -q '^1030.000 to 1036.000   75.00 to 105.00 .* outward' report
