@@ -707,3 +707,34 @@ test "the end outlines of a cone count as far as its echoes reach" with scenario
     )
   })
 }
+
+const warning = "Warning:  most measured points weren't compared; build the later survey with a wider --step or fewer --bearings"
+
+test "a comparison that passed a slab by says what to do, and doing that shows the slab"
+    with scenarios {
+  earlier = survey_of([1009, 1011, 1013].map(meters => ring(1000 * meters, 20_000, count: 12)))
+  var later = survey_of([1009, 1010, 1012].map(meters => ring(1000 * meters, 20_000, count: 12)))
+  for edit sweep in later.sweeps[1..] {
+    for direction in 2..8 { sweep.directions[direction][0].range = 23_100 }
+  }
+
+  with_survey(earlier, () => {
+    write_file("b", readings.encode(later))
+    expect_output(
+      "compare a b",
+      """
+        Cavern K1
+        Earlier:  2026-03-09: from 1009.000 m to 1013.000 m, 5,027 m³, of which 91.7% is estimated
+        Later:    2026-03-09: from 1009.000 m to 1012.000 m, 4,293 m³, of which 89.0% is estimated
+        Compared: 12 of 288 points, which both surveys measured
+        Unclear:  0 of those differ, but the wall's slope could explain it
+        {warning}
+        No compared point has clearly moved by more than 0.250 m.
+        """,
+    )
+
+    _ = run_command("build b --step 2")
+    output = run_command("compare a b").stdout
+    expect output.contains("outward") and not output.contains("Warning")
+  })
+}
