@@ -5,6 +5,7 @@ import server/scenarios {
 }
 import ./helpers { echo, ring, survey_of }
 import ./survey { MinRange, Range, Survey, Sweep }
+import ./wall
 
 // A cylinder, 20 m in radius and 2 m tall.
 fn cylinder() -> Survey {
@@ -736,5 +737,50 @@ test "a comparison that passed a slab by says what to do, and doing that shows t
     _ = run_command("build b --step 2")
     output = run_command("compare a b").stdout
     expect output.contains("outward") and not output.contains("Warning")
+  })
+}
+
+// Sweeps a meter apart that hear the wall in just these directions, each of which has its own cell.
+fn heard_in(cells: [[Bool; 8]; 3], range: Range) -> Survey {
+  survey_of(List.filled_by(3, row => Sweep {
+    ..ring(1000 * row, range),
+    directions: List.filled_by(8, at => if cells[row][at] { [echo(range)] } else { [] }),
+  }))
+}
+
+test "there's a warning exactly when each survey has most of its measured points left out" (
+  earlier_cells: [[Bool; 8]; 3],
+  later_cells: [[Bool; 8]; 3],
+  has_moved: Bool,
+) with scenarios {
+  earlier = heard_in(earlier_cells, 20_000)
+  later = heard_in(later_cells, if has_moved { 23_000 } else { 20_000 })
+  before = wall.points(earlier, Map()).map(point => point.source)
+  after = wall.points(later, Map()).map(point => point.source)
+  compared = before.count(source => after.has(source))
+  is_thin = before.size - compared > compared and after.size - compared > compared
+  with_survey(earlier, () => {
+    write_file("b", readings.encode(later))
+    _ = run_command("build b --bearings 8")
+    output = run_command("compare a b")
+    expect output.exit_code == 0
+    expect output.stdout.count("Warning") == if is_thin { 1 } else { 0 }
+    expect (output.stdout.lines()[5] == warning) == is_thin
+  })
+}
+
+// Sweeps a meter apart, from one depth to another.
+fn stretch(top: Int, bottom: Int) -> Survey {
+  survey_of(List.filled_by(bottom - top + 1, row => ring(1000 * (top + row), 20_000)))
+}
+
+test "exactly half isn't too few, and both surveys are counted on the comparison's grid"
+    with scenarios {
+  // The sweeps at 5 and 6 m are compared.
+  (top, bottom, is_thin) = each((3, 9, false), (2, 8, false), (2, 9, true))
+  with_survey(stretch(top, 6), () => {
+    write_file("b", readings.encode(stretch(5, bottom)))
+    _ = run_command("build {each("a", "b")} --bearings 8")
+    expect run_command("compare a b").stdout.contains(warning) == is_thin
   })
 }
