@@ -81,6 +81,9 @@ Comparing
   within half a step and half a sector of the later one, even if no outline has it. With a tilted
   beam, those echoes count on every side.
 - Depths that only one survey reached aren't compared, and show only in the depth ranges and volumes.
+- There's a warning if the compared points are fewer than half of the earlier survey's measured points,
+  and also fewer than half of the later one's, both on the comparison's grid. It doesn't change the
+  exit code.
 - Points that moved the same way are one place across gaps of up to 5 m or 20°. Even a single point
   is listed. Finding movement doesn't change the exit code.
 

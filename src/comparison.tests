@@ -3,6 +3,7 @@ import ./grid { Grid }
 import ./helpers { ring, survey_of }
 import ./picks { Beam }
 import ./readings
+import ./report
 import ./sample { Station }
 import ./survey { Survey, Sweep }
 
@@ -69,6 +70,7 @@ test "a slab is missed if the sweeps fall in alternate outlines, until the step 
   missed = compare(earlier, later)
   expect missed.places.is_empty()
   expect missed.pairs.size == 144
+  expect report.comparison(earlier, later, missed).contains("Warning:")
   expect_slab(compare(earlier, later, Grid { step: 2000 }), 3000, (521, 525))
 }
 
@@ -132,6 +134,7 @@ test "sparse directions that alternate aren't compared, until the bearings are a
   earlier = survey_of([ring(0, 20_000, count: 36)])
   later = survey_of([Sweep { ..ring(0, 17_000, count: 36), correction: 400 }])
   expect compare(earlier, later).pairs.is_empty()
+  expect report.comparison(earlier, later, compare(earlier, later)).contains("Warning:")
   expect verdicts(compare(earlier, later, Grid { sectors: 36 }), 0) == [:inward]
 }
 

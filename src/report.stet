@@ -98,7 +98,7 @@ fn totals(shape: Shape) -> Text {
     return "No echo is usable, so there are no outlines and no volume.\n"
   }
 
-  measured = shape.outlines.sum(outline => outline.count(vertex => vertex is :measured(_)))
+  measured = shape.measured_count()
   estimated = shape.outlines.size * shape.grid.sectors - measured
   """
     Outlines: {shape.outlines.size}, every {meters(shape.grid.step)} m {extent(shape)}
@@ -173,6 +173,12 @@ pub fn comparison(earlier: Survey, later: Survey, found: Comparison) -> Text {
     Unclear:  {unclear.with_commas()} of those differ, but the wall's slope could explain it
 
     """
+
+  // It takes both, since a survey that covers only a part of the other may be compared in full.
+  if 2 * pairs.size < min(before.measured_count(), after.measured_count()) {
+    output.add("Warning:  most measured points weren't compared; ")
+    output.add("build the later survey with a wider --step or fewer --bearings\n")
+  }
 
   if pairs.is_empty() {
     output.add("Nothing could be compared, so it isn't known whether the wall has moved.\n")

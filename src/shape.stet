@@ -159,6 +159,10 @@ pub fn Shape.measured(self, level: Int, sector: Size) -> WallPoint? {
   (try @outlines.get(level - @top_level))[sector].point()
 }
 
+pub fn Shape.measured_count(self) -> Int {
+  @outlines.sum(outline => outline.count(vertex => vertex is :measured(_)))
+}
+
 pub fn Shape.without_estimates(self) -> Sketch {
   claim result.grid == @grid and result.rows.size == @outlines.size
   claim every row, cells in result.rows {
