@@ -1,23 +1,7 @@
 # Notes
 
 ## Open questions about the spec
-- **Is a flat roof or floor part of "the wall" that may have moved?** Today only horizontal shifts
-  give a place, so a flat roof that fell by 4 m gives none, and shows only in the depth ranges and
-  the volumes. If it should give one, the comparison needs a vertical measure too.
-- **Should sweeps at different depths be compared?** Today they are only if they fall in the same
-  outline, since what lies between sweeps is an estimate. So a slab is missed if two surveys' sweeps
-  alternate, until the step is widened. README.md lists what else is missed.
-- **Should a narrow, deep pocket be believed?** Today it's taken for strays (see below), so a fall
-  that three directions see gives no place. Believing it would let more strays in.
-- **Should a file that's cut exactly where its readings end be noticed?** Today it passes as never
-  built, and its choices are gone. Telling would take a mark in the readings, or a second file.
-- **Does "beside the readings" mean in the same file?** Taken as yes. The outlines and the
-  operator's choices follow the readings in the survey's own file, so they can't be parted from them.
-- **Which are an echo's neighbors?** Taken as the nearby directions of its own sweep. The sweeps
-  above and below aren't consulted, since they may have another tilt.
-- **How far must the wall move to count?** The spec gives no figure. The default is 0.25 m.
-- **Can an outline fold back on itself?** Taken as no: it has one radius for each bearing from a
-  vertical well. So a pocket behind a ledge, or a mound in the middle of the floor, isn't modeled.
+None.
 
 ## Rules that must always hold
 1. Every wall point that's shown as measured comes from one recorded echo, and says which.
@@ -42,8 +26,8 @@ Choosing echoes
   it unless it's given another, from 0 to 500 m and to the millimeter.
 - If any recorded echo is under it, whatever its strength and picked or not, `build` ends with a count
   of them, even when no echo is usable.
-- A direction's neighbors are the five on each side. Two echoes agree if their ranges differ by at
-  most an eighth of the shorter, or by at most 0.3 m.
+- A direction's neighbors are the five on each side, in the same sweep. Two echoes agree if their
+  ranges differ by at most an eighth of the shorter, or by at most 0.3 m.
 - Of the ways around a sweep, the one with the most and the strongest agreeing echoes is the wall.
   Smoothness only decides among the echoes that agree with that way.
 - A pocket or a spur that's deeper than that eighth needs about four directions to be believed. A
@@ -59,6 +43,7 @@ Choosing echoes
 - `choose` builds and saves the outlines again, on the last grid or else the default one.
 
 Outlines
+- An outline has one radius for each bearing, from a vertical well.
 - Outlines lie at whole multiples of the step, from the one nearest the highest chosen echo to the
   one nearest the lowest.
 - The volume runs from the depth of the highest chosen echo to that of the lowest, whether or not an
@@ -72,6 +57,9 @@ Outlines
 - The step is from 0.1 to 100 m, and an outline has 8 to 360 bearings.
 
 Comparing
+- Comparing is horizontal, and within one outline. Sweeps at different depths are only compared if they
+  fall in the same one.
+- The default tolerance is 0.25 m.
 - The surveys must have the same cavern name, and the first mustn't be dated after the second.
 - Both are built afresh, each with its own choices and shortest range, on the later one's grid.
   Nothing is saved.
@@ -88,6 +76,8 @@ Comparing
   is listed. Finding movement doesn't change the exit code.
 
 Files
+- The work is saved in the survey's own file, after the readings. A file that's cut exactly where its
+  readings end counts as never built.
 - A file with damaged work is refused, and not rebuilt, since that would lose the operator's choices.
   The message says how many bytes to keep to get the readings back.
 - `sample` never replaces a file.

@@ -30,6 +30,14 @@ test "saved work that's cut short is refused" {
   expect decode(file[..each(small_file().size + 1..file.size)]) fails DamagedWork { .. }
 }
 
+test "a file that's cut exactly where its readings end was never built" {
+  var archive = decode(small_file())
+  archive.choose(Beam { sweep: 0, direction: 0 }, :reject)
+  archive.build(Grid {}, min_range: 0)
+  cut = decode(archive.encode()[..small_file().size])
+  expect cut.shape is none and cut.picks.is_empty() and cut.survey.min_range == 1000
+}
+
 test "saved work is refused beside other readings" {
   work = copy built(small_file())[small_file().size..]
   expect decode(small_file(year: 2025) + work) fails DamagedWork { .. }
