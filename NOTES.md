@@ -16,6 +16,11 @@ None.
    picked it.
 9. Changing the shortest range never loses one of my choices.
 10. If all chosen echoes have one radius, the volume is the same at every step, up to rounding.
+11. Every roof or floor point is one chosen echo, at its own depth, and obeys my choices and its
+    survey's shortest range.
+12. A cell is in a roof or floor place exactly when both surveys measured it and it has moved, by the
+    rule under "Comparing the roof and the floor".
+13. Changing the ring width changes no choice, outline, volume or wall place.
 
 ## Other rules
 Choosing echoes
@@ -56,8 +61,23 @@ Outlines
   gaps. The volume includes estimates, and says what share they are.
 - The step is from 0.1 to 100 m, and an outline has 8 to 360 bearings.
 
+Roof and floor maps
+- A map's cells are rings around the well, cut into the outlines' sectors. Rings lie at whole multiples
+  of their width, from 0. An echo belongs to the nearest, or the outer in a tie, by its radius to the
+  millimeter.
+- The ring width is from 0.1 to 100 m, to the millimeter. It's saved with the work, and is 3 m until
+  `build --ring` sets it, in old files too. The maps themselves aren't saved.
+- An upward sweep's chosen echo is on the roof, unless a level sweep's chosen echo in its sector is
+  higher, and in the same ring or a farther one. That goes for a picked echo too. The floor is
+  likewise, with downward and lower.
+- A cell's point is one such echo: the operator's first, then the highest (roof) or lowest (floor),
+  then the first by sweep and direction. A cell without one stays empty, and is never estimated.
+- `roof` and `floor` print the points by ring and then sector, built or not, and save nothing.
+- After the volume, `build` prints a line for each map that has points. Its highest or lowest depth is
+  that of the map's points, and not of an echo that a pick displaced.
+
 Comparing
-- Comparing is horizontal, and within one outline. Sweeps at different depths are only compared if they
+- Comparing the wall is horizontal, and within one outline. Sweeps at different depths are only compared if they
   fall in the same one.
 - The default tolerance is 0.25 m.
 - The surveys must have the same cavern name, and the first mustn't be dated after the second.
@@ -74,6 +94,21 @@ Comparing
   exit code.
 - Points that moved the same way are one place across gaps of up to 5 m or 20°. Even a single point
   is listed. Finding movement doesn't change the exit code.
+
+Comparing the roof and the floor
+- Both surveys are mapped afresh, on the later one's rings and sectors, and the cells that both have
+  are compared.
+- A cell whose two depths differ by more than the tolerance has moved if both echoes have radius 0, or
+  if both of these hold. Otherwise it's unclear.
+  1. In that sector, one earlier point's echo is over 1 m nearer the well than the later echo, and
+     another's is over 1 m farther.
+  2. The later depth is more than the tolerance above all, or below all, of these earlier points: in
+     that sector and each of the two beside it, the point in that ring, the nearest inward and the
+     nearest outward, where they exist.
+- The roof's report follows the wall's, and the floor's follows that, each only if either survey has
+  a point on it. It counts the compared points out of the later map's, and says "points" even of one.
+- Places are gathered like the wall's, with rings for outlines, and are listed from the well outward.
+  The warning about a thin comparison is only about the wall.
 
 Files
 - The work is saved in the survey's own file, after the readings. A file that's cut exactly where its
