@@ -16,6 +16,14 @@ pub fn Grid.level_of(self, point: WallPoint) -> Level {
   (2 * point.depth + @step).floor_div(2 * @step)
 }
 
+// A map of the roof or the floor has rings in place of levels. Ring n is n steps from the well.
+pub fn Grid.ring_of(self, point: WallPoint) -> Size {
+  // It's the nearest, or the outer in a tie.
+  claim -@step <= 2 * (point.radius - result * @step) < @step
+
+  (2 * point.radius + @step) / (2 * @step)
+}
+
 pub fn Grid.sector_of(self, point: WallPoint) -> Size {
   claim result < @sectors
 

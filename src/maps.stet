@@ -1,0 +1,125 @@
+// Maps the roof and the floor, from the chosen echoes of the tilted sweeps.
+import ./grid { Grid }
+import ./sketch { Sketch }
+import ./survey { Survey }
+import ./wall { WallPoint }
+
+// `upward` is the sign of the tilt that looks at it.
+pub table Surface | upward: Int {
+  roof            | 1
+  floor           | -1
+}
+
+// Grows toward the surface, so the highest roof point and the lowest floor point reach farthest.
+pub fn Surface.reach(self, point: WallPoint) -> Int { -@upward * point.depth }
+
+// A map is a sketch whose rows are rings, from the well outward. The grid's step is their width.
+// `points` is all of the survey's chosen echoes.
+pub fn draw(surface: Surface, survey: Survey, points: [WallPoint], grid: Grid) -> Sketch {
+  claim result.grid == grid and result.top_level == 0
+
+  // A cell holds only one of the given points, and one that lies in it and on the surface.
+  claim every ring, cells in result.rows {
+    every sector, cell in cells {
+      if cell is some(point) {
+        points.has(point)
+          and grid.ring_of(point) == ring
+          and grid.sector_of(point) == sector
+          and is_on(surface, point, survey, points, grid)
+      }
+    }
+  }
+
+  // Every point on the surface is in its cell, unless one that comes before it is.
+  claim every point in points {
+    if is_on(surface, point, survey, points, grid) {
+      result.at(grid.ring_of(point), grid.sector_of(point)) is some(held)
+        and not comes_before(surface, point, held)
+    }
+  }
+
+  var ring_count = 0
+  for point in points { ring_count = max(ring_count, grid.ring_of(point) + 1) }
+
+  walls = wall_reach(surface, points, grid, ring_count)
+  var rows = List.filled(ring_count, List<WallPoint?>.filled(grid.sectors, none))
+  for point in points {
+    if survey.sweeps[point.source.sweep].tilt * surface.upward <= 0 { continue }
+    (ring, sector) = (grid.ring_of(point), grid.sector_of(point))
+    if walls[ring][sector] is some(reach) and reach > surface.reach(point) { continue }
+    edit cell = rows[ring][sector]
+    if cell is some(held) and not is_better(surface, point, held) { continue }
+    cell = point
+  }
+
+  Sketch { grid, top_level: 0, rows }
+}
+
+// Returns, for each cell, how far toward the surface the level sweeps found the wall, in that ring
+// or a farther one. A tilted echo that falls short of that struck the wall.
+fn wall_reach(
+  surface: Surface,
+  points: [WallPoint],
+  grid: Grid,
+  ring_count: Size,
+) -> List<List<Int?>> {
+  var rows = List.filled(ring_count, List<Int?>.filled(grid.sectors, none))
+  for point in points {
+    if not point.is_level { continue }
+    edit cell = rows[grid.ring_of(point)][grid.sector_of(point)]
+    cell = farther(cell, surface.reach(point))
+  }
+
+  for ring in reverse 1..ring_count {
+    for sector in 0..grid.sectors {
+      reach = rows[ring][sector] else continue
+      rows[ring - 1][sector] = farther(rows[ring - 1][sector], reach)
+    }
+  }
+
+  rows
+}
+
+fn farther(known: Int?, reach: Int) -> Int { max(known else reach, reach) }
+
+fn is_better(surface: Surface, point: WallPoint, rival: WallPoint) -> Bool {
+  if point.is_picked != rival.is_picked { return point.is_picked }
+  if point.depth != rival.depth { return surface.reach(point) > surface.reach(rival) }
+  (point.source.sweep, point.source.direction) < (rival.source.sweep, rival.source.direction)
+}
+
+// The point's sweep was tilted toward the surface, and no level sweep's point in its sector is
+// beyond it, in the same ring or a farther one.
+pub spec fn is_on(
+  surface: Surface,
+  point: WallPoint,
+  survey: Survey,
+  points: [WallPoint],
+  grid: Grid,
+) -> Bool {
+  survey.sweeps.get(point.source.sweep) is some(sweep)
+    and (if surface is :roof { sweep.tilt > 0 } else { sweep.tilt < 0 })
+    and every other in points {
+      not (other.is_level
+        and grid.sector_of(other) == grid.sector_of(point)
+        and grid.ring_of(other) >= grid.ring_of(point)
+        and is_beyond(surface, other, point))
+    }
+}
+
+// The operator's picks come first, then the highest or lowest, then the first that was recorded.
+pub spec fn comes_before(surface: Surface, a: WallPoint, b: WallPoint) -> Bool {
+  if a.is_picked != b.is_picked {
+    a.is_picked
+  } else if a.depth != b.depth {
+    is_beyond(surface, a, b)
+  } else if a.source.sweep != b.source.sweep {
+    a.source.sweep < b.source.sweep
+  } else {
+    a.source.direction < b.source.direction
+  }
+}
+
+spec fn is_beyond(surface: Surface, a: WallPoint, b: WallPoint) -> Bool {
+  if surface is :roof { a.depth < b.depth } else { a.depth > b.depth }
+}
