@@ -40,5 +40,5 @@ survey that hasn't been built.
 | Field | Type | Meaning |
 |-|-|-|
 | signature | 4 bytes | `SCW1` |
-| work | | the choices, the outlines and the shortest range: the `Work` record of src/archive.stet, in Stet's binary format |
+| work | | the choices, the outlines, the shortest range and the ring width: the `Work` record of src/archive.stet, in Stet's binary format |
 | checksum | u32 | the CRC-32 of the readings' checksum, this signature and the work |

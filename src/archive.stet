@@ -1,7 +1,7 @@
 // A whole survey file: the sonar's readings, and the work that's been saved beside them.
 import bytes { Bytes }
 import crc
-import ./grid { Grid }
+import ./grid { Grid, Step }
 import ./picks { Beam, Pick, Picks }
 import ./readings
 import ./shape { Shape }
@@ -13,8 +13,16 @@ const checksum_size = 4
 // A survey that has never been built has this shortest range.
 const default_min_range = 1000
 
+const default_ring_width = 3000
+
 // Work that was saved before surveys had a shortest range was done without one.
-data Work { picks: Picks, shape: Shape, min_range: MinRange = 0 }
+data Work {
+  picks: Picks,
+  shape: Shape,
+  min_range: MinRange = 0,
+  ring_width: Step = default_ring_width,
+}
+
 Work is Bytes { is_saved = true }
 
 // `recorded` is the readings, byte for byte as the sonar wrote them.
@@ -23,6 +31,7 @@ pub type Archive {
   pub readonly survey: Survey,
   pub readonly picks: Picks,
   pub readonly shape: Shape?,
+  pub readonly ring_width: Step,
 }
   claim every method {
     @recorded == old @recorded and @survey == Survey { ..old @survey, min_range: @survey.min_range }
@@ -59,7 +68,7 @@ pub fn decode(file: [u8]) -> Archive {
   // Whatever follows the readings has to be sealed work, and what `encode` wrote there reads back.
   claim if succeeds {
     if result.shape is none {
-      result.recorded == file and result.survey.min_range == 1000
+      result.recorded == file and result.survey.min_range == 1000 and result.ring_width == 3000
     } else {
       is_sealed(file, result.recorded.size)
     }
@@ -70,6 +79,7 @@ pub fn decode(file: [u8]) -> Archive {
       result.picks == work.picks
         and result.shape == work.shape
         and result.survey.min_range == work.min_range
+        and result.ring_width == work.ring_width
     }
   }
 
@@ -77,13 +87,14 @@ pub fn decode(file: [u8]) -> Archive {
   recorded = copy file[..size]
   if size == file.size {
     survey.min_range = default_min_range
-    return Archive { recorded, survey, picks: Map(), shape: none }
+    return Archive { recorded, survey, picks: Map(), shape: none, ring_width: default_ring_width }
   }
 
   work = read_work(file, size) else fail DamagedWork { offset: size }
   if not picks.all_exist(work.picks, survey) { fail DamagedWork { offset: size } }
   survey.min_range = work.min_range
-  Archive { recorded, survey, picks: take work.picks, shape: take work.shape }
+  ring_width = work.ring_width
+  Archive { recorded, survey, picks: take work.picks, shape: take work.shape, ring_width }
 }
 
 // From `start` on, the file has the signature, something else, and then the right checksum.
@@ -117,7 +128,12 @@ pub fn Archive.encode(self) -> List<u8> {
   claim result.starts_with(@recorded)
 
   claim if @shape is some(shape) {
-    holds_work(result, @recorded.size, Work { picks: @picks, shape, min_range: @survey.min_range })
+    holds_work(result, @recorded.size, Work {
+      picks: @picks,
+      shape,
+      min_range: @survey.min_range,
+      ring_width: @ring_width,
+    })
   } else {
     result == @recorded
   }
@@ -125,7 +141,13 @@ pub fn Archive.encode(self) -> List<u8> {
   var file = copy @recorded
   if @shape is some(shape) {
     file.extend(signature)
-    file.extend(bytes.encode(Work { picks: @picks, shape, min_range: @survey.min_range }))
+    file.extend(bytes.encode(Work {
+      picks: @picks,
+      shape,
+      min_range: @survey.min_range,
+      ring_width: @ring_width,
+    }))
+
     file.put_le32(work_checksum(file, @recorded.size))
   }
 
@@ -135,12 +157,16 @@ pub fn Archive.encode(self) -> List<u8> {
 // Returns the grid of the last build, or the default one.
 pub fn Archive.grid(self) -> Grid { @shape?.grid else Grid {} }
 
-pub fn Archive.build(edit self, grid: Grid, min_range: MinRange) {
+// Returns the rings and sectors of the roof's and the floor's maps.
+pub fn Archive.map_grid(self) -> Grid { Grid { step: @ring_width, sectors: @grid().sectors } }
+
+pub fn Archive.build(edit self, grid: Grid, min_range: MinRange, ring_width: Step) {
   claim identical(@picks, old @picks)
-  claim @survey.min_range == min_range
+  claim @survey.min_range == min_range and @ring_width == ring_width
   claim @shape == shape.build(@survey, @picks, grid)
 
   @survey.min_range = min_range
+  @ring_width = ring_width
   @shape = shape.build(@survey, @picks, grid)
 }
 
@@ -150,7 +176,7 @@ pub fn Archive.choose(edit self, beam: Beam, pick: Pick?) {
   claim if succeeds { @picks.get(beam) == pick }
   claim if succeeds { @shape == shape.build(@survey, @picks, (old self).grid()) }
   claim if fails { identical(self, old self) }
-  claim @survey == old @survey
+  claim @survey == old @survey and @ring_width == old @ring_width
   claim every other: Beam {
     other == beam or @picks.get(other) == (old @picks).get(other)
   }

@@ -6,11 +6,13 @@ import ./archive { Archive }
 import ./choices
 import ./comparison
 import ./grid { Grid, SectorCount }
+import ./maps
 import ./picks { Beam, Pick }
 import ./readings
 import ./report
 import ./sample
 import ./shape
+import ./wall
 
 // A file is only written by `revise`, or else made under a name that's free.
 claim never uses files except [files.read, revise, io.save_new]
@@ -67,6 +69,8 @@ data Build {
   bearings: SectorCount?,  // points in each outline (default: as last time, or 72)
   // meters under which an echo isn't the wall (default: as last time, or 1)
   min_range: RangeMeters?,
+  // meters between the rings of the roof and floor maps (default: as last time, or 3)
+  ring: StepMeters?,
 }
 
 data Compare {
@@ -82,7 +86,7 @@ data Sample {
 }
 
 Options is cli.Cli { command as "COMMAND" }
-Build is cli.Cli { min_range as "--min-range METERS" }
+Build is cli.Cli { min_range as "--min-range METERS", ring as "--ring METERS" }
 
 fn refusal(file: cli.File, reason: LogLine) -> error.Error { error.other("{file}: {reason}") }
 
@@ -113,8 +117,10 @@ fn build(file: cli.File, options: Build) -> Text {
       sectors: options.bearings else last.sectors,
     }
 
-    archive.build(grid, options.min_range?.units else archive.survey.min_range)
-    report.summary(archive.survey, archive.shape else panic("it was just built"))
+    min_range = options.min_range?.units else archive.survey.min_range
+    archive.build(grid, min_range, options.ring?.units else archive.ring_width)
+    mapped = maps.of(archive.survey, wall.points(archive.survey, archive.picks), archive.map_grid())
+    report.summary(archive.survey, archive.shape else panic("it was just built"), mapped)
   })
 }
 

@@ -3,6 +3,7 @@ import codec
 import server/scenarios {
   CommandResult, check_all_or_nothing, check_concurrent, read_file_bytes, run_command, write_file,
 }
+import ./grid { Step }
 import ./helpers { echo, ring, survey_of }
 import ./survey { MinRange, Range, Survey, Sweep }
 import ./wall
@@ -211,6 +212,7 @@ type Action =
   | auto(Direction)
   | rebuild(fine: Bool)
   | set_min_range(MinRange)
+  | set_ring(Step)
 
 type Actions = List<Action> where it.size <= 10
 
@@ -228,7 +230,7 @@ test "after any commands, the file has the readings, the choices and their outli
   actions: Actions,
 ) with scenarios {
   with_survey(square(), () => {
-    var model: picks.Picks = Map(), grid = Grid {}, min_range = 1000
+    var model: picks.Picks = Map(), grid = Grid {}, min_range = 1000, ring_width = 3000
     _ = run_command("build a")
     for action in actions {
       match action {
@@ -250,12 +252,16 @@ test "after any commands, the file has the readings, the choices and their outli
           min_range = millimeters
           expect run_command("build a --min-range {Meters.units(millimeters)}").exit_code == 0
         }
+        :set_ring(millimeters) => {
+          ring_width = millimeters
+          expect run_command("build a --ring {Meters.units(millimeters)}").exit_code == 0
+        }
       }
 
       file = read_file_bytes("a") else panic("the survey is still there")
       saved = archive.decode(file)
       expect file.starts_with(readings.encode(square()))
-      expect saved.picks == model
+      expect saved.picks == model and saved.ring_width == ring_width
       expect saved.survey == Survey { ..square(), min_range }
       expect saved.shape == shape.build(saved.survey, model, grid)
     }
@@ -275,6 +281,7 @@ test "two operators at once act as if one came after the other" with scenarios {
     "choose a 1 1 none",
     "build a --bearings 8",
     "build a --min-range 25",
+    "build a --ring 5",
     "outlines a",
   )
   with_survey(square(), () => {
@@ -783,4 +790,122 @@ test "exactly half isn't too few, and both surveys are counted on the comparison
     _ = run_command("build {each("a", "b")} --bearings 8")
     expect run_command("compare a b").stdout.contains(warning) == is_thin
   })
+}
+
+// A sweep from 1,010 m with one clear echo in each direction. Those that look down are turned
+// around by their compass correction.
+fn tilted(degrees: Int, range: Range, count: Size = 8) -> Sweep {
+  correction = if degrees < 0 { -18_000 } else { 0 }
+  Sweep { ..ring(1_010_000, range, count), tilt: 100 * degrees, correction }
+}
+
+// A flat roof at 1,000 m and a flat floor at 1,020 m.
+fn hall() -> Survey {
+  survey_of([
+    tilted(80, 10_111),
+    tilted(60, 11_547),
+    tilted(47, 13_673),
+    tilted(36, 17_013),
+    tilted(0, 20_000),
+    tilted(-79, 10_240),
+    tilted(-61, 11_391),
+    tilted(-50, 13_056),
+    tilted(-45, 14_142),
+  ])
+}
+
+// The hall a year on. Its roof is a meter higher, and there's a heap on its floor.
+fn fallen_hall() -> Survey {
+  var survey = Survey { ..hall(), date: survey_of([], year: 2027).date, noise_floor: 30 }
+  for (sweep, range) in [(0, 11_135), (1, 12_671), (2, 15_104), (3, 18_714), (8, 14_425)] {
+    for edit heard in survey.sweeps[sweep].directions { heard[0].range = range }
+  }
+
+  survey.sweeps[1].directions[2][0].range = 13_056
+  for direction, range in [10_623, 10_367, 10_623] {
+    survey.sweeps[6].directions[direction][0].range = range
+  }
+
+  survey.sweeps[7].directions[4].push(echo(12_400, 20))
+  survey
+}
+
+test "build counts the points on the roof and the floor" with scenarios {
+  with_survey(fallen_hall(), () => {
+    expect_output(
+      "build a --bearings 8",
+      """
+        Cavern K1, surveyed 2027-03-09
+        Outlines: 22, every 1.000 m from 999.000 m to 1020.000 m
+        Points:   27 measured, 149 estimated
+        Volume:   17,609 m³, of which 88.1% is estimated
+        Roof:     32 points, highest at 998.693 m
+        Floor:    24 points, lowest at 1020.200 m
+        """,
+    )
+  })
+}
+
+// Two sweeps share the roof's cells, and the two flatter ones struck below a level sweep.
+fn dome() -> Survey {
+  var first = tilted(60, 21_000, count: 4), second = tilted(60, 21_000, count: 4)
+  first.directions[2] = []
+  first.directions[3].push(echo(300, 120))
+  second.directions = [[echo(21_300)], [echo(21_000)], [echo(21_000, 19)], [echo(20_800)]]
+  survey_of([
+    ring(1_002_000, 13_850, count: 4),
+    first,
+    second,
+    tilted(36, 10_240, count: 4),
+    tilted(21, 19_533, count: 4),
+  ])
+}
+
+test "build keeps the last ring width, and has no line for an empty map" with scenarios {
+  with_survey(dome(), () => {
+    expect run_command("build a").stdout.contains("Roof:     8 points")
+    expect_output(each("build a --ring 40", "build a --ring 100"), """
+      Cavern K1, surveyed 2026-03-09
+      Outlines: 13, every 1.000 m from 992.000 m to 1004.000 m
+      Points:   15 measured, 921 estimated
+      Volume:   6,276 m³, of which 98.2% is estimated
+      Roof:     3 points, highest at 991.554 m
+      Too near: 1 echo under 1.000 m
+      """)
+    expect run_command("build a").stdout.contains("Roof:     3 points")
+  })
+}
+
+test "the lowest depth is that of the map's points, where a pick has displaced a lower echo"
+    with scenarios {
+  var lower = tilted(-90, 10_000)
+  lower.directions[0][0].range = 11_000
+  with_survey(survey_of([lower, tilted(-90, 10_200, count: 1)]), () => {
+    expect run_command("build a").stdout.ends_with("Floor:    8 points, lowest at 1021.000 m\n")
+    _ = run_command("choose a 2 1 1")
+    expect run_command("build a").stdout.ends_with("Floor:    8 points, lowest at 1020.200 m\n")
+    _ = run_command("build a --min-range 20")
+    expect run_command("build a").stdout.contains("Floor:    1 point, lowest at 1020.200 m\n")
+  })
+}
+
+test "a ring's width is from 0.1 to 100 m, to the millimeter" with scenarios {
+  with_survey(dome(), () => {
+    refused = run_command("build a --ring {each("0.099", "100.001", "3.0005", "0", "-3", "nan")}")
+    expect refused.exit_code == 2 and refused.stdout == "" and refused.stderr.contains("--ring")
+    expect read_file_bytes("a") == readings.encode(dome())
+    expect run_command("build a --ring {each("0.1", "2.345", "100")}").exit_code == 0
+  })
+}
+
+// What `build --bearings 8 --min-range 0.5` saved for `neck`, before there were maps.
+const work_without_rings = """
+  5343573183e544455c197184df37c0ab16b509b600e082bb6c4bdd0819e8036019f40160e917c6b0
+  """
+
+test "a file that was built before there were maps has rings of 3 m" {
+  work = codec.from_hex(work_without_rings.replace("\n", "")) else panic("it's hex")
+  opened = archive.decode(readings.encode(neck()) + work)
+  expect opened.map_grid() == Grid { step: 3000, sectors: 8 } and opened.survey.min_range == 500
+  expect archive.decode(old_file()).ring_width == 3000
 }

@@ -13,8 +13,14 @@ pub table Surface | upward: Int {
 // Grows toward the surface, so the highest roof point and the lowest floor point reach farthest.
 pub fn Surface.reach(self, point: WallPoint) -> Int { -@upward * point.depth }
 
-// A map is a sketch whose rows are rings, from the well outward. The grid's step is their width.
+pub data Maps { roof: Sketch, floor: Sketch }
+
 // `points` is all of the survey's chosen echoes.
+pub fn of(survey: Survey, points: [WallPoint], grid: Grid) -> Maps {
+  Maps { roof: draw(:roof, survey, points, grid), floor: draw(:floor, survey, points, grid) }
+}
+
+// A map is a sketch whose rows are rings, from the well outward. The grid's step is their width.
 pub fn draw(surface: Surface, survey: Survey, points: [WallPoint], grid: Grid) -> Sketch {
   claim result.grid == grid and result.top_level == 0
 

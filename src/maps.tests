@@ -15,7 +15,7 @@ fn heard(sweep: Size, depth: Int, radius: Int, bearing: Int = 0) -> WallPoint {
 }
 
 fn mapped(surface: Surface, points: [WallPoint]) -> List<WallPoint> {
-  draw(surface, fan(), points, coarse).rows.flat_map(cells => cells.filter_map(cell => cell))
+  draw(surface, fan(), points, coarse).points()
 }
 
 test "an echo belongs to the nearest ring, or the outer in a tie" {

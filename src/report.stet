@@ -5,9 +5,11 @@ import unicode { Align }
 import ./choices { Choice }
 import ./comparison { Comparison }
 import ./grid { Grid }
+import ./maps { Maps, Surface }
 import ./patches { Patch }
 import ./picks { Beam, Picks }
 import ./shape { Shape }
+import ./sketch { Sketch }
 import ./survey { Survey }
 import ./wall { Source, WallPoint }
 
@@ -89,8 +91,9 @@ fn volume(shape: Shape) -> Text {
   "{cubic_meters(volume.total)}, of which {percent(volume.estimated, volume.total)} is estimated"
 }
 
-pub fn summary(survey: Survey, shape: Shape) -> Text {
-  "{title(survey)}\n{totals(shape)}{too_near(survey)}"
+pub fn summary(survey: Survey, shape: Shape, mapped: Maps) -> Text {
+  surfaces = map_total(:roof, mapped.roof) + map_total(:floor, mapped.floor)
+  "{title(survey)}\n{totals(shape)}{surfaces}{too_near(survey)}"
 }
 
 fn totals(shape: Shape) -> Text {
@@ -106,6 +109,19 @@ fn totals(shape: Shape) -> Text {
     Volume:   {volume(shape)}
 
     """
+}
+
+table label(surface: Surface) -> Str {
+  :roof  => "Roof:    "
+  :floor => "Floor:   "
+}
+
+fn map_total(surface: Surface, map: Sketch) -> Text {
+  points = map.points()
+  farthest = points.max_by(point => surface.reach(point)) else return ""
+  count = points.size.with_noun("point", "points")
+  extreme = if surface is :roof { "highest" } else { "lowest" }
+  "{label(surface)} {count}, {extreme} at {meters(farthest.depth)} m\n"
 }
 
 // This counts every recorded echo, whatever its strength, and picked or not.

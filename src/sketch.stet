@@ -11,6 +11,11 @@ pub spec fn Sketch.at(self, row: Int, sector: Int) -> WallPoint? {
   if 0 <= row < @rows.size and 0 <= sector < @rows[row].size { @rows[row][sector] } else { none }
 }
 
+// Returns the points by row, and then by sector.
+pub fn Sketch.points(self) -> List<WallPoint> {
+  @rows.flat_map(cells => cells.filter_map(cell => cell))
+}
+
 pub fn draw(points: [WallPoint], grid: Grid) -> Sketch {
   claim result.grid == grid
   claim every cells in result.rows { cells.size == grid.sectors }
