@@ -6,7 +6,7 @@ import ./archive { Archive }
 import ./choices
 import ./comparison
 import ./grid { Grid, SectorCount }
-import ./maps
+import ./maps { Surface }
 import ./picks { Beam, Pick }
 import ./readings
 import ./report
@@ -24,6 +24,8 @@ type Command =
   | build(survey: cli.File, Build)  // build and save the outlines, and report the volume
   | compare(earlier: cli.File, later: cli.File, Compare)  // report where the wall has moved
   | outlines(survey: cli.File, Outlines)  // print the saved outlines as CSV
+  | roof(survey: cli.File)  // print the roof's map as CSV
+  | floor(survey: cli.File)  // print the floor's map as CSV
   | sweeps(survey: cli.File)  // list a survey's sweeps
   | echoes(survey: cli.File, sweep: Number)  // list a sweep's echoes, and which are chosen
   // overrule the automatic choice: ECHO is an echo's number, none or auto
@@ -146,6 +148,12 @@ fn outlines(file: cli.File, options: Outlines) -> Text {
   report.outlines(shape, row, row + 1)
 }
 
+fn map(file: cli.File, surface: Surface) -> Text {
+  archive = load(file)
+  points = wall.points(archive.survey, archive.picks)
+  report.map(maps.draw(surface, archive.survey, points, archive.map_grid()))
+}
+
 fn echoes(file: cli.File, sweep: Number) -> Text {
   archive = load(file)
   if sweep > archive.survey.sweeps.size { fail refusal(file, "there's no sweep {sweep}") }
@@ -168,6 +176,8 @@ fn run(command: Command) -> Text {
     :build(file, options) => build(file, options)
     :compare(earlier, later, options) => compare(earlier, later, options)
     :outlines(file, options) => outlines(file, options)
+    :roof(file) => map(file, :roof)
+    :floor(file) => map(file, :floor)
     :sweeps(file) => {
       archive = load(file)
       report.sweeps(archive.survey, archive.picks)

@@ -116,8 +116,8 @@ table label(surface: Surface) -> Str {
   :floor => "Floor:   "
 }
 
-fn map_total(surface: Surface, map: Sketch) -> Text {
-  points = map.points()
+fn map_total(surface: Surface, drawn: Sketch) -> Text {
+  points = drawn.points()
   farthest = points.max_by(point => surface.reach(point)) else return ""
   count = points.size.with_noun("point", "points")
   extreme = if surface is :roof { "highest" } else { "lowest" }
@@ -145,6 +145,22 @@ pub fn outlines(shape: Shape, first: Size, end: Size) -> Text {
         :measured(point) => measured_cells(point)
         :estimated(_) => "estimated,,,\n"
       })
+    }
+  }
+
+  csv
+}
+
+// Returns a map's points as CSV. The ring and the bearing are the cell's, and the depth is the
+// echo's.
+pub fn map(drawn: Sketch) -> Text {
+  var csv = "ring_m,bearing_deg,depth_m,status,sweep,direction,echo\n"
+  for ring, cells in drawn.rows {
+    radius = meters(ring * drawn.grid.step)
+    for sector, cell in cells {
+      point = cell else continue
+      csv.add("{radius},{degrees(drawn.grid.bearing(sector))},{meters(point.depth)},")
+      csv.add(measured_cells(point))
     }
   }
 
