@@ -317,7 +317,7 @@ test "compare reports both volumes, and where the wall has moved" with scenarios
         """,
     )
     expect run_command("compare a b --tolerance 0.8").stdout
-      .ends_with("No compared point has clearly moved by more than 0.800 m.\n")
+      .ends_with("No compared wall point has clearly moved by more than 0.800 m.\n")
     expect run_command("compare a b --tolerance -1").exit_code == 2
     expect run_command("compare a b --tolerance 99999999999999").exit_code == 2
   })
@@ -330,7 +330,7 @@ test "an echo that the operator rejects, in either survey, is no longer evidence
     expect run_command("compare a b --tolerance 0.6").stdout.contains("in 1 place")
     _ = run_command("choose {file} 3 1 none")
     output = run_command("compare a b --tolerance 0.6").stdout
-    expect output.contains("215 of 216 points") and output.contains("No compared point has")
+    expect output.contains("215 of 216 points") and output.contains("No compared wall point has")
   })
 }
 
@@ -556,7 +556,8 @@ test "every command passes over a pipe, even before a build, and the operator ma
     write_file("b", readings.encode(drum()))
     expect run_command("sweeps a").stdout.ends_with("72         12         0\n")
     expect run_command("echoes a 2").stdout.contains("0.00  estimated  1: 0.999 (60)\n")
-    expect run_command(each("compare a b", "compare b a")).stdout.contains("No compared point has")
+    expect run_command(each("compare a b", "compare b a")).stdout
+      .contains("No compared wall point has")
 
     expect_output("choose a 2 1 1", "Sweep 2, direction 1: estimated -> echo 1 (operator)")
     expect run_command("outlines a").stdout.lines().filter(line => line.contains(",0.999,"))
@@ -739,7 +740,7 @@ test "a comparison that passed a slab by says what to do, and doing that shows t
         Compared: 12 of 288 points, which both surveys measured
         Unclear:  0 of those differ, but the wall's slope could explain it
         {warning}
-        No compared point has clearly moved by more than 0.250 m.
+        No compared wall point has clearly moved by more than 0.250 m.
         """,
     )
 

@@ -215,7 +215,7 @@ pub fn comparison(earlier: Survey, later: Survey, found: Comparison) -> Text {
   if pairs.is_empty() {
     output.add("Nothing could be compared, so it isn't known whether the wall has moved.\n")
   } else if places.is_empty() {
-    output.add("No compared point has clearly moved by more than {meters(tolerance)} m.\n")
+    output.add("No compared wall point has clearly moved by more than {meters(tolerance)} m.\n")
   } else {
     output.add(
       "The wall has moved by more than {meters(tolerance)} m in {places.size.with_noun("place", "places")}:\n"
