@@ -14,7 +14,7 @@ pub data Comparison {
   after: Shape,
   tolerance: Size,
   pairs: List<Pair>,
-  places: List<Patch>,
+  places: List<Patch<Pair>>,
 }
 
 // Both shapes are built afresh on the later survey's grid, so that like is compared with like.

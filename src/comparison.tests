@@ -53,7 +53,7 @@ fn Drum.survey(self, year: Int, apart: Int = 1000, lower: Int = 0) -> Survey {
 
 fn expect_slab(found: Comparison, thickness: Int, levels: (Int, Int)) {
   expect found.places.size == 1
-  expect patches.levels(found.places[0]) == levels
+  expect patches.rows(found.places[0]) == levels
   expect patches.arc(found.places[0], found.after.grid) == (15, 21)
   expect found.places[0].all(pair => (pair.shift() - thickness).abs() < 150)
 }
@@ -167,7 +167,7 @@ test "with two sweeps to an outline, a layered wall only seems to move where it 
   expect found.pairs.size > 1400
 
   // The earlier sweep at 1,054 m has a shadow, and so missed the bottom of a hollow.
-  expect found.places.map(place => patches.levels(place)) == [(1054, 1054)]
+  expect found.places.map(place => patches.rows(place)) == [(1054, 1054)]
   heard = wall.points(earlier, Map()).filter(point => point.depth == 1_054_000)
   expect found.places[0].all(pair => heard.all(point => Grid {}.sector_of(point) != pair.sector))
 }

@@ -6,24 +6,41 @@ import ./neighbors { Finder }
 import ./shape { Shape }
 import ./wall { WallPoint }
 
-// The echoes that two surveys got from one cell.
-pub data Pair { level: Level, sector: Size, earlier: WallPoint, later: WallPoint, leeway: Leeway }
-
-// `unclear` means that the radii differ, but the wall's own shape could explain it.
+// `unclear` means that the echoes differ, but the cavern's own shape could explain it.
 pub type Verdict = steady | unclear | outward | inward
 
-// Outward is positive.
-pub fn Pair.shift(self) -> Int { @later.radius - @earlier.radius }
+pub fn Verdict.is_movement(self) -> Bool { self is not :steady | :unclear }
 
-pub fn Pair.verdict(self, tolerance: Size) -> Verdict {
-  claim (result == :steady) == ((@later.radius - @earlier.radius).abs() <= tolerance)
-  claim (result == :outward) == (@later.radius > @earlier.radius + @leeway.outward + tolerance)
-  claim (result == :inward) == (@later.radius < @earlier.radius - @leeway.inward - tolerance)
+// A cell that both surveys measured, as places are gathered from it and printed.
+pub trait Compared: Plain + Equal {
+  row(self) -> Int  // It's this many steps down or out.
+  sector(self) -> Size
+  echoes(self) -> (WallPoint, WallPoint)  // The earlier comes first.
+  shift(self) -> Int
+  verdict(self, tolerance: Size) -> Verdict
+}
 
-  shift = @shift()
-  if shift.abs() <= tolerance { return :steady }
-  if shift - @leeway.outward > tolerance { return :outward }
-  if -shift - @leeway.inward > tolerance { :inward } else { :unclear }
+// The echoes that two surveys got from one cell of the wall.
+pub data Pair { level: Level, sector: Size, earlier: WallPoint, later: WallPoint, leeway: Leeway }
+
+pub Pair is Compared {
+  fn row(self) -> Int { @level }
+  fn sector(self) -> Size { @sector }
+  fn echoes(self) -> (WallPoint, WallPoint) { (@earlier, @later) }
+
+  // Outward is positive.
+  fn shift(self) -> Int { @later.radius - @earlier.radius }
+
+  fn verdict(self, tolerance: Size) -> Verdict {
+    claim (result == :steady) == ((@later.radius - @earlier.radius).abs() <= tolerance)
+    claim (result == :outward) == (@later.radius > @earlier.radius + @leeway.outward + tolerance)
+    claim (result == :inward) == (@later.radius < @earlier.radius - @leeway.inward - tolerance)
+
+    shift = @shift()
+    if shift.abs() <= tolerance { return :steady }
+    if shift - @leeway.outward > tolerance { return :outward }
+    if -shift - @leeway.inward > tolerance { :inward } else { :unclear }
+  }
 }
 
 // The pairs come from the top down, and clockwise from north within a level. `heard` is the points

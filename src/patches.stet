@@ -1,28 +1,29 @@
-// Gathers the cells that moved into patches of wall.
+// Gathers the cells that moved into patches of wall, roof or floor.
 import graph { UnionFind }
-import ./grid { Grid, Level }
-import ./movement { Pair }
+import ./grid { Grid }
+import ./movement { Compared }
 
 // Sweeps and directions may be sparser than the grid, so a patch carries on across cells that
-// weren't compared, up to this height and this angle.
-const max_gap_height = 5000
+// weren't compared, up to this distance and this angle.
+const max_gap_distance = 5000
 const max_gap_angle = 2000
 
-// Neighboring cells that moved the same way, from the top down.
-pub type Patch = List<Pair> where it.size > 0
+// Neighboring cells that moved the same way, by row.
+pub type Patch<T> = List<T> where it.size > 0
 
-// `pairs` has to be in the order that `movement.pairs` gives. The patches come from the top down.
-pub fn find(pairs: [Pair], grid: Grid, tolerance: Size) -> List<Patch> {
+// `pairs` has to be in order of row and then sector. The patches come in order of their first
+// pairs.
+pub fn find<T: Compared>(pairs: [T], grid: Grid, tolerance: Size) -> List<Patch<T>> {
   // Every pair that moved is in a patch.
   claim every pair in pairs {
-    if pair.verdict(tolerance) is :outward | :inward { result.any(patch => patch.has(pair)) }
+    if pair.verdict(tolerance).is_movement() { result.any(patch => patch.has(pair)) }
   }
 
   // A patch holds nothing else, and all of it moved the same way.
   claim every patch in result {
     every pair in patch {
       pairs.has(pair)
-        and pair.verdict(tolerance) is :outward | :inward
+        and pair.verdict(tolerance).is_movement()
         and pair.verdict(tolerance) == patch[0].verdict(tolerance)
     }
   }
@@ -32,11 +33,11 @@ pub fn find(pairs: [Pair], grid: Grid, tolerance: Size) -> List<Patch> {
     if pairs[a].verdict(tolerance) == pairs[b].verdict(tolerance) { _ = joined.union(a, b) }
   }
 
-  var by_root = Map<Size, List<Pair>>()
+  var by_root = Map<Size, List<T>>()
   for index, pair in pairs {
     invariant joins_alike(joined, pairs, tolerance)
     invariant every done in pairs[..index] {
-      if done.verdict(tolerance) is :outward | :inward {
+      if done.verdict(tolerance).is_movement() {
         any _, members in by_root { members.has(done) }
       }
     }
@@ -44,12 +45,12 @@ pub fn find(pairs: [Pair], grid: Grid, tolerance: Size) -> List<Patch> {
     invariant every root, members in by_root {
       root < pairs.size and every member in members {
         pairs.has(member)
-          and member.verdict(tolerance) is :outward | :inward
+          and member.verdict(tolerance).is_movement()
           and member.verdict(tolerance) == pairs[root].verdict(tolerance)
       }
     }
 
-    if pair.verdict(tolerance) is :outward | :inward {
+    if pair.verdict(tolerance).is_movement() {
       by_root.get_or_insert(joined.find(index), []).push(pair)
     }
   }
@@ -57,46 +58,46 @@ pub fn find(pairs: [Pair], grid: Grid, tolerance: Size) -> List<Patch> {
   by_root.values().map(members => Patch.of(members) else panic("each list got a member"))
 }
 
-spec fn joins_alike(joined: UnionFind, pairs: [Pair], tolerance: Size) -> Bool {
+spec fn joins_alike<T: Compared>(joined: UnionFind, pairs: [T], tolerance: Size) -> Bool {
   every index, pair in pairs {
     root = joined.smallest_in_set(index)
     0 <= root < pairs.size and pairs[root].verdict(tolerance) == pair.verdict(tolerance)
   }
 }
 
-// Returns the positions of every two pairs that are next to each other on the wall.
-fn adjacent(pairs: [Pair], grid: Grid) -> List<(Size, Size)> {
+// Returns the positions of every two pairs that are next to each other.
+fn adjacent<T: Compared>(pairs: [T], grid: Grid) -> List<(Size, Size)> {
   var found = List<(Size, Size)>(), last_in_sector = List<Size?>.filled(grid.sectors, none)
-  var first_in_level = 0
+  var first_in_row = 0
   for index, pair in pairs {
-    if last_in_sector[pair.sector] is some(above) {
-      steps = pair.level - pairs[above].level
-      if steps == 1 or steps * grid.step <= max_gap_height { found.push((above, index)) }
+    if last_in_sector[pair.sector()] is some(above) {
+      steps = pair.row() - pairs[above].row()
+      if steps == 1 or steps * grid.step <= max_gap_distance { found.push((above, index)) }
     }
 
-    last_in_sector[pair.sector] = index
+    last_in_sector[pair.sector()] = index
 
-    // Past north, the last pair of a level meets the first.
-    if pair.level != pairs[first_in_level].level { first_in_level = index }
-    next = if pairs.get(index + 1)?.level == pair.level { index + 1 } else { first_in_level }
-    sectors = (pairs[next].sector - pair.sector).floor_mod(grid.sectors)
+    // Past north, the last pair of a row meets the first.
+    if pair.row() != pairs[first_in_row].row() { first_in_row = index }
+    next = if pairs.get(index + 1)?.row() == pair.row() { index + 1 } else { first_in_row }
+    sectors = (pairs[next].sector() - pair.sector()).floor_mod(grid.sectors)
     if sectors == 1 or grid.bearing(sectors) <= max_gap_angle { found.push((index, next)) }
   }
 
   found
 }
 
-// Returns the highest and lowest levels of a patch.
-pub fn levels(patch: Patch) -> (Level, Level) {
-  claim every pair in patch { result.0 <= pair.level <= result.1 }
-  claim patch.any(pair => pair.level == result.0) and patch.any(pair => pair.level == result.1)
+// Returns the first and last rows of a patch.
+pub fn rows<T: Compared>(patch: Patch<T>) -> (Int, Int) {
+  claim every pair in patch { result.0 <= pair.row() <= result.1 }
+  claim patch.any(pair => pair.row() == result.0) and patch.any(pair => pair.row() == result.1)
 
-  var top = patch[0].level, bottom = top
+  var first = patch[0].row(), last = first
   for pair in patch {
-    (top, bottom) = (min(top, pair.level), max(bottom, pair.level))
+    (first, last) = (min(first, pair.row()), max(last, pair.row()))
   }
 
-  (top, bottom)
+  (first, last)
 }
 
 // Going clockwise from `first` to `last`, you pass this sector.
@@ -106,14 +107,14 @@ pub spec fn is_on_arc(sector: Int, first: Int, last: Int) -> Bool {
 
 // Returns the first and last sectors of the shortest clockwise arc that holds a patch, or none if
 // it goes all the way around.
-pub fn arc(patch: Patch, grid: Grid) -> (Size, Size)? {
+pub fn arc<T: Compared>(patch: Patch<T>, grid: Grid) -> (Size, Size)? {
   claim if result is some((first, last)) {
-    patch.all(pair => is_on_arc(pair.sector, first, last))
-      and patch.any(pair => pair.sector == first)
-      and patch.any(pair => pair.sector == last)
+    patch.all(pair => is_on_arc(pair.sector(), first, last))
+      and patch.any(pair => pair.sector() == first)
+      and patch.any(pair => pair.sector() == last)
   }
 
-  var sectors = patch.map(pair => pair.sector).sorted()
+  var sectors = patch.map(pair => pair.sector()).sorted()
   sectors.dedup()
   if sectors.size == grid.sectors { return none }
 
@@ -130,7 +131,7 @@ pub fn arc(patch: Patch, grid: Grid) -> (Size, Size)? {
   (first, last)
 }
 
-pub fn largest_shift(patch: Patch) -> Pair {
+pub fn largest_shift<T: Compared>(patch: Patch<T>) -> T {
   claim patch.has(result) and every pair in patch { pair.shift().abs() <= result.shift().abs() }
 
   patch.max_by(pair => pair.shift().abs()) else panic("a patch isn't empty")

@@ -1,5 +1,6 @@
 import ./helpers { point_at }
 import ./leeway { Leeway }
+import ./movement { Pair }
 
 // Each line is a level, with a mark for each sector from north: + moved outward, - moved inward,
 // and . stayed. Other cells weren't compared.

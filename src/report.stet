@@ -6,6 +6,7 @@ import ./choices { Choice }
 import ./comparison { Comparison }
 import ./grid { Grid }
 import ./maps { Maps, Surface }
+import ./movement { Compared }
 import ./patches { Patch }
 import ./picks { Beam, Picks }
 import ./shape { Shape }
@@ -212,44 +213,56 @@ pub fn comparison(earlier: Survey, later: Survey, found: Comparison) -> Text {
     output.add("build the later survey with a wider --step or fewer --bearings\n")
   }
 
-  if pairs.is_empty() {
-    output.add("Nothing could be compared, so it isn't known whether the wall has moved.\n")
-  } else if places.is_empty() {
-    output.add("No compared wall point has clearly moved by more than {meters(tolerance)} m.\n")
-  } else {
-    output.add(
-      "The wall has moved by more than {meters(tolerance)} m in {places.size.with_noun("place", "places")}:\n"
-    )
-    output.add(patch_table(places, after.grid))
+  output + findings("wall", "depth m", pairs.size, places, after.grid, tolerance)
+}
+
+// Says where the wall, the roof or the floor has moved. `heading` is for the column of rows.
+fn findings<T: Compared>(
+  noun: Str,
+  heading: Str,
+  compared: Size,
+  places: [Patch<T>],
+  grid: Grid,
+  tolerance: Size,
+) -> Text {
+  if compared == 0 {
+    return "Nothing could be compared, so it isn't known whether the {noun} has moved.\n"
   }
 
-  output
+  amount = "by more than {meters(tolerance)} m"
+  if places.is_empty() {
+    return "No compared {noun} point has clearly moved {amount}.\n"
+  }
+
+  count = places.size.with_noun("place", "places")
+  "The {noun} has moved {amount} in {count}:\n{patch_table(heading, places, grid, tolerance)}"
 }
 
 // The last two columns name the echoes behind the largest shift, as sweep/direction/echo.
-fn patch_table(found: [Patch], grid: Grid) -> Text {
+fn patch_table<T: Compared>(heading: Str, found: [Patch<T>], grid: Grid, tolerance: Size) -> Text {
   var rows: List<List<Text>> = [
-    ["depth m", "bearing °", "points", "mean m", "most m", "moved", "earlier echo", "later echo"],
+    [heading, "bearing °", "points", "mean m", "most m", "moved", "earlier echo", "later echo"],
   ]
   for patch in found {
-    (top, bottom) = patches.levels(patch)
+    (first, last) = patches.rows(patch)
     largest = patches.largest_shift(patch)
+    (earlier, later) = largest.echoes()
     rows.push([
-      "{meters(grid.depth(top))} to {meters(grid.depth(bottom))}",
+      "{meters(first * grid.step)} to {meters(last * grid.step)}",
       bearings(patch, grid),
       patch.size.with_commas(),
       meters(patch.sum(pair => pair.shift().abs()) / patch.size),
       meters(largest.shift().abs()),
-      if largest.shift() > 0 { "outward" } else { "inward" },
-      source_numbers(largest.earlier.source, "/"),
-      source_numbers(largest.later.source, "/"),
+      largest.verdict(tolerance).name,
+      source_numbers(earlier.source, "/"),
+      source_numbers(later.source, "/"),
     ])
   }
 
   columns(rows, 5)
 }
 
-fn bearings(patch: Patch, grid: Grid) -> Text {
+fn bearings<T: Compared>(patch: Patch<T>, grid: Grid) -> Text {
   (first, last) = patches.arc(patch, grid) else return "all around"
   "{degrees(grid.bearing(first))} to {degrees(grid.bearing(last))}"
 }
