@@ -6,8 +6,9 @@ import ./neighbors { Finder }
 import ./shape { Shape }
 import ./wall { WallPoint }
 
-// `unclear` means that the echoes differ, but the cavern's own shape could explain it.
-pub type Verdict = steady | unclear | outward | inward
+// `unclear` means that the echoes differ, but the cavern's own shape could explain it. The wall
+// moves outward or inward, and the roof and the floor up or down.
+pub type Verdict = steady | unclear | outward | inward | up | down
 
 pub fn Verdict.is_movement(self) -> Bool { self is not :steady | :unclear }
 

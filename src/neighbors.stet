@@ -89,6 +89,12 @@ pub fn Finder.next(self, side: Side, row: Size, sector: Size) -> (Size, WallPoin
   (other, @point(other, sector))
 }
 
+// Returns the points in a sector's first measured row and its last, which may be the same.
+pub fn Finder.ends(self, sector: Size) -> (WallPoint, WallPoint)? {
+  rows = @rows_in_sector[sector]
+  (@point(try rows.first(), sector), @point(try rows.last(), sector))
+}
+
 // How many sectors it is from one to another, going one way around.
 pub spec fn turn(from: Int, to: Int, is_clockwise: Bool, count: Int) -> Int {
   steps = if is_clockwise { to - from } else { from - to }

@@ -26,11 +26,16 @@ pub fn Vertex.point(self) -> WallPoint? {
   }
 }
 
-// The depths of the highest chosen echo and the lowest, whether or not an outline kept them.
+// The depths of the highest of some echoes and the lowest.
 pub data Span { top: WallDepth, bottom: WallDepth }
 
-// The outlines run downward from `top_level`, and each has a vertex for every sector. There's no
-// span if there are no outlines, or if they were saved before shapes had one.
+pub fn Span.cover(edit self, point: WallPoint) {
+  (@top, @bottom) = (min(@top, point.depth), max(@bottom, point.depth))
+}
+
+// The outlines run downward from `top_level`, and each has a vertex for every sector. The span is
+// that of all the chosen echoes, whether or not an outline kept them. There's none if there are no
+// outlines, or if they were saved before shapes had one.
 pub data Shape { grid: Grid, top_level: Level, outlines: List<List<Vertex>>, span: Span? = none }
   where every outline in outlines { outline.size == grid.sectors }
 
