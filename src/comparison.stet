@@ -2,22 +2,28 @@
 import ./archive { Archive }
 import ./choices
 import ./leeway { Leeway, Spot }
+import ./maps
 import ./movement { Pair }
 import ./nearby
 import ./patches { Patch }
 import ./shape { Shape }
 import ./sketch { Sketch }
+import ./vertical { MapComparison }
 import ./wall { WallPoint }
 
+// The shapes, the pairs and the places are the wall's.
 pub data Comparison {
   before: Shape,
   after: Shape,
   tolerance: Size,
   pairs: List<Pair>,
   places: List<Patch<Pair>>,
+  roof: MapComparison,
+  floor: MapComparison,
 }
 
-// Both shapes are built afresh on the later survey's grid, so that like is compared with like.
+// Both surveys are built and mapped afresh on the later one's grids, so that like is compared with
+// like.
 pub fn of(earlier: Archive, later: Archive, tolerance: Size) -> Comparison {
   claim result.tolerance == tolerance
   claim result.before == shape.build(earlier.survey, earlier.picks, later.grid())
@@ -87,7 +93,11 @@ pub fn of(earlier: Archive, later: Archive, tolerance: Size) -> Comparison {
   }
 
   places = patches.find(pairs, after.grid, tolerance)
-  Comparison { before, after, tolerance, pairs, places }
+  was = maps.of(earlier.survey, heard, later.map_grid())
+  now = maps.of(later.survey, wall.points(later.survey, later.picks), later.map_grid())
+  roof = vertical.compare(take was.roof, take now.roof, tolerance)
+  floor = vertical.compare(take was.floor, take now.floor, tolerance)
+  Comparison { before, after, tolerance, pairs, places, roof, floor }
 }
 
 spec fn is_evidence(point: WallPoint, archive: Archive) -> Bool {

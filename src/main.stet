@@ -22,7 +22,7 @@ data Options { command: Command }
 
 type Command =
   | build(survey: cli.File, Build)  // build and save the outlines, and report the volume
-  | compare(earlier: cli.File, later: cli.File, Compare)  // report where the wall has moved
+  | compare(earlier: cli.File, later: cli.File, Compare)  // report what has moved, and where
   | outlines(survey: cli.File, Outlines)  // print the saved outlines as CSV
   | roof(survey: cli.File)  // print the roof's map as CSV
   | floor(survey: cli.File)  // print the floor's map as CSV
@@ -76,7 +76,7 @@ data Build {
 }
 
 data Compare {
-  tolerance: RangeMeters = 0.25,  // meters that the wall may differ by and not have moved
+  tolerance: RangeMeters = 0.25,  // meters that a point may differ by and not have moved
 }
 
 data Outlines {

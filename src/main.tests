@@ -994,3 +994,115 @@ test "a level echo that the operator rejects no longer keeps an echo off the roo
     expect run_command("roof a").stdout.contains("\n7.500,90.00,1003.981,measured,4,2,1\n")
   })
 }
+
+test "compare reports where the roof and the floor have moved, after the wall" with scenarios {
+  with_survey(hall(), () => {
+    write_file("b", readings.encode(fallen_hall()))
+    _ = run_command("build b --bearings 8")
+    expect_output(
+      "compare a b",
+      """
+        Cavern K1
+        Earlier:  2026-03-09: from 1000.000 m to 1020.000 m, 16,409 m³, of which 89.5% is estimated
+        Later:    2027-03-09: from 999.000 m to 1020.000 m, 17,609 m³, of which 88.1% is estimated
+        Compared: 16 of 176 points, which both surveys measured
+        Unclear:  0 of those differ, but the wall's slope could explain it
+        No compared wall point has clearly moved by more than 0.250 m.
+        Roof:     32 of 32 points compared, 16 unclear
+        The roof has moved by more than 0.250 m in 1 place:
+                ring m   bearing °  points  mean m  most m  moved  earlier echo  later echo
+        6.000 to 9.000  all around      16   1.030   1.307  up     2/3/1         2/3/1
+        Floor:    24 of 24 points compared, 0 unclear
+        The floor has moved by more than 0.250 m in 1 place:
+                ring m         bearing °  points  mean m  most m  moved  earlier echo  later echo
+        6.000 to 6.000  180.00 to 270.00       3   0.746   0.896  up     7/2/1         7/2/1
+        """,
+    )
+    expect run_command("compare a b --tolerance 1.4").stdout.lines()[6..] == [
+      "Roof:     32 of 32 points compared, 0 unclear",
+      "No compared roof point has clearly moved by more than 1.400 m.",
+      "Floor:    24 of 24 points compared, 0 unclear",
+      "No compared floor point has clearly moved by more than 1.400 m.",
+    ]
+  })
+}
+
+test "a roof that sank over the well is shown, and a floor that one survey missed isn't called steady"
+    with scenarios {
+  level = tilted(0, 20_000, count: 18)
+  earlier = survey_of([tilted(90, 10_000, count: 18), level, tilted(-45, 14_142, count: 18)])
+  var later = survey_of([tilted(90, 9000, count: 18), level], year: 2027)
+  later.sweeps[0].directions[5][0].range = 8704
+  with_survey(earlier, () => {
+    write_file("b", readings.encode(later))
+    expect_output(
+      "compare a b",
+      """
+        Cavern K1
+        Earlier:  2026-03-09: from 1000.000 m to 1020.000 m, 11,545 m³, of which 96.9% is estimated
+        Later:    2027-03-09: from 1001.000 m to 1010.000 m, 3,793 m³, of which 95.9% is estimated
+        Compared: 18 of 720 points, which both surveys measured
+        Unclear:  0 of those differ, but the wall's slope could explain it
+        No compared wall point has clearly moved by more than 0.250 m.
+        Roof:     18 of 18 points compared, 0 unclear
+        The roof has moved by more than 0.250 m in 1 place:
+                ring m       bearing °  points  mean m  most m  moved  earlier echo  later echo
+        0.000 to 0.000  0.00 to 340.00      18   1.016   1.296  down   1/6/1         1/6/1
+        Floor:    0 of 0 points compared, 0 unclear
+        Nothing could be compared, so it isn't known whether the floor has moved.
+        """,
+    )
+  })
+}
+
+test "a map that only the later survey has is reported, and one that neither has isn't"
+    with scenarios {
+  with_survey(cylinder(), () => {
+    write_file("b", readings.encode(dome()))
+    expect run_command("compare a b").stdout.lines().last_items(2) == [
+      "Roof:     0 of 8 points compared, 0 unclear",
+      "Nothing could be compared, so it isn't known whether the roof has moved.",
+    ]
+  })
+}
+
+test "compare maps both surveys on the later one's rings, each with its own choices and range"
+    with scenarios {
+  (command, counts) = each(
+    ("build a --ring 100 --bearings 9", "32 of 32"),
+    ("build b --ring 100", "8 of 8"),
+    ("build a --min-range 11.2", "24 of 32"),
+    ("build b --min-range 11.2", "24 of 24"),
+    ("choose a 2 3 none", "31 of 32"),
+    ("choose b 2 3 none", "31 of 31"),
+  )
+  with_survey(hall(), () => {
+    write_file("b", readings.encode(fallen_hall()))
+    _ = run_command(command)
+    files = (read_file_bytes("a"), read_file_bytes("b"))
+    expect run_command("compare a b").stdout.contains("Roof:     {counts} points compared")
+    expect (read_file_bytes("a"), read_file_bytes("b")) == files
+  })
+}
+
+// What the commands print about the choices, the outlines, the volumes and the wall's places.
+fn wall_outputs() -> List<Text> {
+  ["echoes b 8", "outlines b", "build b", "compare a b"].map(command => {
+    copy run_command(command).stdout.cut_text("Roof:").0
+  })
+}
+
+test "the ring width changes no choice, outline, volume or wall place" (width: Step)
+    with scenarios {
+  var later = fallen_hall()
+  later.sweeps[4].directions[2][0].range = 21_000
+  with_survey(hall(), () => {
+    write_file("b", readings.encode(later))
+    _ = run_command("build b --bearings 8")
+    _ = run_command("choose b 8 5 2")
+    expected = wall_outputs()
+    expect expected[3].contains("outward")
+    expect run_command("build {each("a", "b")} --ring {Meters.units(width)}").exit_code == 0
+    expect wall_outputs() == expected
+  })
+}

@@ -12,6 +12,7 @@ import ./picks { Beam, Picks }
 import ./shape { Shape }
 import ./sketch { Sketch }
 import ./survey { Survey }
+import ./vertical { MapComparison }
 import ./wall { Source, WallPoint }
 
 type Hundredths = Decimal(2)
@@ -195,7 +196,7 @@ fn overview(survey: Survey, shape: Shape) -> Text {
 }
 
 pub fn comparison(earlier: Survey, later: Survey, found: Comparison) -> Text {
-  Comparison { before, after, tolerance, pairs, places } = found
+  Comparison { before, after, tolerance, pairs, places, roof, floor } = found
   unclear = pairs.count(pair => pair.verdict(tolerance) is :unclear)
   points = after.outlines.size * after.grid.sectors
   var output = """
@@ -213,7 +214,19 @@ pub fn comparison(earlier: Survey, later: Survey, found: Comparison) -> Text {
     output.add("build the later survey with a wider --step or fewer --bearings\n")
   }
 
-  output + findings("wall", "depth m", pairs.size, places, after.grid, tolerance)
+  output.add(findings("wall", "depth m", pairs.size, places, after.grid, tolerance))
+  output + map_comparison(:roof, roof, tolerance) + map_comparison(:floor, floor, tolerance)
+}
+
+fn map_comparison(surface: Surface, found: MapComparison, tolerance: Size) -> Text {
+  MapComparison { before, after, pairs, places } = found
+  points = after.points().size
+  if points == 0 and before.points().is_empty() { return "" }
+
+  unclear = pairs.count(pair => pair.verdict(tolerance) is :unclear)
+  counts = "{pairs.size.with_commas()} of {points.with_commas()} points compared"
+  "{label(surface)} {counts}, {unclear.with_commas()} unclear\n"
+    + findings(surface.name, "ring m", pairs.size, places, after.grid, tolerance)
 }
 
 // Says where the wall, the roof or the floor has moved. `heading` is for the column of rows.
