@@ -2,10 +2,12 @@
 import bytes { Bytes }
 import crc
 import ./grid { Grid, Step }
+import ./maps { Maps }
 import ./picks { Beam, Pick, Picks }
 import ./readings
 import ./shape { Shape }
 import ./survey { MinRange, Survey }
+import ./wall
 
 const signature = "SCW1"
 const checksum_size = 4
@@ -160,14 +162,17 @@ pub fn Archive.grid(self) -> Grid { @shape?.grid else Grid {} }
 // Returns the rings and sectors of the roof's and the floor's maps.
 pub fn Archive.map_grid(self) -> Grid { Grid { step: @ring_width, sectors: @grid().sectors } }
 
-pub fn Archive.build(edit self, grid: Grid, min_range: MinRange, ring_width: Step) {
+// Builds the outlines, and returns the maps, which aren't saved.
+pub fn Archive.build(edit self, grid: Grid, min_range: MinRange, ring_width: Step) -> Maps {
   claim identical(@picks, old @picks)
   claim @survey.min_range == min_range and @ring_width == ring_width
   claim @shape == shape.build(@survey, @picks, grid)
 
   @survey.min_range = min_range
   @ring_width = ring_width
-  @shape = shape.build(@survey, @picks, grid)
+  points = wall.points(@survey, @picks)
+  @shape = shape.of_points(points, grid)
+  maps.of(@survey, points, @map_grid())
 }
 
 // Records the operator's choice, or with none takes it back, and builds the outlines again.

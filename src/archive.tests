@@ -6,7 +6,7 @@ fn small_file(year: Int = 2026) -> List<u8> {
 
 fn built(file: [u8]) -> List<u8> {
   var archive = decode(file)
-  archive.build(Grid { sectors: 8 }, min_range: 1000, ring_width: 3000)
+  _ = archive.build(Grid { sectors: 8 }, min_range: 1000, ring_width: 3000)
   archive.encode()
 }
 
@@ -33,7 +33,7 @@ test "saved work that's cut short is refused" {
 test "a file that's cut exactly where its readings end was never built" {
   var archive = decode(small_file())
   archive.choose(Beam { sweep: 0, direction: 0 }, :reject)
-  archive.build(Grid {}, min_range: 0, ring_width: 500)
+  _ = archive.build(Grid {}, min_range: 0, ring_width: 500)
   cut = decode(archive.encode()[..small_file().size])
   expect cut.shape is none and cut.picks.is_empty() and cut.survey.min_range == 1000
   expect cut.ring_width == 3000

@@ -2,7 +2,7 @@
 import ./archive { Archive }
 import ./choices
 import ./leeway { Leeway, Spot }
-import ./maps
+import ./maps { Maps }
 import ./movement { Pair }
 import ./nearby
 import ./patches { Patch }
@@ -71,9 +71,9 @@ pub fn of(earlier: Archive, later: Archive, tolerance: Size) -> Comparison {
     }
   }
 
-  before = shape.build(earlier.survey, earlier.picks, later.grid())
-  after = shape.build(later.survey, later.picks, later.grid())
+  (after, later_maps) = build_and_map(later)
   heard = wall.points(earlier.survey, earlier.picks)
+  before = shape.of_points(heard, later.grid())
   pairs = movement.pairs(before, after, heard)
   spec sketch = before.without_estimates()
   prove every pair in pairs {
@@ -93,11 +93,16 @@ pub fn of(earlier: Archive, later: Archive, tolerance: Size) -> Comparison {
   }
 
   places = patches.find(pairs, after.grid, tolerance)
-  was = maps.of(earlier.survey, heard, later.map_grid())
-  now = maps.of(later.survey, wall.points(later.survey, later.picks), later.map_grid())
-  roof = vertical.compare(take was.roof, take now.roof, tolerance)
-  floor = vertical.compare(take was.floor, take now.floor, tolerance)
+  earlier_maps = maps.of(earlier.survey, heard, later.map_grid())
+  roof = vertical.compare(take earlier_maps.roof, take later_maps.roof, tolerance)
+  floor = vertical.compare(take earlier_maps.floor, take later_maps.floor, tolerance)
   Comparison { before, after, tolerance, pairs, places, roof, floor }
+}
+
+// The later survey's points take much memory, and aren't needed after this.
+fn build_and_map(later: Archive) -> (Shape, Maps) {
+  points = wall.points(later.survey, later.picks)
+  (shape.of_points(points, later.grid()), maps.of(later.survey, points, later.map_grid()))
 }
 
 spec fn is_evidence(point: WallPoint, archive: Archive) -> Bool {

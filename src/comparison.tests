@@ -9,7 +9,7 @@ import ./survey { Survey, Sweep }
 
 fn compare(earlier: Survey, later: Survey, grid: Grid = Grid {}) -> Comparison {
   var built = archive.decode(readings.encode(later))
-  built.build(grid, built.survey.min_range, built.ring_width)
+  _ = built.build(grid, built.survey.min_range, built.ring_width)
   of(archive.decode(readings.encode(earlier)), built, 250)
 }
 

@@ -120,8 +120,7 @@ fn build(file: cli.File, options: Build) -> Text {
     }
 
     min_range = options.min_range?.units else archive.survey.min_range
-    archive.build(grid, min_range, options.ring?.units else archive.ring_width)
-    mapped = maps.of(archive.survey, wall.points(archive.survey, archive.picks), archive.map_grid())
+    mapped = archive.build(grid, min_range, options.ring?.units else archive.ring_width)
     report.summary(archive.survey, archive.shape else panic("it was just built"), mapped)
   })
 }

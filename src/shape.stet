@@ -40,7 +40,7 @@ pub data Shape { grid: Grid, top_level: Level, outlines: List<List<Vertex>>, spa
   where every outline in outlines { outline.size == grid.sectors }
 
 pub fn build(survey: Survey, picks: Picks, grid: Grid) -> Shape {
-  claim result.grid == grid
+  claim result.grid == grid and result == of_points(wall.points(survey, picks), grid)
 
   // A measured vertex is one recorded echo, which came from that vertex's cell, which the operator
   // hasn't overruled, and which isn't too near unless they picked it.
@@ -87,7 +87,33 @@ pub fn build(survey: Survey, picks: Picks, grid: Grid) -> Shape {
     wall.points(survey, picks).is_empty() and result.outlines.is_empty()
   }
 
-  points = wall.points(survey, picks)
+  of_points(wall.points(survey, picks), grid)
+}
+
+// Choosing the echoes is most of a build's work, so a caller that maps them too does it just once.
+pub fn of_points(points: [WallPoint], grid: Grid) -> Shape {
+  claim result.grid == grid
+  claim every row, outline in result.outlines {
+    every sector, vertex in outline {
+      if vertex is :measured(point) {
+        points.has(point)
+          and grid.level_of(point) == result.top_level + row
+          and grid.sector_of(point) == sector
+      }
+    }
+  }
+
+  claim every point in points {
+    result.measured(grid.level_of(point), grid.sector_of(point)) is some(held)
+      and (held.is_picked or not point.is_picked)
+  }
+
+  claim if result.span is some(ends) {
+    spans(ends, points) and result.covers(ends)
+  } else {
+    points.is_empty() and result.outlines.is_empty()
+  }
+
   drawn = sketch.draw(points, grid)
   span = span_of(points)
   proof ends_meet(span, points, grid, drawn.top_level, drawn.top_level + drawn.rows.size - 1)
