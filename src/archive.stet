@@ -160,13 +160,19 @@ pub fn Archive.encode(self) -> List<u8> {
 pub fn Archive.grid(self) -> Grid { @shape?.grid else Grid {} }
 
 // Returns the rings and sectors of the roof's and the floor's maps.
-pub fn Archive.map_grid(self) -> Grid { Grid { step: @ring_width, sectors: @grid().sectors } }
+pub fn Archive.map_grid(self) -> Grid {
+  claim result.step == @ring_width and result.sectors == @grid().sectors
+
+  Grid { step: @ring_width, sectors: @grid().sectors }
+}
 
 // Builds the outlines, and returns the maps, which aren't saved.
 pub fn Archive.build(edit self, grid: Grid, min_range: MinRange, ring_width: Step) -> Maps {
   claim identical(@picks, old @picks)
   claim @survey.min_range == min_range and @ring_width == ring_width
-  claim @shape == shape.build(@survey, @picks, grid)
+  claim @shape == shape.build(@survey, @picks, grid) and @grid() == grid
+  claim result.roof == maps.build(:roof, @survey, @picks, @map_grid())
+  claim result.floor == maps.build(:floor, @survey, @picks, @map_grid())
 
   @survey.min_range = min_range
   @ring_width = ring_width

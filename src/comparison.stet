@@ -34,6 +34,15 @@ pub fn of(earlier: Archive, later: Archive, tolerance: Size) -> Comparison {
     (pair.verdict(tolerance) is :outward | :inward) == result.places.any(place => place.has(pair))
   }
 
+  // Nothing about the wall depends on the ring width.
+  claim result.places == patches.find(result.pairs, later.grid(), tolerance)
+
+  claim result.roof.before == maps.build(:roof, earlier.survey, earlier.picks, later.map_grid())
+  claim result.roof.after == maps.build(:roof, later.survey, later.picks, later.map_grid())
+  claim result.floor.before == maps.build(:floor, earlier.survey, earlier.picks, later.map_grid())
+  claim result.floor.after == maps.build(:floor, later.survey, later.picks, later.map_grid())
+  claim result.roof.shows_what_moved(tolerance) and result.floor.shows_what_moved(tolerance)
+
   // No place rests on an estimate, on an echo that an operator ruled out or that's too near, or on
   // too small a shift.
   claim every place in result.places {
@@ -75,23 +84,7 @@ pub fn of(earlier: Archive, later: Archive, tolerance: Size) -> Comparison {
   heard = wall.points(earlier.survey, earlier.picks)
   before = shape.of_points(heard, later.grid())
   pairs = movement.pairs(before, after, heard)
-  spec sketch = before.without_estimates()
-  prove every pair in pairs {
-    if plainly_moved(before, after, heard, pair.level, pair.sector, tolerance) {
-      pair.verdict(tolerance) is :outward | :inward
-    }
-  } by {
-    is_not_hidden(before, after, heard, sketch, pair, tolerance)
-  }
-
-  prove every level: Int {
-    every sector in 0..before.grid.sectors {
-      if plainly_moved(before, after, heard, level, sector, tolerance) {
-        pairs.any(pair => pair.level == level and pair.sector == sector)
-      }
-    }
-  }
-
+  proof none_is_hidden(before, after, heard, pairs, tolerance)
   places = patches.find(pairs, after.grid, tolerance)
   earlier_maps = maps.of(earlier.survey, heard, later.map_grid())
   roof = vertical.compare(take earlier_maps.roof, take later_maps.roof, tolerance)
@@ -101,6 +94,9 @@ pub fn of(earlier: Archive, later: Archive, tolerance: Size) -> Comparison {
 
 // The later survey's points take much memory, and aren't needed after this.
 fn build_and_map(later: Archive) -> (Shape, Maps) {
+  claim result.0 == shape.of_points(wall.points(later.survey, later.picks), later.grid())
+  claim result.1 == maps.of(later.survey, wall.points(later.survey, later.picks), later.map_grid())
+
   points = wall.points(later.survey, later.picks)
   (shape.of_points(points, later.grid()), maps.of(later.survey, points, later.map_grid()))
 }
@@ -147,6 +143,41 @@ spec fn plainly_moved(
 }
 
 spec fn gap(a: WallPoint, b: WallPoint) -> Int { (a.radius - b.radius).abs() }
+
+spec fn is_in_cells(built: Shape) -> Bool {
+  every row, outline in built.outlines {
+    every vertex in outline {
+      if vertex is :measured(point) { built.grid.level_of(point) == built.top_level + row }
+    }
+  }
+}
+
+proof fn none_is_hidden(
+  before: Shape,
+  after: Shape,
+  heard: [WallPoint],
+  pairs: [Pair],
+  tolerance: Size,
+) {
+  require before.grid == after.grid and is_in_cells(before) and is_in_cells(after)
+  require pairs == movement.pairs(before, after, heard)
+
+  claim every pair in pairs {
+    if plainly_moved(before, after, heard, pair.level, pair.sector, tolerance) {
+      pair.verdict(tolerance) is :outward | :inward
+    }
+  } by {
+    is_not_hidden(before, after, heard, before.without_estimates(), pair, tolerance)
+  }
+
+  claim every level: Int {
+    every sector in 0..before.grid.sectors {
+      if plainly_moved(before, after, heard, level, sector, tolerance) {
+        pairs.any(pair => pair.level == level and pair.sector == sector)
+      }
+    }
+  }
+}
 
 // Only the four adjacent cells and the nearby echoes are in reach of the leeway, so twice their
 // roughness bounds it.

@@ -12,7 +12,6 @@ import ./readings
 import ./report
 import ./sample
 import ./shape
-import ./wall
 
 // A file is only written by `revise`, or else made under a name that's free.
 claim never uses files except [files.read, revise, io.save_new]
@@ -149,8 +148,7 @@ fn outlines(file: cli.File, options: Outlines) -> Text {
 
 fn map(file: cli.File, surface: Surface) -> Text {
   archive = load(file)
-  points = wall.points(archive.survey, archive.picks)
-  report.map(maps.draw(surface, archive.survey, points, archive.map_grid()))
+  report.map(maps.build(surface, archive.survey, archive.picks, archive.map_grid()))
 }
 
 fn echoes(file: cli.File, sweep: Number) -> Text {

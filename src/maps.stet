@@ -1,5 +1,7 @@
 // Maps the roof and the floor, from the chosen echoes of the tilted sweeps.
+import ./choices
 import ./grid { Grid }
+import ./picks { Picks }
 import ./sketch { Sketch }
 import ./survey { Survey }
 import ./wall { WallPoint }
@@ -18,6 +20,25 @@ pub data Maps { roof: Sketch, floor: Sketch }
 // `points` is all of the survey's chosen echoes.
 pub fn of(survey: Survey, points: [WallPoint], grid: Grid) -> Maps {
   Maps { roof: draw(:roof, survey, points, grid), floor: draw(:floor, survey, points, grid) }
+}
+
+pub fn build(surface: Surface, survey: Survey, picks: Picks, grid: Grid) -> Sketch {
+  claim result == draw(surface, survey, wall.points(survey, picks), grid)
+
+  // A point is the echo that was chosen in its direction, at its own depth. The operator hasn't
+  // overruled it, and it isn't too near unless they picked it.
+  claim every cells in result.rows {
+    every cell in cells {
+      if cell is some(point) {
+        wall.traces_back(point, survey)
+          and wall.is_chosen(point, survey, choices.in_sweep(survey, picks, point.source.sweep))
+          and wall.obeys(point, picks)
+          and wall.keeps_distance(point, survey, picks)
+      }
+    }
+  }
+
+  draw(surface, survey, wall.points(survey, picks), grid)
 }
 
 // A map is a sketch whose rows are rings, from the well outward. The grid's step is their width.
@@ -49,7 +70,14 @@ pub fn draw(surface: Surface, survey: Survey, points: [WallPoint], grid: Grid) -
 
   walls = wall_reach(surface, points, grid, ring_count)
   var rows = List.filled(ring_count, List<WallPoint?>.filled(grid.sectors, none))
-  for point in points {
+  for index, point in points {
+    invariant every done in points[..index] {
+      if is_on(surface, done, survey, points, grid) {
+        rows[grid.ring_of(done)][grid.sector_of(done)] is some(held)
+          and not comes_before(surface, done, held)
+      }
+    }
+
     if survey.sweeps[point.source.sweep].tilt * surface.upward <= 0 { continue }
     (ring, sector) = (grid.ring_of(point), grid.sector_of(point))
     if walls[ring][sector] is some(reach) and reach > surface.reach(point) { continue }
@@ -69,15 +97,55 @@ fn wall_reach(
   grid: Grid,
   ring_count: Size,
 ) -> List<List<Int?>> {
+  proved require every point in points { grid.ring_of(point) < ring_count }
+
+  claim result.size == ring_count and every cells in result { cells.size == grid.sectors }
+  claim every ring, cells in result {
+    every sector, cell in cells {
+      if cell is some(reach) { is_reached(surface, points, grid, ring, sector, reach) }
+    }
+  }
+
+  claim every point in points {
+    every ring in 0..=grid.ring_of(point) {
+      if point.is_level {
+        is_at_least(result[ring][grid.sector_of(point)], surface.reach(point))
+      }
+    }
+  }
+
   var rows = List.filled(ring_count, List<Int?>.filled(grid.sectors, none))
-  for point in points {
+  for index, point in points {
+    invariant every done in points[..index] {
+      if done.is_level {
+        is_at_least(rows[grid.ring_of(done)][grid.sector_of(done)], surface.reach(done))
+      }
+    }
+
     if not point.is_level { continue }
     edit cell = rows[grid.ring_of(point)][grid.sector_of(point)]
     cell = farther(cell, surface.reach(point))
   }
 
   for ring in reverse 1..ring_count {
+    invariant every point in points {
+      every inner in min(ring - 1, grid.ring_of(point))..=grid.ring_of(point) {
+        if point.is_level {
+          is_at_least(rows[inner][grid.sector_of(point)], surface.reach(point))
+        }
+      }
+    }
+
     for sector in 0..grid.sectors {
+      invariant every point in points {
+        first = if grid.sector_of(point) < sector { ring - 1 } else { ring }
+        every inner in min(first, grid.ring_of(point))..=grid.ring_of(point) {
+          if point.is_level {
+            is_at_least(rows[inner][grid.sector_of(point)], surface.reach(point))
+          }
+        }
+      }
+
       reach = rows[ring][sector] else continue
       rows[ring - 1][sector] = farther(rows[ring - 1][sector], reach)
     }
@@ -86,9 +154,29 @@ fn wall_reach(
   rows
 }
 
+spec fn is_reached(
+  surface: Surface,
+  points: [WallPoint],
+  grid: Grid,
+  ring: Int,
+  sector: Int,
+  reach: Int,
+) -> Bool {
+  any point in points {
+    point.is_level
+      and grid.sector_of(point) == sector
+      and grid.ring_of(point) >= ring
+      and surface.reach(point) == reach
+  }
+}
+
+spec fn is_at_least(known: Int?, reach: Int) -> Bool { known is some(most) and most >= reach }
+
 fn farther(known: Int?, reach: Int) -> Int { max(known else reach, reach) }
 
 fn is_better(surface: Surface, point: WallPoint, rival: WallPoint) -> Bool {
+  claim result == comes_before(surface, point, rival)
+
   if point.is_picked != rival.is_picked { return point.is_picked }
   if point.depth != rival.depth { return surface.reach(point) > surface.reach(rival) }
   (point.source.sweep, point.source.direction) < (rival.source.sweep, rival.source.direction)

@@ -36,6 +36,7 @@ pub Pair is Compared {
     claim (result == :steady) == ((@later.radius - @earlier.radius).abs() <= tolerance)
     claim (result == :outward) == (@later.radius > @earlier.radius + @leeway.outward + tolerance)
     claim (result == :inward) == (@later.radius < @earlier.radius - @leeway.inward - tolerance)
+    claim result is not :up | :down
 
     shift = @shift()
     if shift.abs() <= tolerance { return :steady }

@@ -91,6 +91,19 @@ pub fn Finder.next(self, side: Side, row: Size, sector: Size) -> (Size, WallPoin
 
 // Returns the points in a sector's first measured row and its last, which may be the same.
 pub fn Finder.ends(self, sector: Size) -> (WallPoint, WallPoint)? {
+  claim if result is some((first, last)) {
+    @sketch.rows.any(cells => cells[sector] == first)
+      and @sketch.rows.any(cells => cells[sector] == last)
+  }
+
+  claim every row in 0..@sketch.rows.size {
+    if @sketch.at(row, sector) is not none {
+      result is some((first, last))
+        and (any at in 0..=row { @sketch.at(at, sector) == first })
+        and (any at in row..@sketch.rows.size { @sketch.at(at, sector) == last })
+    }
+  }
+
   rows = @rows_in_sector[sector]
   (@point(try rows.first(), sector), @point(try rows.last(), sector))
 }

@@ -1,6 +1,6 @@
 // Compares two maps of the roof, or two of the floor, in the cells that both of them have.
 import ./movement { Compared, Verdict }
-import ./neighbors { Finder, Side }
+import ./neighbors { Finder }
 import ./patches { Patch }
 import ./shape { Span }
 import ./sketch { Sketch }
@@ -36,9 +36,108 @@ pub data MapComparison {
   places: List<Patch<MapPair>>,
 }
 
+// A cell is in a place exactly when it has moved, and the place says truly which way.
+pub spec fn MapComparison.shows_what_moved(self, tolerance: Size) -> Bool {
+  (every place in @places {
+    every pair in place {
+      @before.at(pair.ring, pair.sector) == pair.earlier
+        and @after.at(pair.ring, pair.sector) == pair.later
+        and has_moved(@before, pair.ring, pair.sector, pair.earlier, pair.later, tolerance)
+        and pair.verdict(tolerance) == place[0].verdict(tolerance)
+        and pair.verdict(tolerance)
+          == if pair.later.depth < pair.earlier.depth { :up } else { :down }
+    }
+  })
+    and every ring in 0..@before.rows.size {
+      every sector in 0..@before.grid.sectors {
+        if @before.at(ring, sector) is some(was)
+            and @after.at(ring, sector) is some(now)
+            and has_moved(@before, ring, sector, was, now, tolerance) {
+          @places.any(place => place.any(pair => pair.ring == ring and pair.sector == sector))
+        }
+      }
+    }
+}
+
+// The rule for a cell that has the point `was` in the earlier map, and `now` in the later.
+spec fn has_moved(
+  earlier: Sketch,
+  ring: Int,
+  sector: Int,
+  was: WallPoint,
+  now: WallPoint,
+  tolerance: Int,
+) -> Bool {
+  (was.depth - now.depth).abs() > tolerance
+    and ((was.radius == 0 and now.radius == 0)
+      or (straddles(earlier, sector, now)
+        and (is_all_below(earlier, ring, sector, now.depth + tolerance)
+          or is_all_above(earlier, ring, sector, now.depth - tolerance))))
+}
+
+spec fn straddles(earlier: Sketch, sector: Int, now: WallPoint) -> Bool {
+  (any ring in 0..earlier.rows.size {
+    earlier.at(ring, sector) is some(point) and point.radius < now.radius - 1000
+  })
+    and any ring in 0..earlier.rows.size {
+      earlier.at(ring, sector) is some(point) and point.radius > now.radius + 1000
+    }
+}
+
+spec fn is_all_below(earlier: Sketch, ring: Int, sector: Int, depth: Int) -> Bool {
+  every beside in 0..earlier.grid.sectors {
+    every other in 0..earlier.rows.size {
+      if is_beside(sector, beside, earlier.grid.sectors)
+          and nearest(earlier, ring, other, beside) is some(point) {
+        point.depth > depth
+      }
+    }
+  }
+}
+
+spec fn is_all_above(earlier: Sketch, ring: Int, sector: Int, depth: Int) -> Bool {
+  every beside in 0..earlier.grid.sectors {
+    every other in 0..earlier.rows.size {
+      if is_beside(sector, beside, earlier.grid.sectors)
+          and nearest(earlier, ring, other, beside) is some(point) {
+        point.depth < depth
+      }
+    }
+  }
+}
+
+// They're one sector, or next to each other, which may be across north.
+spec fn is_beside(a: Int, b: Int, count: Int) -> Bool {
+  (a - b).abs() <= 1 or (a - b).abs() == count - 1
+}
+
+// A sector's point in the ring `other`, if it has none between there and `ring`. So it's the one in
+// that ring, the nearest inward or the nearest outward.
+spec fn nearest(earlier: Sketch, ring: Int, other: Int, sector: Int) -> WallPoint? {
+  if every between in min(ring, other) + 1..max(ring, other) {
+    earlier.at(between, sector) is none
+  } {
+    earlier.at(other, sector)
+  } else {
+    none
+  }
+}
+
+spec fn is_in_rings(map: Sketch) -> Bool {
+  every ring, cells in map.rows {
+    every cell in cells {
+      if cell is some(point) { map.grid.ring_of(point) == ring }
+    }
+  }
+}
+
 // The pairs and the places come from the well outward.
 pub fn compare(take before: Sketch, take after: Sketch, tolerance: Size) -> MapComparison {
   require before.grid == after.grid
+  proved require is_in_rings(before)
+
+  claim result.before == old before and result.after == old after
+  claim result.shows_what_moved(tolerance)
 
   found = pairs(before, after)
   places = patches.find(found, after.grid, tolerance)
@@ -47,6 +146,22 @@ pub fn compare(take before: Sketch, take after: Sketch, tolerance: Size) -> MapC
 
 fn pairs(earlier: Sketch, later: Sketch) -> List<MapPair> {
   require earlier.grid == later.grid
+  proved require is_in_rings(earlier)
+
+  claim every pair in result {
+    earlier.at(pair.ring, pair.sector) == pair.earlier
+      and later.at(pair.ring, pair.sector) == pair.later
+      and is_expected(pair.expected, earlier, pair.ring, pair.sector, pair.earlier, pair.later)
+  }
+
+  // No cell that both maps have is passed over.
+  claim every ring in 0..earlier.rows.size {
+    every sector in 0..earlier.grid.sectors {
+      if earlier.at(ring, sector) is not none and later.at(ring, sector) is not none {
+        result.any(pair => pair.ring == ring and pair.sector == sector)
+      }
+    }
+  }
 
   finder = Finder(earlier)
   var found = List<MapPair>()
@@ -70,22 +185,72 @@ fn expected_depths(
   ring: Size,
   sector: Size,
 ) -> Span? {
+  proved require finder.sketch.at(ring, sector) == was and is_in_rings(finder.sketch)
+
+  claim is_expected(result, finder.sketch, ring, sector, was, now)
+
   var span = Span { top: was.depth, bottom: was.depth }
   if was.radius == 0 and now.radius == 0 { return span }
+  if not is_straddled(now, finder, sector) { return none }
 
-  // Rings come in order of radius, so the sector's first and last points are the ones to ask.
-  (innermost, outermost) = try finder.ends(sector)
-  if now.radius - innermost.radius <= margin or outermost.radius - now.radius <= margin {
-    return none
-  }
+  last = finder.sketch.grid.sectors - 1
+  cover_nearest(edit span, finder, ring, if sector == 0 { last } else { sector - 1 })
+  cover_nearest(edit span, finder, ring, sector)
+  cover_nearest(edit span, finder, ring, if sector == last { 0 } else { sector + 1 })
+  span
+}
 
-  count = finder.sketch.grid.sectors
-  for beside in [(sector + count - 1) % count, sector, (sector + 1) % count] {
-    if finder.sketch.rows[ring][beside] is some(point) { span.cover(point) }
-    for side in Side.all {
-      if finder.next(side, ring, beside) is some((_, point)) { span.cover(point) }
+// Rings come in order of radius, so the sector's first and last points are the ones to ask.
+fn is_straddled(now: WallPoint, finder: Finder, sector: Size) -> Bool {
+  proved require is_in_rings(finder.sketch)
+
+  claim result == straddles(finder.sketch, sector, now)
+
+  (innermost, outermost) = finder.ends(sector) else return false
+  now.radius - innermost.radius > margin and outermost.radius - now.radius > margin
+}
+
+// Widens the span to hold a sector's point in this ring, and its nearest inward and outward.
+fn cover_nearest(edit span: Span, finder: Finder, ring: Size, sector: Size) {
+  claim span.top <= old span.top and span.bottom >= old span.bottom
+  claim every other in 0..finder.sketch.rows.size {
+    if nearest(finder.sketch, ring, other, sector) is some(point) {
+      span.top <= point.depth <= span.bottom
     }
   }
 
-  span
+  claim span.top == old span.top or any other in 0..finder.sketch.rows.size {
+    nearest(finder.sketch, ring, other, sector)?.depth == span.top
+  }
+
+  claim span.bottom == old span.bottom or any other in 0..finder.sketch.rows.size {
+    nearest(finder.sketch, ring, other, sector)?.depth == span.bottom
+  }
+
+  // A map's first row is at the well, so the row above is inward.
+  if finder.next(:above, ring, sector) is some((_, point)) { span.cover(point) }
+  if finder.sketch.rows[ring][sector] is some(point) { span.cover(point) }
+  if finder.next(:below, ring, sector) is some((_, point)) { span.cover(point) }
+}
+
+spec fn is_expected(
+  expected: Span?,
+  earlier: Sketch,
+  ring: Int,
+  sector: Int,
+  was: WallPoint,
+  now: WallPoint,
+) -> Bool {
+  if was.radius == 0 and now.radius == 0 {
+    expected == Span { top: was.depth, bottom: was.depth }
+  } else if expected is some(span) {
+    straddles(earlier, sector, now)
+      and span.top <= was.depth <= span.bottom
+      and is_all_below(earlier, ring, sector, span.top - 1)
+      and not is_all_below(earlier, ring, sector, span.top)
+      and is_all_above(earlier, ring, sector, span.bottom + 1)
+      and not is_all_above(earlier, ring, sector, span.bottom)
+  } else {
+    not straddles(earlier, sector, now)
+  }
 }
