@@ -74,7 +74,7 @@ test "a slab is missed if the sweeps fall in alternate outlines, until the step 
   expect_slab(compare(earlier, later, Grid { step: 2000 }), 3000, (521, 525))
 }
 
-test "a flat roof or floor that moved gives no place, and shows only in the depths and the volume" {
+test "a flat roof or floor that moved gives no wall place, but shows in the depths and the volume" {
   (roof, floor) = each((996, 1100), (1004, 1100), (1000, 1094))
   later = Drum { roof: F64(roof), floor: F64(floor) }
   found = compare(Drum {}.survey(2024), later.survey(2026))
@@ -186,4 +186,94 @@ test "the same goes for an echo beside it, in a sweep with more directions than 
   earlier.directions[10][0].range = 21_000  // This is 5° clockwise from the node at 45°.
   later.directions[1][0].range = 21_000
   expect compare(survey_of([earlier]), survey_of([later]), Grid { sectors: 8 }).places.size == count
+}
+
+test "a flat roof or floor that moved is shown on its map, and the other map has none" {
+  // The sunken roof is struck at 13, 16.5 and 22 m, so no sector has the rings at both 15 and 18 m.
+  (roof, floor, shift, count) =
+    each((996, 1100, -4000, 1), (1004, 1100, 4000, 2), (1000, 1094, -6000, 1))
+  later = Drum { roof: F64(roof), floor: F64(floor) }
+  found = compare(Drum {}.survey(2024), later.survey(2026))
+  (moved, steady) = if roof == 1000 { (found.floor, found.roof) } else { (found.roof, found.floor) }
+  expect moved.places.size == count
+  expect patches.arc(moved.places[0], moved.after.grid) is none
+  expect moved.places.all(place => place.all(pair => (pair.shift() - shift).abs() < 150))
+  expect steady.pairs.size > 500 and steady.places.is_empty()
+
+  // The rim's ring holds echoes from the wall, whose depths depend on which sweeps were heard.
+  expect steady.pairs.all(pair => pair.ring == 10 or pair.verdict(250) == :steady)
+}
+
+test "a roof fall is printed as README.md shows, and is mostly unclear at the well and the rim" {
+  (earlier, later) = (Drum {}.survey(2024), Drum { roof: 996.0 }.survey(2026))
+  found = compare(earlier, later)
+  expect report.comparison(earlier, later, found).ends_with("""
+    No compared wall point has clearly moved by more than 0.250 m.
+    Roof:     623 of 707 points compared, 141 unclear
+    The roof has moved by more than 0.250 m in 1 place:
+             ring m   bearing °  points  mean m  most m  moved  earlier echo  later echo
+    3.000 to 21.000  all around     482   3.997   4.058  up     8/66/1        7/65/1
+    Floor:    697 of 709 points compared, 13 unclear
+    No compared floor point has clearly moved by more than 0.250 m.
+
+    """)
+
+  ends = found.roof.pairs.filter(pair => pair.ring == 0 or pair.ring == 10)
+  expect ends.size == 139 and ends.all(pair => pair.verdict(250) == :unclear)
+}
+
+test "a cavern that's surveyed again, from other depths, has no place on its roof or floor" {
+  lower = each(0, 300, 500)
+  stations = sample.stations().map(station => Station { ..station, depth: station.depth + lower })
+  (earlier, later) = if each(false, true) {
+    (Drum {}.survey(2024), Drum {}.survey(2026, lower: lower))
+  } else {
+    (sample.make(false), sample.record(sample.first_shape, stations, 2026))
+  }
+
+  found = compare(earlier, later)
+  expect found.roof.pairs.size > 500 and found.floor.pairs.size > 500
+  expect found.roof.places == [] and found.floor.places == []
+}
+
+// A sweep from 1,010 m whose echoes are this far from the well, and this far above the sonar.
+fn aimed(radius: F64, height: F64) -> Sweep {
+  range = wall.nearest_int(1000.0 * radius.hypot(height))
+  Sweep {
+    ..ring(1_010_000, range),
+    tilt: wall.nearest_int(100.0 * height.atan2(radius).to_degrees()),
+  }
+}
+
+// The roof is 10 m above the sonar, but for a hollow that's 2 m deep, from 8.5 to 10 m out.
+fn hollow_roof(depth: F64, radii: [F64]) -> Survey {
+  survey_of(
+    radii.map(radius => aimed(radius, if 8.5 < radius < 10.0 { 10.0 + depth } else { 10.0 }))
+  )
+}
+
+test "a fall between the beams is missed, and a hollow between the earlier beams is a false alarm" {
+  (passing, striking) = ([3.0, 6.0, 8.0, 12.0], [3.0, 6.0, 9.0, 12.0])
+  missed = compare(hollow_roof(0.0, striking), hollow_roof(2.0, passing)).roof
+  expect missed.pairs.size == 288 and missed.pairs.all(pair => pair.verdict(250) == :steady)
+  alarm = compare(hollow_roof(2.0, passing), hollow_roof(2.0, striking)).roof
+  expect alarm.places.map(place => patches.rows(place)) == [(3, 3)]
+}
+
+// A drum of 20 m radius, whose floor at 1,020 m has a heap in the middle, about 6 m in radius.
+fn heaped(height: F64) -> Survey {
+  var survey = survey_of(List.filled_by(11, row => ring(1_006_000 + 1000 * row, 20_000)))
+  for radius in [3.0, 6.0, 12.0, 16.0, 20.0] {
+    survey.sweeps.push(aimed(radius, if radius <= 6.0 { height - 10.0 } else { -10.0 }))
+  }
+
+  survey
+}
+
+test "a heap is a place on the floor, but takes far more than its own size off the volume" {
+  found = compare(heaped(0.0), heaped(2.0))
+  expect found.floor.places.map(place => place[0].verdict(250)) == [:up]
+
+  // A heap of that size holds about 230 m³.
+  expect wall.nearest_int(found.before.volume().total - found.after.volume().total) == 2595
 }

@@ -67,3 +67,21 @@ for row in measured:
 
 report = run("compare", "earlier", "later")
 assert "all around" in report and "inward" in report and "outward" not in report, report
+
+# Each point of a map is the wall's echo, from a sweep that was tilted that way, at its own depth.
+run("build", "later", "--ring", "0.5")
+for surface, upward in (("roof", 1), ("floor", -1)):
+    rows = list(csv.DictReader(run(surface, "later").splitlines()))
+    cells = [(float(row["ring_m"]), float(row["bearing_deg"])) for row in rows]
+    assert len(cells) > 15_000 and cells == sorted(set(cells))
+    for row in rows:
+        depth, tilt = all_stations[int(row["sweep"]) - 1]
+        distance = wall_range(49.0, depth, tilt) / 1000
+        assert row["echo"] == "2" and tilt * upward > 0, row
+        assert abs(float(row["ring_m"]) - distance * math.cos(math.radians(tilt))) < 0.251, row
+        assert abs(float(row["depth_m"]) - depth + distance * math.sin(math.radians(tilt))) < 0.001, row
+
+# The ball has shrunk, so its roof has come down and its floor has come up.
+roof, floor = run("compare", "earlier", "later").split("Roof:")[1].split("Floor:")
+assert "all around" in roof and " down " in roof and " up " not in roof, roof
+assert "all around" in floor and " up " in floor and " down " not in floor, floor

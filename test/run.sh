@@ -11,6 +11,10 @@ cp 2026.scs recorded
 grep -q 'in 2 places' report
 grep -q '^1030.000 to 1036.000   75.00 to 105.00 .* outward' report
 grep -q '^1062.000 to 1074.000  200.00 to 250.00 .* inward' report
+grep -q '^No compared roof point' report
+grep -q '^No compared floor point' report
+"$PROGRAM" roof 2026.scs | grep -q '^3.000,0.00,'
+"$PROGRAM" floor 2026.scs | grep -q '^3.000,0.00,'
 
 "$PROGRAM" echoes 2026.scs 39 | grep -q 'Sweep 39, at 1031.000 m'
 "$PROGRAM" choose 2026.scs 39 16 none | grep -q 'echo 1 -> estimated (operator)'
