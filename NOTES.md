@@ -77,8 +77,8 @@ Roof and floor maps
   that of the map's points, and not of an echo that a pick displaced.
 
 Comparing
-- Comparing the wall is horizontal, and within one outline. Sweeps at different depths are only compared if they
-  fall in the same one.
+- Comparing the wall is horizontal, and within one outline. Sweeps at different depths are only
+  compared if they fall in the same one.
 - The default tolerance is 0.25 m.
 - The surveys must have the same cavern name, and the first mustn't be dated after the second.
 - Both are built afresh, each with its own choices and shortest range, on the later one's grid.

@@ -3,6 +3,7 @@ import ./grid { Grid, Level }
 import ./wall { Radius, WallPoint }
 
 // There's a row for each level from the highest point to the lowest, with a cell for each sector.
+// A map of the roof or the floor is a sketch too, with a row for each ring.
 pub data Sketch { grid: Grid, top_level: Level, rows: List<List<WallPoint?>> }
   where every cells in rows { cells.size == grid.sectors }
 
