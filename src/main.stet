@@ -124,7 +124,8 @@ fn build(file: cli.File, options: Build) -> Text {
   })
 }
 
-fn compare(earlier_file: cli.File, later_file: cli.File, options: Compare) -> Text {
+// Loads two surveys of one cavern, which have to be in order of date.
+fn load_both(earlier_file: cli.File, later_file: cli.File) -> (Archive, Archive) {
   (earlier, later) = (load(earlier_file), load(later_file))
   if earlier.survey.cavern != later.survey.cavern {
     fail refusal(earlier_file, "it isn't of the same cavern as {later_file}")
@@ -134,6 +135,11 @@ fn compare(earlier_file: cli.File, later_file: cli.File, options: Compare) -> Te
     fail refusal(earlier_file, "it's newer than {later_file}, and the earlier survey comes first")
   }
 
+  (earlier, later)
+}
+
+fn compare(earlier_file: cli.File, later_file: cli.File, options: Compare) -> Text {
+  (earlier, later) = load_both(earlier_file, later_file)
   found = comparison.of(earlier, later, options.tolerance.units)
   report.comparison(earlier.survey, later.survey, found)
 }

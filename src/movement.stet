@@ -103,3 +103,9 @@ pub fn pairs(earlier: Shape, later: Shape, heard: [WallPoint]) -> List<Pair> {
 
   found
 }
+
+// Says whether most of each shape's measured points weren't compared. It takes both, since a survey
+// that covers only a part of the other may be compared in full.
+pub fn is_thin(compared: Size, earlier: Shape, later: Shape) -> Bool {
+  2 * compared < min(earlier.measured_count(), later.measured_count())
+}

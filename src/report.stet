@@ -195,6 +195,9 @@ fn overview(survey: Survey, shape: Shape) -> Text {
   "{survey.date}: {extent(shape)}, {volume(shape)}"
 }
 
+const thin_warning = "Warning:  most measured points weren't compared; "
+  + "build the later survey with a wider --step or fewer --bearings\n"
+
 pub fn comparison(earlier: Survey, later: Survey, found: Comparison) -> Text {
   Comparison { before, after, tolerance, pairs, places, roof, floor } = found
   unclear = pairs.count(pair => pair.verdict(tolerance) is :unclear)
@@ -208,12 +211,7 @@ pub fn comparison(earlier: Survey, later: Survey, found: Comparison) -> Text {
 
     """
 
-  // It takes both, since a survey that covers only a part of the other may be compared in full.
-  if 2 * pairs.size < min(before.measured_count(), after.measured_count()) {
-    output.add("Warning:  most measured points weren't compared; ")
-    output.add("build the later survey with a wider --step or fewer --bearings\n")
-  }
-
+  if movement.is_thin(pairs.size, before, after) { output.add(thin_warning) }
   output.add(findings("wall", "depth m", pairs.size, places, after.grid, tolerance))
   output + map_comparison(:roof, roof, tolerance) + map_comparison(:floor, floor, tolerance)
 }
