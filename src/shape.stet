@@ -233,7 +233,7 @@ pub fn Shape.volume(self) -> Volume {
 
 // Each outline stands for the depths in the span that are nearest to it. Returns how much that is
 // for each, in half millimeters, since a step may be odd.
-fn Shape.heights(self, span: Span) -> List<Int> {
+pub fn Shape.heights(self, span: Span) -> List<Int> {
   claim result.size == @outlines.size
 
   // Whatever the step, the outlines share out just the span's height.

@@ -1,0 +1,60 @@
+// Works out how much the wall's movement has changed a cavern's volume, and how fast.
+import ./archive { Archive }
+import ./movement
+import ./shape { Shape }
+
+// The figures are in hundredths of a percent. There's no yearly one for two surveys of one day.
+pub data Share { total: i128, yearly: i128? }
+
+pub type Change = not_known | unchanged | shrunk(Share) | grown(Share)
+
+pub data Creep { days: Size, change: Change, is_thin: Bool }
+
+// Both surveys are built afresh on the later one's grid, as in a comparison.
+pub fn of(earlier: Archive, later: Archive) -> Creep {
+  require earlier.survey.date <= later.survey.date
+
+  before = shape.build(earlier.survey, earlier.picks, later.grid())
+  after = shape.build(later.survey, later.picks, later.grid())
+  days = later.survey.date.day_number() - earlier.survey.date.day_number()
+  wedges = shared_wedges(before, after)
+  Creep {
+    days,
+    change: change(wedges.earlier, wedges.later, days),
+    is_thin: movement.is_thin(wedges.count, before, after),
+  }
+}
+
+// The cells that both surveys measured, and the volume between them and the well in each survey.
+// That's a sum of heights times squared radii. A share needs no unit, so it can be kept exact.
+data Wedges { count: Size = 0, earlier: i128 = 0, later: i128 = 0 }
+
+// The shapes' whole volumes won't do, since they also differ by their estimates and by the depths
+// that they reached. For the same reason, both radii of a cell get its earlier height.
+fn shared_wedges(before: Shape, after: Shape) -> Wedges {
+  require before.grid == after.grid
+
+  var wedges = Wedges {}
+  span = before.span else return wedges
+  for row, height in before.heights(span) {
+    for sector, vertex in before.outlines[row] {
+      :measured(was) = vertex else continue
+      now = after.measured(before.top_level + row, sector) else continue
+      wedges.count += 1
+      wedges.earlier += i128(height) * was.radius * was.radius
+      wedges.later += i128(height) * now.radius * now.radius
+    }
+  }
+
+  wedges
+}
+
+fn change(earlier: i128, later: i128, days: Size) -> Change {
+  difference = (later - earlier).abs()
+  total = (10_000 * difference).div_round(earlier, :half_up) else return :not_known
+  if total == 0 { return :unchanged }
+
+  // A year has 365.25 days, so that's 3,652,500 in place of 10,000.
+  share = Share { total, yearly: (3_652_500 * difference).div_round(earlier * days, :half_up) }
+  if later < earlier { :shrunk(share) } else { :grown(share) }
+}

@@ -1,0 +1,123 @@
+import ./grid { Grid }
+import ./helpers { echo, ring, survey_of }
+import ./readings
+import ./survey { Range, Survey, Sweep }
+import ./wall
+
+fn measure(earlier: Survey, later: Survey, grid: Grid = Grid {}) -> Change {
+  var built = archive.decode(readings.encode(later))
+  _ = built.build(grid, built.survey.min_range, built.ring_width)
+  of(archive.decode(readings.encode(earlier)), built).change
+}
+
+// The first figure, in hundredths of a percent. It's negative if the cavern has shrunk.
+fn Change.signed(self) -> i128? {
+  match self {
+    :not_known => none
+    :unchanged => 0
+    :shrunk(share) => -share.total
+    :grown(share) => share.total
+  }
+}
+
+// A round wall, with a level sweep at each of these depths in meters.
+fn cylinder(depths: [Int], range: Range) -> Survey {
+  survey_of(depths.map(depth => ring(1000 * depth, range)))
+}
+
+test "the yearly figure comes from the unrounded share" {
+  expect change(1_000_000, 999_851, 1) == :shrunk(Share { total: 1, yearly: 544 })
+  expect change(10_000, 10_400, 1461) == :grown(Share { total: 400, yearly: 100 })
+  expect change(10_000, 10_001, 1461) == :grown(Share { total: 1, yearly: 0 })
+  expect change(10_000, 9000, 0) == :shrunk(Share { total: 1000, yearly: none })
+}
+
+test "a share under 0.005% is no change, however short the time, and a tie goes away from 0" {
+  sign = each(-1, 1)
+  expect change(1_000_000, 1_000_000 + 49 * sign, 1) == :unchanged
+  expect change(1_000_000, 1_000_000 + 50 * sign, 1).signed() == i128(sign)
+}
+
+test "even creep is the same on any grid, however much of the wall is estimated" {
+  depths = [1000, 1002, 1004, 1010]
+  grid = Grid { step: each(100, 1000, 7000, 100_000), sectors: each(8, 72, 360) }
+  expect measure(cylinder(depths, 30_000), cylinder(depths, 29_970), grid).signed() == -20
+}
+
+test "inward and outward movement offset each other" {
+  // 23² + 7² is twice 17².
+  later = survey_of([ring(0, 23_000), ring(1000, 7000)])
+  expect measure(cylinder([0, 1], 17_000), later) == :unchanged
+}
+
+test "depths that only one survey reached aren't creep" {
+  short = cylinder([10, 11, 12], 20_000)
+  var long = cylinder([9, 10, 11, 12], 20_000)
+  long.sweeps.push(ring(15_000, 40_000))
+  expect measure(short, long) == :unchanged
+  expect measure(long, short) == :unchanged
+}
+
+test "a bulge that one survey didn't hear, and so estimated as flat, isn't creep" {
+  bulging = survey_of([ring(0, 20_000), ring(1000, 22_000), ring(2000, 20_000)])
+  var unheard = copy bulging
+  for direction in 0..each(20, 72) { unheard.sweeps[1].directions[direction] = [] }
+  expect measure(bulging, unheard) == :unchanged
+  expect measure(unheard, bulging) == :unchanged
+}
+
+test "it isn't known if the cells that both measured had no volume" {
+  whole = cylinder([10, 12], 20_000)
+  upright = survey_of([10_000, 12_000].map(depth => Sweep { ..ring(depth, 1000), tilt: 9000 }))
+  (earlier, later) = each(
+    (survey_of([]), whole),
+    (whole, survey_of([])),
+    (whole, cylinder([11, 13], 19_000)),
+    (cylinder([10], 20_000), whole),
+    (upright, cylinder([9, 11], 20_000)),
+  )
+  expect measure(earlier, later) == :not_known
+}
+
+test "a survey set against itself has never shrunk or grown" (survey: Survey) {
+  expect measure(survey, survey, Grid { step: 50_000, sectors: 8 }) is :unchanged | :not_known
+}
+
+// A cell's radius, or none if nothing was heard there. Any two of these agree.
+type NearTwenty = Int where 19_000 <= it <= 21_000
+type Cells = [[NearTwenty?; 8]; 3]
+
+// Sweeps at 0, 1 and 3 m, each with one direction to a sector.
+fn heard(cells: Cells) -> Survey {
+  survey_of(List.filled_by(3, row => Sweep {
+    ..ring([0, 1000, 3000][row], 1),
+    directions: cells[row].map(cell => if cell is some(range) { [echo(range)] } else { [] }),
+  }))
+}
+
+test "the share is that of a slow sum over the directions that both surveys used" (
+  earlier: Cells,
+  later: Cells,
+) {
+  before = wall.points(heard(earlier), Map())
+  after = wall.points(heard(later), Map())
+  var volume = 0.0, gain = 0.0
+  for was in before {
+    now = after.first_where(point => point.source == was.source) else continue
+
+    // An outline reaches half a meter up and down, unless the earlier survey ends at it.
+    halves = [
+      before.any(point => point.depth < was.depth),
+      before.any(point => point.depth > was.depth),
+    ]
+    height = 0.5 * F64(halves.count(goes_on => goes_on))
+    volume += height * F64(was.radius).powi(2)
+    gain += height * (F64(now.radius).powi(2) - F64(was.radius).powi(2))
+  }
+
+  found = measure(heard(earlier), heard(later), Grid { sectors: 8 }).signed()
+  expect (found is none) == (volume == 0.0)
+  if found is some(share) {
+    expect (F64(Int(share)) - 10_000.0 * gain / volume).abs() <= 0.500_001
+  }
+}
