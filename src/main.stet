@@ -5,6 +5,7 @@ import io
 import ./archive { Archive }
 import ./choices
 import ./comparison
+import ./creep
 import ./grid { Grid, SectorCount }
 import ./maps { Surface }
 import ./picks { Beam, Pick }
@@ -22,6 +23,7 @@ data Options { command: Command }
 type Command =
   | build(survey: cli.File, Build)  // build and save the outlines, and report the volume
   | compare(earlier: cli.File, later: cli.File, Compare)  // report what has moved, and where
+  | creep(earlier: cli.File, later: cli.File)  // report how fast the cavern is closing
   | outlines(survey: cli.File, Outlines)  // print the saved outlines as CSV
   | roof(survey: cli.File)  // print the roof's map as CSV
   | floor(survey: cli.File)  // print the floor's map as CSV
@@ -144,6 +146,11 @@ fn compare(earlier_file: cli.File, later_file: cli.File, options: Compare) -> Te
   report.comparison(earlier.survey, later.survey, found)
 }
 
+fn measure_creep(earlier_file: cli.File, later_file: cli.File) -> Text {
+  (earlier, later) = load_both(earlier_file, later_file)
+  report.creep(earlier.survey, later.survey, creep.of(earlier, later))
+}
+
 fn outlines(file: cli.File, options: Outlines) -> Text {
   archive = load(file)
   shape = archive.shape else fail refusal(file, "it has no outlines until you run `cavern build`")
@@ -178,6 +185,7 @@ fn run(command: Command) -> Text {
   match command {
     :build(file, options) => build(file, options)
     :compare(earlier, later, options) => compare(earlier, later, options)
+    :creep(earlier, later) => measure_creep(earlier, later)
     :outlines(file, options) => outlines(file, options)
     :roof(file) => map(file, :roof)
     :floor(file) => map(file, :floor)

@@ -3,6 +3,7 @@ import codec
 import server/scenarios {
   CommandResult, check_all_or_nothing, check_concurrent, read_file_bytes, run_command, write_file,
 }
+import time
 import ./grid { Step }
 import ./helpers { echo, ring, survey_of }
 import ./survey { MinRange, Range, Survey, Sweep }
@@ -343,12 +344,13 @@ test "compare uses the later survey's grid" with scenarios {
   })
 }
 
-test "compare refuses the wrong order or another cavern" with scenarios {
+test "compare and creep refuse the wrong order or another cavern" with scenarios {
+  command = each("compare", "creep")
   with_survey(cylinder(), () => {
     write_file("b", readings.encode(pocketed()))
     write_file("c", readings.encode(Survey { ..pocketed(), cavern: "K2" }))
-    expect_refusal("compare b a", "b: it's newer than a, and the earlier survey comes first")
-    expect_refusal("compare a c", "a: it isn't of the same cavern as c")
+    expect_refusal("{command} b a", "b: it's newer than a, and the earlier survey comes first")
+    expect_refusal("{command} a c", "a: it isn't of the same cavern as c")
   })
 }
 
@@ -479,7 +481,8 @@ test "each command shows the sweep or the outline that was asked for, with its c
 
 test "a cavern's name can't add lines to a report, or steer the terminal" with scenarios {
   with_survey(Survey { ..cylinder(), cavern: "K1\n\u{1b}[2J" }, () => {
-    output = run_command(each("sweeps a", "echoes a 1", "build a", "compare a a")).stdout
+    output =
+      run_command(each("sweeps a", "echoes a 1", "build a", "compare a a", "creep a a")).stdout
     expect output.lines()[0].contains("[2J") and not output.contains("\u{1b}")
   })
 }
@@ -495,6 +498,8 @@ test "every command refuses a damaged file, and leaves it as it is" with scenari
     "echoes a 1",
     "compare a b",
     "compare b a",
+    "creep a b",
+    "creep b a",
   )
   with_survey(square(), () => {
     write_file("b", readings.encode(square()))
@@ -776,6 +781,8 @@ test "there's a warning exactly when each survey has most of its measured points
     expect output.exit_code == 0
     expect output.stdout.count("Warning") == if is_thin { 1 } else { 0 }
     expect (output.stdout.lines()[5] == warning) == is_thin
+    expect run_command("creep a b").stdout.lines()[3..].join("\n")
+      == if is_thin { warning } else { "" }
   })
 }
 
@@ -1104,5 +1111,134 @@ test "the ring width changes no choice, outline, volume or wall place" (width: S
     expect expected[3].contains("outward")
     expect run_command("build {each("a", "b")} --ring {Meters.units(width)}").exit_code == 0
     expect wall_outputs() == expected
+  })
+}
+
+// A survey of K7 on this date, with level sweeps a meter apart that have these ranges.
+fn dated(date: Str, ranges: [Int]) -> Survey {
+  Survey {
+    cavern: "K7",
+    date: time.Date.parse(date) else panic("expected a date"),
+    noise_floor: 30,
+    sweeps: List.filled_by(ranges.size, row => ring(1_009_000 + 1000 * row, ranges[row])),
+  }
+}
+
+fn expect_creep(between: Str, change: Str, command: Str = "creep a b") {
+  expect_output(command, "Cavern K7\nBetween:  {between}\nCreep:    {change}")
+}
+
+test "creep says how fast the cavern has shrunk, and passes over a pipe" with scenarios {
+  var later = dated("2054-05-21", [29_550; 3])
+  for edit sweep in later.sweeps {
+    for direction in 0..12 { sweep.directions[direction].insert(0, echo(512, 127)) }
+  }
+
+  with_survey(dated("2050-05-21", [30_000; 3]), () => {
+    write_file("b", readings.encode(later))
+    expect_output(
+      "creep a b",
+      """
+        Cavern K7
+        Between:  2050-05-21 and 2054-05-21, 1,461 days
+        Creep:    shrunk by 2.98%, or 0.74% a year
+        """,
+    )
+    expect_creep("2054-05-21 and 2054-05-21, 0 days", "no change", "creep b b")
+    expect_refusal("creep b a", "b: it's newer than a, and the earlier survey comes first")
+    expect run_command("creep a").exit_code == 2
+    expect run_command("creep a b --tolerance 1").exit_code == 2
+  })
+}
+
+test "creep offsets inward against outward, and follows the operator's pick" with scenarios {
+  var later = dated("2051-05-27", [19_800, 20_240, 20_000])
+  later.sweeps[1].directions[4].push(echo(22_050, 40))
+  between = "2050-06-21 and 2051-05-27, 340 days"
+  with_survey(dated("2050-06-21", [20_000; 3]), () => {
+    write_file("b", readings.encode(later))
+    expect_creep(between, "grown by 0.71%, or 0.76% a year")
+    expect_output("choose b 2 5 2", "Sweep 2, direction 5: echo 1 -> echo 2 (operator)")
+    expect_creep(between, "grown by 0.84%, or 0.91% a year")
+  })
+}
+
+test "creep has a yearly figure after 1 day, and none after 0 days" with scenarios {
+  (date, days, change) = each(
+    ("2052-05-16", "0 days", "shrunk by 1.99%"),
+    ("2052-05-17", "1 day", "shrunk by 1.99%, or 726.85% a year"),
+  )
+  with_survey(dated("2052-05-16", [20_000; 2]), () => {
+    write_file("b", readings.encode(dated(date, [19_800; 2])))
+    expect_creep("2052-05-16 and {date}, {days}", change)
+  })
+}
+
+test "creep isn't known from single sweeps, which have no volume" with scenarios {
+  with_survey(dated("2050-06-14", [20_000]), () => {
+    write_file("b", readings.encode(dated("2052-05-19", [19_800])))
+    expect_creep("2050-06-14 and 2052-05-19, 705 days", "not known")
+  })
+}
+
+test "creep uses the later survey's grid, and warns until that's wide enough" with scenarios {
+  earlier = survey_of([1010, 1012].map(meters => ring(1000 * meters, 20_000)))
+  later = survey_of([1009, 1011].map(meters => ring(1000 * meters, 19_800)))
+  with_survey(earlier, () => {
+    write_file("b", readings.encode(later))
+    _ = run_command("build a --step 2")
+    expect run_command("creep a b").stdout.ends_with("Creep:    not known\n{warning}\n")
+    _ = run_command("build a --step 1")
+    _ = run_command("build b --step 2")
+    expect run_command("creep a b").stdout.ends_with("Creep:    shrunk by 1.99%\n")
+  })
+}
+
+test "creep uses each survey's own shortest range" with scenarios {
+  (first, second, change) = each(("b", "a", "grown by 800.00%"), ("a", "b", "shrunk by 88.89%"))
+  var survey = dated("2050-01-01", [6000; 2])
+  for edit sweep in survey.sweeps {
+    for edit echoes in sweep.directions { echoes.insert(0, echo(2000, 200)) }
+  }
+
+  between = "2050-01-01 and 2050-01-01, 0 days"
+  with_survey(survey, () => {
+    write_file("b", readings.encode(survey))
+    _ = run_command("build {first} --min-range 3")
+    expect_creep(between, change)
+    _ = run_command("build {second} --min-range 3")
+    expect_creep(between, "no change")
+  })
+}
+
+test "a direction that the operator rejects, in either survey, isn't creep" with scenarios {
+  var later = dated("2050-01-01", [20_000; 2])
+  later.sweeps[0].directions[9][0].range = 22_000
+  with_survey(dated("2050-01-01", [20_000; 2]), () => {
+    write_file("b", readings.encode(later))
+    expect_creep("2050-01-01 and 2050-01-01, 0 days", "grown by 0.15%")
+    _ = run_command("choose {each("a", "b")} 1 10 none")
+    expect_creep("2050-01-01 and 2050-01-01, 0 days", "no change")
+  })
+}
+
+test "creep prints the growth from the shortest echo to the longest" with scenarios {
+  with_survey(dated("2050-01-01", [1; 2]), () => {
+    write_file("b", readings.encode(dated("2050-01-02", [500_000; 2])))
+    _ = run_command("build a --min-range 0")
+    expect_creep(
+      "2050-01-01 and 2050-01-02, 1 day",
+      "grown by 24999999999900.00%, or 9131249999963475.00% a year",
+    )
+  })
+}
+
+test "creep changes no file, built or not" with scenarios {
+  with_survey(cylinder(), () => {
+    write_file("b", readings.encode(pocketed()))
+    _ = run_command("build {each("a", "b")} --step 0.5")
+    files = (read_file_bytes("a"), read_file_bytes("b"))
+    expect run_command("creep a b").exit_code == 0
+    expect (read_file_bytes("a"), read_file_bytes("b")) == files
   })
 }

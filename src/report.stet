@@ -4,6 +4,7 @@ import printf
 import unicode { Align }
 import ./choices { Choice }
 import ./comparison { Comparison }
+import ./creep { Creep, Share }
 import ./grid { Grid }
 import ./maps { Maps, Surface }
 import ./movement { Compared }
@@ -276,4 +277,31 @@ fn patch_table<T: Compared>(heading: Str, found: [Patch<T>], grid: Grid, toleran
 fn bearings<T: Compared>(patch: Patch<T>, grid: Grid) -> Text {
   (first, last) = patches.arc(patch, grid) else return "all around"
   "{degrees(grid.bearing(first))} to {degrees(grid.bearing(last))}"
+}
+
+pub fn creep(earlier: Survey, later: Survey, found: Creep) -> Text {
+  change: Text = match found.change {
+    :not_known => "not known"
+    :unchanged => "no change"
+    :shrunk(share) => "shrunk by {figures(share)}"
+    :grown(share) => "grown by {figures(share)}"
+  }
+
+  output = """
+    Cavern {printf.replace_control_chars(later.cavern)}
+    Between:  {earlier.date} and {later.date}, {found.days.with_noun("day")}
+    Creep:    {change}
+
+    """
+  if found.is_thin { output + thin_warning } else { output }
+}
+
+fn figures(share: Share) -> Text {
+  yearly = share.yearly else return fine_percent(share.total)
+  "{fine_percent(share.total)}, or {fine_percent(yearly)} a year"
+}
+
+// A share of a tiny volume may be too large for a Decimal.
+fn fine_percent(hundredths: i128) -> Text {
+  "{hundredths / 100}.{Int(hundredths % 100).zero_pad(2)}%"
 }
