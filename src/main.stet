@@ -128,6 +128,11 @@ fn build(file: cli.File, options: Build) -> Text {
 
 // Loads two surveys of one cavern, which have to be in order of date.
 fn load_both(earlier_file: cli.File, later_file: cli.File) -> (Archive, Archive) {
+  claim if succeeds {
+    result.0.survey.cavern == result.1.survey.cavern
+      and result.0.survey.date <= result.1.survey.date
+  }
+
   (earlier, later) = (load(earlier_file), load(later_file))
   if earlier.survey.cavern != later.survey.cavern {
     fail refusal(earlier_file, "it isn't of the same cavern as {later_file}")
@@ -147,6 +152,8 @@ fn compare(earlier_file: cli.File, later_file: cli.File, options: Compare) -> Te
 }
 
 fn measure_creep(earlier_file: cli.File, later_file: cli.File) -> Text {
+  claim never uses files except [files.read]
+
   (earlier, later) = load_both(earlier_file, later_file)
   report.creep(earlier.survey, later.survey, creep.of(earlier, later))
 }

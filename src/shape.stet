@@ -145,7 +145,7 @@ spec fn spans(span: Span, points: [WallPoint]) -> Bool {
 }
 
 // The first and the last outline are within half a step of the span's ends.
-spec fn Shape.covers(self, span: Span) -> Bool {
+pub spec fn Shape.covers(self, span: Span) -> Bool {
   @outlines.size > 0
     and span.top <= span.bottom
     and 2 * (span.top - @top_level * @grid.step).abs() <= @grid.step
