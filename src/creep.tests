@@ -1,6 +1,7 @@
 import ./grid { Grid }
 import ./helpers { echo, ring, survey_of }
 import ./readings
+import ./sample { Station }
 import ./survey { Range, Survey, Sweep }
 import ./wall
 
@@ -120,4 +121,48 @@ test "the share is that of a slow sum over the directions that both surveys used
   if found is some(share) {
     expect (F64(Int(share)) - 10_000.0 * gain / volume).abs() <= 0.500_001
   }
+}
+
+// The tests below are behind README.md's account of how far to trust the figure.
+
+// Surveys the sample cavern with its radii scaled, and with every station `lower` than usual.
+fn resurvey(scale: F64, lower: Int) -> Survey {
+  stations = sample.stations().map(station => Station { ..station, depth: station.depth + lower })
+  sample.record((depth, bearing) => scale * sample.first_shape(depth, bearing), stations, 2026)
+}
+
+test "a creep of 0.40%, about 6 cm, is found to within 0.02%, and so is none" {
+  (scale, expected) = each((0.998, -40), (1.0, 0))
+  later = resurvey(scale, lower: each(0, 300))
+  expect measure(sample.make(false), later).signed() is some(share)
+    and (share - expected).abs() <= 2
+}
+
+test "a sloping wall seems to creep if the later sweeps are at other depths" {
+  // The radius grows by 0.1 m for each meter down.
+  cone = [0, 300].map(lower => survey_of(List.filled_by(11, row => {
+    ring(1000 * row + lower, 29_500 + 100 * row + lower / 10)
+  })))
+
+  expect measure(cone[0], cone[1]).signed() == 20
+}
+
+test "an unchanged cavern can be far out if little was compared, and then there's the warning" {
+  var later = archive.decode(readings.encode(resurvey(scale: 1.0, lower: 500)))
+  _ = later.build(Grid { step: 250 }, later.survey.min_range, later.ring_width)
+  found = of(archive.decode(readings.encode(sample.make(false))), later)
+  expect found.change.signed() == 133 and found.is_thin
+}
+
+fn drum(roof: F64, year: Int) -> Survey {
+  sample.record(
+    (depth, _) => if roof < depth < 1100.0 { 30.0 } else { 0.0 },
+    sample.stations(),
+    year,
+  )
+}
+
+test "a flat roof that moved isn't creep, except in the outline at its rim" {
+  (roof, step, expected) = each((996.0, 1000, 1), (1005.0, 1000, -19), (1005.0, 2000, -103))
+  expect measure(drum(1000.0, 2024), drum(roof, 2026), Grid { step }).signed() == i128(expected)
 }

@@ -13,6 +13,12 @@ grep -q '^1030.000 to 1036.000   75.00 to 105.00 .* outward' report
 grep -q '^1062.000 to 1074.000  200.00 to 250.00 .* inward' report
 grep -q '^No compared roof point' report
 grep -q '^No compared floor point' report
+"$PROGRAM" creep 2024.scs 2026.scs > report
+diff - report << END
+Cavern Salzgrund 7
+Between:  2024-05-14 and 2026-05-14, 730 days
+Creep:    shrunk by 0.01%, or 0.00% a year
+END
 "$PROGRAM" roof 2026.scs | grep -q '^3.000,0.00,'
 "$PROGRAM" floor 2026.scs | grep -q '^3.000,0.00,'
 
