@@ -73,3 +73,93 @@ README.md or NOTES.md names each of these, and I saw each happen.
 - **Choices can go missing with no message,** in a file that's cut exactly where its readings end.
 
 One more isn't named: a save replaces the file, so a hard link to it keeps the old choices.
+
+## 2027-01-08, a second review, of commit d3dedc5
+I looked where the first review didn't, and found three more bugs. The code hasn't changed, so bugs 1
+and 2 are still open. The numbers carry on from those, and the inputs have the defaults given above.
+
+These showed nothing wrong:
+- Files with choices that three earlier versions had saved (df521bc, ca74b5a and eba8590).
+- 18 million measured cells on the finest grid: built, saved (850 MB), read back, changed and compared,
+  in at most 22 s and 15 GB.
+- 300 noisy sweeps, each turned, mirrored and with its echoes reversed. The choices stayed the same.
+- Odd numbers on the command line; Latin-1 and 254-byte file names; a file's mode and owner; a save or
+  an output that runs out of room; and 45 runs at once on one file, by three paths.
+- Leap days, the years 0 and 9999, control characters in a name, no sweeps, and echoes above the wellhead.
+
+### Bug 3: `creep` is out by up to a half where tilted sweeps measure a sloping wall
+**Input.** A ball of 40 m radius, centered at 1,050 m. Both surveys have the very same stations and tilts,
+as README.md advises, and there's no flat roof. The stations are one of these:
+- *Fan:* sweeps from 1,050 m, tilted by -85°, -80°, … 85°.
+- *Mixed:* level sweeps every 5 m from 1,030 to 1,070 m, with sweeps tilted up by 5°, 10°, … 85° from
+  the top station, and down by the same from the bottom one.
+- *Level:* level sweeps at each meter from 1,011 to 1,089 m, as a control.
+
+**Right answer.** The change in the ball's volume. The creep is uniform, and README.md says that
+"uniform creep has one figure, whatever is estimated". `creep` printed these, all with no warning:
+
+| The later cavern | Has shrunk by | Fan | Mixed | Level |
+|-|-|-|-|-|
+| Every horizontal radius is times √0.98 | 2.00% | **1.51%** | **1.68%** | 2.00% |
+| A ball of 39.9 m | 0.75% | **0.50%** | **0.96%** | 0.73% |
+| A ball of 39.85 m | 1.12% | **1.71%** | **1.30%** | 1.10% |
+
+It isn't just scatter. With the first row's kind of creep, at nine sizes from 0.2% to 3%, the fan's figure
+was always about a quarter too low, and the mixed one about a sixth. So the closing rate is understated
+survey after survey. In the second row, the fan's two volumes in `compare` differ by 0.71%, which is
+nearer the truth than `creep`. Noise of 2 cm left all of the bold figures wrong.
+
+### Bug 4: directions that are marked as estimated make an unchanged wall "move"
+**Input.** Level sweeps at each meter from 1,000 to 1,010 m. The wall is at 20 m, with a pocket out to
+26 m in the sweeps from 1,003 to 1,007 m, between the true bearings 89° and 106.5°. The cavern is the same
+in both surveys. The earlier has a compass correction of 2°, so three directions hear the pocket, and are
+left estimated. The later has 0°, so four hear it, and are chosen.
+
+**Right answer.** No place. Nothing moved, and SPEC.md says that directions with no usable echo "never
+count as evidence of movement". The later echo at 105° lies between an earlier direction at 107° and an
+estimated one at 102°, so the earlier wall there isn't known. README.md's false alarm is for a hollow
+that the earlier beams straddled, but these struck it, and recorded the same 26 m.
+
+**The program** reports a place, and has nothing unclear. `creep` says "grown by 0.49%".
+
+    1003.000 to 1007.000  105.00 to 105.00       5   6.000   6.000  outward  4/22/1        4/22/1
+
+The alarm depends on those directions being estimated. It goes away after `choose EARLIER S 20 1` for
+sweeps 4 to 8. And with the pocket at 22 m there's no place, until `choose EARLIER S D none` rejects
+directions 19 to 21 of those sweeps. Then the wall has moved outward by 2 m.
+
+### Bug 5: one pick takes a whole sweep off the stronger wall
+**Input.** Level sweeps at each meter from 1,000 to 1,010 m, with 36 directions. Each direction has the
+wall at 30 m and strength 150, and a second echo at 60 m and strength 90, which is within what `sample`
+writes. `build` rightly gives 28,274 m³. Then run `choose FILE 6 5 2`.
+
+**Right answer.** Only direction 5 changes. NOTES.md says that the neighbors follow a choice into a pocket,
+"but don't leave a stronger wall for it".
+
+**The program** moves all 36 directions to the fainter echo, and saves that. The volume is **36,757 m³**.
+Against the same survey without the pick, the wall has moved outward by 30 m at all 36 points, and `creep`
+says "grown by 30.00%". `choose` does list the changes, and `auto` undoes them.
+
+A whole sweep also goes with 72 directions and a second echo of strength 120, or 24 and 60. With 72 and 60,
+picking the second echo in directions 11 and 31 moves all 19 between them.
+
+### More gaps that could hurt, for the owner to decide
+The rules in README.md or NOTES.md allow each of these, and I saw each happen.
+
+- **A sloping wall's false alarm can be a whole ring,** where README.md says a single point. Under an
+  unchanged roof that widens by 10 m a meter, level sweeps just 4 cm lower give 216 points "all around"
+  that moved outward by 0.4 m. On a 45° wall that narrows downward, sweeps 0.4 m higher give 72 such
+  points in the top outline. `creep` then says "grown by 3.91%", with no warning.
+- **A slab fall is missed if the old range still echoes faintly.** In a 30 m wall, eight directions (40°)
+  hear 33 m at strength 150 and 30 m at strength 60. There's no place, and nothing is unclear. Nine are shown.
+- **A lower chamber's roof isn't mapped,** if there's a wider chamber above it. When one rose by 4 m, the
+  roof's report was "648 of 648 points compared, 0 unclear", with no place. The wall's report had a place
+  there, but as 25 m outward.
+- **If a sweep is repeated at one depth, the first is used,** with no sign that they disagree. With passes
+  at 30 m and then 29 m, `creep` against a 30 m wall says "no change". In the other order, it's 6.56%.
+- **A wide, low cavern's volume can be a fifth too small.** A drum of 60 m radius from 1,000 to 1,020 m,
+  with level sweeps from 1,005 to 1,015 m and tilts every 10° from the end stations, gets 177,243 m³ for
+  226,195 m³. It does say that 28.4% is estimated.
+
+One more isn't named: those three earlier versions call a file that this one saved "damaged", and say how
+many bytes are sound. An operator who cuts the file there loses its choices.
