@@ -84,6 +84,45 @@ test "a survey set against itself has never shrunk or grown" (survey: Survey) {
   expect measure(survey, survey, Grid { step: 50_000, sectors: 8 }) is :unchanged | :not_known
 }
 
+// A sweep from this many meters down, whose beams all end on the wall, the roof or the floor of a
+// drum that reaches from 1,000 to 1,020 m.
+fn in_drum(radius: F64, meters: Int, degrees: Int) -> Sweep {
+  tilt = F64(degrees).abs().to_radians()
+  height = F64(if degrees > 0 { meters - 1000 } else { 1020 - meters })
+  range = if radius * tilt.tan() < height { radius / tilt.cos() } else { height / tilt.sin() }
+  Sweep { ..ring(1000 * meters, wall.nearest_int(1000.0 * range)), tilt: 100 * degrees }
+}
+
+// Level sweeps a meter apart, and sweeps tilted every 5° from the end stations.
+fn low_drum(radius: F64, top: Int, bottom: Int) -> Survey {
+  var sweeps = List.filled_by(bottom - top + 1, row => in_drum(radius, top + row, 0))
+  for degrees in 5..90 by 5 {
+    sweeps.push(in_drum(radius, top, degrees))
+    sweeps.push(in_drum(radius, bottom, -degrees))
+  }
+
+  survey_of(sweeps)
+}
+
+test "a flat roof that's swept from other stations isn't creep" {
+  (radius, expected) = each((49.5, -199), (50.0, 0))
+  expect measure(low_drum(50.0, 1005, 1015), low_drum(radius, 1004, 1016)).signed()
+    == i128(expected)
+}
+
+// A ball of 40 m radius whose horizontal areas are scaled, swept every 5° from its center.
+fn fanned_ball(areas: F64) -> Survey {
+  survey_of(List.filled_by(35, step => {
+    tilt = F64(5 * step - 85).to_radians()
+    range = 40_000.0 / (tilt.cos().powi(2) / areas + tilt.sin().powi(2)).sqrt()
+    Sweep { ..ring(1_050_000, wall.nearest_int(range)), tilt: 500 * step - 8500 }
+  }))
+}
+
+test "tilted beams that slide along a sloping wall don't hide its creep" {
+  expect measure(fanned_ball(1.0), fanned_ball(0.98)).signed() == -200
+}
+
 // A cell's radius, or none if nothing was heard there. Any two of these agree.
 type NearTwenty = Int where 19_000 <= it <= 21_000
 type Cells = [[NearTwenty?; 8]; 3]
