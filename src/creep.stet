@@ -1,7 +1,9 @@
 // Works out how much the wall's movement has changed a cavern's volume, and how fast.
 import ./archive { Archive }
+import ./grid { Grid }
 import ./movement
 import ./shape { Shape }
+import ./wall { WallPoint }
 
 // The figures are in hundredths of a percent. There's no yearly one for two surveys of one day.
 pub data Share { total: i128, yearly: i128? }
@@ -24,6 +26,12 @@ pub fn of(earlier: Archive, later: Archive) -> Creep {
   claim if result.change is :shrunk(_) { is_narrower_somewhere(built_later, built_earlier) }
   claim if result.change is :grown(_) { is_narrower_somewhere(built_earlier, built_later) }
 
+  // A tilted echo is never the evidence.
+  spec heard_earlier = wall.points(earlier.survey, earlier.picks)
+  spec heard_later = wall.points(later.survey, later.picks)
+  claim if result.change is :shrunk(_) { has_narrower(heard_later, heard_earlier, later.grid()) }
+  claim if result.change is :grown(_) { has_narrower(heard_earlier, heard_later, later.grid()) }
+
   claim if identical(earlier, later) { result.change is :unchanged | :not_known }
 
   before = shape.build(earlier.survey, earlier.picks, later.grid())
@@ -43,6 +51,19 @@ spec fn is_narrower_somewhere(narrow: Shape, wide: Shape) -> Bool {
     any sector: Int {
       narrow.at(level, sector) is some(near)
         and wide.at(level, sector) is some(far)
+        and near.radius < far.radius
+    }
+  }
+}
+
+// Both surveys have a level sweep's echo in some cell, and the first has the smaller radius there.
+spec fn has_narrower(narrow: [WallPoint], wide: [WallPoint], grid: Grid) -> Bool {
+  any near in narrow {
+    any far in wide {
+      near.is_level
+        and far.is_level
+        and grid.level_of(near) == grid.level_of(far)
+        and grid.sector_of(near) == grid.sector_of(far)
         and near.radius < far.radius
     }
   }
