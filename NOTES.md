@@ -1,13 +1,7 @@
 # Notes
 
 ## Open questions about the spec
-- Which "earlier volume" is creep a share of, when part of the wall wasn't measured in both surveys?
-  Rule 4 keeps that part out of the change, so it's left out of the earlier volume too. A share of the
-  whole would count it as standing still, and halve the creep of surveys with sweeps 2 m apart. The
-  price is that a local fall counts for more, the less of the wall was compared.
-- Should creep leave out the differences that `compare` calls unclear? They're counted, since a few
-  centimeters are unclear on most of a real wall. The price is that a sloping wall can seem to creep,
-  if the later sweeps were at other depths. README.md gives the size of that.
+None.
 
 ## Rules that must always hold
 1. Every wall point that's shown as measured comes from one recorded echo, and says which.
@@ -120,14 +114,16 @@ Comparing the roof and the floor
 
 Creep
 - `creep` takes, builds and refuses two surveys as `compare` does, and ends with the same warning.
-- It uses just the wall's cells that both surveys measured, so an estimate, or a depth that only one
-  reached, is in neither the change nor the volume that it's a share of.
+- It uses only level sweeps' chosen echoes, in the cells where both surveys have one, even if an
+  outline kept a tilted one. So an estimate, a tilted echo, or a depth that only one survey reached, is
+  in neither the change nor the volume that it's a share of.
 - Each such cell is a wedge from the well, as high as it is in the earlier survey's volume. The change
-  is what those wedges gain or lose with the later radii. There's no tolerance, and no leeway for slope.
+  is what those wedges gain or lose with the later radii. There's no tolerance, and a difference
+  counts even if `compare` calls it unclear.
 - The yearly figure is the unrounded share, times 365.25, divided by the days between the surveys, and
   there's none for 0 days. Both figures are rounded to the nearest 0.01%, with a tie going away from 0.
 - It's "no change" if the first figure rounds to 0.00%, and "not known" if those wedges had no volume,
-  as when no cell was compared. Neither changes the exit code.
+  as when there's no such cell. Neither changes the exit code.
 
 Files
 - The work is saved in the survey's own file, after the readings. A file that's cut exactly where its

@@ -1,6 +1,7 @@
 // Works out how much the wall's movement has changed a cavern's volume, and how fast.
 import ./archive { Archive }
 import ./grid { Grid }
+import ./matching { Match }
 import ./movement
 import ./shape { Shape }
 import ./wall { WallPoint }
@@ -16,43 +17,32 @@ pub data Creep { days: Size, change: Change, is_thin: Bool }
 pub fn of(earlier: Archive, later: Archive) -> Creep {
   require earlier.survey.date <= later.survey.date
 
-  spec built_earlier = shape.build(earlier.survey, earlier.picks, later.grid())
-  spec built_later = shape.build(later.survey, later.picks, later.grid())
-  spec shared = shared_wedges(built_earlier, built_later)
+  spec heard_earlier = wall.points(earlier.survey, earlier.picks)
+  spec heard_later = wall.points(later.survey, later.picks)
+  spec shared = shared_wedges(
+    shape.of_points(heard_earlier, later.grid()),
+    matching.find(heard_earlier, heard_later, later.grid()),
+  )
   claim result.days == later.survey.date.day_number() - earlier.survey.date.day_number()
   claim result.change == change(shared.earlier, shared.later, result.days)
 
-  // Whatever is estimated, or was reached by only one survey, it takes two echoes from one cell.
-  claim if result.change is :shrunk(_) { is_narrower_somewhere(built_later, built_earlier) }
-  claim if result.change is :grown(_) { is_narrower_somewhere(built_earlier, built_later) }
-
-  // A tilted echo is never the evidence.
-  spec heard_earlier = wall.points(earlier.survey, earlier.picks)
-  spec heard_later = wall.points(later.survey, later.picks)
+  // Whatever is estimated or tilted, or was reached by only one survey, it takes two level echoes
+  // from one cell.
   claim if result.change is :shrunk(_) { has_narrower(heard_later, heard_earlier, later.grid()) }
   claim if result.change is :grown(_) { has_narrower(heard_earlier, heard_later, later.grid()) }
 
   claim if identical(earlier, later) { result.change is :unchanged | :not_known }
 
-  before = shape.build(earlier.survey, earlier.picks, later.grid())
-  after = shape.build(later.survey, later.picks, later.grid())
+  earlier_points = wall.points(earlier.survey, earlier.picks)
+  later_points = wall.points(later.survey, later.picks)
+  before = shape.of_points(earlier_points, later.grid())
+  after = shape.of_points(later_points, later.grid())
   days = later.survey.date.day_number() - earlier.survey.date.day_number()
-  wedges = shared_wedges(before, after)
+  wedges = shared_wedges(before, matching.find(earlier_points, later_points, later.grid()))
   Creep {
     days,
     change: change(wedges.earlier, wedges.later, days),
-    is_thin: movement.is_thin(wedges.count, before, after),
-  }
-}
-
-// Both shapes measured some cell, and the first has the smaller radius there.
-spec fn is_narrower_somewhere(narrow: Shape, wide: Shape) -> Bool {
-  any level: Int {
-    any sector: Int {
-      narrow.at(level, sector) is some(near)
-        and wide.at(level, sector) is some(far)
-        and near.radius < far.radius
-    }
+    is_thin: movement.is_thin(compared_count(before, after), before, after),
   }
 }
 
@@ -60,40 +50,47 @@ spec fn is_narrower_somewhere(narrow: Shape, wide: Shape) -> Bool {
 spec fn has_narrower(narrow: [WallPoint], wide: [WallPoint], grid: Grid) -> Bool {
   any near in narrow {
     any far in wide {
-      near.is_level
-        and far.is_level
-        and grid.level_of(near) == grid.level_of(far)
-        and grid.sector_of(near) == grid.sector_of(far)
-        and near.radius < far.radius
+      matching.are_comparable(near, far, grid) and near.radius < far.radius
     }
   }
 }
 
-// The cells that both surveys measured, and the volume between them and the well in each survey.
-// That's a sum of heights times squared radii. A share needs no unit, so it can be kept exact.
-data Wedges { count: Size = 0, earlier: i128 = 0, later: i128 = 0 }
+// The warning is that of a comparison, which takes the cells that tilted sweeps measured too.
+fn compared_count(before: Shape, after: Shape) -> Size {
+  var count = 0
+  for row, outline in before.outlines {
+    for sector, vertex in outline {
+      if vertex is :measured(_) and after.measured(before.top_level + row, sector) is not none {
+        count += 1
+      }
+    }
+  }
+
+  count
+}
+
+// The volume between the matched cells and the well, in each survey. That's a sum of heights times
+// squared radii. A share needs no unit, so it can be kept exact.
+data Wedges { earlier: i128 = 0, later: i128 = 0 }
 
 // The shapes' whole volumes won't do, since they also differ by their estimates and by the depths
 // that they reached. For the same reason, both radii of a cell get its earlier height.
-fn shared_wedges(before: Shape, after: Shape) -> Wedges {
-  require before.grid == after.grid
-
+fn shared_wedges(before: Shape, matches: [Match]) -> Wedges {
   claim if before.span is none or (before.span is some(span) and before.covers(span)) {
     result.earlier >= 0
-      and (result.later >= result.earlier or is_narrower_somewhere(after, before))
-      and (result.later <= result.earlier or is_narrower_somewhere(before, after))
+      and (result.later >= result.earlier
+        or matches.any(found => found.later.radius < found.earlier.radius))
+      and (result.later <= result.earlier
+        or matches.any(found => found.later.radius > found.earlier.radius))
   }
 
   var wedges = Wedges {}
-  span = before.span else return wedges
-  for row, height in before.heights(span) {
-    for sector, vertex in before.outlines[row] {
-      :measured(was) = vertex else continue
-      now = after.measured(before.top_level + row, sector) else continue
-      wedges.count += 1
-      wedges.earlier += i128(height) * was.radius * was.radius
-      wedges.later += i128(height) * now.radius * now.radius
-    }
+  heights = before.heights(before.span else return wedges)
+  for found in matches {
+    (was, now) = (found.earlier, found.later)
+    height = i128(heights[before.grid.level_of(was) - before.top_level])
+    wedges.earlier += height * was.radius * was.radius
+    wedges.later += height * now.radius * now.radius
   }
 
   wedges

@@ -186,11 +186,11 @@ test "a sloping wall seems to creep if the later sweeps are at other depths" {
   expect measure(cone[0], cone[1]).signed() == 20
 }
 
-test "an unchanged cavern can be far out if little was compared, and then there's the warning" {
+test "it isn't known if only tilted echoes share a cell, and there's still the warning" {
   var later = archive.decode(readings.encode(resurvey(scale: 1.0, lower: 500)))
   _ = later.build(Grid { step: 250 }, later.survey.min_range, later.ring_width)
   found = of(archive.decode(readings.encode(sample.make(false))), later)
-  expect found.change.signed() == 133 and found.is_thin
+  expect found.change == :not_known and found.is_thin
 }
 
 fn drum(roof: F64, year: Int) -> Survey {
@@ -201,7 +201,7 @@ fn drum(roof: F64, year: Int) -> Survey {
   )
 }
 
-test "a flat roof that moved isn't creep, except in the outline at its rim" {
-  (roof, step, expected) = each((996.0, 1000, 1), (1005.0, 1000, -19), (1005.0, 2000, -103))
+test "a flat roof that moved isn't creep, beyond the sonar's noise" {
+  (roof, step, expected) = each((996.0, 1000, 1), (1005.0, 1000, 1), (1005.0, 2000, 1))
   expect measure(drum(1000.0, 2024), drum(roof, 2026), Grid { step }).signed() == i128(expected)
 }

@@ -68,8 +68,8 @@ for row in measured:
 report = run("compare", "earlier", "later")
 assert "all around" in report and "inward" in report and "outward" not in report, report
 
-# Between the depths that both reach, the ball has lost a ring of one area at every depth.
-lost = (50.0**2 - 49.0**2) / (50.0**2 - 49.0**2 / 3)
+# Over the level sweeps, 40 m each way, the ball has lost a ring of one area at every depth.
+lost = (50.0**2 - 49.0**2) / (50.0**2 - 40.0**2 / 3)
 report = run("creep", "earlier", "later")
 assert abs(float(report.split("shrunk by ")[1].split("%")[0]) - 100 * lost) < 0.05, report
 

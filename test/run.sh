@@ -17,7 +17,7 @@ grep -q '^No compared floor point' report
 diff - report << END
 Cavern Salzgrund 7
 Between:  2024-05-14 and 2026-05-14, 730 days
-Creep:    shrunk by 0.01%, or 0.00% a year
+Creep:    no change
 END
 "$PROGRAM" roof 2026.scs | grep -q '^3.000,0.00,'
 "$PROGRAM" floor 2026.scs | grep -q '^3.000,0.00,'
