@@ -124,6 +124,8 @@ Creep
   there's none for 0 days. Both figures are rounded to the nearest 0.01%, with a tie going away from 0.
 - It's "no change" if the first figure rounds to 0.00%, and "not known" if those wedges had no volume,
   as when there's no such cell. Neither changes the exit code.
+- Any answer but "not known" is followed by the depths of the highest and the lowest earlier echo that
+  were used, and then by any warning.
 
 Files
 - The work is saved in the survey's own file, after the readings. A file that's cut exactly where its

@@ -3,7 +3,7 @@ import ./archive { Archive }
 import ./grid { Grid }
 import ./matching { Match }
 import ./movement
-import ./shape { Shape }
+import ./shape { Shape, Span }
 import ./wall { WallPoint }
 
 // The figures are in hundredths of a percent. There's no yearly one for two surveys of one day.
@@ -11,7 +11,8 @@ pub data Share { total: i128, yearly: i128? }
 
 pub type Change = not_known | unchanged | shrunk(Share) | grown(Share)
 
-pub data Creep { days: Size, change: Change, is_thin: Bool }
+// `covered` runs from the highest earlier echo that was used to the lowest, if the change is known.
+pub data Creep { days: Size, change: Change, covered: Span?, is_thin: Bool }
 
 // Both surveys are built afresh on the later one's grid, as in a comparison.
 pub fn of(earlier: Archive, later: Archive) -> Creep {
@@ -19,12 +20,12 @@ pub fn of(earlier: Archive, later: Archive) -> Creep {
 
   spec heard_earlier = wall.points(earlier.survey, earlier.picks)
   spec heard_later = wall.points(later.survey, later.picks)
-  spec shared = shared_wedges(
-    shape.of_points(heard_earlier, later.grid()),
-    matching.find(heard_earlier, heard_later, later.grid()),
-  )
+  spec used = matching.find(heard_earlier, heard_later, later.grid())
+  spec shared = shared_wedges(shape.of_points(heard_earlier, later.grid()), used)
   claim result.days == later.survey.date.day_number() - earlier.survey.date.day_number()
   claim result.change == change(shared.earlier, shared.later, result.days)
+  claim (result.covered is none) == (result.change is :not_known)
+  claim if result.covered is some(span) { spans_earlier(span, used) }
 
   // Whatever is estimated or tilted, or was reached by only one survey, it takes two level echoes
   // from one cell.
@@ -38,10 +39,12 @@ pub fn of(earlier: Archive, later: Archive) -> Creep {
   before = shape.of_points(earlier_points, later.grid())
   after = shape.of_points(later_points, later.grid())
   days = later.survey.date.day_number() - earlier.survey.date.day_number()
-  wedges = shared_wedges(before, matching.find(earlier_points, later_points, later.grid()))
+  matches = matching.find(earlier_points, later_points, later.grid())
+  wedges = shared_wedges(before, matches)
   Creep {
     days,
     change: change(wedges.earlier, wedges.later, days),
+    covered: if wedges.earlier == 0 { none } else { earlier_span(matches) },
     is_thin: movement.is_thin(compared_count(before, after), before, after),
   }
 }
@@ -53,6 +56,19 @@ spec fn has_narrower(narrow: [WallPoint], wide: [WallPoint], grid: Grid) -> Bool
       matching.are_comparable(near, far, grid) and near.radius < far.radius
     }
   }
+}
+
+fn earlier_span(matches: [Match]) -> Span? {
+  claim if result is some(span) { spans_earlier(span, matches) } else { matches.is_empty() }
+
+  depths = matches.map(found => found.earlier.depth)
+  Span { top: try depths.min(), bottom: try depths.max() }
+}
+
+spec fn spans_earlier(span: Span, matches: [Match]) -> Bool {
+  matches.any(found => found.earlier.depth == span.top)
+    and matches.any(found => found.earlier.depth == span.bottom)
+    and every found in matches { span.top <= found.earlier.depth <= span.bottom }
 }
 
 // The warning is that of a comparison, which takes the cells that tilted sweeps measured too.
@@ -76,6 +92,7 @@ data Wedges { earlier: i128 = 0, later: i128 = 0 }
 // The shapes' whole volumes won't do, since they also differ by their estimates and by the depths
 // that they reached. For the same reason, both radii of a cell get its earlier height.
 fn shared_wedges(before: Shape, matches: [Match]) -> Wedges {
+  claim if matches.is_empty() { result.earlier == 0 }
   claim if before.span is none or (before.span is some(span) and before.covers(span)) {
     result.earlier >= 0
       and (result.later >= result.earlier

@@ -110,6 +110,16 @@ test "a flat roof that's swept from other stations isn't creep" {
     == i128(expected)
 }
 
+test "a level echo is used even where the outlines kept a tilted one" {
+  // The tilted echoes are at 0 and 1 m, on the nodes, and the level ones are 0.3 m lower.
+  surveys = [20_000, 19_800].map(radius => survey_of([0, 1000].flat_map(depth => {
+    [ring(depth + 300, radius), Sweep { ..ring(depth + 349, 20_003), tilt: 100 }]
+  })))
+
+  expect shape.build(surveys[1], Map(), Grid {}).measured(0, 0)?.is_level == false
+  expect measure(surveys[0], surveys[1]).signed() == -199
+}
+
 // A ball of 40 m radius whose horizontal areas are scaled, swept every 5° from its center.
 fn fanned_ball(areas: F64) -> Survey {
   survey_of(List.filled_by(35, step => {

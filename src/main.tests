@@ -781,7 +781,8 @@ test "there's a warning exactly when each survey has most of its measured points
     expect output.exit_code == 0
     expect output.stdout.count("Warning") == if is_thin { 1 } else { 0 }
     expect (output.stdout.lines()[5] == warning) == is_thin
-    expect run_command("creep a b").stdout.lines()[3..].join("\n")
+    creep = run_command("creep a b").stdout
+    expect creep.lines()[if creep.contains("not known") { 3 } else { 4 }..].join("\n")
       == if is_thin { warning } else { "" }
   })
 }
@@ -1124,8 +1125,15 @@ fn dated(date: Str, ranges: [Int]) -> Survey {
   }
 }
 
-fn expect_creep(between: Str, change: Str, command: Str = "creep a b") {
-  expect_output(command, "Cavern K7\nBetween:  {between}\nCreep:    {change}")
+// A known change covers the depths from 1,009 m to `bottom`.
+fn expect_creep(between: Str, change: Str, bottom: Int?, command: Str = "creep a b") {
+  covers: Text = if bottom is some(meters) {
+    "\nCovers:   from 1009.000 m to {meters}.000 m"
+  } else {
+    ""
+  }
+
+  expect_output(command, "Cavern K7\nBetween:  {between}\nCreep:    {change}{covers}")
 }
 
 test "creep says how fast the cavern has shrunk, and passes over a pipe" with scenarios {
@@ -1142,9 +1150,10 @@ test "creep says how fast the cavern has shrunk, and passes over a pipe" with sc
         Cavern K7
         Between:  2050-05-21 and 2054-05-21, 1,461 days
         Creep:    shrunk by 2.98%, or 0.74% a year
+        Covers:   from 1009.000 m to 1011.000 m
         """,
     )
-    expect_creep("2054-05-21 and 2054-05-21, 0 days", "no change", "creep b b")
+    expect_creep("2054-05-21 and 2054-05-21, 0 days", "no change", 1011, "creep b b")
     expect_refusal("creep b a", "b: it's newer than a, and the earlier survey comes first")
     expect run_command("creep a").exit_code == 2
     expect run_command("creep a b --tolerance 1").exit_code == 2
@@ -1157,9 +1166,9 @@ test "creep offsets inward against outward, and follows the operator's pick" wit
   between = "2050-06-21 and 2051-05-27, 340 days"
   with_survey(dated("2050-06-21", [20_000; 3]), () => {
     write_file("b", readings.encode(later))
-    expect_creep(between, "grown by 0.71%, or 0.76% a year")
+    expect_creep(between, "grown by 0.71%, or 0.76% a year", 1011)
     expect_output("choose b 2 5 2", "Sweep 2, direction 5: echo 1 -> echo 2 (operator)")
-    expect_creep(between, "grown by 0.84%, or 0.91% a year")
+    expect_creep(between, "grown by 0.84%, or 0.91% a year", 1011)
   })
 }
 
@@ -1170,14 +1179,14 @@ test "creep has a yearly figure after 1 day, and none after 0 days" with scenari
   )
   with_survey(dated("2052-05-16", [20_000; 2]), () => {
     write_file("b", readings.encode(dated(date, [19_800; 2])))
-    expect_creep("2052-05-16 and {date}, {days}", change)
+    expect_creep("2052-05-16 and {date}, {days}", change, 1010)
   })
 }
 
 test "creep isn't known from single sweeps, which have no volume" with scenarios {
   with_survey(dated("2050-06-14", [20_000]), () => {
     write_file("b", readings.encode(dated("2052-05-19", [19_800])))
-    expect_creep("2050-06-14 and 2052-05-19, 705 days", "not known")
+    expect_creep("2050-06-14 and 2052-05-19, 705 days", "not known", none)
   })
 }
 
@@ -1190,7 +1199,8 @@ test "creep uses the later survey's grid, and warns until that's wide enough" wi
     expect run_command("creep a b").stdout.ends_with("Creep:    not known\n{warning}\n")
     _ = run_command("build a --step 1")
     _ = run_command("build b --step 2")
-    expect run_command("creep a b").stdout.ends_with("Creep:    shrunk by 1.99%\n")
+    expect run_command("creep a b").stdout
+      .ends_with("Creep:    shrunk by 1.99%\nCovers:   from 1010.000 m to 1012.000 m\n")
   })
 }
 
@@ -1205,9 +1215,9 @@ test "creep uses each survey's own shortest range" with scenarios {
   with_survey(survey, () => {
     write_file("b", readings.encode(survey))
     _ = run_command("build {first} --min-range 3")
-    expect_creep(between, change)
+    expect_creep(between, change, 1010)
     _ = run_command("build {second} --min-range 3")
-    expect_creep(between, "no change")
+    expect_creep(between, "no change", 1010)
   })
 }
 
@@ -1216,9 +1226,9 @@ test "a direction that the operator rejects, in either survey, isn't creep" with
   later.sweeps[0].directions[9][0].range = 22_000
   with_survey(dated("2050-01-01", [20_000; 2]), () => {
     write_file("b", readings.encode(later))
-    expect_creep("2050-01-01 and 2050-01-01, 0 days", "grown by 0.15%")
+    expect_creep("2050-01-01 and 2050-01-01, 0 days", "grown by 0.15%", 1010)
     _ = run_command("choose {each("a", "b")} 1 10 none")
-    expect_creep("2050-01-01 and 2050-01-01, 0 days", "no change")
+    expect_creep("2050-01-01 and 2050-01-01, 0 days", "no change", 1010)
   })
 }
 
@@ -1229,6 +1239,7 @@ test "creep prints the growth from the shortest echo to the longest" with scenar
     expect_creep(
       "2050-01-01 and 2050-01-02, 1 day",
       "grown by 24999999999900.00%, or 9131249999963475.00% a year",
+      1010,
     )
   })
 }
@@ -1240,5 +1251,40 @@ test "creep changes no file, built or not" with scenarios {
     files = (read_file_bytes("a"), read_file_bytes("b"))
     expect run_command("creep a b").exit_code == 0
     expect (read_file_bytes("a"), read_file_bytes("b")) == files
+  })
+}
+
+// Adds sweeps from one depth, given each one's tilt in degrees and its range.
+fn with_fan(take survey: Survey, depth: Int, fan: [(Int, Range)]) -> Survey {
+  for (degrees, range) in fan {
+    survey.sweeps.push(Sweep { ..ring(depth, range), tilt: 100 * degrees })
+  }
+
+  survey
+}
+
+test "creep covers just the depths where both surveys have level echoes" with scenarios {
+  earlier = with_fan(dated("2050-01-04", [20_000; 3]), 1_009_000, [(60, 8063), (47, 9571)])
+  later = with_fan(dated("2054-01-12", [19_800; 4]), 1_009_000, [(60, 8063), (36, 11_903)])
+  with_survey(earlier, () => {
+    write_file("b", readings.encode(later))
+    expect_creep("2050-01-04 and 2054-01-12, 1,469 days", "shrunk by 1.99%, or 0.49% a year", 1011)
+  })
+}
+
+test "creep isn't known from tilted sweeps alone" with scenarios {
+  earlier = with_fan(dated("2050-01-07", []), 1_013_000, [(36, 20_000), (60, 20_000)])
+  later = with_fan(dated("2052-04-07", []), 1_013_000, [(36, 19_800), (60, 19_800)])
+  with_survey(earlier, () => {
+    write_file("b", readings.encode(later))
+    expect_creep("2050-01-07 and 2052-04-07, 821 days", "not known", none)
+  })
+}
+
+test "creep covers the earlier echoes' own depths, and not the outlines' or the later echoes'"
+    with scenarios {
+  with_survey(survey_of([ring(9800, 20_000), ring(11_250, 20_000), ring(14_000, 20_000)]), () => {
+    write_file("b", readings.encode(stretch(8, 12)))
+    expect run_command("creep a b").stdout.lines()[3..] == ["Covers:   from 9.800 m to 11.250 m"]
   })
 }

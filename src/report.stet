@@ -287,12 +287,16 @@ pub fn creep(earlier: Survey, later: Survey, found: Creep) -> Text {
     :grown(share) => "grown by {figures(share)}"
   }
 
-  output = """
+  var output = """
     Cavern {printf.replace_control_chars(later.cavern)}
     Between:  {earlier.date} and {later.date}, {found.days.with_noun("day")}
     Creep:    {change}
 
     """
+  if found.covered is some(span) {
+    output.add("Covers:   from {meters(span.top)} m to {meters(span.bottom)} m\n")
+  }
+
   if found.is_thin { output + thin_warning } else { output }
 }
 

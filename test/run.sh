@@ -18,6 +18,7 @@ diff - report << END
 Cavern Salzgrund 7
 Between:  2024-05-14 and 2026-05-14, 730 days
 Creep:    no change
+Covers:   from 1010.000 m to 1090.000 m
 END
 "$PROGRAM" roof 2026.scs | grep -q '^3.000,0.00,'
 "$PROGRAM" floor 2026.scs | grep -q '^3.000,0.00,'
