@@ -1288,3 +1288,24 @@ test "creep covers the earlier echoes' own depths, and not the outlines' or the 
     expect run_command("creep a b").stdout.lines()[3..] == ["Covers:   from 9.800 m to 11.250 m"]
   })
 }
+
+test "a wide step doesn't set one depth against another, where each survey lost a sweep"
+    with scenarios {
+  ranges = [19_800, 20_000, 20_240]
+  var earlier = dated("2050-08-01", ranges), later = dated("2052-09-08", ranges)
+  for edit heard in earlier.sweeps[1].directions { heard.clear() }
+  for edit heard in later.sweeps[2].directions { heard.clear() }
+  with_survey(earlier, () => {
+    write_file("b", readings.encode(later))
+    expect_output(
+      "build b --step 5",
+      """
+        Cavern K7, surveyed 2052-09-08
+        Outlines: 1, every 5.000 m from 1010.000 m to 1010.000 m
+        Points:   72 measured, 0 estimated
+        Volume:   1,257 m³, of which 0.0% is estimated
+        """,
+    )
+    expect_creep("2050-08-01 and 2052-09-08, 769 days", "no change", 1009)
+  })
+}
