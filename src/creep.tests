@@ -172,6 +172,28 @@ test "the share is that of a slow sum over the directions that both surveys used
   }
 }
 
+// A sweep of a wall that's rough from one depth to the next, and what each of two surveys lost.
+data Layer { radius: NearTwenty, corrections: [i8; 2], lost: [[Bool; 8]; 2] }
+
+test "an unchanged wall has no creep in a cell where both surveys heard one depth" (
+  layers: [Layer; 5],
+  whole: u8,
+) {
+  surveys = [0, 1].map(which => survey_of(List.filled_by(5, row => {
+    layer = layers[row]
+    var sweep = ring(1_000_000 + 2000 * row, layer.radius, count: 8)
+    sweep.correction = Int(layer.corrections[which])
+    for direction, edit echoes in sweep.directions {
+      if layer.lost[which][direction] and row != Int(whole) % 5 { echoes.clear() }
+    }
+
+    sweep
+  })))
+
+  found = measure(surveys[0], surveys[1], Grid { step: each(20_000, 100_000), sectors: 8 })
+  expect found is :unchanged | :not_known
+}
+
 // The tests below are behind README.md's account of how far to trust the figure.
 
 // Surveys the sample cavern with its radii scaled, and with every station `lower` than usual.

@@ -14,6 +14,18 @@ pub fn find(earlier: [WallPoint], later: [WallPoint], grid: Grid) -> List<Match>
       and are_comparable(found.earlier, found.later, grid)
   }
 
+  // No cell is passed over, and none has two level echoes that are nearer each other in depth.
+  claim every was in earlier {
+    every now in later {
+      if are_comparable(was, now, grid) {
+        result.any(found => {
+          are_comparable(was, found.earlier, grid)
+            and (found.earlier.depth - found.later.depth).abs() <= (was.depth - now.depth).abs()
+        })
+      }
+    }
+  }
+
   claim if identical(earlier, later) {
     every found in result { found.earlier == found.later }
   }
