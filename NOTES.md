@@ -117,6 +117,10 @@ Creep
 - It uses only level sweeps' chosen echoes, in the cells where both surveys have one, even if an
   outline kept a tilted one. So an estimate, a tilted echo, or a depth that only one survey reached, is
   in neither the change nor the volume that it's a share of.
+- Where a cell has several, it uses the two, one from each survey, that are nearest each other in
+  depth. Among ties, two picks come first, then the earlier survey's pick, then the later's. Then comes
+  the earlier echo that an outline of the level echoes would keep, and then the later one, or the first
+  recorded of equals.
 - Each such cell is a wedge from the well, as high as it is in the earlier survey's volume. The change
   is what those wedges gain or lose with the later radii. There's no tolerance, and a difference
   counts even if `compare` calls it unclear.

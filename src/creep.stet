@@ -36,10 +36,10 @@ pub fn of(earlier: Archive, later: Archive) -> Creep {
 
   earlier_points = wall.points(earlier.survey, earlier.picks)
   later_points = wall.points(later.survey, later.picks)
+  matches = matching.find(earlier_points, later_points, later.grid())
   before = shape.of_points(earlier_points, later.grid())
   after = shape.of_points(later_points, later.grid())
   days = later.survey.date.day_number() - earlier.survey.date.day_number()
-  matches = matching.find(earlier_points, later_points, later.grid())
   wedges = shared_wedges(before, matches)
   Creep {
     days,

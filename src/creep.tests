@@ -218,6 +218,17 @@ test "a sloping wall seems to creep if the later sweeps are at other depths" {
   expect measure(cone[0], cone[1]).signed() == 20
 }
 
+test "a wide step still sets one depth against another, in a cell where no depth has both echoes" {
+  var earlier = survey_of([ring(9000, 20_000), ring(11_000, 20_200)]), later = copy earlier
+  for direction in 0..36 {
+    earlier.sweeps[1].directions[direction] = []
+    later.sweeps[0].directions[direction] = []
+  }
+
+  expect measure(earlier, later) == :unchanged
+  expect measure(earlier, later, Grid { step: 5000 }).signed() == 101
+}
+
 test "it isn't known if only tilted echoes share a cell, and there's still the warning" {
   var later = archive.decode(readings.encode(resurvey(scale: 1.0, lower: 500)))
   _ = later.build(Grid { step: 250 }, later.survey.min_range, later.ring_width)

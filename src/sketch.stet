@@ -66,12 +66,13 @@ pub fn draw(points: [WallPoint], grid: Grid) -> Sketch {
   Sketch { grid, top_level, rows }
 }
 
-// The operator's point is best, and then the one that's nearest to the node. But a flat roof or
-// floor puts points of any radius in one cell, and its outline is its rim, so those that are well
-// inside the widest come last.
+// Orders the points of a cell, whose greatest radius is `widest`. The operator's comes first, and
+// then the one that's nearest to the node. But a flat roof or floor puts points of any radius in
+// one cell, and its outline is its rim, so those that are well inside the widest come last.
+pub fn rank(point: WallPoint, widest: Radius, grid: Grid) -> (Bool, Bool, F64) {
+  (not point.is_picked, point.radius < widest - widest / 8, grid.offset(point).length())
+}
+
 fn is_better(point: WallPoint, rival: WallPoint, widest: Radius, grid: Grid) -> Bool {
-  if point.is_picked != rival.is_picked { return point.is_picked }
-  rim = widest - widest / 8
-  if (point.radius >= rim) != (rival.radius >= rim) { return point.radius >= rim }
-  grid.offset(point).length() < grid.offset(rival).length()
+  rank(point, widest, grid) < rank(rival, widest, grid)
 }
