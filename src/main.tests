@@ -1,12 +1,13 @@
 // These tests run the real main on a simulated machine.
 import codec
+import math
 import server/scenarios {
   CommandResult, check_all_or_nothing, check_concurrent, read_file_bytes, run_command, write_file,
 }
 import time
 import ./grid { Step }
 import ./helpers { echo, ring, survey_of }
-import ./survey { MinRange, Range, Survey, Sweep }
+import ./survey { Echo, MinRange, Range, Survey, Sweep }
 import ./wall
 
 // A cylinder, 20 m in radius and 2 m tall.
@@ -1307,5 +1308,56 @@ test "a wide step doesn't set one depth against another, where each survey lost 
         """,
     )
     expect_creep("2050-08-01 and 2052-09-08, 769 days", "no change", 1009)
+  })
+}
+
+// Level sweeps a meter apart, from 1,000 to 1,010 m. Each direction hears the wall at this range,
+// and more faintly at twice that.
+fn echoing(ranges: [Int]) -> Survey {
+  directions: List<List<Echo>> = ranges.map(range => [echo(range, 150), echo(2 * range, 60)])
+  survey_of(List.filled_by(11, row => Sweep { ..ring(1_000_000 + 1000 * row, 1), directions }))
+}
+
+test "a ledge isn't smoothed over by its own second echo" with scenarios {
+  ranges = List.filled_by(72, direction => if 10 <= direction < 30 { 15_000 } else { 30_000 })
+  with_survey(echoing(ranges), () => {
+    expect run_command("build a").stdout.contains("22,384 m³, of which 0.0% is estimated")
+  })
+}
+
+test "a long oval has the volume that it has without second echoes" with scenarios {
+  survey = echoing(List.filled_by(36, direction => {
+    bearing = math.tau * F64(direction) / 36.0
+    wall.nearest_int(1.0 / (bearing.cos() / 45_000.0).hypot(bearing.sin() / 15_000.0))
+  }))
+
+  var clean = copy survey
+  for edit sweep in clean.sweeps {
+    for edit heard in sweep.directions { heard.truncate(1) }
+  }
+
+  with_survey(survey, () => {
+    write_file("b", readings.encode(clean))
+    expect run_command("build a") == run_command("build b")
+  })
+}
+
+test "a repeat isn't the wall, but the operator may still pick it" with scenarios {
+  var survey = dated("2050-08-06", [30_000; 3])
+  for edit sweep in survey.sweeps {
+    for edit heard in sweep.directions[10..30] { heard = [echo(14_900, 120), echo(30_000, 40)] }
+  }
+
+  with_survey(survey, () => {
+    expect_output(
+      "build a",
+      """
+        Cavern K7, surveyed 2050-08-06
+        Outlines: 3, every 1.000 m from 1009.000 m to 1011.000 m
+        Points:   216 measured, 0 estimated
+        Volume:   4,472 m³, of which 0.0% is estimated
+        """,
+    )
+    expect_output("choose a 2 11 2", "Sweep 2, direction 11: echo 1 -> echo 2 (operator)")
   })
 }
