@@ -28,6 +28,16 @@ spec fn is_allowed(echo: Echo, threshold: Threshold) -> Bool {
   echo.strength >= threshold.strength and echo.range >= threshold.range
 }
 
+// The echo is within 0.3 m of twice the range of a stronger one in its direction, which isn't under
+// the shortest range.
+pub spec fn is_repeat(echo: Echo, heard: [Echo], min_range: Int) -> Bool {
+  any first in heard {
+    first.strength > echo.strength
+      and first.range >= min_range
+      and 2 * first.range - 300 <= echo.range <= 2 * first.range + 300
+  }
+}
+
 // The operator's choice always overrides the automatic one.
 pub spec fn follows(choice: Choice, pick: Pick?) -> Bool {
   match pick {

@@ -46,6 +46,15 @@ pub spec fn keeps_distance(point: WallPoint, survey: Survey, picks: Picks) -> Bo
     and (heard.range >= survey.min_range or picks.get(Beam { sweep, direction }) == :accept(echo))
 }
 
+// The point's echo isn't a repeat of a stronger one, or the operator picked it.
+spec fn is_no_repeat(point: WallPoint, survey: Survey, picks: Picks) -> Bool {
+  Source { sweep, direction, echo } = point.source
+  survey.sweeps.get(sweep)?.directions.get(direction) is some(heard)
+    and echo < heard.size
+    and (not choices.is_repeat(heard[echo], heard, survey.min_range)
+      or picks.get(Beam { sweep, direction }) == :accept(echo))
+}
+
 // The point is the echo that was chosen in its direction, so a direction that's listed as estimated
 // gives none. Unless the operator chose it, it's allowed and agrees with a neighbor's.
 pub spec fn is_chosen(point: WallPoint, survey: Survey, chosen: [Choice]) -> Bool {
@@ -102,6 +111,9 @@ pub fn points(survey: Survey, picks: Picks) -> List<WallPoint> {
   // Outlines, volumes and comparisons all come from these points, so none rests on too near an
   // echo.
   claim every point in result { keeps_distance(point, survey, picks) }
+
+  // Nor does any rest on a repeat.
+  claim every point in result { is_no_repeat(point, survey, picks) }
 
   // A direction with no usable echo gives no point.
   claim every point in result {
