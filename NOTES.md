@@ -23,11 +23,16 @@ None.
 13. Changing the ring width changes no choice, outline, volume or wall place.
 14. A survey set against itself has never shrunk or grown.
 15. `creep` changes no file.
+16. A repeat is never the wall unless I picked it.
 
 ## Other rules
 Choosing echoes
 - An echo whose range along the beam is under the survey's shortest range is treated like one below
   the noise floor. One at exactly that range is allowed.
+- An echo is a repeat if it's within 0.3 m of twice the range of a stronger echo in its direction, and
+  that one isn't under the shortest range. It's treated like one below the noise floor. The stronger
+  one needn't be chosen, and may be a repeat itself.
+- Outlines that an earlier release saved may have repeats, until the next `build` or `choose`.
 - The shortest range is saved with the work, and every command uses it. It's 1 m in a survey that has
   never been built, and 0 in one that was built before there were shortest ranges. `build` keeps
   it unless it's given another, from 0 to 500 m and to the millimeter.
@@ -44,7 +49,7 @@ Choosing echoes
   it, if it has any.
 - A run of echoes with five or more empty directions on each side needs about three directions to be
   believed, so two that agree there may still be left estimated.
-- The operator may pick any recorded echo, even one that's too faint or too near. The neighbors
+- The operator may pick any recorded echo, even a repeat, or one that's too faint or too near. The neighbors
   follow that choice into a pocket, but don't leave a stronger wall for it. `choose` lists each
   direction that changed.
 - `choose` builds and saves the outlines again, on the last grid or else the default one.

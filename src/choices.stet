@@ -3,6 +3,9 @@ import ./picks { Beam, Pick, Picks }
 import ./survey { Echo, MinRange, Survey, Sweep }
 import ./tracing { Candidate }
 
+// A repeat is at most this far from twice its first echo's range.
+const repeat_margin = 300
+
 pub type Choice = automatic(echo: Size) | no_usable_echo | picked(echo: Size) | rejected
 
 pub fn Choice.echo(self) -> Size? {
@@ -24,8 +27,11 @@ pub fn threshold_of(survey: Survey) -> Threshold {
   Threshold { strength: survey.noise_floor, range: survey.min_range }
 }
 
-spec fn is_allowed(echo: Echo, threshold: Threshold) -> Bool {
-  echo.strength >= threshold.strength and echo.range >= threshold.range
+// The echo isn't too faint or too near, or a repeat of another that was heard in its direction.
+spec fn is_allowed(echo: Echo, heard: [Echo], threshold: Threshold) -> Bool {
+  echo.strength >= threshold.strength
+    and echo.range >= threshold.range
+    and not is_repeat(echo, heard, threshold.range)
 }
 
 // The echo is within 0.3 m of twice the range of a stronger one in its direction, which isn't under
@@ -47,7 +53,7 @@ pub spec fn follows(choice: Choice, pick: Pick?) -> Bool {
   }
 }
 
-// The echo was recorded, isn't too faint or too near, and agrees with the one that was chosen in a
+// The echo was recorded, is allowed, and agrees with the one that was chosen in a
 // neighboring direction.
 pub spec fn is_supported(
   sweep: Sweep,
@@ -59,7 +65,7 @@ pub spec fn is_supported(
   0 <= direction < chosen.size
     and chosen.size == sweep.directions.size
     and echo < sweep.directions[direction].size
-    and is_allowed(sweep.directions[direction][echo], threshold)
+    and is_allowed(sweep.directions[direction][echo], sweep.directions[direction], threshold)
     and any other in 0..chosen.size {
       are_neighbors(direction, other, chosen.size)
         and chosen[other].echo() is some(theirs)
@@ -71,7 +77,7 @@ pub spec fn is_supported(
     }
 }
 
-// One of the direction's echoes isn't too faint or too near, and agrees with the one that was
+// One of the direction's echoes is allowed, and agrees with the one that was
 // chosen in the direction next to it.
 spec fn continues_wall(
   sweep: Sweep,
@@ -84,7 +90,9 @@ spec fn continues_wall(
       and chosen[other].echo() is some(theirs)
       and sweep.directions.get(other)?.get(theirs) is some(wall)
       and sweep.directions.get(direction) is some(echoes)
-      and echoes.any(echo => is_allowed(echo, threshold) and are_close(echo.range, wall.range))
+      and echoes.any(
+        echo => is_allowed(echo, echoes, threshold) and are_close(echo.range, wall.range)
+      )
   }
 }
 
@@ -97,14 +105,16 @@ pub spec fn has_usable_echo(survey: Survey, picks: Picks, sweep: Size, direction
   if picks.get(Beam { sweep, direction }) is some(pick) { return pick is :accept(_) }
 
   any ours in directions[direction] {
-    is_allowed(ours, threshold_of(survey)) and any other, echoes in directions {
-      are_neighbors(direction, other, directions.size) and any index, theirs in echoes {
-        are_close(ours.range, theirs.range) and match picks.get(Beam { sweep, direction: other }) {
-          some(pick) => pick == :accept(index)
-          none => is_allowed(theirs, threshold_of(survey))
+    is_allowed(ours, directions[direction], threshold_of(survey))
+      and any other, echoes in directions {
+        are_neighbors(direction, other, directions.size) and any index, theirs in echoes {
+          are_close(ours.range, theirs.range)
+            and match picks.get(Beam { sweep, direction: other }) {
+              some(pick) => pick == :accept(index)
+              none => is_allowed(theirs, echoes, threshold_of(survey))
+            }
         }
       }
-    }
   }
 }
 
@@ -235,14 +245,14 @@ fn candidates(echoes: [Echo], threshold: Threshold, pick: Pick?) -> List<Candida
     candidate.echo < echoes.size
       and candidate.range == echoes[candidate.echo].range
       and if pick is none {
-        is_allowed(echoes[candidate.echo], threshold)
+        is_allowed(echoes[candidate.echo], echoes, threshold)
       } else {
         pick == :accept(candidate.echo)
       }
   }
 
   claim every echo in echoes {
-    if pick is none and is_allowed(echo, threshold) {
+    if pick is none and is_allowed(echo, echoes, threshold) {
       result.any(candidate => candidate.range == echo.range)
     }
   }
@@ -250,13 +260,25 @@ fn candidates(echoes: [Echo], threshold: Threshold, pick: Pick?) -> List<Candida
   var found = List<Candidate>()
   for index, echo in echoes {
     is_picked = pick == :accept(index)
-    is_clear = echo.strength >= threshold.strength and echo.range >= threshold.range
-    if is_picked or (pick is none and is_clear) {
+    if is_picked or (pick is none and is_clear(echo, echoes, threshold)) {
       found.push(Candidate { echo: index, range: echo.range, strength: echo.strength, is_picked })
     }
   }
 
   found
+}
+
+fn is_clear(echo: Echo, heard: [Echo], threshold: Threshold) -> Bool {
+  claim result == is_allowed(echo, heard, threshold)
+
+  if echo.strength < threshold.strength or echo.range < threshold.range { return false }
+
+  // Sound that crosses the cavern a second time comes back fainter, from twice the range.
+  not heard.any(first => {
+    first.strength > echo.strength
+      and first.range >= threshold.range
+      and (echo.range - 2 * first.range).abs() <= repeat_margin
+  })
 }
 
 fn agreeing_neighbor(traced: [Candidate?], direction: Size) -> Size? {

@@ -47,6 +47,34 @@ test "an echo at the noise floor is usable" {
   expect chosen_ranges(wall_with(3, 4, [echo(20_000, 20)])) == ranges_with(0, 0, none)
 }
 
+test "a repeat is within 0.3 m of twice a stronger echo, which isn't under the shortest range" {
+  (range, strength, min_range, is_chosen) = each(
+    (10_000, 101, 0, false),
+    (10_000, 100, 0, true),
+    (10_150, 101, 0, false),
+    (10_151, 101, 0, true),
+    (9850, 101, 0, false),
+    (9849, 101, 0, true),
+    (10_000, 101, 10_000, false),
+    (10_000, 101, 10_001, true),
+  )
+  at = each(0, 1)
+  var survey = Survey { ..survey_of([ring(0, 20_000)]), min_range }
+  survey.sweeps[0].directions[3].insert(at, echo(range, u8(strength)))
+  expect in_sweep(survey, Map(), 0)[3]
+    == if is_chosen { :automatic(1 - at) } else { :no_usable_echo }
+}
+
+test "a louder stray at half the wall's range hides the wall, but not a pick" {
+  sweep = wall_with(30, 32, [echo(10_000, 130), echo(20_000, 100)])
+  expect chosen_ranges(sweep) == ranges_with(30, 32, none)
+  expect chosen_ranges(sweep, [(30, :accept(1))]) == ranges_with(31, 32, none)
+}
+
+test "a second echo is no repeat where the first was lost, so it can still be taken for the wall" {
+  expect chosen_ranges(wall_with(30, 35, [echo(40_000, 60)])) == ranges_with(30, 35, 40_000)
+}
+
 test "a deep pocket is followed if several directions see it" {
   first = each(20, 70)
   expect chosen_ranges(wall_with(first, first + 4, [echo(29_000)]))
@@ -72,7 +100,7 @@ test "any sweep gets a choice for each direction" (sweep: Sweep, threshold: Thre
   expect choose(sweep, threshold, sweep.directions.map(_ => none)).size == sweep.directions.size
 }
 
-test "in the sample, every chosen echo is the true wall, and none is missed" {
+test "in the sample, every chosen echo is the true wall, and only a repeat is missed" {
   survey = sample.make(false)
   var chosen = 0
   for number, sweep in survey.sweeps {
@@ -86,7 +114,11 @@ test "in the sample, every chosen echo is the true wall, and none is missed" {
         chosen += 1
       } else {
         for index, echo in sweep.directions[direction] {
-          expect echo.strength < survey.noise_floor or errors[index] >= 150.0
+          is_behind_stray = sweep.directions[direction].any(stray => {
+            stray.strength > echo.strength and (2 * stray.range - echo.range).abs() <= 300
+          })
+
+          expect echo.strength < survey.noise_floor or errors[index] >= 150.0 or is_behind_stray
         }
       }
     }

@@ -209,11 +209,11 @@ test "a roof fall is printed as README.md shows, and is mostly unclear at the we
   found = compare(earlier, later)
   expect report.comparison(earlier, later, found).ends_with("""
     No compared wall point has clearly moved by more than 0.250 m.
-    Roof:     623 of 707 points compared, 141 unclear
+    Roof:     622 of 706 points compared, 141 unclear
     The roof has moved by more than 0.250 m in 1 place:
              ring m   bearing °  points  mean m  most m  moved  earlier echo  later echo
-    3.000 to 21.000  all around     482   3.997   4.058  up     8/66/1        7/65/1
-    Floor:    697 of 709 points compared, 13 unclear
+    3.000 to 21.000  all around     481   3.997   4.058  up     8/66/1        7/65/1
+    Floor:    694 of 707 points compared, 13 unclear
     No compared floor point has clearly moved by more than 0.250 m.
 
     """)

@@ -1361,3 +1361,28 @@ test "a repeat isn't the wall, but the operator may still pick it" with scenario
     expect_output("choose a 2 11 2", "Sweep 2, direction 11: echo 1 -> echo 2 (operator)")
   })
 }
+
+// What `build --bearings 8` and `choose 1 4 2` saved for the survey below, when a repeat could be
+// chosen automatically.
+const work_with_repeats = """
+  5343573184e544455c1971abc484df37c0ab16b509b619e803828d252c7b1a40420f1a40420f82bb6c4bdd0819e80361
+  68c1611a8617321734aa3909419f607b678319000718676300000000011930751a40420f00c12525193075c1611a8617
+  321734aa3909419f607b6783190007186763000100192823011930751a40420f00c12525193075c1611a8617321734aa
+  3909419f607b6783190007186763010200195046011930751a40420f00c12525193075c1611a8617321734aa3909419f
+  607b6783190007186763010300197869011930751a40420f01c1252519307519e8036282071867630300c10d760119b8
+  0be2b569b4
+  """
+
+test "an old file keeps a picked repeat, and loses any other at its next build" with scenarios {
+  var sweep = ring(1_000_000, 30_000, count: 4)
+  for edit heard in sweep.directions[2..] { heard = [echo(15_000, 150), echo(30_000, 60)] }
+  work = codec.from_hex(work_with_repeats.replace("\n", "")) else panic("it's hex")
+  with_survey(neck(), () => {
+    write_file("a", readings.encode(survey_of([sweep])) + work)
+    expect run_command("outlines a").stdout.contains("1000.000,180.00,30.000,measured,1,3,2\n")
+    expect run_command("build a").exit_code == 0
+    outlines = run_command("outlines a").stdout
+    expect outlines.contains("1000.000,180.00,30.000,estimated,,,\n")
+    expect outlines.contains("1000.000,270.00,30.000,operator,1,4,2\n")
+  })
+}

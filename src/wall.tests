@@ -51,3 +51,27 @@ test "an echo under the shortest range counts for as little as one below the noi
   if is_picked and not heard[0].is_empty() { chosen[Beam { sweep: 0, direction: 0 }] = :accept(0) }
   expect points(Survey { ..survey, min_range }, chosen) == points(faint, chosen)
 }
+
+test "a repeat counts for as little as an echo below the noise floor" (
+  heard: [Heard; 12],
+  min_range: Near,
+  is_picked: Bool,
+) {
+  directions = heard.map(all => all.map(((range, strength)) => Echo { range, strength }))
+  survey = Survey { ..survey_of([Sweep { ..ring(0, 1), directions }]), min_range }
+  var faint = copy survey
+  for direction, edit echoes in faint.sweeps[0].directions {
+    for edit echo in echoes {
+      for first in directions[direction] {
+        is_double = (echo.range - 2 * first.range).abs() <= 300
+        if is_double and first.strength > echo.strength and first.range >= min_range {
+          echo.strength = 0
+        }
+      }
+    }
+  }
+
+  var chosen: Picks = Map()
+  if is_picked and not heard[0].is_empty() { chosen[Beam { sweep: 0, direction: 0 }] = :accept(0) }
+  expect points(survey, chosen) == points(faint, chosen)
+}
