@@ -153,6 +153,21 @@ test "a neighbor follows the operator across an empty direction" {
   expect chosen_ranges(sweep, [(9, :accept(0))])[7..10] == [some(29_000), none, some(29_000)]
 }
 
+test "two picks don't drag the directions between them" {
+  sweep = wall_with(0, 72, [echo(20_000, 150), echo(30_000, 60)])
+  var expected = ranges_with(10, 11, 30_000)
+  expected[30] = 30_000
+  expect chosen_ranges(sweep, [(10, :accept(1)), (30, :accept(1))]) == expected
+}
+
+test "a pick in a pocket leaves the rest of it as it was" {
+  var sweep = wall_with(20, 24, [echo(29_000, 150)])
+  sweep.directions[21].push(echo(20_000, 20))
+  var expected = ranges_with(20, 24, 29_000)
+  expected[21] = 20_000
+  expect chosen_ranges(sweep, [(21, :accept(1))]) == expected
+}
+
 test "an echo that the operator rejects supports no neighbor" {
   sweep = wall_with(2, 72, [])
   expect chosen_ranges(sweep) == ranges_with(2, 72, none)

@@ -1386,3 +1386,16 @@ test "an old file keeps a picked repeat, and loses any other at its next build" 
     expect outlines.contains("1000.000,270.00,30.000,operator,1,4,2\n")
   })
 }
+
+test "a pick of a fainter echo changes only its own direction" with scenarios {
+  (wall_echo, other) =
+    each((echo(30_000, 150), echo(45_000, 90)), (echo(20_000, 120), echo(30_000, 60)))
+  var survey = dated("2050-01-21", [1; 3])
+  for edit sweep in survey.sweeps {
+    sweep.directions = List.filled_by(36, _ => [wall_echo, other])
+  }
+
+  with_survey(survey, () => {
+    expect_output("choose a 2 5 2", "Sweep 2, direction 5: echo 1 -> echo 2 (operator)")
+  })
+}
