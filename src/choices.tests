@@ -259,3 +259,40 @@ test "a whole jagged wall beats a louder, smoother thing that's heard half as of
 
   expect chosen_ranges(sweep) == List.filled_by(72, at => some(20_000 + at % 2 * 2450))
 }
+
+// One direction's echoes from three things at these ranges, each of which it may not hear.
+type Layers = [Strength?; 3]
+const layer_ranges = [20_000, 26_000, 33_000]
+
+test "no pick takes another direction off a stronger wall, whatever was picked before" (
+  heard: [Layers; 16],
+  wanted: [(u8, u8); 4],
+) {
+  var sweep = wall_with(0, 0, [])
+  sweep.directions = heard.map(layers => [0, 1, 2].filter_map(layer => {
+    echo(layer_ranges[layer], try layers[layer])
+  }))
+
+  var made = List<(Size, Pick)>()
+  for (any_direction, any_echo) in wanted {
+    picked = Int(any_direction) % 16
+    echoes = sweep.directions[picked]
+    if echoes.is_empty() or made.any(((direction, _)) => direction == picked) { continue }
+    before = chosen_ranges(sweep, made)
+    made.push((picked, :accept(Int(any_echo) % echoes.size)))
+    after = chosen_ranges(sweep, made)
+    for direction, others in sweep.directions {
+      was = others.first_where(one => one.range == before[direction]) else continue
+      now = others.first_where(one => one.range == after[direction])
+      if direction == picked or (now is some(taken) and taken.strength >= was.strength) { continue }
+
+      // It may only be given up if no neighbor is left on that wall to agree with it.
+      for steps in -5..=5 {
+        other = (direction + steps).floor_mod(16)
+        expect before[other] != was.range or after[other] != was.range
+      }
+
+      expect now is none
+    }
+  }
+}
