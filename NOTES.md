@@ -1,7 +1,10 @@
 # Notes
 
 ## Open questions about the spec
-None.
+- What if my picks take away every neighbor that a direction's echo agreed with? Rule 17 would keep that
+  echo, and rule 3 wouldn't. Rule 3 wins, so the direction is estimated, and never gets a fainter echo.
+- Is `choose … none` a pick, for rule 17? I took it not to be, so rejecting part of a narrow pocket or
+  a false wall still makes the rest less believable.
 
 ## Rules that must always hold
 1. Every wall point that's shown as measured comes from one recorded echo, and says which.
@@ -24,6 +27,7 @@ None.
 14. A survey set against itself has never shrunk or grown.
 15. `creep` changes no file.
 16. A repeat is never the wall unless I picked it.
+17. My picks never move another direction off a stronger wall, which is the one it has without them.
 
 ## Other rules
 Choosing echoes
@@ -46,12 +50,17 @@ Choosing echoes
   narrower one is left estimated, and `sweeps` counts it as such, until the operator picks one of its
   echoes.
 - A direction that's left empty gets its strongest echo that agrees with the one chosen next to
-  it, if it has any.
+  it, if it has any that's no fainter than what it had without the picks.
 - A run of echoes with five or more empty directions on each side needs about three directions to be
   believed, so two that agree there may still be left estimated.
-- The operator may pick any recorded echo, even a repeat, or one that's too faint or too near. The neighbors
-  follow that choice into a pocket, but don't leave a stronger wall for it. `choose` lists each
-  direction that changed.
+- The operator may pick any recorded echo, even a repeat, or one that's too faint or too near. `choose`
+  lists each direction that changed.
+- The wall is chosen without the picks first. Then, going each way from a pick, a direction follows it
+  with its strongest echo that agrees with the last one, if it had no echo, or if that's both stronger
+  and nearer to the last one than the echo it had. Past a direction that keeps its echo, only empty
+  ones follow, within five of the last before it or next to one that did.
+- A direction that several picks lead takes the strongest of those echoes. If no neighbor's agrees with
+  that, it stays as it was without the picks.
 - `choose` builds and saves the outlines again, on the last grid or else the default one.
 
 Outlines

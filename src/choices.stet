@@ -1,4 +1,5 @@
 // Decides which echo, if any, is the wall in each direction of a sweep.
+import ./following
 import ./picks { Beam, Pick, Picks }
 import ./survey { Echo, MinRange, Survey, Sweep }
 import ./tracing { Candidate }
@@ -96,6 +97,25 @@ spec fn continues_wall(
   }
 }
 
+// A direction that had an echo without the picks, and isn't picked itself, has one that's no
+// fainter. It only has none if each neighbor that agreed with it has left that echo too.
+spec fn keeps_wall(sweep: Sweep, unpicked: [Choice], chosen: [Choice], direction: Int) -> Bool {
+  heard = sweep.directions[direction]
+  if unpicked[direction] is :automatic(was) {
+    match chosen[direction] {
+      :picked(_) => true
+      :automatic(now) => heard[now].strength >= heard[was].strength
+      :no_usable_echo | :rejected => every other in 0..chosen.size {
+        if are_neighbors(direction, other, chosen.size)
+            and unpicked[other].echo() is some(theirs)
+            and are_close(heard[was].range, sweep.directions[other][theirs].range) {
+          chosen[other].echo() != theirs
+        }
+      }
+    }
+  }
+}
+
 // Says, from the readings and the picks alone, whether a direction has an echo that could be the
 // wall. That's the operator's, or else one that's allowed and that a neighbor's could agree with.
 pub spec fn has_usable_echo(survey: Survey, picks: Picks, sweep: Size, direction: Size) -> Bool {
@@ -131,21 +151,91 @@ pub fn in_sweep(survey: Survey, picks: Picks, sweep: Size) -> List<Choice> {
     if choice.echo() is not none { has_usable_echo(survey, picks, sweep, direction) }
   }
 
-  // The wall is never given up while an echo would carry it on.
+  // The picks take no other direction off a stronger wall.
+  spec unpicked = before_picks(survey, picks, sweep)
+  claim every direction in 0..result.size {
+    keeps_wall(survey.sweeps[sweep], unpicked, result, direction)
+  }
+
+  claim if every direction in 0..result.size {
+    picks.get(Beam { sweep, direction }) is not some(:accept(_))
+  } {
+    result == unpicked
+  }
+
+  // The wall is never given up while an echo would carry it on, unless that's a fainter one.
   claim every direction, choice in result {
     if choice is :no_usable_echo {
-      not continues_wall(survey.sweeps[sweep], threshold_of(survey), result, direction)
+      least = no_fainter(
+        threshold_of(survey),
+        survey.sweeps[sweep].directions[direction],
+        unpicked[direction],
+      )
+      not continues_wall(survey.sweeps[sweep], least, result, direction)
     }
   }
 
-  count = survey.sweeps[sweep].directions.size
-  by_direction = List.filled_by(count, direction => picks.get(Beam { sweep, direction }))
-  choose(survey.sweeps[sweep], threshold_of(survey), by_direction)
+  wall = before_picks(survey, picks, sweep)
+  by_direction = List.filled_by(wall.size, direction => picks.get(Beam { sweep, direction }))
+  if not by_direction.any(pick => pick is some(:accept(_))) { return wall }
+  with_picks(survey.sweeps[sweep], threshold_of(survey), by_direction, wall)
 }
 
-// `picks` has an entry for each direction.
-fn choose(sweep: Sweep, threshold: Threshold, picks: [Pick?]) -> List<Choice> {
-  require picks.size == sweep.directions.size
+// Returns the choices as they'd be if the operator had only rejected echoes, and picked none.
+fn before_picks(survey: Survey, picks: Picks, sweep: Size) -> List<Choice> {
+  claim is_settled(survey.sweeps[sweep], threshold_of(survey), result)
+  claim every direction, choice in result {
+    (choice is :rejected) == (picks.get(Beam { sweep, direction }) == :reject)
+  }
+
+  count = survey.sweeps[sweep].directions.size
+  is_rejected = List.filled_by(count, direction => picks.get(Beam { sweep, direction }) == :reject)
+  choose(survey.sweeps[sweep], threshold_of(survey), is_rejected)
+}
+
+// `is_rejected` has an entry for each direction.
+fn choose(sweep: Sweep, threshold: Threshold, is_rejected: [Bool]) -> List<Choice> {
+  require is_rejected.size == sweep.directions.size
+
+  claim is_settled(sweep, threshold, result)
+  claim every direction, choice in result { (choice is :rejected) == is_rejected[direction] }
+
+  count = sweep.directions.size
+  traced = tracing.trace(List.filled_by(count, direction => {
+    if is_rejected[direction] { [] } else { candidates(sweep.directions[direction], threshold) }
+  }))
+
+  var chosen = List.filled_by(count, direction => {
+    if is_rejected[direction] { Choice.rejected } else { automatic_choice(traced, direction) }
+  })
+
+  fill_gaps(edit chosen, sweep, List.filled(count, threshold))
+  chosen
+}
+
+// Nothing is picked, each chosen echo has a neighbor's support, and no other could carry them on.
+spec fn is_settled(sweep: Sweep, threshold: Threshold, chosen: [Choice]) -> Bool {
+  chosen.size == sweep.directions.size and every direction, choice in chosen {
+    match choice {
+      :automatic(echo) => is_supported(sweep, threshold, chosen, direction, echo)
+      :no_usable_echo => not continues_wall(sweep, threshold, chosen, direction)
+      :picked(_) => false
+      :rejected => true
+    }
+  }
+}
+
+// Puts the picks into the wall that was chosen without them, and lets their neighbors follow.
+fn with_picks(
+  sweep: Sweep,
+  threshold: Threshold,
+  picks: [Pick?],
+  unpicked: [Choice],
+) -> List<Choice> {
+  proved require picks.size == unpicked.size and is_settled(sweep, threshold, unpicked)
+  proved require every direction, pick in picks {
+    (unpicked[direction] is :rejected) == (pick == :reject)
+  }
 
   claim result.size == sweep.directions.size
   claim every direction, choice in result { follows(choice, picks[direction]) }
@@ -153,44 +243,87 @@ fn choose(sweep: Sweep, threshold: Threshold, picks: [Pick?]) -> List<Choice> {
     if choice is :automatic(echo) { is_supported(sweep, threshold, result, direction, echo) }
   }
 
+  claim every direction in 0..result.size { keeps_wall(sweep, unpicked, result, direction) }
   claim every direction, choice in result {
-    if choice is :no_usable_echo { not continues_wall(sweep, threshold, result, direction) }
+    if choice is :no_usable_echo {
+      least = no_fainter(threshold, sweep.directions[direction], unpicked[direction])
+      not continues_wall(sweep, least, result, direction)
+    }
   }
 
   count = sweep.directions.size
-  traced = tracing.trace(List.filled_by(count, direction => {
-    candidates(sweep.directions[direction], threshold, picks[direction])
-  }))
+  wall = List.filled_by(count, direction => {
+    unpicked[direction].echo().map(echo => candidate(sweep.directions[direction], echo))
+  })
+
+  picked = List.filled_by(count, direction => {
+    if picks[direction] is some(:accept(echo)) {
+      some(candidate(sweep.directions[direction], echo))
+    } else {
+      none
+    }
+  })
+
+  usable = List.filled_by(count, direction => {
+    if picks[direction] == :reject {
+      []
+    } else {
+      candidates(sweep.directions[direction], threshold)
+    }
+  })
+
+  // A direction stays where it was if nothing agrees with the echo that it was led to.
+  led = following.follow(wall, usable, picked)
+  proposed = List.filled_by(count, direction => {
+    if picked[direction] is not none or agreeing_neighbor(led, direction) is not none {
+      led[direction]
+    } else {
+      wall[direction]
+    }
+  })
 
   var chosen = List.filled_by(count, direction => match picks[direction] {
     some(:accept(echo)) => Choice.picked(echo)
     some(:reject) => Choice.rejected
-    none => automatic_choice(traced, direction)
+    none => automatic_choice(proposed, direction)
   })
 
-  fill_gaps(edit chosen, sweep, threshold)
+  fill_gaps(edit chosen, sweep, List.filled_by(count, direction => {
+    no_fainter(threshold, sweep.directions[direction], unpicked[direction])
+  }))
+
   chosen
+}
+
+// Raises a direction's threshold to the strength of the echo that was chosen there, if any was.
+fn no_fainter(threshold: Threshold, heard: [Echo], choice: Choice) -> Threshold {
+  echo = choice.echo() else return threshold
+  Threshold { ..threshold, strength: heard[echo].strength }
 }
 
 // The trace steps over an echo if the way is smoother without it, even where it takes no other.
 // This puts those back. It needs few rounds, since a long run of them is worth the trace's while.
-fn fill_gaps(edit chosen: List<Choice>, sweep: Sweep, threshold: Threshold) {
-  require chosen.size == sweep.directions.size
+fn fill_gaps(edit chosen: List<Choice>, sweep: Sweep, thresholds: [Threshold]) {
+  require chosen.size == sweep.directions.size and thresholds.size == chosen.size
 
-  claim only_fills(old chosen, chosen, sweep, threshold)
+  claim only_fills(old chosen, chosen, sweep, thresholds)
   claim every direction, choice in chosen {
-    if choice is :no_usable_echo { not continues_wall(sweep, threshold, chosen, direction) }
+    if choice is :no_usable_echo {
+      not continues_wall(sweep, thresholds[direction], chosen, direction)
+    }
   }
 
   loop {
     var has_grown = false
     for direction in 0..sweep.directions.size {
       invariant has_grown or every done in 0..direction {
-        if chosen[done] is :no_usable_echo { not continues_wall(sweep, threshold, chosen, done) }
+        if chosen[done] is :no_usable_echo {
+          not continues_wall(sweep, thresholds[done], chosen, done)
+        }
       }
 
       if chosen[direction] is not :no_usable_echo { continue }
-      echo = continuation(sweep, threshold, chosen, direction) else continue
+      echo = continuation(sweep, thresholds[direction], chosen, direction) else continue
       chosen[direction] = :automatic(echo)
       has_grown = true
     }
@@ -199,12 +332,17 @@ fn fill_gaps(edit chosen: List<Choice>, sweep: Sweep, threshold: Threshold) {
   }
 }
 
-spec fn only_fills(before: [Choice], after: [Choice], sweep: Sweep, threshold: Threshold) -> Bool {
+spec fn only_fills(
+  before: [Choice],
+  after: [Choice],
+  sweep: Sweep,
+  thresholds: [Threshold],
+) -> Bool {
   after.size == before.size and every direction, choice in after {
     choice == before[direction]
       or (before[direction] is :no_usable_echo
         and choice is :automatic(echo)
-        and is_supported(sweep, threshold, after, direction, echo))
+        and is_supported(sweep, thresholds[direction], after, direction, echo))
   }
 }
 
@@ -222,7 +360,7 @@ fn continuation(sweep: Sweep, threshold: Threshold, chosen: [Choice], direction:
   (before, after) = ((direction + chosen.size - 1) % chosen.size, (direction + 1) % chosen.size)
   left = chosen[before].echo().map(echo => sweep.directions[before][echo].range)
   right = chosen[after].echo().map(echo => sweep.directions[after][echo].range)
-  candidates(sweep.directions[direction], threshold, none)
+  candidates(sweep.directions[direction], threshold)
     .filter(ours => {
       (left is some(range) and tracing.agree(ours.range, range))
         or (right is some(range) and tracing.agree(ours.range, range))
@@ -239,33 +377,27 @@ fn automatic_choice(traced: [Candidate?], direction: Size) -> Choice {
   }
 }
 
-// Where the operator has spoken, the neighbors are offered only that answer to agree with.
-fn candidates(echoes: [Echo], threshold: Threshold, pick: Pick?) -> List<Candidate> {
-  claim every candidate in result {
-    candidate.echo < echoes.size
-      and candidate.range == echoes[candidate.echo].range
-      and if pick is none {
-        is_allowed(echoes[candidate.echo], echoes, threshold)
-      } else {
-        pick == :accept(candidate.echo)
-      }
+fn candidates(echoes: [Echo], threshold: Threshold) -> List<Candidate> {
+  claim every found in result {
+    found.echo < echoes.size
+      and found == candidate(echoes, found.echo)
+      and is_allowed(echoes[found.echo], echoes, threshold)
   }
 
   claim every echo in echoes {
-    if pick is none and is_allowed(echo, echoes, threshold) {
-      result.any(candidate => candidate.range == echo.range)
-    }
+    if is_allowed(echo, echoes, threshold) { result.any(found => found.range == echo.range) }
   }
 
   var found = List<Candidate>()
   for index, echo in echoes {
-    is_picked = pick == :accept(index)
-    if is_picked or (pick is none and is_clear(echo, echoes, threshold)) {
-      found.push(Candidate { echo: index, range: echo.range, strength: echo.strength, is_picked })
-    }
+    if is_clear(echo, echoes, threshold) { found.push(candidate(echoes, index)) }
   }
 
   found
+}
+
+fn candidate(echoes: [Echo], echo: Size) -> Candidate {
+  Candidate { echo, range: echoes[echo].range, strength: echoes[echo].strength }
 }
 
 fn is_clear(echo: Echo, heard: [Echo], threshold: Threshold) -> Bool {

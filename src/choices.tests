@@ -97,7 +97,7 @@ test "an echo is not its own neighbor" {
 }
 
 test "any sweep gets a choice for each direction" (sweep: Sweep, threshold: Threshold) {
-  expect choose(sweep, threshold, sweep.directions.map(_ => none)).size == sweep.directions.size
+  expect choose(sweep, threshold, sweep.directions.map(_ => false)).size == sweep.directions.size
 }
 
 test "in the sample, every chosen echo is the true wall, and only a repeat is missed" {
@@ -162,10 +162,52 @@ test "two picks don't drag the directions between them" {
 
 test "a pick in a pocket leaves the rest of it as it was" {
   var sweep = wall_with(20, 24, [echo(29_000, 150)])
-  sweep.directions[21].push(echo(20_000, 20))
+  sweep.directions[21].push(echo(12_000, 20))
   var expected = ranges_with(20, 24, 29_000)
-  expected[21] = 20_000
+  expect chosen_ranges(sweep) == expected
+  expected[21] = 12_000
   expect chosen_ranges(sweep, [(21, :accept(1))]) == expected
+}
+
+test "the neighbors follow a pick onto a stronger echo, and a second pick doesn't undo that" {
+  sweep = wall_with(20, 24, [echo(26_000, 150), echo(20_000, 60)])
+  expect chosen_ranges(sweep) == ranges_with(0, 0, none)
+  var expected = ranges_with(20, 24, 26_000)
+  expect chosen_ranges(sweep, [(20, :accept(0))]) == expected
+  expected[21] = 20_000
+  expect chosen_ranges(sweep, [(20, :accept(0)), (21, :accept(1))]) == expected
+}
+
+test "they follow it onto a slab that's near enough to agree with the fainter wall" {
+  sweep = wall_with(20, 28, [echo(22_000, 150), echo(20_000, 60)])
+  expect chosen_ranges(sweep) == ranges_with(0, 0, none)
+  expect chosen_ranges(sweep, [(23, :accept(0))]) == ranges_with(20, 28, 22_000)
+}
+
+test "a pick of the wall doesn't bring in the loud echoes beside it" {
+  sweep = wall_with(30, 33, [echo(17_800, 130), echo(20_100, 100)])
+  expect chosen_ranges(sweep, [(29, :accept(0))]) == ranges_with(30, 33, 20_100)
+}
+
+test "past a direction that stays on the wall, only an empty neighbor follows a pick" {
+  var sweep = wall_with(7, 8, [echo(29_000)])
+  sweep.directions[9].push(echo(29_000, 120))
+  for direction in [11, 14] { sweep.directions[direction] = [echo(29_000)] }
+  expect chosen_ranges(sweep, [(7, :accept(0))])[7..15]
+    == [some(29_000), 20_000, 20_000, 20_000, 29_000, 20_000, 20_000, none]
+}
+
+test "a direction whose ten neighbors are all picked away is estimated, and doesn't go with them" {
+  sweep = wall_with(0, 72, [echo(20_000, 150), echo(30_000, 90)])
+  made = List.filled_by(11, at => (Size(20 + at), Pick.accept(1))).filter(pick => pick.0 != 25)
+  var expected = ranges_with(20, 31, 30_000)
+  expected[25] = none
+  expect chosen_ranges(sweep, made) == expected
+}
+
+test "a pick of the wall doesn't clear a louder thing from the directions beside it" {
+  sweep = wall_with(0, 72, [echo(3000, 200), echo(20_000, 100)])
+  expect chosen_ranges(sweep, [(7, :accept(1))]).count(range => range == 20_000) == 1
 }
 
 test "an echo that the operator rejects supports no neighbor" {
@@ -223,6 +265,11 @@ test "all of a smooth wall is chosen, through gaps and lone strays" (
     expected.push(if is_heard { 20_000 + one.ripple } else { none })
     if direction % 6 == 0 and one.stray is some((range, strength)) {
       sweep.directions[direction].insert(0, echo(range, strength))
+
+      // A louder stray at half the wall's range makes the wall's echo a repeat.
+      if strength > one.strength and (20_000 + one.ripple - 2 * range).abs() <= 300 {
+        expected[direction] = none
+      }
     }
   }
 
@@ -273,6 +320,7 @@ test "no pick takes another direction off a stronger wall, whatever was picked b
     echo(layer_ranges[layer], try layers[layer])
   }))
 
+  unpicked = chosen_ranges(sweep)
   var made = List<(Size, Pick)>()
   for (any_direction, any_echo) in wanted {
     picked = Int(any_direction) % 16
@@ -284,15 +332,20 @@ test "no pick takes another direction off a stronger wall, whatever was picked b
     for direction, others in sweep.directions {
       was = others.first_where(one => one.range == before[direction]) else continue
       now = others.first_where(one => one.range == after[direction])
-      if direction == picked or (now is some(taken) and taken.strength >= was.strength) { continue }
+      is_kept = direction == picked or (now is some(taken) and taken.strength >= was.strength)
 
       // It may only be given up if no neighbor is left on that wall to agree with it.
-      for steps in -5..=5 {
+      is_alone = every steps in -5..=5 {
         other = (direction + steps).floor_mod(16)
-        expect before[other] != was.range or after[other] != was.range
+        before[other] != was.range or after[other] != was.range
       }
 
-      expect now is none
+      if unpicked[direction] == was.range {
+        expect is_kept or (is_alone and now is none)
+      } else {
+        // It was only following a pick, and picks of different things may compete for it.
+        expect is_kept or is_alone or made.any(((other, _)) => after[other] != was.range)
+      }
     }
   }
 }

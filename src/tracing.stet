@@ -22,11 +22,8 @@ const smoothing_cost = 500
 // about four echoes in a row to pay for it.
 const jump_cost = 1200
 
-// The operator's echo earns enough that no trace can afford to pass it by.
-const picked_score = 10 * jump_cost
-
 // An echo that the trace may take. `echo` is its position among its direction's echoes.
-pub data Candidate { echo: Size, range: Range, strength: u8, is_picked: Bool = false }
+pub data Candidate { echo: Size, range: Range, strength: u8 }
 
 // The best trace that ends at a candidate.
 data Link {
@@ -81,7 +78,7 @@ fn best_trace(directions: [List<Candidate>], step_cost: Size) -> List<Candidate?
     oldest = position - min(reach, count - 1)  // In a short sweep, an echo isn't its own neighbor.
     for index, candidate in directions[position % count] {
       (score, previous) = best_approach(candidate.range, oldest, links[..earlier], best, step_cost)
-      worth = if candidate.is_picked { picked_score } else { echo_score + Int(candidate.strength) }
+      worth = echo_score + Int(candidate.strength)
       links.push(Link { position, index, range: candidate.range, score: score + worth, previous })
     }
 
