@@ -33,6 +33,46 @@ test "with another compass correction and depth, only the ripple is allowed for"
   expect compare(rippled(0, 0), later, Grid { sectors: 8 }).places.size == count
 }
 
+// Sweeps from 1,000 to 1,010 m, or `lower` than that, of a 20 m wall. It has a pocket from 89° to
+// 106.5°, and from `top` down to 1,007.4 m.
+fn pocketed(range: Int, correction: Int, lower: Int = 0, top: Int = 1_003_000) -> Survey {
+  survey_of(List.filled_by(11, row => {
+    var sweep = Sweep { ..ring(1_000_000 + 1000 * row + lower, 20_000), correction }
+    for direction in 0..72 {
+      if top <= sweep.depth <= 1_007_400 and 8900 <= sweep.bearing(direction) <= 10_650 {
+        sweep.directions[direction][0].range = range
+      }
+    }
+
+    sweep
+  }))
+}
+
+fn unclear_count(found: Comparison) -> Int {
+  found.pairs.count(pair => pair.verdict(250) == :unclear)
+}
+
+test "a pocket that the earlier survey left estimated hasn't moved at its side" {
+  found = compare(pocketed(26_000, correction: 200), pocketed(26_000, correction: 0))
+  expect found.places == [] and unclear_count(found) == 5
+}
+
+test "nor has one whose earlier echoes were rejected" {
+  var earlier = archive.decode(readings.encode(pocketed(22_000, correction: 200)))
+  for sweep in 3..8 {
+    for direction in 18..21 { earlier.choose(Beam { sweep, direction }, :reject) }
+  }
+
+  found = of(earlier, archive.decode(readings.encode(pocketed(22_000, correction: 0))), 250)
+  expect found.places == [] and unclear_count(found) == 5
+}
+
+test "nor has its top, or its corner, if the later sweeps are lower" {
+  earlier = pocketed(26_000, correction: 200, top: 1_002_200)
+  found = compare(earlier, pocketed(26_000, correction: 0, lower: 300, top: 1_002_200))
+  expect found.places == [] and unclear_count(found) == 4 + 5
+}
+
 // The tests below are behind README.md's account of what's shown and what's missed.
 
 // A drum of 30 m radius, in meters. `slab` is how thick a slab has left its east wall.

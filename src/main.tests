@@ -1399,3 +1399,24 @@ test "a pick of a fainter echo changes only its own direction" with scenarios {
     expect_output("choose a 2 5 2", "Sweep 2, direction 5: echo 1 -> echo 2 (operator)")
   })
 }
+
+test "a difference beside an estimated direction is unclear" with scenarios {
+  var earlier = dated("2050-01-03", [20_000; 3]), later = dated("2052-02-10", [20_000; 3])
+  for edit sweep in earlier.sweeps { sweep.correction = 100 }
+  for edit heard in earlier.sweeps[1].directions[18..21] { heard[0].range = 25_900 }
+  for edit heard in later.sweeps[1].directions[18..22] { heard[0].range = 25_900 }
+  with_survey(earlier, () => {
+    write_file("b", readings.encode(later))
+    expect_output(
+      "compare a b",
+      """
+        Cavern K7
+        Earlier:  2050-01-03: from 1009.000 m to 1011.000 m, 2,513 m³, of which 2.1% is estimated
+        Later:    2052-02-10: from 1009.000 m to 1011.000 m, 2,561 m³, of which 0.0% is estimated
+        Compared: 213 of 216 points, which both surveys measured
+        Unclear:  1 of those differ, but the wall's slope could explain it
+        No compared wall point has clearly moved by more than 0.250 m.
+        """,
+    )
+  })
+}
