@@ -1,6 +1,6 @@
 import math
 import ./grid { Grid }
-import ./helpers { ring, survey_of }
+import ./helpers { echo, ring, survey_of }
 import ./picks { Beam }
 import ./readings
 import ./report
@@ -71,6 +71,41 @@ test "nor has its top, or its corner, if the later sweeps are lower" {
   earlier = pocketed(26_000, correction: 200, top: 1_002_200)
   found = compare(earlier, pocketed(26_000, correction: 0, lower: 300, top: 1_002_200))
   expect found.places == [] and unclear_count(found) == 4 + 5
+}
+
+// Three sweeps a meter apart, with a direction for every 30°.
+data Visit { lower: i8, corrections: [i8; 3] }
+
+// The wall is at 20 m, but for a pocket out to 22 m that lies between two spots. Each of those is
+// millimeters down and hundredths of a degree around.
+fn Visit.survey(self, from: (Int, Int), to: (Int, Int), hears_pocket: Bool) -> Survey {
+  survey_of(List.filled_by(3, row => {
+    // Any two visits' sweeps are at the same depth, or too far apart to count as that.
+    depth = 10_000 + 1000 * row + Int(@lower) / 32 * 100
+    var sweep = Sweep { ..ring(depth, 20_000, count: 12), correction: 10 * Int(@corrections[row]) }
+    for direction in 0..12 {
+      if from.0 <= depth <= to.0
+          and (sweep.bearing(direction) - from.1).floor_mod(36_000) <= to.1 - from.1 {
+        sweep.directions[direction] = if hears_pocket { [echo(22_000)] } else { [] }
+      }
+    }
+
+    sweep
+  }))
+}
+
+test "an unchanged pocket never moves for want of earlier echoes from it" (
+  earlier: Visit,
+  later: Visit,
+  corner: (u8, u8),
+  size: (u8, u8),
+) {
+  // It's wide and tall enough that it can't lie wholly between the earlier beams.
+  from = (9500 + 8 * Int(corner.0), 141 * Int(corner.1))
+  to = (from.0 + 1000 + 4 * Int(size.0), from.1 + 3000 + 30 * Int(size.1))
+  before = earlier.survey(from, to, hears_pocket: false)
+  after = later.survey(from, to, hears_pocket: true)
+  expect compare(before, after, Grid { sectors: each(12, 72) }).places == []
 }
 
 // The tests below are behind README.md's account of what's shown and what's missed.
