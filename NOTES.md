@@ -1,6 +1,9 @@
 # Notes
 
 ## Open questions about the spec
+- Should a roof or floor point that's beside an earlier direction with no echo be unclear, as a wall
+  point is? Rule 4 suggests so, but rule 12 fixes when such a point has moved, and the ticket named only
+  the wall. I kept rule 12, so a hollow in the roof that the earlier survey left estimated can be a place.
 - What if my picks take away every neighbor that a direction's echo agreed with? Rule 17 would keep that
   echo, and rule 3 wouldn't. Rule 3 wins, so the direction is estimated, and never gets a fainter echo.
 - Is `choose … none` a pick, for rule 17? I took it not to be, so rejecting part of a narrow pocket or
@@ -104,12 +107,21 @@ Comparing
   Those neighbors are the nearest measured cells, however far away they are, and any chosen echo
   within half a step and half a sector of the later one, even if no outline has it. With a tilted
   beam, those echoes count on every side.
+- A difference is also unclear if the later echo lies between an earlier chosen echo and an earlier
+  direction without one, sideways, in depth or diagonally. That's so if one of the four earlier beams
+  around it is empty: those on either side of its bearing, in the next sweep above and the next below.
+  A beam on its very bearing, or a sweep within 5 cm of its depth, stands for both sides. Two level beams
+  that struck the same spot are never unclear.
+- A tilted sweep counts as being where its beams pass at the later echo's radius, or at the depth of its
+  echo beside the gap. It's looked at if it shares a station or a tilt with an earlier echo around the
+  later one. An empty direction doesn't count past a nearer chosen echo, unless it's next to the cell's
+  own tilted one.
 - Depths that only one survey reached aren't compared, and show only in the depth ranges and volumes.
 - There's a warning if the compared points are fewer than half of the earlier survey's measured points,
   and also fewer than half of the later one's, both on the comparison's grid. It doesn't change the
   exit code.
-- Points that moved the same way are one place across gaps of up to 5 m or 20°. Even a single point
-  is listed. Finding movement doesn't change the exit code.
+- Points that moved the same way are one place across gaps of up to 5 m or 20°, but not across an
+  unclear point. Even a single point is listed. Finding movement doesn't change the exit code.
 
 Comparing the roof and the floor
 - Both surveys are mapped afresh, on the later one's rings and sectors, and the cells that both have

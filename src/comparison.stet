@@ -8,6 +8,7 @@ import ./nearby
 import ./patches { Patch }
 import ./shape { Shape }
 import ./sketch { Sketch }
+import ./survey { Survey }
 import ./vertical { MapComparison }
 import ./wall { WallPoint }
 
@@ -28,8 +29,12 @@ pub fn of(earlier: Archive, later: Archive, tolerance: Size) -> Comparison {
   claim result.tolerance == tolerance
   claim result.before == shape.build(earlier.survey, earlier.picks, later.grid())
   claim result.after == shape.build(later.survey, later.picks, later.grid())
-  claim result.pairs
-    == movement.pairs(result.before, result.after, wall.points(earlier.survey, earlier.picks))
+  claim result.pairs == movement.pairs(
+    result.before,
+    result.after,
+    earlier.survey,
+    wall.points(earlier.survey, earlier.picks),
+  )
   claim every pair in result.pairs {
     (pair.verdict(tolerance) is :outward | :inward) == result.places.any(place => place.has(pair))
   }
@@ -70,6 +75,7 @@ pub fn of(earlier: Archive, later: Archive, tolerance: Size) -> Comparison {
       if plainly_moved(
         result.before,
         result.after,
+        earlier.survey,
         wall.points(earlier.survey, earlier.picks),
         level,
         sector,
@@ -83,8 +89,8 @@ pub fn of(earlier: Archive, later: Archive, tolerance: Size) -> Comparison {
   (after, later_maps) = build_and_map(later)
   heard = wall.points(earlier.survey, earlier.picks)
   before = shape.of_points(heard, later.grid())
-  pairs = movement.pairs(before, after, heard)
-  proof none_is_hidden(before, after, heard, pairs, tolerance)
+  pairs = movement.pairs(before, after, earlier.survey, heard)
+  proof none_is_hidden(before, after, earlier.survey, heard, pairs, tolerance)
   places = patches.find(pairs, after.grid, tolerance)
   earlier_maps = maps.of(earlier.survey, heard, later.map_grid())
   roof = vertical.compare(take earlier_maps.roof, take later_maps.roof, tolerance)
@@ -115,11 +121,13 @@ spec fn is_repeated(was: WallPoint, now: WallPoint, tolerance: Int) -> Bool {
 }
 
 // Level beams measured this cell in both surveys, and the earlier one measured the four cells
-// around it. The shift is more than the tolerance plus twice the most that any of those four
-// differed by, or any earlier echo within half a cell of the later one.
+// around it, with no empty direction between them. The shift is more than the tolerance plus twice
+// the most that any of those four differed by, or any earlier echo within half a cell of the later
+// one.
 spec fn plainly_moved(
   before: Shape,
   after: Shape,
+  survey: Survey,
   heard: [WallPoint],
   level: Int,
   sector: Int,
@@ -134,6 +142,7 @@ spec fn plainly_moved(
     and before.at(level + 1, sector) is some(below)
     and before.at(level, if sector == 0 { last } else { sector - 1 }) is some(left)
     and before.at(level, if sector == last { 0 } else { sector + 1 }) is some(right)
+    and not movement.has_gap_between(survey, heard, now, above, below)
     and gap(was, now)
       > tolerance
         + 2 * max(max(gap(was, above), gap(was, below)), max(gap(was, left), gap(was, right)))
@@ -155,24 +164,25 @@ spec fn is_in_cells(built: Shape) -> Bool {
 proof fn none_is_hidden(
   before: Shape,
   after: Shape,
+  survey: Survey,
   heard: [WallPoint],
   pairs: [Pair],
   tolerance: Size,
 ) {
   require before.grid == after.grid and is_in_cells(before) and is_in_cells(after)
-  require pairs == movement.pairs(before, after, heard)
+  require pairs == movement.pairs(before, after, survey, heard)
 
   claim every pair in pairs {
-    if plainly_moved(before, after, heard, pair.level, pair.sector, tolerance) {
+    if plainly_moved(before, after, survey, heard, pair.level, pair.sector, tolerance) {
       pair.verdict(tolerance) is :outward | :inward
     }
   } by {
-    is_not_hidden(before, after, heard, before.without_estimates(), pair, tolerance)
+    is_not_hidden(before, after, survey, heard, before.without_estimates(), pair, tolerance)
   }
 
   claim every level: Int {
     every sector in 0..before.grid.sectors {
-      if plainly_moved(before, after, heard, level, sector, tolerance) {
+      if plainly_moved(before, after, survey, heard, level, sector, tolerance) {
         pairs.any(pair => pair.level == level and pair.sector == sector)
       }
     }
@@ -184,12 +194,13 @@ proof fn none_is_hidden(
 proof fn is_not_hidden(
   before: Shape,
   after: Shape,
+  survey: Survey,
   heard: [WallPoint],
   sketch: Sketch,
   pair: Pair,
   tolerance: Size,
 ) {
-  require plainly_moved(before, after, heard, pair.level, pair.sector, tolerance)
+  require plainly_moved(before, after, survey, heard, pair.level, pair.sector, tolerance)
   require before.at(pair.level, pair.sector) == pair.earlier
     and after.at(pair.level, pair.sector) == pair.later
   require sketch.grid == before.grid and sketch.rows.size == before.outlines.size

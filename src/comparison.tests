@@ -134,9 +134,16 @@ fn expect_slab(found: Comparison, thickness: Int, levels: (Int, Int)) {
 }
 
 test "a slab is shown if both surveys' sweeps fall in the same outlines" {
-  (apart, lower) = each((1000, 0), (1000, 300), (2000, 0))
-  found = compare(Drum {}.survey(2024, apart), Drum { slab: 3.0 }.survey(2026, apart, lower))
+  apart = each(1000, 2000)
+  found = compare(Drum {}.survey(2024, apart), Drum { slab: 3.0 }.survey(2026, apart))
   expect_slab(found, 3000, (1040, 1050))
+}
+
+test "with lower sweeps, the unclear points around lost echoes cut that slab in two" {
+  found = compare(Drum {}.survey(2024), Drum { slab: 3.0 }.survey(2026, lower: 300))
+  expect found.places.map(place => (patches.rows(place), patches.arc(place, found.after.grid)))
+    == [((1040, 1043), some((17, 21))), ((1042, 1050), some((15, 21)))]
+  expect found.places.all(place => place.all(pair => (pair.shift() - 3000).abs() < 150))
 }
 
 test "a slab is missed if the sweeps fall in alternate outlines, until the step is as wide" {
@@ -235,16 +242,15 @@ fn layered(depth: F64, _bearing: F64) -> F64 {
   if 1000.0 < depth < 1100.0 { 30.0 + 0.6 * (math.tau * depth / 2.3).sin() } else { 0.0 }
 }
 
-test "with two sweeps to an outline, a layered wall only seems to move where it wasn't heard before" {
+test "with two sweeps to an outline, a layered wall doesn't move where it wasn't heard before" {
   stations = List.filled_by(41, at => Station { depth: 1_040_000 + 500 * at, tilt: 0 })
   earlier = sample.record(layered, stations, 2024)
   found = compare(earlier, sample.record(layered, stations, 2026))
   expect found.pairs.size > 1400
 
   // The earlier sweep at 1,054 m has a shadow, and so missed the bottom of a hollow.
-  expect found.places.map(place => patches.rows(place)) == [(1054, 1054)]
-  heard = wall.points(earlier, Map()).filter(point => point.depth == 1_054_000)
-  expect found.places[0].all(pair => heard.all(point => Grid {}.sector_of(point) != pair.sector))
+  expect found.places == []
+  expect found.pairs.any(pair => pair.level == 1054 and pair.is_beside_gap)
 }
 
 test "an echo that was passed over only counts on the later echo's side" {
@@ -333,6 +339,16 @@ test "a fall between the beams is missed, and a hollow between the earlier beams
   expect missed.pairs.size == 288 and missed.pairs.all(pair => pair.verdict(250) == :steady)
   alarm = compare(hollow_roof(2.0, passing), hollow_roof(2.0, striking)).roof
   expect alarm.places.map(place => patches.rows(place)) == [(3, 3)]
+}
+
+test "a hollow in the roof that the earlier survey didn't hear can raise a false alarm too" {
+  var later = hollow_roof(0.0, [3.0, 6.0, 9.0, 12.0, 15.0])
+  for edit heard in later.sweeps[2].directions[18..22] { heard[0].range += 1000 }
+  var earlier = copy later
+  earlier.sweeps[2].correction = 200
+  for edit heard in earlier.sweeps[2].directions[18..21] { heard.clear() }
+  earlier.sweeps[2].directions[21][0].range -= 1000
+  expect compare(earlier, later).roof.places.map(place => place.size) == [1]
 }
 
 // A drum of 20 m radius, whose floor at 1,020 m has a heap in the middle, about 6 m in radius.

@@ -8,7 +8,7 @@ import ./survey { full_turn }
 import ./wall { Radius, WallPoint }
 
 // Level sweeps that are at most this far apart count as being at the same depth.
-const same_depth = 50
+pub const same_depth = 50
 
 // A tilted echo's depth depends on its range, so the echoes of a flat roof come in no sure order.
 const tilted_depth_error = 250
@@ -77,7 +77,7 @@ fn is_toward(earlier: WallPoint, later: WallPoint, other: WallPoint) -> Bool {
   }
 }
 
-fn is_same_depth(a: WallPoint, b: WallPoint) -> Bool {
+pub fn is_same_depth(a: WallPoint, b: WallPoint) -> Bool {
   a.is_level and b.is_level and (a.depth - b.depth).abs() <= same_depth
 }
 

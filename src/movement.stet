@@ -1,9 +1,11 @@
 // Compares two shapes, in the cells that both of them measured.
+import ./gaps { Gaps }
 import ./grid { Level }
 import ./leeway { Leeway, Spot }
 import ./nearby { Index }
 import ./neighbors { Finder }
 import ./shape { Shape }
+import ./survey { Survey }
 import ./wall { WallPoint }
 
 // `unclear` means that the echoes differ, but the cavern's own shape could explain it. The wall
@@ -21,8 +23,16 @@ pub trait Compared: Plain + Equal {
   verdict(self, tolerance: Size) -> Verdict
 }
 
-// The echoes that two surveys got from one cell of the wall.
-pub data Pair { level: Level, sector: Size, earlier: WallPoint, later: WallPoint, leeway: Leeway }
+// The echoes that two surveys got from one cell of the wall. If the later is beside a gap, it lies
+// toward an earlier direction that has no chosen echo.
+pub data Pair {
+  level: Level,
+  sector: Size,
+  earlier: WallPoint,
+  later: WallPoint,
+  leeway: Leeway,
+  is_beside_gap: Bool = false,
+}
 
 pub Pair is Compared {
   fn row(self) -> Int { @level }
@@ -34,20 +44,23 @@ pub Pair is Compared {
 
   fn verdict(self, tolerance: Size) -> Verdict {
     claim (result == :steady) == ((@later.radius - @earlier.radius).abs() <= tolerance)
-    claim (result == :outward) == (@later.radius > @earlier.radius + @leeway.outward + tolerance)
-    claim (result == :inward) == (@later.radius < @earlier.radius - @leeway.inward - tolerance)
+    claim (result == :outward)
+      == (not @is_beside_gap and @later.radius > @earlier.radius + @leeway.outward + tolerance)
+    claim (result == :inward)
+      == (not @is_beside_gap and @later.radius < @earlier.radius - @leeway.inward - tolerance)
     claim result is not :up | :down
 
     shift = @shift()
     if shift.abs() <= tolerance { return :steady }
+    if @is_beside_gap { return :unclear }
     if shift - @leeway.outward > tolerance { return :outward }
     if -shift - @leeway.inward > tolerance { :inward } else { :unclear }
   }
 }
 
 // The pairs come from the top down, and clockwise from north within a level. `heard` is the points
-// that the earlier shape was built from.
-pub fn pairs(earlier: Shape, later: Shape, heard: [WallPoint]) -> List<Pair> {
+// that the earlier shape was built from, and they're from `survey`.
+pub fn pairs(earlier: Shape, later: Shape, survey: Survey, heard: [WallPoint]) -> List<Pair> {
   require earlier.grid == later.grid
 
   // An estimate is never evidence.
@@ -67,10 +80,12 @@ pub fn pairs(earlier: Shape, later: Shape, heard: [WallPoint]) -> List<Pair> {
 
   // Where both struck the same spot, nothing but the tolerance can hide a movement.
   claim every pair in result {
-    if leeway.is_same_spot(pair.earlier, pair.later) { pair.leeway == Leeway {} }
+    if leeway.is_same_spot(pair.earlier, pair.later) {
+      pair.leeway == Leeway {} and not pair.is_beside_gap
+    }
   }
 
-  // Elsewhere, only the earlier wall's measured slope can.
+  // Elsewhere, only the earlier wall's measured slope can, or an empty direction nearby.
   claim every pair in result {
     spot = Spot {
       row: pair.level - earlier.top_level,
@@ -82,6 +97,7 @@ pub fn pairs(earlier: Shape, later: Shape, heard: [WallPoint]) -> List<Pair> {
     leeway.is_justified(pair.leeway, spot, earlier.without_estimates(), heard)
   }
 
+  claim every pair in result { has_its_gap(pair, earlier, survey, heard) }
   claim every pair in result {
     leeway.allows_for_repeats(pair.leeway, pair.earlier, pair.later, heard)
   }
@@ -90,18 +106,89 @@ pub fn pairs(earlier: Shape, later: Shape, heard: [WallPoint]) -> List<Pair> {
   sketch = earlier.without_estimates()
   finder = Finder(sketch)
   index = Index(heard, earlier.grid)
+  empty = Gaps(survey, heard)
   var found = List<Pair>()
   for row, outline in earlier.outlines {
     level = earlier.top_level + row
     for sector, vertex in outline {
+      invariant every pair in found {
+        spot = Spot {
+          row: pair.level - earlier.top_level,
+          sector: pair.sector,
+          earlier: pair.earlier,
+          later: pair.later,
+        }
+
+        leeway.is_justified(pair.leeway, spot, sketch, heard)
+      }
+
       :measured(before) = vertex else continue
       after = later.measured(level, sector) else continue
       allowed = leeway.between(before, after, finder, index, row, sector)
-      found.push(Pair { level, sector, earlier: before, later: after, leeway: allowed })
+      is_beside_gap = lies_toward_gap(before, after, finder, index, empty, row, sector)
+      pair = Pair { level, sector, earlier: before, later: after, leeway: allowed, is_beside_gap }
+      prove sketch.at(row - 1, sector) == earlier.at(level - 1, sector)
+      prove sketch.at(row + 1, sector) == earlier.at(level + 1, sector)
+      prove has_its_gap(pair, earlier, survey, heard)
+      found.push(pair)
     }
   }
 
   found
+}
+
+// The pair is only said to be beside a gap if there's one between the cells above and below it.
+pub spec fn has_its_gap(pair: Pair, earlier: Shape, survey: Survey, heard: [WallPoint]) -> Bool {
+  above = earlier.at(pair.level - 1, pair.sector)
+  below = earlier.at(pair.level + 1, pair.sector)
+  not pair.is_beside_gap or has_gap_between(survey, heard, pair.later, above, below)
+}
+
+// `earlier` is at this row and sector of the outlines that `finder` searches.
+fn lies_toward_gap(
+  earlier: WallPoint,
+  later: WallPoint,
+  finder: Finder,
+  heard: Index,
+  empty: Gaps,
+  row: Size,
+  sector: Size,
+) -> Bool {
+  spec above = finder.sketch.at(row - 1, sector)
+  spec below = finder.sketch.at(row + 1, sector)
+  claim if result {
+    not leeway.is_same_spot(earlier, later)
+      and has_gap_between(empty.survey, empty.heard, later, above, below)
+  }
+
+  if leeway.is_same_depth(earlier, later) and earlier.bearing == later.bearing { return false }
+
+  var known = heard.around(later)
+  known.push(earlier)
+  if finder.next(:above, row, sector) is some((_, next)) { known.push(next) }
+  if finder.next(:below, row, sector) is some((_, next)) { known.push(next) }
+  empty.is_beside(earlier, later, known)
+}
+
+// Some sweep has no chosen echo next to the later one's bearing. If it's level, it isn't more than
+// 50 mm past level points above and below.
+pub spec fn has_gap_between(
+  survey: Survey,
+  heard: [WallPoint],
+  later: WallPoint,
+  above: WallPoint?,
+  below: WallPoint?,
+) -> Bool {
+  any index, sweep in survey.sweeps {
+    gaps.has_gap(survey, heard, index, later.bearing)
+      and (sweep.tilt != 0
+        or (not (above is some(point)
+            and point.is_level
+            and sweep.depth + 50 < point.depth <= later.depth)
+          and not (below is some(point)
+            and point.is_level
+            and later.depth <= point.depth < sweep.depth - 50)))
+  }
 }
 
 // Says whether most of each shape's measured points weren't compared. It takes both, since a survey

@@ -8,6 +8,7 @@ fn compare(earlier: Survey, later: Survey, grid: Grid = Grid {}) -> List<Pair> {
   pairs(
     shape.build(earlier, Map(), grid),
     shape.build(later, Map(), grid),
+    earlier,
     wall.points(earlier, Map()),
   )
 }
@@ -116,12 +117,12 @@ test "changing the estimates changes no comparison" (radius: Radius) {
 
   var shapes = [earlier, later].map(survey => shape.build(survey, Map(), Grid { step: 500 }))
   heard = wall.points(earlier, Map())
-  expected = pairs(shapes[0], shapes[1], heard)
+  expected = pairs(shapes[0], shapes[1], earlier, heard)
   for edit each_shape in shapes {
     each_shape.outlines = each_shape.outlines.map(outline => {
       outline.map(vertex => if vertex is :estimated(_) { :estimated(radius) } else { vertex })
     })
   }
 
-  expect pairs(shapes[0], shapes[1], heard) == expected
+  expect pairs(shapes[0], shapes[1], earlier, heard) == expected
 }

@@ -38,6 +38,36 @@ pub fn Sweep.bearing(self, direction: Size) -> Bearing {
   (direction * full_turn / @directions.size + @correction).floor_mod(full_turn)
 }
 
+// Returns the first direction that's met going one way from a bearing, which may be its own.
+pub fn Sweep.direction_from(self, bearing: Bearing, is_clockwise: Bool) -> Size {
+  claim result < @directions.size
+  claim {
+    apart = (@bearing(result) - bearing).abs()
+    (min(apart, 36_000 - apart) - 1) * @directions.size <= 36_000
+  }
+
+  (turned, count) = ((bearing - @correction).floor_mod(full_turn), @directions.size)
+  if is_clockwise {
+    (turned * count).ceil_div(full_turn) % count
+  } else {
+    ((turned + 1) * count).ceil_div(full_turn) - 1
+  }
+}
+
+test "no direction is nearer to a bearing than the one that's met first" (
+  bearing: Bearing,
+  correction: Correction,
+  size: u8,
+) {
+  sweep = Sweep { depth: 0, tilt: 0, correction, directions: List.filled(1 + Int(size), []) }
+  way = each(1, -1)
+  angles = List.filled_by(sweep.directions.size, direction => {
+    (way * (sweep.bearing(direction) - bearing)).floor_mod(full_turn)
+  })
+
+  expect angles[sweep.direction_from(bearing, way == 1)] == angles.min()
+}
+
 test "a compass correction turns every direction, and wraps at north" {
   sweep = Sweep { depth: 0, tilt: 0, correction: -250, directions: [[], [], [], []] }
   expect sweep.bearing(0) == 35_750
