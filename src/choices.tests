@@ -178,7 +178,19 @@ test "the neighbors follow a pick onto a stronger echo, and a second pick doesn'
   expect chosen_ranges(sweep, [(20, :accept(0)), (21, :accept(1))]) == expected
 }
 
-test "they follow it onto a slab that's near enough to agree with the fainter wall" {
+test "a direction that followed one pick goes to another's stronger echo, or back if it's alone" {
+  sweep = wall_with(7, 10, [echo(26_000, 90), echo(33_000, 150)])
+  expect chosen_ranges(sweep, [(7, :accept(0))])[8] == 26_000
+  expect chosen_ranges(sweep, [(7, :accept(0)), (9, :accept(1))])[8] == 33_000
+
+  var chain = wall_with(7, 18, [])
+  for direction in [7, 12, 17] { chain.directions[direction] = [echo(29_000)] }
+  chain.directions[12].push(echo(5000))
+  expect chosen_ranges(chain, [(7, :accept(0))])[17] == 29_000
+  expect chosen_ranges(chain, [(7, :accept(0)), (12, :accept(1))])[17] is none
+}
+
+test "the neighbors follow a pick onto a slab that's near enough to agree with the fainter wall" {
   sweep = wall_with(20, 28, [echo(22_000, 150), echo(20_000, 60)])
   expect chosen_ranges(sweep) == ranges_with(0, 0, none)
   expect chosen_ranges(sweep, [(23, :accept(0))]) == ranges_with(20, 28, 22_000)

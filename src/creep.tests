@@ -229,6 +229,20 @@ test "a wide step still sets one depth against another, in a cell where no depth
   expect measure(earlier, later, Grid { step: 5000 }).signed() == 101
 }
 
+test "a pocket's edge that only the later survey chose counts, though it's unclear to compare" {
+  var earlier = cylinder([0, 1, 2], 20_000), later = copy earlier
+  for edit sweep in earlier.sweeps { sweep.correction = 200 }
+  for edit heard in earlier.sweeps[1].directions[18..21] { heard[0].range = 26_000 }
+  for edit heard in later.sweeps[1].directions[18..22] { heard[0].range = 26_000 }
+  expect measure(earlier, later).signed() == 49
+}
+
+test "there's no warning for few level sweeps, if enough tilted ones were compared" {
+  earlier = archive.decode(readings.encode(fanned_ball(1.0)))
+  found = of(earlier, archive.decode(readings.encode(fanned_ball(0.98))))
+  expect found.covered == Span { top: 1_050_000, bottom: 1_050_000 } and not found.is_thin
+}
+
 test "it isn't known if only tilted echoes share a cell, and there's still the warning" {
   var later = archive.decode(readings.encode(resurvey(scale: 1.0, lower: 500)))
   _ = later.build(Grid { step: 250 }, later.survey.min_range, later.ring_width)

@@ -1,6 +1,7 @@
 #!/usr/bin/env python3
 # Writes a large survey from FORMAT.md alone, and checks the built program, $PROGRAM, against plain
-# geometry. The cavern is a ball, and every direction has a false echo as well as the wall's.
+# geometry. The cavern is a ball, and every direction has a repeat and another false echo, as well as
+# the wall's.
 import csv
 import math
 import os
@@ -34,7 +35,7 @@ def write_survey(name, year, radius):
         turn = round(100 * correction(sweep, year))
         out += struct.pack("<IhhH", round(1000 * depth), round(100 * tilt), turn, DIRECTIONS)
         wall = wall_range(radius, depth, tilt)
-        out += struct.pack("<BIBIB", 2, 2 * wall, 60, wall, 150) * DIRECTIONS
+        out += struct.pack("<BIBIBIB", 3, 2 * wall, 60, wall, 150, 3 * wall // 2, 60) * DIRECTIONS
     with open(name, "wb") as file:
         file.write(out + struct.pack("<I", zlib.crc32(out)))
 
