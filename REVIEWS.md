@@ -1,4 +1,5 @@
 # Reviews
+Bugs 1 to 5 below have since been fixed.
 
 ## 2027-01-08, of commit 0d0fce7
 I ran the built program on surveys that other code wrote from FORMAT.md: drums, ovals, necks, dipping
