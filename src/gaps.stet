@@ -1,6 +1,5 @@
 // Finds out whether a later echo lies beside a direction in which the earlier survey has no chosen
 // echo. Nothing is known of the earlier wall there, so no difference is evidence of movement.
-import arrays
 import ./leeway { same_depth }
 import ./picks { Beam }
 import ./survey { Bearing, Depth, Survey, Sweep, Tilt, full_turn }
@@ -148,13 +147,17 @@ fn Gaps.depth_at(self, sweep: Size, radius: Radius) -> Int {
 fn Gaps.next_to(self, stack: [Size], point: WallPoint) -> [[Size]; 2] {
   (first, end) = @passing(stack, point.depth, point.radius)
   if first < end { return [stack[first..end], []] }
-  arrays.map([first - 1, first], at => {
-    sweep = stack.get(at) else return stack[..0]
-    (from, to) = @passing(stack, @depth_at(sweep, point.radius), point.radius)
-    stack[from..to]
-  })
+  [@passes_of(stack, first - 1, point.radius), @passes_of(stack, first, point.radius)]
 }
 
+// Returns the sweep at this position in a stack, if there is one, and any that pass with it.
+fn Gaps.passes_of(self, stack: [Size], position: Int, radius: Radius) -> [Size] {
+  sweep = stack.get(position) else return []
+  (first, end) = @passing(stack, @depth_at(sweep, radius), radius)
+  stack[first..end]
+}
+
+// Returns where the stack's sweeps that pass within 50 mm of this depth begin and end.
 fn Gaps.passing(self, stack: [Size], depth: Int, radius: Radius) -> (Size, Size) {
   first = stack.partition_point(sweep => @depth_at(sweep, radius) < depth - same_depth)
   count = stack[first..].find_where(sweep => @depth_at(sweep, radius) > depth + same_depth)
