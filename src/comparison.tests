@@ -1,4 +1,5 @@
 import math
+import ./caverns { Drum, surveyed }
 import ./grid { Grid }
 import ./helpers { echo, ring, survey_of }
 import ./picks { Beam }
@@ -109,22 +110,6 @@ test "an unchanged pocket never moves for want of earlier echoes from it" (
 }
 
 // The tests below are behind README.md's account of what's shown and what's missed.
-
-// A drum of 30 m radius, in meters. `slab` is how thick a slab has left its east wall.
-data Drum { roof: F64 = 1000.0, floor: F64 = 1100.0, slab: F64 = 0.0 }
-
-fn Drum.radius(self, depth: F64, bearing: F64) -> F64 {
-  if not (@roof < depth < @floor) { return 0.0 }
-  if 1039.5 < depth < 1050.5 and 72.5 < bearing < 107.5 { 30.0 + @slab } else { 30.0 }
-}
-
-// Surveys the drum with level sweeps that are `apart`, and with every station `lower` than usual.
-fn Drum.survey(self, year: Int, apart: Int = 1000, lower: Int = 0) -> Survey {
-  stations = sample.stations()
-    .filter(station => station.tilt != 0 or station.depth % apart == 0)
-    .map(station => Station { ..station, depth: station.depth + lower })
-  sample.record((depth, bearing) => @radius(depth, bearing), stations, year)
-}
 
 fn expect_slab(found: Comparison, thickness: Int, levels: (Int, Int)) {
   expect found.places.size == 1
@@ -305,11 +290,10 @@ test "a roof fall is printed as README.md shows, and is mostly unclear at the we
 
 test "a cavern that's surveyed again, from other depths, has no place on its roof or floor" {
   lower = each(0, 300, 500)
-  stations = sample.stations().map(station => Station { ..station, depth: station.depth + lower })
   (earlier, later) = if each(false, true) {
     (Drum {}.survey(2024), Drum {}.survey(2026, lower: lower))
   } else {
-    (sample.make(false), sample.record(sample.first_shape, stations, 2026))
+    (sample.make(false), surveyed(sample.first_shape, 2026, lower: lower))
   }
 
   found = compare(earlier, later)

@@ -1,7 +1,8 @@
+import ./caverns { Drum, surveyed }
 import ./grid { Grid }
 import ./helpers { echo, ring, survey_of }
 import ./readings
-import ./sample { Station }
+import ./sample
 import ./survey { Range, Survey, Sweep }
 import ./wall
 
@@ -198,8 +199,7 @@ test "an unchanged wall has no creep in a cell where both surveys heard one dept
 
 // Surveys the sample cavern with its radii scaled, and with every station `lower` than usual.
 fn resurvey(scale: F64, lower: Int) -> Survey {
-  stations = sample.stations().map(station => Station { ..station, depth: station.depth + lower })
-  sample.record((depth, bearing) => scale * sample.first_shape(depth, bearing), stations, 2026)
+  surveyed((depth, bearing) => scale * sample.first_shape(depth, bearing), 2026, lower: lower)
 }
 
 test "a creep of 0.40%, about 6 cm, is found to within 0.02%, and so is none" {
@@ -250,15 +250,8 @@ test "it isn't known if only tilted echoes share a cell, and there's still the w
   expect found.change == :not_known and found.is_thin
 }
 
-fn drum(roof: F64, year: Int) -> Survey {
-  sample.record(
-    (depth, _) => if roof < depth < 1100.0 { 30.0 } else { 0.0 },
-    sample.stations(),
-    year,
-  )
-}
-
 test "a flat roof that moved isn't creep, beyond the sonar's noise" {
   (roof, step, expected) = each((996.0, 1000, 1), (1005.0, 1000, 1), (1005.0, 2000, 1))
-  expect measure(drum(1000.0, 2024), drum(roof, 2026), Grid { step }).signed() == i128(expected)
+  (earlier, later) = (Drum {}.survey(2024), Drum { roof }.survey(2026))
+  expect measure(earlier, later, Grid { step }).signed() == i128(expected)
 }

@@ -1,6 +1,7 @@
+import ./caverns { Drum, surveyed }
 import ./grid { Grid }
 import ./helpers { ring, survey_of }
-import ./sample { Station }
+import ./sample
 import ./survey { Survey, Sweep }
 import ./wall { Radius }
 
@@ -71,20 +72,21 @@ test "surveys with no level in common have no pairs" {
   expect compare(survey_of([]), cone()).is_empty()
 }
 
-fn drum(depth: F64, _bearing: F64) -> F64 {
-  if 1000.5 < depth < 1100.0 { 30.0 } else { 0.0 }
-}
+// Its roof lies midway between two outlines.
+const drum = Drum { roof: 1000.5 }
 
 fn notched(depth: F64, bearing: F64) -> F64 {
-  if 1029.7 < depth < 1036.2 and 72.0 < bearing < 108.0 { 32.0 } else { drum(depth, bearing) }
+  if 1029.7 < depth < 1036.2 and 72.0 < bearing < 108.0 {
+    32.0
+  } else {
+    drum.radius(depth, bearing)
+  }
 }
 
 // The later survey has other compass errors, strays and gaps, and may stop at other depths.
 fn expect_no_movement(cavern: sample.Shape) {
-  lower = each(0, 300, 500)
-  stations = sample.stations().map(station => Station { ..station, depth: station.depth + lower })
-  earlier = sample.record(cavern, sample.stations(), 2024)
-  found = compare(earlier, sample.record(cavern, stations, 2026), Grid { step: each(1000, 2000) })
+  later = surveyed(cavern, 2026, lower: each(0, 300, 500))
+  found = compare(surveyed(cavern, 2024), later, Grid { step: each(1000, 2000) })
   expect found.size > 2500
   expect moved(found) == []
 }
@@ -95,15 +97,17 @@ test "a rounded cavern that's surveyed again hasn't moved" {
 
 test "a cavern with sharp edges that's surveyed again hasn't moved" { expect_no_movement(notched) }
 
-test "a flat-roofed cavern that's surveyed again hasn't moved" { expect_no_movement(drum) }
+test "a flat-roofed cavern that's surveyed again hasn't moved" {
+  expect_no_movement((depth, bearing) => drum.radius(depth, bearing))
+}
 
 fn fallen_roof(depth: F64, bearing: F64) -> F64 {
   sample.first_shape(if depth < 1012.0 { min(depth + 2.0, 1012.0) } else { depth }, bearing)
 }
 
 test "tilted sweeps show a rounded roof that has fallen by two meters" {
-  earlier = sample.record(sample.first_shape, sample.stations(), 2024)
-  found = moved(compare(earlier, sample.record(fallen_roof, sample.stations(), 2026)))
+  earlier = surveyed(sample.first_shape, 2024)
+  found = moved(compare(earlier, surveyed(fallen_roof, 2026)))
   expect found.size > 100
   expect found.all(pair => pair.shift() > 0 and pair.level <= 1012)
 }

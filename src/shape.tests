@@ -1,5 +1,5 @@
+import ./caverns { Drum, surveyed }
 import ./helpers { echo, ring, survey_of }
-import ./sample
 import ./survey { Range, Sweep, Tilt }
 
 fn is_near(value: F64, expected: F64, share: F64) -> Bool {
@@ -140,18 +140,12 @@ test "an estimate is never outside the measured radii" (survey: Survey) {
 
 fn ball(depth: F64, _bearing: F64) -> F64 { max(2500.0 - (depth - 1050.0).powi(2), 0.0).sqrt() }
 
-fn drum(depth: F64, _bearing: F64) -> F64 {
-  if 1000.0 < depth < 1100.0 { 30.0 } else { 0.0 }
-}
-
 test "tilted sweeps give the volume of a ball within 1%" {
-  shape =
-    build(sample.record(ball, sample.stations(), 2026), Map(), Grid { step: each(250, 1000, 2000) })
+  shape = build(surveyed(ball, 2026), Map(), Grid { step: each(250, 1000, 2000) })
   expect is_near(shape.volume().total, 4.0 / 3.0 * pi * 125_000.0, 0.01)
 }
 
 test "tilted sweeps give the volume of a flat-roofed drum within 2%" {
-  shape =
-    build(sample.record(drum, sample.stations(), 2026), Map(), Grid { step: each(250, 1000, 2000) })
+  shape = build(Drum {}.survey(2026), Map(), Grid { step: each(250, 1000, 2000) })
   expect is_near(shape.volume().total, pi * 900.0 * 100.0, 0.02)
 }
