@@ -1,17 +1,14 @@
 import math
 import ./caverns { Drum, surveyed }
 import ./grid { Grid }
-import ./helpers { echo, ring, survey_of }
+import ./helpers { aimed, archive_of, built_on, echo, ring, survey_of }
 import ./picks { Beam }
-import ./readings
 import ./report
 import ./sample { Station }
 import ./survey { Survey, Sweep }
 
 fn compare(earlier: Survey, later: Survey, grid: Grid = Grid {}) -> Comparison {
-  var built = archive.decode(readings.encode(later))
-  _ = built.build(grid, built.survey.min_range, built.ring_width)
-  of(archive.decode(readings.encode(earlier)), built, 250)
+  of(archive_of(earlier), built_on(later, grid), 250)
 }
 
 // A wall whose radius goes up and down by 0.1 m from each direction and each sweep to the next.
@@ -59,12 +56,12 @@ test "a pocket that the earlier survey left estimated hasn't moved at its side" 
 }
 
 test "nor has one whose earlier echoes were rejected" {
-  var earlier = archive.decode(readings.encode(pocketed(22_000, correction: 200)))
+  var earlier = archive_of(pocketed(22_000, correction: 200))
   for sweep in 3..8 {
     for direction in 18..21 { earlier.choose(Beam { sweep, direction }, :reject) }
   }
 
-  found = of(earlier, archive.decode(readings.encode(pocketed(22_000, correction: 0))), 250)
+  found = of(earlier, archive_of(pocketed(22_000, correction: 0)), 250)
   expect found.places == [] and unclear_count(found) == 5
 }
 
@@ -192,9 +189,9 @@ test "a deeper pocket is missed unless four directions see it, or the operator p
   (width, is_picked, count) = each((3, false, 0), (4, false, 1), (3, true, 1))
   var later = stack([20_000; 3])
   for direction in 18..18 + width { later.sweeps[1].directions[direction][0].range = 24_000 }
-  var built = archive.decode(readings.encode(later))
+  var built = archive_of(later)
   if is_picked { built.choose(Beam { sweep: 1, direction: 19 }, :accept(0)) }
-  expect of(archive.decode(readings.encode(stack([20_000; 3]))), built, 250).places.size == count
+  expect of(archive_of(stack([20_000; 3])), built, 250).places.size == count
 }
 
 test "sparse directions that alternate aren't compared, until the bearings are as few" {
@@ -301,32 +298,24 @@ test "a cavern that's surveyed again, from other depths, has no place on its roo
   expect found.roof.places == [] and found.floor.places == []
 }
 
-// A sweep from 1,010 m whose echoes are this far from the well, and this far above the sonar.
-fn aimed(radius: F64, height: F64) -> Sweep {
-  range = wall.nearest_int(1000.0 * radius.hypot(height))
-  Sweep {
-    ..ring(1_010_000, range),
-    tilt: wall.nearest_int(100.0 * height.atan2(radius).to_degrees()),
-  }
-}
-
-// The roof is 10 m above the sonar, but for a hollow that's 2 m deep, from 8.5 to 10 m out.
-fn hollow_roof(depth: F64, radii: [F64]) -> Survey {
-  survey_of(
-    radii.map(radius => aimed(radius, if 8.5 < radius < 10.0 { 10.0 + depth } else { 10.0 }))
-  )
+// The roof is 10 m above the sonar, but for a hollow from 8.5 to 10 m out. The beams strike it at
+// these radii.
+fn hollow_roof(hollow: Int, radii: [Int]) -> Survey {
+  survey_of(radii.map(radius => {
+    aimed(1_010_000, if 8500 < radius < 10_000 { 10_000 + hollow } else { 10_000 }, radius)
+  }))
 }
 
 test "a fall between the beams is missed, and a hollow between the earlier beams is a false alarm" {
-  (passing, striking) = ([3.0, 6.0, 8.0, 12.0], [3.0, 6.0, 9.0, 12.0])
-  missed = compare(hollow_roof(0.0, striking), hollow_roof(2.0, passing)).roof
+  (passing, striking) = ([3000, 6000, 8000, 12_000], [3000, 6000, 9000, 12_000])
+  missed = compare(hollow_roof(0, striking), hollow_roof(2000, passing)).roof
   expect missed.pairs.size == 288 and missed.pairs.all(pair => pair.verdict(250) == :steady)
-  alarm = compare(hollow_roof(2.0, passing), hollow_roof(2.0, striking)).roof
+  alarm = compare(hollow_roof(2000, passing), hollow_roof(2000, striking)).roof
   expect alarm.places.map(place => patches.rows(place)) == [(3, 3)]
 }
 
 test "a hollow in the roof that the earlier survey didn't hear can raise a false alarm too" {
-  var later = hollow_roof(0.0, [3.0, 6.0, 9.0, 12.0, 15.0])
+  var later = hollow_roof(0, [3000, 6000, 9000, 12_000, 15_000])
   for edit heard in later.sweeps[2].directions[18..22] { heard[0].range += 1000 }
   var earlier = copy later
   earlier.sweeps[2].correction = 200
@@ -336,17 +325,19 @@ test "a hollow in the roof that the earlier survey didn't hear can raise a false
 }
 
 // A drum of 20 m radius, whose floor at 1,020 m has a heap in the middle, about 6 m in radius.
-fn heaped(height: F64) -> Survey {
+fn heaped(height: Int) -> Survey {
   var survey = survey_of(List.filled_by(11, row => ring(1_006_000 + 1000 * row, 20_000)))
-  for radius in [3.0, 6.0, 12.0, 16.0, 20.0] {
-    survey.sweeps.push(aimed(radius, if radius <= 6.0 { height - 10.0 } else { -10.0 }))
+  for radius in [3000, 6000, 12_000, 16_000, 20_000] {
+    survey.sweeps.push(
+      aimed(1_010_000, if radius <= 6000 { height - 10_000 } else { -10_000 }, radius)
+    )
   }
 
   survey
 }
 
 test "a heap is a place on the floor, but takes far more than its own size off the volume" {
-  found = compare(heaped(0.0), heaped(2.0))
+  found = compare(heaped(0), heaped(2000))
   expect found.floor.places.map(place => place[0].verdict(250)) == [:up]
 
   // A heap of that size holds about 230 m³.

@@ -1,15 +1,12 @@
 import ./caverns { Drum, surveyed }
 import ./grid { Grid }
-import ./helpers { echo, ring, survey_of }
-import ./readings
+import ./helpers { archive_of, built_on, echo, ring, survey_of }
 import ./sample
 import ./survey { Range, Survey, Sweep }
 import ./wall
 
 fn measure(earlier: Survey, later: Survey, grid: Grid = Grid {}) -> Change {
-  var built = archive.decode(readings.encode(later))
-  _ = built.build(grid, built.survey.min_range, built.ring_width)
-  of(archive.decode(readings.encode(earlier)), built).change
+  of(archive_of(earlier), built_on(later, grid)).change
 }
 
 // The first figure, in hundredths of a percent. It's negative if the cavern has shrunk.
@@ -238,15 +235,14 @@ test "a pocket's edge that only the later survey chose counts, though it's uncle
 }
 
 test "there's no warning for few level sweeps, if enough tilted ones were compared" {
-  earlier = archive.decode(readings.encode(fanned_ball(1.0)))
-  found = of(earlier, archive.decode(readings.encode(fanned_ball(0.98))))
+  earlier = archive_of(fanned_ball(1.0))
+  found = of(earlier, archive_of(fanned_ball(0.98)))
   expect found.covered == Span { top: 1_050_000, bottom: 1_050_000 } and not found.is_thin
 }
 
 test "it isn't known if only tilted echoes share a cell, and there's still the warning" {
-  var later = archive.decode(readings.encode(resurvey(scale: 1.0, lower: 500)))
-  _ = later.build(Grid { step: 250 }, later.survey.min_range, later.ring_width)
-  found = of(archive.decode(readings.encode(sample.make(false))), later)
+  later = built_on(resurvey(scale: 1.0, lower: 500), Grid { step: 250 })
+  found = of(archive_of(sample.make(false)), later)
   expect found.change == :not_known and found.is_thin
 }
 

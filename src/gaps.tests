@@ -1,16 +1,9 @@
 import ./grid { Grid }
-import ./helpers { ring, survey_of }
-import ./movement
-import ./shape
-
-fn pairs(earlier: Survey, later: Survey, grid: Grid = Grid {}) -> List<movement.Pair> {
-  heard = wall.points(earlier, Map())
-  movement.pairs(shape.of_points(heard, grid), shape.build(later, Map(), grid), earlier, heard)
-}
+import ./helpers { aimed, ring, survey_of, wall_pairs }
 
 // The later directions, of a single sweep, that are beside a gap.
 fn beside(earlier: List<Sweep>, later: Sweep, grid: Grid = Grid {}) -> List<Int> {
-  found = pairs(survey_of(earlier), survey_of([later]), grid)
+  found = wall_pairs(survey_of(earlier), survey_of([later]), grid)
   expect not found.is_empty()
   found.filter(pair => pair.is_beside_gap).map(pair => Int(pair.later.source.direction))
 }
@@ -39,14 +32,6 @@ test "in depth, a gap counts only in the next sweep on the later echo's side, ho
 test "a sweep that was repeated fills its own gaps" {
   earlier: List<Sweep> = [holed(ring(10_000, 20_000)), ring(10_020, 20_000)]
   expect beside(earlier, Sweep { ..ring(10_000, 20_000), correction: 100 }) == []
-}
-
-// A sweep of a 20 m wall, whose echoes are `height` above its station.
-fn aimed(station: Depth, height: Int) -> Sweep {
-  Sweep {
-    ..ring(station, wall.nearest_int(F64(height).hypot(20_000.0))),
-    tilt: wall.nearest_int(100.0 * F64(height).atan2(20_000.0).to_degrees()),
-  }
 }
 
 test "a tilted sweep's gap counts sideways" {
@@ -112,7 +97,10 @@ test "with level sweeps, it's beside a gap exactly when one of the four beams ar
   count = each(8, 24)
   before = leveled(earlier, count)
   heard = wall.points(before, Map())
-  for pair in pairs(before, leveled(later, count), Grid { step: each(1000, 3000), sectors: 8 }) {
+  for pair in wall_pairs(before, leveled(later, count), Grid {
+    step: each(1000, 3000),
+    sectors: 8,
+  }) {
     var is_expected = false
     for downward in [-1, 1] {
       offsets = before.sweeps.map(sweep => downward * (sweep.depth - pair.later.depth))

@@ -1,18 +1,9 @@
 import ./caverns { Drum, surveyed }
 import ./grid { Grid }
-import ./helpers { ring, survey_of }
+import ./helpers { ring, survey_of, wall_pairs }
 import ./sample
 import ./survey { Survey, Sweep }
 import ./wall { Radius }
-
-fn compare(earlier: Survey, later: Survey, grid: Grid = Grid {}) -> List<Pair> {
-  pairs(
-    shape.build(earlier, Map(), grid),
-    shape.build(later, Map(), grid),
-    earlier,
-    wall.points(earlier, Map()),
-  )
-}
 
 fn moved(found: [Pair]) -> List<Pair> {
   found.filter(pair => pair.verdict(250) is :outward | :inward)
@@ -25,14 +16,14 @@ fn cone(lower: Int = 0, wider: Int = 0) -> Survey {
 
 test "at the same spot, any shift beyond the tolerance is movement" {
   (wider, verdict) = each((251, Verdict.outward), (250, :steady), (-250, :steady), (-251, :inward))
-  found = compare(cone(), cone(wider: wider))
+  found = wall_pairs(cone(), cone(wider: wider))
   expect found.size == 216
   expect found.all(pair => pair.verdict(250) == verdict)
 }
 
 test "a sloping wall that's struck lower down hasn't moved, unless the slope can't explain it" {
   (wider, verdict) = each((400, Verdict.unclear), (1251, :outward), (-251, :inward))
-  found = compare(cone(), cone(lower: 400, wider: wider))
+  found = wall_pairs(cone(), cone(lower: 400, wider: wider))
   expect found.filter(pair => pair.level < 2).all(pair => pair.verdict(250) == verdict)
 }
 
@@ -42,7 +33,7 @@ test "a pocket's edge that one survey just misses hasn't moved" {
   (correction, edge) = each((100, 9), (-100, 20))
   var later = Sweep { ..earlier, correction }
   later.directions[edge][0].range = 22_000
-  found = compare(survey_of([earlier]), survey_of([later]))
+  found = wall_pairs(survey_of([earlier]), survey_of([later]))
   expect found[edge].verdict(250) == :unclear
   expect moved(found).is_empty()
 }
@@ -51,7 +42,7 @@ test "a pocket's edge that one survey just misses hasn't moved" {
 test "a hollow that lay between the earlier beams is reported" {
   var later = Sweep { ..ring(0, 20_000), correction: 200 }
   later.directions[9][0].range = 20_600
-  expect moved(compare(survey_of([ring(0, 20_000)]), survey_of([later]))).size == 1
+  expect moved(wall_pairs(survey_of([ring(0, 20_000)]), survey_of([later]))).size == 1
 }
 
 test "a pocket that one survey couldn't hear isn't movement" {
@@ -62,14 +53,14 @@ test "a pocket that one survey couldn't hear isn't movement" {
   }
 
   (earlier, later) = each((heard, unheard), (unheard, heard))
-  found = compare(survey_of([earlier]), survey_of([later]))
+  found = wall_pairs(survey_of([earlier]), survey_of([later]))
   expect found.size == 62
   expect found.all(pair => pair.verdict(0) == :steady)
 }
 
 test "surveys with no level in common have no pairs" {
-  expect compare(cone(), cone(lower: 3000)).is_empty()
-  expect compare(survey_of([]), cone()).is_empty()
+  expect wall_pairs(cone(), cone(lower: 3000)).is_empty()
+  expect wall_pairs(survey_of([]), cone()).is_empty()
 }
 
 // Its roof lies midway between two outlines.
@@ -86,7 +77,7 @@ fn notched(depth: F64, bearing: F64) -> F64 {
 // The later survey has other compass errors, strays and gaps, and may stop at other depths.
 fn expect_no_movement(cavern: sample.Shape) {
   later = surveyed(cavern, 2026, lower: each(0, 300, 500))
-  found = compare(surveyed(cavern, 2024), later, Grid { step: each(1000, 2000) })
+  found = wall_pairs(surveyed(cavern, 2024), later, Grid { step: each(1000, 2000) })
   expect found.size > 2500
   expect moved(found) == []
 }
@@ -107,7 +98,7 @@ fn fallen_roof(depth: F64, bearing: F64) -> F64 {
 
 test "tilted sweeps show a rounded roof that has fallen by two meters" {
   earlier = surveyed(sample.first_shape, 2024)
-  found = moved(compare(earlier, surveyed(fallen_roof, 2026)))
+  found = moved(wall_pairs(earlier, surveyed(fallen_roof, 2026)))
   expect found.size > 100
   expect found.all(pair => pair.shift() > 0 and pair.level <= 1012)
 }
