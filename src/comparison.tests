@@ -1,7 +1,7 @@
 import math
 import ./caverns { Drum, surveyed }
 import ./grid { Grid }
-import ./helpers { aimed, archive_of, built_on, echo, ring, survey_of }
+import ./helpers { aimed, archive_of, built_on, echo, ring, rings, survey_of }
 import ./picks { Beam }
 import ./report
 import ./sample { Station }
@@ -151,11 +151,6 @@ test "a flat roof or floor that moved gives no wall place, but shows in the dept
   expect (change - F64(floor - roof - 100)).abs() < 0.5
 }
 
-// Level sweeps at 10, 11 and 12 m, or `lower` than that.
-fn stack(ranges: [Int; 3], lower: Int = 0) -> Survey {
-  survey_of(List.filled_by(3, row => ring(10_000 + 1000 * row + lower, ranges[row])))
-}
-
 fn verdicts(found: Comparison, level: Int) -> List<movement.Verdict> {
   var all = found.pairs.filter(pair => pair.level == level).map(pair => pair.verdict(250))
   all.dedup()
@@ -164,34 +159,36 @@ fn verdicts(found: Comparison, level: Int) -> List<movement.Verdict> {
 
 test "past the last earlier echo, any inward movement is unclear" {
   (lower, level) = each((-51, 10), (51, 12))
-  found = compare(stack([20_000; 3]), stack([5000; 3], lower))
+  found = compare(rings(10_000, [20_000; 3]), rings(10_000 + lower, [5000; 3]))
   expect verdicts(found, level) == [:unclear]
   expect verdicts(found, 11) == [:inward]
-  expect verdicts(compare(stack([20_000; 3]), stack([5000; 3], lower - lower.sign())), level)
-    == [:inward]
+  expect verdicts(
+    compare(rings(10_000, [20_000; 3]), rings(10_000 + lower - lower.sign(), [5000; 3])),
+    level,
+  ) == [:inward]
 }
 
 test "beside a ledge, a movement that's within the ledge's width is unclear" {
   (range, verdict) = each((25_250, movement.Verdict.unclear), (25_251, :outward))
-  found = compare(stack([20_000, 20_000, 25_000]), stack([20_000, range, 25_000], lower: 100))
+  found = compare(rings(10_000, [20_000, 20_000, 25_000]), rings(10_100, [20_000, range, 25_000]))
   expect verdicts(found, 11) == [verdict]
 }
 
 test "a groove that's one direction wide is shown, up to an eighth of the range deep" {
   shift = each(1000, 2000, 2500, -2000)
-  var later = stack([20_000; 3])
+  var later = rings(10_000, [20_000; 3])
   for edit sweep in later.sweeps { sweep.directions[18][0].range += shift }
-  found = compare(stack([20_000; 3]), later)
+  found = compare(rings(10_000, [20_000; 3]), later)
   expect found.places.map(place => place.map(pair => pair.shift())) == [[shift, shift, shift]]
 }
 
 test "a deeper pocket is missed unless four directions see it, or the operator picks its echo" {
   (width, is_picked, count) = each((3, false, 0), (4, false, 1), (3, true, 1))
-  var later = stack([20_000; 3])
+  var later = rings(10_000, [20_000; 3])
   for direction in 18..18 + width { later.sweeps[1].directions[direction][0].range = 24_000 }
   var built = archive_of(later)
   if is_picked { built.choose(Beam { sweep: 1, direction: 19 }, :accept(0)) }
-  expect of(archive_of(stack([20_000; 3])), built, 250).places.size == count
+  expect of(archive_of(rings(10_000, [20_000; 3])), built, 250).places.size == count
 }
 
 test "sparse directions that alternate aren't compared, until the bearings are as few" {
@@ -205,11 +202,11 @@ test "sparse directions that alternate aren't compared, until the bearings are a
 // Level sweeps every half meter, so that each outline passes over every other one. The sweep at
 // 10.5 m is in a groove.
 fn grooved() -> Survey {
-  survey_of(List.filled_by(5, at => ring(10_000 + 500 * at, if at == 1 { 21_000 } else { 20_000 })))
+  rings(10_000, [20_000, 21_000, 20_000, 20_000, 20_000], apart: 500)
 }
 
 test "a new groove that the outlines pass over is missed, until the step is as fine as the sweeps" {
-  smooth = survey_of(List.filled_by(5, at => ring(10_000 + 500 * at, 20_000)))
+  smooth = rings(10_000, [20_000; 5], apart: 500)
   expect compare(smooth, grooved()).places.is_empty()
   expect verdicts(compare(smooth, grooved(), Grid { step: 500 }), 21) == [:outward]
 }
@@ -238,9 +235,10 @@ test "with two sweeps to an outline, a layered wall doesn't move where it wasn't
 test "an echo that was passed over only counts on the later echo's side" {
   // The later echo is 0.1 m above or below the node at 11 m. The groove is 0.3 m above that node.
   (lower, verdict) = each((-100, movement.Verdict.unclear), (0, :outward), (100, :outward))
-  var earlier = stack([20_000; 3])
+  var earlier = rings(10_000, [20_000; 3])
   earlier.sweeps.push(ring(10_700, 21_000))
-  expect verdicts(compare(earlier, stack([20_000, 21_000, 20_000], lower)), 11) == [verdict]
+  expect verdicts(compare(earlier, rings(10_000 + lower, [20_000, 21_000, 20_000])), 11)
+    == [verdict]
 }
 
 test "the same goes for an echo beside it, in a sweep with more directions than the grid" {
@@ -326,7 +324,7 @@ test "a hollow in the roof that the earlier survey didn't hear can raise a false
 
 // A drum of 20 m radius, whose floor at 1,020 m has a heap in the middle, about 6 m in radius.
 fn heaped(height: Int) -> Survey {
-  var survey = survey_of(List.filled_by(11, row => ring(1_006_000 + 1000 * row, 20_000)))
+  var survey = rings(1_006_000, [20_000; 11])
   for radius in [3000, 6000, 12_000, 16_000, 20_000] {
     survey.sweeps.push(
       aimed(1_010_000, if radius <= 6000 { height - 10_000 } else { -10_000 }, radius)

@@ -1,8 +1,8 @@
 import ./caverns { Drum, surveyed }
 import ./grid { Grid }
-import ./helpers { archive_of, built_on, echo, ring, survey_of }
+import ./helpers { archive_of, built_on, echo, ring, rings, survey_of }
 import ./sample
-import ./survey { Range, Survey, Sweep }
+import ./survey { Survey, Sweep }
 import ./wall
 
 fn measure(earlier: Survey, later: Survey, grid: Grid = Grid {}) -> Change {
@@ -19,11 +19,6 @@ fn Change.signed(self) -> i128? {
   }
 }
 
-// A round wall, with a level sweep at each of these depths in meters.
-fn cylinder(depths: [Int], range: Range) -> Survey {
-  survey_of(depths.map(depth => ring(1000 * depth, range)))
-}
-
 test "the yearly figure comes from the unrounded share" {
   expect change(1_000_000, 999_851, 1) == :shrunk(Share { total: 1, yearly: 544 })
   expect change(10_000, 10_400, 1461) == :grown(Share { total: 400, yearly: 100 })
@@ -38,27 +33,28 @@ test "a share under 0.005% is no change, however short the time, and a tie goes 
 }
 
 test "even creep is the same on any grid, however much of the wall is estimated" {
-  depths = [1000, 1002, 1004, 1010]
+  depths = [1_000_000, 1_002_000, 1_004_000, 1_010_000]
+  surveys = [30_000, 29_970].map(range => survey_of(depths.map(depth => ring(depth, range))))
   grid = Grid { step: each(100, 1000, 7000, 100_000), sectors: each(8, 72, 360) }
-  expect measure(cylinder(depths, 30_000), cylinder(depths, 29_970), grid).signed() == -20
+  expect measure(surveys[0], surveys[1], grid).signed() == -20
 }
 
 test "inward and outward movement offset each other" {
   // 23² + 7² is twice 17².
-  later = survey_of([ring(0, 23_000), ring(1000, 7000)])
-  expect measure(cylinder([0, 1], 17_000), later) == :unchanged
+  later = rings(0, [23_000, 7000])
+  expect measure(rings(0, [17_000; 2]), later) == :unchanged
 }
 
 test "depths that only one survey reached aren't creep" {
-  short = cylinder([10, 11, 12], 20_000)
-  var long = cylinder([9, 10, 11, 12], 20_000)
+  short = rings(10_000, [20_000; 3])
+  var long = rings(9000, [20_000; 4])
   long.sweeps.push(ring(15_000, 40_000))
   expect measure(short, long) == :unchanged
   expect measure(long, short) == :unchanged
 }
 
 test "a bulge that one survey didn't hear, and so estimated as flat, isn't creep" {
-  bulging = survey_of([ring(0, 20_000), ring(1000, 22_000), ring(2000, 20_000)])
+  bulging = rings(0, [20_000, 22_000, 20_000])
   var unheard = copy bulging
   for direction in 0..each(20, 72) { unheard.sweeps[1].directions[direction] = [] }
   expect measure(bulging, unheard) == :unchanged
@@ -66,14 +62,14 @@ test "a bulge that one survey didn't hear, and so estimated as flat, isn't creep
 }
 
 test "it isn't known if the cells that both measured had no volume" {
-  whole = cylinder([10, 12], 20_000)
+  whole = rings(10_000, [20_000; 2], apart: 2000)
   upright = survey_of([10_000, 12_000].map(depth => Sweep { ..ring(depth, 1000), tilt: 9000 }))
   (earlier, later) = each(
     (survey_of([]), whole),
     (whole, survey_of([])),
-    (whole, cylinder([11, 13], 19_000)),
-    (cylinder([10], 20_000), whole),
-    (upright, cylinder([9, 11], 20_000)),
+    (whole, rings(11_000, [19_000; 2], apart: 2000)),
+    (rings(10_000, [20_000]), whole),
+    (upright, rings(9000, [20_000; 2], apart: 2000)),
   )
   expect measure(earlier, later) == :not_known
 }
@@ -227,7 +223,7 @@ test "a wide step still sets one depth against another, in a cell where no depth
 }
 
 test "a pocket's edge that only the later survey chose counts, though it's unclear to compare" {
-  var earlier = cylinder([0, 1, 2], 20_000), later = copy earlier
+  var earlier = rings(0, [20_000; 3]), later = copy earlier
   for edit sweep in earlier.sweeps { sweep.correction = 200 }
   for edit heard in earlier.sweeps[1].directions[18..21] { heard[0].range = 26_000 }
   for edit heard in later.sweeps[1].directions[18..22] { heard[0].range = 26_000 }

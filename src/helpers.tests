@@ -27,6 +27,16 @@ pub fn survey_of(take sweeps: List<Sweep>, year: time.Year = 2026) -> Survey {
   Survey { cavern: "K1", date: time.Date { year, month: 3, day: 9 }, noise_floor: 20, sweeps }
 }
 
+// Level sweeps of a round wall, from `top` downward, with one for each of these ranges.
+pub fn rings(top: Depth, ranges: [Int], apart: Int = 1000, count: Size = 72) -> Survey {
+  survey_of(List.filled_by(ranges.size, row => ring(top + apart * row, ranges[row], count)))
+}
+
+pub fn dated(date: Str, take survey: Survey) -> Survey {
+  survey.date = time.Date.parse(date) else panic("expected a date")
+  survey
+}
+
 pub fn point_at(depth: WallDepth, bearing: Bearing, radius: Radius = 20_000) -> WallPoint {
   WallPoint { source: Source { sweep: 0, direction: 0, echo: 0 }, depth, bearing, radius }
 }

@@ -4,16 +4,13 @@ import math
 import server/scenarios {
   CommandResult, check_all_or_nothing, check_concurrent, read_file_bytes, run_command, write_file,
 }
-import time
 import ./grid { Step }
-import ./helpers { echo, ring, survey_of }
+import ./helpers { dated, echo, ring, rings, survey_of }
 import ./survey { Echo, MinRange, Range, Survey, Sweep }
 import ./wall
 
 // A cylinder, 20 m in radius and 2 m tall.
-fn cylinder() -> Survey {
-  survey_of([ring(1_000_000, 20_000), ring(1_001_000, 20_000), ring(1_002_000, 20_000)])
-}
+fn cylinder() -> Survey { rings(1_000_000, [20_000; 3]) }
 
 // Runs a test's commands on a machine that has this survey in the file `a`.
 fn with_survey(survey: Survey, scene: fn()) {
@@ -415,7 +412,7 @@ fn number_in(word: Str) -> Int { word.cut('.').0.to_int() else panic("expected a
 
 test "every cell that moved is in a printed place that says which way" (shifts: [[Shift; 8]; 3])
     with scenarios {
-  var later = survey_of(List.filled_by(3, row => ring(1_000_000 + 1000 * row, 20_000, count: 8)))
+  var later = rings(1_000_000, [20_000; 3], count: 8)
   with_survey(copy later, () => {
     for row, edit sweep in later.sweeps {
       for direction, edit heard in sweep.directions {
@@ -524,11 +521,6 @@ test "every command refuses a damaged file, and leaves it as it is" with scenari
   })
 }
 
-// Level sweeps a meter apart, of a drum that's 20 m in radius and reaches from 1,040 to 1,060 m.
-fn drum() -> Survey {
-  survey_of(List.filled_by(21, row => ring(1_040_000 + 1000 * row, 20_000)))
-}
-
 // Every direction also hears a pipe, faintly, and one in six hears nothing else.
 fn with_pipe(take survey: Survey, range: Range) -> Survey {
   for edit sweep in survey.sweeps {
@@ -542,7 +534,7 @@ fn with_pipe(take survey: Survey, range: Range) -> Survey {
 }
 
 test "a pipe isn't taken for a wall that's unheard in one direction in six" with scenarios {
-  with_survey(with_pipe(drum(), 400), () => {
+  with_survey(with_pipe(rings(1_040_000, [20_000; 21]), 400), () => {
     expect_output(
       "build a",
       """
@@ -558,8 +550,8 @@ test "a pipe isn't taken for a wall that's unheard in one direction in six" with
 
 test "every command passes over a pipe, even before a build, and the operator may still pick it"
     with scenarios {
-  with_survey(with_pipe(drum(), 999), () => {
-    write_file("b", readings.encode(drum()))
+  with_survey(with_pipe(rings(1_040_000, [20_000; 21]), 999), () => {
+    write_file("b", readings.encode(rings(1_040_000, [20_000; 21])))
     expect run_command("sweeps a").stdout.ends_with("72         12         0\n")
     expect run_command("echoes a 2").stdout.contains("0.00  estimated  1: 0.999 (60)\n")
     expect run_command(each("compare a b", "compare b a")).stdout
@@ -686,8 +678,8 @@ test "build says so when every echo is too near" with scenarios {
   })
 }
 
-test "a drum has the same volume at every step, in build and in compare" with scenarios {
-  with_survey(drum(), () => {
+test "a cylinder has the same volume at every step, in build and in compare" with scenarios {
+  with_survey(rings(1_040_000, [20_000; 21]), () => {
     volume = "25,133 m³, of which 0.0% is estimated"
     expect run_command("build a --step {each(1, 7, 25, 100)}").stdout.lines()[3]
       == "Volume:   {volume}"
@@ -729,7 +721,7 @@ const warning = "Warning:  most measured points weren't compared; build the late
 
 test "a comparison that passed a slab by says what to do, and doing that shows the slab"
     with scenarios {
-  earlier = survey_of([1009, 1011, 1013].map(meters => ring(1000 * meters, 20_000, count: 12)))
+  earlier = rings(1_009_000, [20_000; 3], apart: 2000, count: 12)
   var later = survey_of([1009, 1010, 1012].map(meters => ring(1000 * meters, 20_000, count: 12)))
   for edit sweep in later.sweeps[1..] {
     for direction in 2..8 { sweep.directions[direction][0].range = 23_100 }
@@ -788,17 +780,12 @@ test "there's a warning exactly when each survey has most of its measured points
   })
 }
 
-// Sweeps a meter apart, from one depth to another.
-fn stretch(top: Int, bottom: Int) -> Survey {
-  survey_of(List.filled_by(bottom - top + 1, row => ring(1000 * (top + row), 20_000)))
-}
-
 test "exactly half isn't too few, and both surveys are counted on the comparison's grid"
     with scenarios {
   // The sweeps at 5 and 6 m are compared.
   (top, bottom, is_thin) = each((3, 9, false), (2, 8, false), (2, 9, true))
-  with_survey(stretch(top, 6), () => {
-    write_file("b", readings.encode(stretch(5, bottom)))
+  with_survey(rings(1000 * top, List.filled(6 - top + 1, 20_000)), () => {
+    write_file("b", readings.encode(rings(5000, List.filled(bottom - 5 + 1, 20_000))))
     _ = run_command("build {each("a", "b")} --bearings 8")
     expect run_command("compare a b").stdout.contains(warning) == is_thin
   })
@@ -828,7 +815,7 @@ fn hall() -> Survey {
 
 // The hall a year on. Its roof is a meter higher, and there's a heap on its floor.
 fn fallen_hall() -> Survey {
-  var survey = Survey { ..hall(), date: survey_of([], year: 2027).date, noise_floor: 30 }
+  var survey = dated("2027-03-09", Survey { ..hall(), noise_floor: 30 })
   for (sweep, range) in [(0, 11_135), (1, 12_671), (2, 15_104), (3, 18_714), (8, 14_425)] {
     for edit heard in survey.sweeps[sweep].directions { heard[0].range = range }
   }
@@ -1116,16 +1103,6 @@ test "the ring width changes no choice, outline, volume or wall place" (width: S
   })
 }
 
-// A survey of K7 on this date, with level sweeps a meter apart that have these ranges.
-fn dated(date: Str, ranges: [Int]) -> Survey {
-  Survey {
-    cavern: "K7",
-    date: time.Date.parse(date) else panic("expected a date"),
-    noise_floor: 30,
-    sweeps: List.filled_by(ranges.size, row => ring(1_009_000 + 1000 * row, ranges[row])),
-  }
-}
-
 // A known change covers the depths from 1,009 m to `bottom`.
 fn expect_creep(between: Str, change: Str, bottom: Int?, command: Str = "creep a b") {
   covers: Text = if bottom is some(meters) {
@@ -1134,21 +1111,21 @@ fn expect_creep(between: Str, change: Str, bottom: Int?, command: Str = "creep a
     ""
   }
 
-  expect_output(command, "Cavern K7\nBetween:  {between}\nCreep:    {change}{covers}")
+  expect_output(command, "Cavern K1\nBetween:  {between}\nCreep:    {change}{covers}")
 }
 
 test "creep says how fast the cavern has shrunk, and passes over a pipe" with scenarios {
-  var later = dated("2054-05-21", [29_550; 3])
+  var later = dated("2054-05-21", rings(1_009_000, [29_550; 3]))
   for edit sweep in later.sweeps {
     for direction in 0..12 { sweep.directions[direction].insert(0, echo(512, 127)) }
   }
 
-  with_survey(dated("2050-05-21", [30_000; 3]), () => {
+  with_survey(dated("2050-05-21", rings(1_009_000, [30_000; 3])), () => {
     write_file("b", readings.encode(later))
     expect_output(
       "creep a b",
       """
-        Cavern K7
+        Cavern K1
         Between:  2050-05-21 and 2054-05-21, 1,461 days
         Creep:    shrunk by 2.98%, or 0.74% a year
         Covers:   from 1009.000 m to 1011.000 m
@@ -1162,10 +1139,10 @@ test "creep says how fast the cavern has shrunk, and passes over a pipe" with sc
 }
 
 test "creep offsets inward against outward, and follows the operator's pick" with scenarios {
-  var later = dated("2051-05-27", [19_800, 20_240, 20_000])
+  var later = dated("2051-05-27", rings(1_009_000, [19_800, 20_240, 20_000]))
   later.sweeps[1].directions[4].push(echo(22_050, 40))
   between = "2050-06-21 and 2051-05-27, 340 days"
-  with_survey(dated("2050-06-21", [20_000; 3]), () => {
+  with_survey(dated("2050-06-21", rings(1_009_000, [20_000; 3])), () => {
     write_file("b", readings.encode(later))
     expect_creep(between, "grown by 0.71%, or 0.76% a year", 1011)
     expect_output("choose b 2 5 2", "Sweep 2, direction 5: echo 1 -> echo 2 (operator)")
@@ -1178,22 +1155,22 @@ test "creep has a yearly figure after 1 day, and none after 0 days" with scenari
     ("2052-05-16", "0 days", "shrunk by 1.99%"),
     ("2052-05-17", "1 day", "shrunk by 1.99%, or 726.85% a year"),
   )
-  with_survey(dated("2052-05-16", [20_000; 2]), () => {
-    write_file("b", readings.encode(dated(date, [19_800; 2])))
+  with_survey(dated("2052-05-16", rings(1_009_000, [20_000; 2])), () => {
+    write_file("b", readings.encode(dated(date, rings(1_009_000, [19_800; 2]))))
     expect_creep("2052-05-16 and {date}, {days}", change, 1010)
   })
 }
 
 test "creep isn't known from single sweeps, which have no volume" with scenarios {
-  with_survey(dated("2050-06-14", [20_000]), () => {
-    write_file("b", readings.encode(dated("2052-05-19", [19_800])))
+  with_survey(dated("2050-06-14", rings(1_009_000, [20_000])), () => {
+    write_file("b", readings.encode(dated("2052-05-19", rings(1_009_000, [19_800]))))
     expect_creep("2050-06-14 and 2052-05-19, 705 days", "not known", none)
   })
 }
 
 test "creep uses the later survey's grid, and warns until that's wide enough" with scenarios {
-  earlier = survey_of([1010, 1012].map(meters => ring(1000 * meters, 20_000)))
-  later = survey_of([1009, 1011].map(meters => ring(1000 * meters, 19_800)))
+  earlier = rings(1_010_000, [20_000; 2], apart: 2000)
+  later = rings(1_009_000, [19_800; 2], apart: 2000)
   with_survey(earlier, () => {
     write_file("b", readings.encode(later))
     _ = run_command("build a --step 2")
@@ -1207,7 +1184,7 @@ test "creep uses the later survey's grid, and warns until that's wide enough" wi
 
 test "creep uses each survey's own shortest range" with scenarios {
   (first, second, change) = each(("b", "a", "grown by 800.00%"), ("a", "b", "shrunk by 88.89%"))
-  var survey = dated("2050-01-01", [6000; 2])
+  var survey = dated("2050-01-01", rings(1_009_000, [6000; 2]))
   for edit sweep in survey.sweeps {
     for edit echoes in sweep.directions { echoes.insert(0, echo(2000, 200)) }
   }
@@ -1223,9 +1200,9 @@ test "creep uses each survey's own shortest range" with scenarios {
 }
 
 test "a direction that the operator rejects, in either survey, isn't creep" with scenarios {
-  var later = dated("2050-01-01", [20_000; 2])
+  var later = dated("2050-01-01", rings(1_009_000, [20_000; 2]))
   later.sweeps[0].directions[9][0].range = 22_000
-  with_survey(dated("2050-01-01", [20_000; 2]), () => {
+  with_survey(dated("2050-01-01", rings(1_009_000, [20_000; 2])), () => {
     write_file("b", readings.encode(later))
     expect_creep("2050-01-01 and 2050-01-01, 0 days", "grown by 0.15%", 1010)
     _ = run_command("choose {each("a", "b")} 1 10 none")
@@ -1234,8 +1211,8 @@ test "a direction that the operator rejects, in either survey, isn't creep" with
 }
 
 test "creep prints the growth from the shortest echo to the longest" with scenarios {
-  with_survey(dated("2050-01-01", [1; 2]), () => {
-    write_file("b", readings.encode(dated("2050-01-02", [500_000; 2])))
+  with_survey(dated("2050-01-01", rings(1_009_000, [1; 2])), () => {
+    write_file("b", readings.encode(dated("2050-01-02", rings(1_009_000, [500_000; 2]))))
     _ = run_command("build a --min-range 0")
     expect_creep(
       "2050-01-01 and 2050-01-02, 1 day",
@@ -1265,8 +1242,14 @@ fn with_fan(take survey: Survey, depth: Int, fan: [(Int, Range)]) -> Survey {
 }
 
 test "creep covers just the depths where both surveys have level echoes" with scenarios {
-  earlier = with_fan(dated("2050-01-04", [20_000; 3]), 1_009_000, [(60, 8063), (47, 9571)])
-  later = with_fan(dated("2054-01-12", [19_800; 4]), 1_009_000, [(60, 8063), (36, 11_903)])
+  earlier = with_fan(dated("2050-01-04", rings(1_009_000, [20_000; 3])), 1_009_000, [
+    (60, 8063),
+    (47, 9571),
+  ])
+  later = with_fan(dated("2054-01-12", rings(1_009_000, [19_800; 4])), 1_009_000, [
+    (60, 8063),
+    (36, 11_903),
+  ])
   with_survey(earlier, () => {
     write_file("b", readings.encode(later))
     expect_creep("2050-01-04 and 2054-01-12, 1,469 days", "shrunk by 1.99%, or 0.49% a year", 1011)
@@ -1274,8 +1257,8 @@ test "creep covers just the depths where both surveys have level echoes" with sc
 }
 
 test "creep isn't known from tilted sweeps alone" with scenarios {
-  earlier = with_fan(dated("2050-01-07", []), 1_013_000, [(36, 20_000), (60, 20_000)])
-  later = with_fan(dated("2052-04-07", []), 1_013_000, [(36, 19_800), (60, 19_800)])
+  earlier = with_fan(dated("2050-01-07", survey_of([])), 1_013_000, [(36, 20_000), (60, 20_000)])
+  later = with_fan(dated("2052-04-07", survey_of([])), 1_013_000, [(36, 19_800), (60, 19_800)])
   with_survey(earlier, () => {
     write_file("b", readings.encode(later))
     expect_creep("2050-01-07 and 2052-04-07, 821 days", "not known", none)
@@ -1285,7 +1268,7 @@ test "creep isn't known from tilted sweeps alone" with scenarios {
 test "creep covers the earlier echoes' own depths, and not the outlines' or the later echoes'"
     with scenarios {
   with_survey(survey_of([ring(9800, 20_000), ring(11_250, 20_000), ring(14_000, 20_000)]), () => {
-    write_file("b", readings.encode(stretch(8, 12)))
+    write_file("b", readings.encode(rings(8000, [20_000; 5])))
     expect run_command("creep a b").stdout.lines()[3..] == ["Covers:   from 9.800 m to 11.250 m"]
   })
 }
@@ -1293,7 +1276,8 @@ test "creep covers the earlier echoes' own depths, and not the outlines' or the 
 test "a wide step doesn't set one depth against another, where each survey lost a sweep"
     with scenarios {
   ranges = [19_800, 20_000, 20_240]
-  var earlier = dated("2050-08-01", ranges), later = dated("2052-09-08", ranges)
+  var earlier = dated("2050-08-01", rings(1_009_000, ranges))
+  var later = dated("2052-09-08", rings(1_009_000, ranges))
   for edit heard in earlier.sweeps[1].directions { heard.clear() }
   for edit heard in later.sweeps[2].directions { heard.clear() }
   with_survey(earlier, () => {
@@ -1301,7 +1285,7 @@ test "a wide step doesn't set one depth against another, where each survey lost 
     expect_output(
       "build b --step 5",
       """
-        Cavern K7, surveyed 2052-09-08
+        Cavern K1, surveyed 2052-09-08
         Outlines: 1, every 5.000 m from 1010.000 m to 1010.000 m
         Points:   72 measured, 0 estimated
         Volume:   1,257 m³, of which 0.0% is estimated
@@ -1343,7 +1327,7 @@ test "a long oval has the volume that it has without second echoes" with scenari
 }
 
 test "a repeat isn't the wall, but the operator may still pick it" with scenarios {
-  var survey = dated("2050-08-06", [30_000; 3])
+  var survey = dated("2050-08-06", rings(1_009_000, [30_000; 3]))
   for edit sweep in survey.sweeps {
     for edit heard in sweep.directions[10..30] { heard = [echo(14_900, 120), echo(30_000, 40)] }
   }
@@ -1352,7 +1336,7 @@ test "a repeat isn't the wall, but the operator may still pick it" with scenario
     expect_output(
       "build a",
       """
-        Cavern K7, surveyed 2050-08-06
+        Cavern K1, surveyed 2050-08-06
         Outlines: 3, every 1.000 m from 1009.000 m to 1011.000 m
         Points:   216 measured, 0 estimated
         Volume:   4,472 m³, of which 0.0% is estimated
@@ -1390,7 +1374,7 @@ test "an old file keeps a picked repeat, and loses any other at its next build" 
 test "a pick of a fainter echo changes only its own direction" with scenarios {
   (wall_echo, other) =
     each((echo(30_000, 150), echo(45_000, 90)), (echo(20_000, 120), echo(30_000, 60)))
-  var survey = dated("2050-01-21", [1; 3])
+  var survey = dated("2050-01-21", rings(1_009_000, [1; 3]))
   for edit sweep in survey.sweeps {
     sweep.directions = List.filled_by(36, _ => [wall_echo, other])
   }
@@ -1401,7 +1385,8 @@ test "a pick of a fainter echo changes only its own direction" with scenarios {
 }
 
 test "a difference beside an estimated direction is unclear" with scenarios {
-  var earlier = dated("2050-01-03", [20_000; 3]), later = dated("2052-02-10", [20_000; 3])
+  var earlier = dated("2050-01-03", rings(1_009_000, [20_000; 3]))
+  var later = dated("2052-02-10", rings(1_009_000, [20_000; 3]))
   for edit sweep in earlier.sweeps { sweep.correction = 100 }
   for edit heard in earlier.sweeps[1].directions[18..21] { heard[0].range = 25_900 }
   for edit heard in later.sweeps[1].directions[18..22] { heard[0].range = 25_900 }
@@ -1410,7 +1395,7 @@ test "a difference beside an estimated direction is unclear" with scenarios {
     expect_output(
       "compare a b",
       """
-        Cavern K7
+        Cavern K1
         Earlier:  2050-01-03: from 1009.000 m to 1011.000 m, 2,513 m³, of which 2.1% is estimated
         Later:    2052-02-10: from 1009.000 m to 1011.000 m, 2,561 m³, of which 0.0% is estimated
         Compared: 213 of 216 points, which both surveys measured

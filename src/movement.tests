@@ -1,6 +1,6 @@
 import ./caverns { Drum, surveyed }
 import ./grid { Grid }
-import ./helpers { ring, survey_of, wall_pairs }
+import ./helpers { ring, rings, survey_of, wall_pairs }
 import ./sample
 import ./survey { Survey, Sweep }
 import ./wall { Radius }
@@ -11,7 +11,7 @@ fn moved(found: [Pair]) -> List<Pair> {
 
 // Three level sweeps, a meter apart, of a wall that widens by a meter at each.
 fn cone(lower: Int = 0, wider: Int = 0) -> Survey {
-  survey_of([0, 1000, 2000].map(down => ring(down + lower, 20_000 + down + wider)))
+  rings(lower, [20_000, 21_000, 22_000].map(range => range + wider))
 }
 
 test "at the same spot, any shift beyond the tolerance is movement" {
