@@ -14,9 +14,12 @@ fn chosen_ranges(sweep: Sweep, picks: [(Size, Pick)] = []) -> List<Int?> {
   List.filled_by(chosen.size, at => chosen[at].echo().map(n => Int(sweep.directions[at][n].range)))
 }
 
-// The ranges of that wall, if `range` is chosen in the directions from `first` up to `end`.
+// The ranges that are chosen if every direction stays on the round wall.
+fn plain_wall() -> List<Int?> { List.filled(72, some(20_000)) }
+
+// The same, but with `range` in the directions from `first` up to `end`.
 fn ranges_with(first: Size, end: Size, range: Int?) -> List<Int?> {
-  var ranges = List<Int?>.filled(72, 20_000)
+  var ranges = plain_wall()
   for direction in first..end { ranges[direction % 72] = range }
   ranges
 }
@@ -27,14 +30,14 @@ test "loud echoes lose to those that agree with their neighbors, wherever they a
   expect chosen_ranges(sweep).count(range => range == 20_000) == 72
 }
 
-test "loud echoes that agree with the wall beside them, and not the wall behind, still lose" {
+test "loud echoes lose if they agree with the wall beside them, and not the wall behind" {
   sweep = wall_with(30, 33, [echo(17_800, 130), echo(20_100, 100)])
   expect chosen_ranges(sweep) == ranges_with(30, 33, 20_100)
 }
 
 test "of two whole rings, the stronger is the wall" {
   sweep = wall_with(0, 72, [echo(400, 60), echo(20_000, 150), echo(40_000, 70)])
-  expect chosen_ranges(sweep) == ranges_with(0, 0, none)
+  expect chosen_ranges(sweep) == plain_wall()
 }
 
 test "a direction with no echo, only noise or only a stray has no usable echo" {
@@ -44,7 +47,7 @@ test "a direction with no echo, only noise or only a stray has no usable echo" {
 }
 
 test "an echo at the noise floor is usable" {
-  expect chosen_ranges(wall_with(3, 4, [echo(20_000, 20)])) == ranges_with(0, 0, none)
+  expect chosen_ranges(wall_with(3, 4, [echo(20_000, 20)])) == plain_wall()
 }
 
 test "a repeat is within 0.3 m of twice a stronger echo, which isn't under the shortest range" {
@@ -142,7 +145,7 @@ test "the neighbors follow the operator into a narrow pocket" {
   expect chosen_ranges(sweep, [(8, :accept(0))]) == ranges_with(7, 10, 29_000)
 }
 
-test "one neighbor follows the operator too" {
+test "a single neighbor follows a pick into a pocket" {
   sweep = wall_with(7, 9, [echo(29_000)])
   expect chosen_ranges(sweep, [(8, :accept(0))]) == ranges_with(7, 9, 29_000)
 }
@@ -171,7 +174,7 @@ test "a pick in a pocket leaves the rest of it as it was" {
 
 test "the neighbors follow a pick onto a stronger echo, and a second pick doesn't undo that" {
   sweep = wall_with(20, 24, [echo(26_000, 150), echo(20_000, 60)])
-  expect chosen_ranges(sweep) == ranges_with(0, 0, none)
+  expect chosen_ranges(sweep) == plain_wall()
   var expected = ranges_with(20, 24, 26_000)
   expect chosen_ranges(sweep, [(20, :accept(0))]) == expected
   expected[21] = 20_000
@@ -192,7 +195,7 @@ test "a direction that followed one pick goes to another's stronger echo, or bac
 
 test "the neighbors follow a pick onto a slab that's near enough to agree with the fainter wall" {
   sweep = wall_with(20, 28, [echo(22_000, 150), echo(20_000, 60)])
-  expect chosen_ranges(sweep) == ranges_with(0, 0, none)
+  expect chosen_ranges(sweep) == plain_wall()
   expect chosen_ranges(sweep, [(23, :accept(0))]) == ranges_with(20, 28, 22_000)
 }
 
@@ -327,7 +330,7 @@ test "no pick takes another direction off a stronger wall, whatever was picked b
   heard: [Layers; 16],
   wanted: [(u8, u8); 4],
 ) {
-  var sweep = wall_with(0, 0, [])
+  var sweep = ring(0, 20_000)
   sweep.directions = heard.map(layers => [0, 1, 2].filter_map(layer => {
     echo(layer_ranges[layer], try layers[layer])
   }))

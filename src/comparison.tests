@@ -55,7 +55,7 @@ test "a pocket that the earlier survey left estimated hasn't moved at its side" 
   expect found.places == [] and unclear_count(found) == 5
 }
 
-test "nor has one whose earlier echoes were rejected" {
+test "a pocket whose earlier echoes were rejected hasn't moved at its side" {
   var earlier = archive_of(pocketed(22_000, correction: 200))
   for sweep in 3..8 {
     for direction in 18..21 { earlier.choose(Beam { sweep, direction }, :reject) }
@@ -65,7 +65,7 @@ test "nor has one whose earlier echoes were rejected" {
   expect found.places == [] and unclear_count(found) == 5
 }
 
-test "nor has its top, or its corner, if the later sweeps are lower" {
+test "a pocket that was left estimated hasn't moved at its top or corner, under lower sweeps" {
   earlier = pocketed(26_000, correction: 200, top: 1_002_200)
   found = compare(earlier, pocketed(26_000, correction: 0, lower: 300, top: 1_002_200))
   expect found.places == [] and unclear_count(found) == 4 + 5
@@ -121,7 +121,7 @@ test "a slab is shown if both surveys' sweeps fall in the same outlines" {
   expect_slab(found, 3000, (1040, 1050))
 }
 
-test "with lower sweeps, the unclear points around lost echoes cut that slab in two" {
+test "with lower sweeps, the unclear points around lost echoes cut a slab in two" {
   found = compare(Drum {}.survey(2024), Drum { slab: 3.0 }.survey(2026, lower: 300))
   expect found.places.map(place => (patches.rows(place), patches.arc(place, found.after.grid)))
     == [((1040, 1043), some((17, 21))), ((1042, 1050), some((15, 21)))]
@@ -182,7 +182,7 @@ test "a groove that's one direction wide is shown, up to an eighth of the range 
   expect found.places.map(place => place.map(pair => pair.shift())) == [[shift, shift, shift]]
 }
 
-test "a deeper pocket is missed unless four directions see it, or the operator picks its echo" {
+test "a pocket over an eighth deep is missed unless four directions see it, or one is picked" {
   (width, is_picked, count) = each((3, false, 0), (4, false, 1), (3, true, 1))
   var later = rings(10_000, [20_000; 3])
   for direction in 18..18 + width { later.sweeps[1].directions[direction][0].range = 24_000 }
@@ -232,7 +232,7 @@ test "with two sweeps to an outline, a layered wall doesn't move where it wasn't
   expect found.pairs.any(pair => pair.level == 1054 and pair.is_beside_gap)
 }
 
-test "an echo that was passed over only counts on the later echo's side" {
+test "an echo that the outlines passed over explains a shift only on its side, up or down" {
   // The later echo is 0.1 m above or below the node at 11 m. The groove is 0.3 m above that node.
   (lower, verdict) = each((-100, movement.Verdict.unclear), (0, :outward), (100, :outward))
   var earlier = rings(10_000, [20_000; 3])
@@ -241,7 +241,7 @@ test "an echo that was passed over only counts on the later echo's side" {
     == [verdict]
 }
 
-test "the same goes for an echo beside it, in a sweep with more directions than the grid" {
+test "an echo that the outlines passed over explains a shift only on its side, sideways" {
   (correction, count) = each((300, 0), (0, 1), (-300, 1))
   var earlier = ring(0, 20_000), later = Sweep { ..ring(0, 20_000, count: 8), correction }
   earlier.directions[10][0].range = 21_000  // This is 5° clockwise from the node at 45°.
@@ -312,7 +312,7 @@ test "a fall between the beams is missed, and a hollow between the earlier beams
   expect alarm.places.map(place => patches.rows(place)) == [(3, 3)]
 }
 
-test "a hollow in the roof that the earlier survey didn't hear can raise a false alarm too" {
+test "a hollow in the roof that the earlier survey didn't hear can raise a false alarm" {
   var later = hollow_roof(0, [3000, 6000, 9000, 12_000, 15_000])
   for edit heard in later.sweeps[2].directions[18..22] { heard[0].range += 1000 }
   var earlier = copy later

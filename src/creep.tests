@@ -61,7 +61,7 @@ test "a bulge that one survey didn't hear, and so estimated as flat, isn't creep
   expect measure(unheard, bulging) == :unchanged
 }
 
-test "it isn't known if the cells that both measured had no volume" {
+test "creep isn't known if the cells that both measured had no volume" {
   whole = rings(10_000, [20_000; 2], apart: 2000)
   upright = survey_of([10_000, 12_000].map(depth => Sweep { ..ring(depth, 1000), tilt: 9000 }))
   (earlier, later) = each(
@@ -139,7 +139,7 @@ fn heard(cells: Cells) -> Survey {
   }))
 }
 
-test "the share is that of a slow sum over the directions that both surveys used" (
+test "creep is that of a slow sum over the directions that both surveys used" (
   earlier: Cells,
   later: Cells,
 ) {
@@ -195,7 +195,7 @@ fn resurvey(scale: F64, lower: Int) -> Survey {
   surveyed((depth, bearing) => scale * sample.first_shape(depth, bearing), 2026, lower: lower)
 }
 
-test "a creep of 0.40%, about 6 cm, is found to within 0.02%, and so is none" {
+test "a creep of 0.40%, about 6 cm, or of nothing, is found to within 0.02%" {
   (scale, expected) = each((0.998, -40), (1.0, 0))
   later = resurvey(scale, lower: each(0, 300))
   expect measure(sample.make(false), later).signed() is some(share)
@@ -211,7 +211,7 @@ test "a sloping wall seems to creep if the later sweeps are at other depths" {
   expect measure(cone[0], cone[1]).signed() == 20
 }
 
-test "a wide step still sets one depth against another, in a cell where no depth has both echoes" {
+test "a wide step sets one depth against another, in a cell where no depth has both echoes" {
   var earlier = survey_of([ring(9000, 20_000), ring(11_000, 20_200)]), later = copy earlier
   for direction in 0..36 {
     earlier.sweeps[1].directions[direction] = []
@@ -236,7 +236,7 @@ test "there's no warning for few level sweeps, if enough tilted ones were compar
   expect found.covered == Span { top: 1_050_000, bottom: 1_050_000 } and not found.is_thin
 }
 
-test "it isn't known if only tilted echoes share a cell, and there's still the warning" {
+test "creep isn't known if only tilted echoes share a cell, and there's still the warning" {
   later = built_on(resurvey(scale: 1.0, lower: 500), Grid { step: 250 })
   found = of(archive_of(sample.make(false)), later)
   expect found.change == :not_known and found.is_thin

@@ -39,7 +39,7 @@ test "a tilted sweep's gap counts sideways" {
   expect beside([holed(aimed(20_000, 10_000))], later) == [9]
 }
 
-test "in depth, it counts where its beam would have passed, from one station or with one tilt" {
+test "in depth, a tilted sweep's gap counts where its beam passes, by its station or its tilt" {
   // The earlier echoes are at 10, 11 and 12 m, and the gap is in the second sweep or the third.
   var earlier = if each(false, true) {
     [10_000, 9000, 8000].map(height => aimed(20_000, height))
@@ -90,7 +90,7 @@ fn leveled(levels: [Level], count: Size) -> Survey {
   }))
 }
 
-test "with level sweeps, it's beside a gap exactly when one of the four beams around it is empty" (
+test "among level sweeps, an echo is beside a gap exactly when a beam around it is empty" (
   earlier: [Level; 4],
   later: [Level; 4],
 ) {

@@ -178,7 +178,7 @@ test "a choice lasts through builds, until it's taken back" with scenarios {
   })
 }
 
-test "choose reports the neighbors that changed too" with scenarios {
+test "choose reports each neighbor that changed" with scenarios {
   with_survey(
     survey_of([ring(0, 20_000, count: 2)]),
     () => expect_output(
@@ -628,7 +628,7 @@ fn loud_pipe() -> Survey {
   survey
 }
 
-test "a steady echo beyond the shortest range still wins, until that's raised" with scenarios {
+test "a loud, steady echo beyond the shortest range wins, until that's raised" with scenarios {
   with_survey(loud_pipe(), () => {
     expect run_command("build a").stdout.contains("Volume:   28 m³")
     expect run_command("build a --min-range 2.5").stdout.contains("Volume:   2,513 m³")
@@ -780,7 +780,7 @@ test "there's a warning exactly when each survey has most of its measured points
   })
 }
 
-test "exactly half isn't too few, and both surveys are counted on the comparison's grid"
+test "there's no warning if just half of the points were compared, on the comparison's grid"
     with scenarios {
   // The sweeps at 5 and 6 m are compared.
   (top, bottom, is_thin) = each((3, 9, false), (2, 8, false), (2, 9, true))

@@ -36,7 +36,7 @@ test "the earlier map has to reach over a meter past the later echo, on both sid
   expect verdicts([(0, 5000, 0), (0, 8500, 0), (1, 12_000, 0)], [(0, 7500, -4000)]) == [:unclear]
 }
 
-test "the shift has to pass the nearest points in its sector and the two beside it" {
+test "a map's shift has to pass the nearest points in its sector and the two beside it" {
   (sector, radius, is_counted) = each(
     (0, 6000, true),
     (0, 3000, false),
