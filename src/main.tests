@@ -1,4 +1,5 @@
-// These tests run the real main on a simulated machine.
+// Runs the real main on a simulated machine. The tests of single commands are in commands/, and
+// those here are for what they all share.
 import codec
 import math
 import server/scenarios {
@@ -8,23 +9,24 @@ import ./grid { Step }
 import ./helpers { dated, echo, ring, rings, survey_of }
 import ./survey { Echo, MinRange, Range, Survey, Sweep }
 import ./wall
-
-// A cylinder, 20 m in radius and 2 m tall.
-fn cylinder() -> Survey { rings(1_000_000, [20_000; 3]) }
+import ./commands/fixtures {
+  cylinder, dome, fallen_hall, hall, loud_pipe, neck, old_file, pocketed, square, tilted, warning,
+  with_pipe,
+}
 
 // Runs a test's commands on a machine that has this survey in the file `a`.
-fn with_survey(survey: Survey, scene: fn()) {
+pub fn with_survey(survey: Survey, scene: fn()) {
   scenarios.run(main, autostart: false, () => {
     write_file("a", readings.encode(survey))
     scene()
   })
 }
 
-fn expect_output(command: Str, lines: Str) {
+pub fn expect_output(command: Str, lines: Str) {
   expect run_command(command) == CommandResult { stdout: "{lines}\n" }
 }
 
-fn expect_refusal(command: Str, message: Str) {
+pub fn expect_refusal(command: Str, message: Str) {
   expect run_command(command) == CommandResult { exit_code: 1, stderr: "cavern: {message}\n" }
 }
 
@@ -62,14 +64,6 @@ test "sample writes a survey, but never over another file" with scenarios {
     expect run_command("sweeps b").stdout.starts_with("Cavern Salzgrund 7, surveyed 2026-05-14\n")
     expect_refusal("sample a", "\"a\": it already exists")
   })
-}
-
-// One sweep, whose first direction has a loud stray and whose last has nothing.
-fn square() -> Survey {
-  var sweep = ring(1_000_000, 20_000, count: 4)
-  sweep.directions[0].insert(0, echo(7500, 250))
-  sweep.directions[3] = []
-  survey_of([Sweep { ..sweep, correction: -100 }])
 }
 
 test "echoes shows what was heard and what was chosen" with scenarios {
@@ -286,17 +280,6 @@ test "two operators at once act as if one came after the other" with scenarios {
   with_survey(square(), () => {
     check_concurrent("choose a 1 1 1", other, reads: ["echoes a 1", "outlines a"])
   })
-}
-
-// The cylinder a year on, with a pocket across north in its lower two sweeps.
-fn pocketed() -> Survey {
-  var survey = survey_of(cylinder().sweeps, year: 2027)
-  for sweep in [1, 2] {
-    for direction in [71, 0, 1] { survey.sweeps[sweep].directions[direction][0].range = 20_500 }
-  }
-
-  survey.sweeps[2].directions[0][0].range = 20_800
-  survey
 }
 
 test "compare reports both volumes, and where the wall has moved" with scenarios {
@@ -521,18 +504,6 @@ test "every command refuses a damaged file, and leaves it as it is" with scenari
   })
 }
 
-// Every direction also hears a pipe, faintly, and one in six hears nothing else.
-fn with_pipe(take survey: Survey, range: Range) -> Survey {
-  for edit sweep in survey.sweeps {
-    for direction, edit heard in sweep.directions {
-      if direction % 6 == 0 { heard.clear() }
-      heard.insert(0, echo(range, 60))
-    }
-  }
-
-  survey
-}
-
 test "a pipe isn't taken for a wall that's unheard in one direction in six" with scenarios {
   with_survey(with_pipe(rings(1_040_000, [20_000; 21]), 400), () => {
     expect_output(
@@ -561,21 +532,6 @@ test "every command passes over a pipe, even before a build, and the operator ma
     expect run_command("outlines a").stdout.lines().filter(line => line.contains(",0.999,"))
       == ["1041.000,0.00,0.999,operator,2,1,1"]
   })
-}
-
-fn neck() -> Survey { survey_of([ring(1_000_000, 400, count: 4)]) }
-
-// What `build --bearings 8` and `choose 1 2 none` saved for `neck`, before surveys had a shortest
-// range.
-const old_work = """
-  5343573182e544197183df3716b509b619e80382bb6c4bdd0819e8036168c1611a8617321734aa3909419f607b678319
-  000718676300000000011990011a40420f00c12525199001c12525199001c12525199001c1611a8617321734aa390941
-  9f607b6783190007186763000200195046011990011a40420f00c12525199001c1611a8617321734aa3909419f607b67
-  83190007186763000300197869011990011a40420f00c125251990016282071867630100c0f24fb70f3303
-  """
-
-fn old_file() -> List<u8> {
-  readings.encode(neck()) + (codec.from_hex(old_work.replace("\n", "")) else panic("it's hex"))
 }
 
 test "an old file keeps its choices and outlines, and has no shortest range" with scenarios {
@@ -616,16 +572,6 @@ test "a shortest range is from 0 to 500 m, to the millimeter" with scenarios {
     expect run_command("build a --min-range {meters}").exit_code == 2
     expect read_file_bytes("a") == readings.encode(neck())
   })
-}
-
-// The cylinder, with a pipe at 2.1 m that's louder than the wall.
-fn loud_pipe() -> Survey {
-  var survey = cylinder()
-  for edit sweep in survey.sweeps {
-    for edit heard in sweep.directions { heard.insert(0, echo(2100, 127)) }
-  }
-
-  survey
 }
 
 test "a loud, steady echo beyond the shortest range wins, until that's raised" with scenarios {
@@ -717,8 +663,6 @@ test "the end outlines of a cone count as far as its echoes reach" with scenario
   })
 }
 
-const warning = "Warning:  most measured points weren't compared; build the later survey with a wider --step or fewer --bearings"
-
 test "a comparison that passed a slab by says what to do, and doing that shows the slab"
     with scenarios {
   earlier = rings(1_009_000, [20_000; 3], apart: 2000, count: 12)
@@ -791,44 +735,6 @@ test "there's no warning if just half of the points were compared, on the compar
   })
 }
 
-// A sweep from 1,010 m with one clear echo in each direction. Those that look down are turned
-// around by their compass correction.
-fn tilted(degrees: Int, range: Range, count: Size = 8) -> Sweep {
-  correction = if degrees < 0 { -18_000 } else { 0 }
-  Sweep { ..ring(1_010_000, range, count), tilt: 100 * degrees, correction }
-}
-
-// A flat roof at 1,000 m and a flat floor at 1,020 m.
-fn hall() -> Survey {
-  survey_of([
-    tilted(80, 10_111),
-    tilted(60, 11_547),
-    tilted(47, 13_673),
-    tilted(36, 17_013),
-    tilted(0, 20_000),
-    tilted(-79, 10_240),
-    tilted(-61, 11_391),
-    tilted(-50, 13_056),
-    tilted(-45, 14_142),
-  ])
-}
-
-// The hall a year on. Its roof is a meter higher, and there's a heap on its floor.
-fn fallen_hall() -> Survey {
-  var survey = dated("2027-03-09", Survey { ..hall(), noise_floor: 30 })
-  for (sweep, range) in [(0, 11_135), (1, 12_671), (2, 15_104), (3, 18_714), (8, 14_425)] {
-    for edit heard in survey.sweeps[sweep].directions { heard[0].range = range }
-  }
-
-  survey.sweeps[1].directions[2][0].range = 13_056
-  for direction, range in [10_623, 10_367, 10_623] {
-    survey.sweeps[6].directions[direction][0].range = range
-  }
-
-  survey.sweeps[7].directions[4].push(echo(12_400, 20))
-  survey
-}
-
 test "build counts the points on the roof and the floor" with scenarios {
   with_survey(fallen_hall(), () => {
     expect_output(
@@ -843,21 +749,6 @@ test "build counts the points on the roof and the floor" with scenarios {
         """,
     )
   })
-}
-
-// Two sweeps share the roof's cells, and the two flatter ones struck below a level sweep.
-fn dome() -> Survey {
-  var first = tilted(60, 21_000, count: 4), second = tilted(60, 21_000, count: 4)
-  first.directions[2] = []
-  first.directions[3].push(echo(300, 120))
-  second.directions = [[echo(21_300)], [echo(21_000)], [echo(21_000, 19)], [echo(20_800)]]
-  survey_of([
-    ring(1_002_000, 13_850, count: 4),
-    first,
-    second,
-    tilted(36, 10_240, count: 4),
-    tilted(21, 19_533, count: 4),
-  ])
 }
 
 test "build keeps the last ring width, and has no line for an empty map" with scenarios {
