@@ -12,7 +12,6 @@ import ./picks { Beam, Pick }
 import ./readings
 import ./report
 import ./sample
-import ./shape
 
 // A file is only written by `revise`, or else made under a name that's free.
 claim never uses files except [files.read, revise, io.save_new]
