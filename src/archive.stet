@@ -3,7 +3,7 @@ import bytes { Bytes }
 import crc
 import ./grid { Grid, Step }
 import ./maps { Maps }
-import ./picks { Beam, Pick, Picks }
+import ./decisions { Beam, Decision, Decisions }
 import ./readings
 import ./shape { Shape }
 import ./survey { MinRange, Survey }
@@ -19,19 +19,22 @@ const default_ring_width = 3000
 
 // Work that was saved before surveys had a shortest range was done without one.
 data Work {
-  picks: Picks,
+  decisions: Decisions,
   shape: Shape,
   min_range: MinRange = 0,
   ring_width: Step = default_ring_width,
 }
 
-Work is Bytes { is_saved = true }
+Work is Bytes {
+  is_saved = true
+  decisions as "picks"
+}
 
 // `recorded` is the readings, byte for byte as the sonar wrote them.
 pub type Archive {
   recorded: List<u8>,
   pub readonly survey: Survey,
-  pub readonly picks: Picks,
+  pub readonly decisions: Decisions,
   pub readonly shape: Shape?,
   pub readonly ring_width: Step,
 }
@@ -39,19 +42,20 @@ pub type Archive {
     @recorded == old @recorded and @survey == Survey { ..old @survey, min_range: @survey.min_range }
   }
 
-  claim every beam, pick in @picks { picks.is_recorded(@survey, beam, pick) }
+  claim every beam, decision in @decisions { decisions.is_recorded(@survey, beam, decision) }
 
   // The readings end with their checksum.
   claim @recorded.size >= checksum_size
 
-  // No method leaves outlines behind that were built from other picks, or another shortest range.
+  // No method leaves outlines behind that were built from other decisions, or another shortest
+  // range.
   claim every method {
     identical(self, old self)
-      or (@shape is some(built) and built == shape.build(@survey, @picks, built.grid))
+      or (@shape is some(built) and built == shape.build(@survey, @decisions, built.grid))
   }
 
-  // Picks are only saved along with a shape, so there have to be none without one.
-  claim @shape is not none or @picks.is_empty()
+  // Decisions are only saved along with a shape, so there have to be none without one.
+  claim @shape is not none or @decisions.is_empty()
 
 pub data DamagedWork { offset: Size }
 
@@ -78,7 +82,7 @@ pub fn decode(file: [u8]) -> Archive {
 
   claim every work: Work {
     if succeeds and holds_work(file, result.recorded.size, work) {
-      result.picks == work.picks
+      result.decisions == work.decisions
         and result.shape == work.shape
         and result.survey.min_range == work.min_range
         and result.ring_width == work.ring_width
@@ -89,14 +93,20 @@ pub fn decode(file: [u8]) -> Archive {
   recorded = copy file[..size]
   if size == file.size {
     survey.min_range = default_min_range
-    return Archive { recorded, survey, picks: Map(), shape: none, ring_width: default_ring_width }
+    return Archive {
+      recorded,
+      survey,
+      decisions: Map(),
+      shape: none,
+      ring_width: default_ring_width,
+    }
   }
 
   work = read_work(file, size) else fail DamagedWork { offset: size }
-  if not picks.all_exist(work.picks, survey) { fail DamagedWork { offset: size } }
+  if not decisions.all_exist(work.decisions, survey) { fail DamagedWork { offset: size } }
   survey.min_range = work.min_range
   ring_width = work.ring_width
-  Archive { recorded, survey, picks: take work.picks, shape: take work.shape, ring_width }
+  Archive { recorded, survey, decisions: take work.decisions, shape: take work.shape, ring_width }
 }
 
 // From `start` on, the file has the signature, something else, and then the right checksum.
@@ -131,7 +141,7 @@ pub fn Archive.encode(self) -> List<u8> {
 
   claim if @shape is some(shape) {
     holds_work(result, @recorded.size, Work {
-      picks: @picks,
+      decisions: @decisions,
       shape,
       min_range: @survey.min_range,
       ring_width: @ring_width,
@@ -144,7 +154,7 @@ pub fn Archive.encode(self) -> List<u8> {
   if @shape is some(shape) {
     file.extend(signature)
     file.extend(bytes.encode(Work {
-      picks: @picks,
+      decisions: @decisions,
       shape,
       min_range: @survey.min_range,
       ring_width: @ring_width,
@@ -168,32 +178,40 @@ pub fn Archive.map_grid(self) -> Grid {
 
 // Builds the outlines, and returns the maps, which aren't saved.
 pub fn Archive.build(edit self, grid: Grid, min_range: MinRange, ring_width: Step) -> Maps {
-  claim identical(@picks, old @picks)
+  claim identical(@decisions, old @decisions)
   claim @survey.min_range == min_range and @ring_width == ring_width
-  claim @shape == shape.build(@survey, @picks, grid) and @grid() == grid
-  claim result.roof == maps.build(:roof, @survey, @picks, @map_grid())
-  claim result.floor == maps.build(:floor, @survey, @picks, @map_grid())
+  claim @shape == shape.build(@survey, @decisions, grid) and @grid() == grid
+  claim result.roof == maps.build(:roof, @survey, @decisions, @map_grid())
+  claim result.floor == maps.build(:floor, @survey, @decisions, @map_grid())
 
   @survey.min_range = min_range
   @ring_width = ring_width
-  points = wall.points(@survey, @picks)
+  points = wall.points(@survey, @decisions)
   @shape = shape.of_points(points, grid)
   maps.of(@survey, points, @map_grid())
 }
 
-// Records the operator's choice, or with none takes it back, and builds the outlines again.
-pub fn Archive.choose(edit self, beam: Beam, pick: Pick?) {
-  claim succeeds == picks.is_recorded(@survey, beam, pick)
-  claim if succeeds { @picks.get(beam) == pick }
-  claim if succeeds { @shape == shape.build(@survey, @picks, (old self).grid()) }
+// Records the operator's decision, or with none takes it back, and builds the outlines again.
+pub fn Archive.choose(edit self, beam: Beam, decision: Decision?) {
+  claim succeeds == decisions.is_recorded(@survey, beam, decision)
+  claim if succeeds { @decisions.get(beam) == decision }
+  claim if succeeds {
+    @shape == shape.build(@survey, @decisions, (old self).grid())
+  }
+
   claim if fails { identical(self, old self) }
   claim @survey == old @survey and @ring_width == old @ring_width
   claim every other: Beam {
-    other == beam or @picks.get(other) == (old @picks).get(other)
+    other == beam or @decisions.get(other) == (old @decisions).get(other)
   }
 
-  if picks.find_absent(@survey, beam, pick) is some(absent) { fail absent }
+  if decisions.find_absent(@survey, beam, decision) is some(absent) { fail absent }
   grid = @grid()
-  if pick is some(decided) { @picks[beam] = decided } else { _ = @picks.swap_remove(beam) }
-  @shape = shape.build(@survey, @picks, grid)
+  if decision is some(decided) {
+    @decisions[beam] = decided
+  } else {
+    _ = @decisions.swap_remove(beam)
+  }
+
+  @shape = shape.build(@survey, @decisions, grid)
 }

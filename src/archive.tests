@@ -35,7 +35,7 @@ test "a file that's cut exactly where its readings end was never built" {
   archive.choose(Beam { sweep: 0, direction: 0 }, :reject)
   _ = archive.build(Grid {}, min_range: 0, ring_width: 500)
   cut = decode(archive.encode()[..small_file().size])
-  expect cut.shape is none and cut.picks.is_empty() and cut.survey.min_range == 1000
+  expect cut.shape is none and cut.decisions.is_empty() and cut.survey.min_range == 1000
   expect cut.ring_width == 3000
 }
 
@@ -46,6 +46,6 @@ test "saved work is refused beside other readings" {
 
 test "a saved pick of an echo that wasn't recorded is refused" {
   var archive = decode(built(small_file()))
-  archive.picks[Beam { sweep: 0, direction: 0 }] = :accept(1)
+  archive.decisions[Beam { sweep: 0, direction: 0 }] = :pick(1)
   expect decode(archive.encode()) fails DamagedWork { .. }
 }

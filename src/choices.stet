@@ -1,6 +1,6 @@
 // Decides which echo, if any, is the wall in each direction of a sweep.
 import ./following
-import ./picks { Beam, Pick, Picks }
+import ./decisions { Beam, Decision, Decisions }
 import ./survey { Echo, MinRange, Survey, Sweep }
 import ./tracing { Candidate }
 
@@ -45,10 +45,10 @@ pub spec fn is_repeat(echo: Echo, heard: [Echo], min_range: Int) -> Bool {
   }
 }
 
-// The operator's choice always overrides the automatic one.
-pub spec fn follows(choice: Choice, pick: Pick?) -> Bool {
-  match pick {
-    some(:accept(echo)) => choice == :picked(echo)
+// The operator's decision always overrides the automatic one.
+pub spec fn follows(choice: Choice, decision: Decision?) -> Bool {
+  match decision {
+    some(:pick(echo)) => choice == :picked(echo)
     some(:reject) => choice == :rejected
     none => choice is :automatic(_) | :no_usable_echo
   }
@@ -116,21 +116,27 @@ spec fn keeps_wall(sweep: Sweep, unpicked: [Choice], chosen: [Choice], direction
   }
 }
 
-// Says, from the readings and the picks alone, whether a direction has an echo that could be the
-// wall. That's the operator's, or else one that's allowed and that a neighbor's could agree with.
-pub spec fn has_usable_echo(survey: Survey, picks: Picks, sweep: Size, direction: Size) -> Bool {
+// Says, from the readings and the decisions alone, whether a direction has an echo that could be
+// the wall. That's the operator's, or else one that's allowed and that a neighbor's could agree
+// with.
+pub spec fn has_usable_echo(
+  survey: Survey,
+  decisions: Decisions,
+  sweep: Size,
+  direction: Size,
+) -> Bool {
   if sweep >= survey.sweeps.size { return false }
   directions = survey.sweeps[sweep].directions
   if direction >= directions.size { return false }
-  if picks.get(Beam { sweep, direction }) is some(pick) { return pick is :accept(_) }
+  if decisions.get(Beam { sweep, direction }) is some(decision) { return decision is :pick(_) }
 
   any ours in directions[direction] {
     is_allowed(ours, directions[direction], threshold_of(survey))
       and any other, echoes in directions {
         are_neighbors(direction, other, directions.size) and any index, theirs in echoes {
           are_close(ours.range, theirs.range)
-            and match picks.get(Beam { sweep, direction: other }) {
-              some(pick) => pick == :accept(index)
+            and match decisions.get(Beam { sweep, direction: other }) {
+              some(decision) => decision == :pick(index)
               none => is_allowed(theirs, echoes, threshold_of(survey))
             }
         }
@@ -138,9 +144,12 @@ pub spec fn has_usable_echo(survey: Survey, picks: Picks, sweep: Size, direction
   }
 }
 
-pub fn in_sweep(survey: Survey, picks: Picks, sweep: Size) -> List<Choice> {
+pub fn in_sweep(survey: Survey, decisions: Decisions, sweep: Size) -> List<Choice> {
   claim result.size == survey.sweeps[sweep].directions.size
-  claim every direction, choice in result { follows(choice, picks.get(Beam { sweep, direction })) }
+  claim every direction, choice in result {
+    follows(choice, decisions.get(Beam { sweep, direction }))
+  }
+
   claim every direction, choice in result {
     if choice is :automatic(echo) {
       is_supported(survey.sweeps[sweep], threshold_of(survey), result, direction, echo)
@@ -148,17 +157,17 @@ pub fn in_sweep(survey: Survey, picks: Picks, sweep: Size) -> List<Choice> {
   }
 
   claim every direction, choice in result {
-    if choice.echo() is not none { has_usable_echo(survey, picks, sweep, direction) }
+    if choice.echo() is not none { has_usable_echo(survey, decisions, sweep, direction) }
   }
 
   // The picks take no other direction off a stronger wall.
-  spec unpicked = before_picks(survey, picks, sweep)
+  spec unpicked = before_picks(survey, decisions, sweep)
   claim every direction in 0..result.size {
     keeps_wall(survey.sweeps[sweep], unpicked, result, direction)
   }
 
   claim if every direction in 0..result.size {
-    picks.get(Beam { sweep, direction }) is not some(:accept(_))
+    decisions.get(Beam { sweep, direction }) is not some(:pick(_))
   } {
     result == unpicked
   }
@@ -175,21 +184,22 @@ pub fn in_sweep(survey: Survey, picks: Picks, sweep: Size) -> List<Choice> {
     }
   }
 
-  wall = before_picks(survey, picks, sweep)
-  by_direction = List.filled_by(wall.size, direction => picks.get(Beam { sweep, direction }))
-  if not by_direction.any(pick => pick is some(:accept(_))) { return wall }
+  wall = before_picks(survey, decisions, sweep)
+  by_direction = List.filled_by(wall.size, direction => decisions.get(Beam { sweep, direction }))
+  if not by_direction.any(decision => decision is some(:pick(_))) { return wall }
   with_picks(survey.sweeps[sweep], threshold_of(survey), by_direction, wall)
 }
 
 // Returns the choices as they'd be if the operator had only rejected echoes, and picked none.
-fn before_picks(survey: Survey, picks: Picks, sweep: Size) -> List<Choice> {
+fn before_picks(survey: Survey, decisions: Decisions, sweep: Size) -> List<Choice> {
   claim is_settled(survey.sweeps[sweep], threshold_of(survey), result)
   claim every direction, choice in result {
-    (choice is :rejected) == (picks.get(Beam { sweep, direction }) == :reject)
+    (choice is :rejected) == (decisions.get(Beam { sweep, direction }) == :reject)
   }
 
   count = survey.sweeps[sweep].directions.size
-  is_rejected = List.filled_by(count, direction => picks.get(Beam { sweep, direction }) == :reject)
+  is_rejected =
+    List.filled_by(count, direction => decisions.get(Beam { sweep, direction }) == :reject)
   choose(survey.sweeps[sweep], threshold_of(survey), is_rejected)
 }
 
@@ -229,16 +239,16 @@ spec fn is_settled(sweep: Sweep, threshold: Threshold, chosen: [Choice]) -> Bool
 fn with_picks(
   sweep: Sweep,
   threshold: Threshold,
-  picks: [Pick?],
+  decisions: [Decision?],
   unpicked: [Choice],
 ) -> List<Choice> {
-  proved require picks.size == unpicked.size and is_settled(sweep, threshold, unpicked)
-  proved require every direction, pick in picks {
-    (unpicked[direction] is :rejected) == (pick == :reject)
+  proved require decisions.size == unpicked.size and is_settled(sweep, threshold, unpicked)
+  proved require every direction, decision in decisions {
+    (unpicked[direction] is :rejected) == (decision == :reject)
   }
 
   claim result.size == sweep.directions.size
-  claim every direction, choice in result { follows(choice, picks[direction]) }
+  claim every direction, choice in result { follows(choice, decisions[direction]) }
   claim every direction, choice in result {
     if choice is :automatic(echo) { is_supported(sweep, threshold, result, direction, echo) }
   }
@@ -257,7 +267,7 @@ fn with_picks(
   })
 
   picked = List.filled_by(count, direction => {
-    if picks[direction] is some(:accept(echo)) {
+    if decisions[direction] is some(:pick(echo)) {
       some(candidate(sweep.directions[direction], echo))
     } else {
       none
@@ -265,7 +275,7 @@ fn with_picks(
   })
 
   usable = List.filled_by(count, direction => {
-    if picks[direction] == :reject {
+    if decisions[direction] == :reject {
       []
     } else {
       candidates(sweep.directions[direction], threshold)
@@ -282,8 +292,8 @@ fn with_picks(
     }
   })
 
-  var chosen = List.filled_by(count, direction => match picks[direction] {
-    some(:accept(echo)) => Choice.picked(echo)
+  var chosen = List.filled_by(count, direction => match decisions[direction] {
+    some(:pick(echo)) => Choice.picked(echo)
     some(:reject) => Choice.rejected
     none => automatic_choice(proposed, direction)
   })

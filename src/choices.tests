@@ -8,8 +8,8 @@ fn wall_with(first: Size, end: Size, echoes: List<Echo>) -> Sweep {
   sweep
 }
 
-fn chosen_ranges(sweep: Sweep, picks: [(Size, Pick)] = []) -> List<Int?> {
-  by_beam = Map.of(picks, ((direction, pick)) => (Beam { sweep: 0, direction }, pick))
+fn chosen_ranges(sweep: Sweep, decisions: [(Size, Decision)] = []) -> List<Int?> {
+  by_beam = Map.of(decisions, ((direction, decision)) => (Beam { sweep: 0, direction }, decision))
   chosen = in_sweep(survey_of([sweep]), by_beam, 0)
   List.filled_by(chosen.size, at => chosen[at].echo().map(n => Int(sweep.directions[at][n].range)))
 }
@@ -71,7 +71,7 @@ test "a repeat is within 0.3 m of twice a stronger echo, which isn't under the s
 test "a louder stray at half the wall's range hides the wall, but not a pick" {
   sweep = wall_with(30, 32, [echo(10_000, 130), echo(20_000, 100)])
   expect chosen_ranges(sweep) == ranges_with(30, 32, none)
-  expect chosen_ranges(sweep, [(30, :accept(1))]) == ranges_with(31, 32, none)
+  expect chosen_ranges(sweep, [(30, :pick(1))]) == ranges_with(31, 32, none)
 }
 
 test "a second echo is no repeat where the first was lost, so it can still be taken for the wall" {
@@ -132,7 +132,7 @@ test "in the sample, every chosen echo is the true wall, and only a repeat is mi
 
 test "the operator can pick an echo that's faint and agrees with nothing" {
   sweep = wall_with(7, 8, [echo(20_000), echo(33_000, 1)])
-  expect chosen_ranges(sweep, [(7, :accept(1))]) == ranges_with(7, 8, 33_000)
+  expect chosen_ranges(sweep, [(7, :pick(1))]) == ranges_with(7, 8, 33_000)
 }
 
 test "the operator can reject a good echo" {
@@ -142,25 +142,25 @@ test "the operator can reject a good echo" {
 test "the neighbors follow the operator into a narrow pocket" {
   sweep = wall_with(7, 10, [echo(29_000)])
   expect chosen_ranges(sweep) == ranges_with(7, 10, none)
-  expect chosen_ranges(sweep, [(8, :accept(0))]) == ranges_with(7, 10, 29_000)
+  expect chosen_ranges(sweep, [(8, :pick(0))]) == ranges_with(7, 10, 29_000)
 }
 
 test "a single neighbor follows a pick into a pocket" {
   sweep = wall_with(7, 9, [echo(29_000)])
-  expect chosen_ranges(sweep, [(8, :accept(0))]) == ranges_with(7, 9, 29_000)
+  expect chosen_ranges(sweep, [(8, :pick(0))]) == ranges_with(7, 9, 29_000)
 }
 
 test "a neighbor follows the operator across an empty direction" {
   var sweep = wall_with(7, 10, [echo(29_000)])
   sweep.directions[8] = []
-  expect chosen_ranges(sweep, [(9, :accept(0))])[7..10] == [some(29_000), none, some(29_000)]
+  expect chosen_ranges(sweep, [(9, :pick(0))])[7..10] == [some(29_000), none, some(29_000)]
 }
 
 test "two picks don't drag the directions between them" {
   sweep = wall_with(0, 72, [echo(20_000, 150), echo(30_000, 60)])
   var expected = ranges_with(10, 11, 30_000)
   expected[30] = 30_000
-  expect chosen_ranges(sweep, [(10, :accept(1)), (30, :accept(1))]) == expected
+  expect chosen_ranges(sweep, [(10, :pick(1)), (30, :pick(1))]) == expected
 }
 
 test "a pick in a pocket leaves the rest of it as it was" {
@@ -169,52 +169,52 @@ test "a pick in a pocket leaves the rest of it as it was" {
   var expected = ranges_with(20, 24, 29_000)
   expect chosen_ranges(sweep) == expected
   expected[21] = 12_000
-  expect chosen_ranges(sweep, [(21, :accept(1))]) == expected
+  expect chosen_ranges(sweep, [(21, :pick(1))]) == expected
 }
 
 test "the neighbors follow a pick onto a stronger echo, and a second pick doesn't undo that" {
   sweep = wall_with(20, 24, [echo(26_000, 150), echo(20_000, 60)])
   expect chosen_ranges(sweep) == plain_wall()
   var expected = ranges_with(20, 24, 26_000)
-  expect chosen_ranges(sweep, [(20, :accept(0))]) == expected
+  expect chosen_ranges(sweep, [(20, :pick(0))]) == expected
   expected[21] = 20_000
-  expect chosen_ranges(sweep, [(20, :accept(0)), (21, :accept(1))]) == expected
+  expect chosen_ranges(sweep, [(20, :pick(0)), (21, :pick(1))]) == expected
 }
 
 test "a direction that followed one pick goes to another's stronger echo, or back if it's alone" {
   sweep = wall_with(7, 10, [echo(26_000, 90), echo(33_000, 150)])
-  expect chosen_ranges(sweep, [(7, :accept(0))])[8] == 26_000
-  expect chosen_ranges(sweep, [(7, :accept(0)), (9, :accept(1))])[8] == 33_000
+  expect chosen_ranges(sweep, [(7, :pick(0))])[8] == 26_000
+  expect chosen_ranges(sweep, [(7, :pick(0)), (9, :pick(1))])[8] == 33_000
 
   var chain = wall_with(7, 18, [])
   for direction in [7, 12, 17] { chain.directions[direction] = [echo(29_000)] }
   chain.directions[12].push(echo(5000))
-  expect chosen_ranges(chain, [(7, :accept(0))])[17] == 29_000
-  expect chosen_ranges(chain, [(7, :accept(0)), (12, :accept(1))])[17] is none
+  expect chosen_ranges(chain, [(7, :pick(0))])[17] == 29_000
+  expect chosen_ranges(chain, [(7, :pick(0)), (12, :pick(1))])[17] is none
 }
 
 test "the neighbors follow a pick onto a slab that's near enough to agree with the fainter wall" {
   sweep = wall_with(20, 28, [echo(22_000, 150), echo(20_000, 60)])
   expect chosen_ranges(sweep) == plain_wall()
-  expect chosen_ranges(sweep, [(23, :accept(0))]) == ranges_with(20, 28, 22_000)
+  expect chosen_ranges(sweep, [(23, :pick(0))]) == ranges_with(20, 28, 22_000)
 }
 
 test "a pick of the wall doesn't bring in the loud echoes beside it" {
   sweep = wall_with(30, 33, [echo(17_800, 130), echo(20_100, 100)])
-  expect chosen_ranges(sweep, [(29, :accept(0))]) == ranges_with(30, 33, 20_100)
+  expect chosen_ranges(sweep, [(29, :pick(0))]) == ranges_with(30, 33, 20_100)
 }
 
 test "past a direction that stays on the wall, only an empty neighbor follows a pick" {
   var sweep = wall_with(7, 8, [echo(29_000)])
   sweep.directions[9].push(echo(29_000, 120))
   for direction in [11, 14] { sweep.directions[direction] = [echo(29_000)] }
-  expect chosen_ranges(sweep, [(7, :accept(0))])[7..15]
+  expect chosen_ranges(sweep, [(7, :pick(0))])[7..15]
     == [some(29_000), 20_000, 20_000, 20_000, 29_000, 20_000, 20_000, none]
 }
 
 test "a direction whose ten neighbors are all picked away is estimated, and doesn't go with them" {
   sweep = wall_with(0, 72, [echo(20_000, 150), echo(30_000, 90)])
-  made = List.filled_by(11, at => (Size(20 + at), Pick.accept(1))).filter(pick => pick.0 != 25)
+  made = List.filled_by(11, at => (Size(20 + at), Decision.pick(1))).filter(pick => pick.0 != 25)
   var expected = ranges_with(20, 31, 30_000)
   expected[25] = none
   expect chosen_ranges(sweep, made) == expected
@@ -222,7 +222,7 @@ test "a direction whose ten neighbors are all picked away is estimated, and does
 
 test "a pick of the wall doesn't clear a louder thing from the directions beside it" {
   sweep = wall_with(0, 72, [echo(3000, 200), echo(20_000, 100)])
-  expect chosen_ranges(sweep, [(7, :accept(1))]).count(range => range == 20_000) == 1
+  expect chosen_ranges(sweep, [(7, :pick(1))]).count(range => range == 20_000) == 1
 }
 
 test "an echo that the operator rejects supports no neighbor" {
@@ -336,13 +336,13 @@ test "no pick takes another direction off a stronger wall, whatever was picked b
   }))
 
   unpicked = chosen_ranges(sweep)
-  var made = List<(Size, Pick)>()
+  var made = List<(Size, Decision)>()
   for (any_direction, any_echo) in wanted {
     picked = Int(any_direction) % 16
     echoes = sweep.directions[picked]
     if echoes.is_empty() or made.any(((direction, _)) => direction == picked) { continue }
     before = chosen_ranges(sweep, made)
-    made.push((picked, :accept(Int(any_echo) % echoes.size)))
+    made.push((picked, :pick(Int(any_echo) % echoes.size)))
     after = chosen_ranges(sweep, made)
     for direction, others in sweep.directions {
       was = others.first_where(one => one.range == before[direction]) else continue

@@ -1,4 +1,4 @@
-// A whole comparison, from two surveys and their operators' choices to the places that moved.
+// A whole comparison, from two surveys and their operators' decisions to the places that moved.
 import ./archive { Archive }
 import ./choices
 import ./leeway { Leeway, Spot }
@@ -27,13 +27,13 @@ pub data Comparison {
 // like.
 pub fn of(earlier: Archive, later: Archive, tolerance: Size) -> Comparison {
   claim result.tolerance == tolerance
-  claim result.before == shape.build(earlier.survey, earlier.picks, later.grid())
-  claim result.after == shape.build(later.survey, later.picks, later.grid())
+  claim result.before == shape.build(earlier.survey, earlier.decisions, later.grid())
+  claim result.after == shape.build(later.survey, later.decisions, later.grid())
   claim result.pairs == movement.pairs(
     result.before,
     result.after,
     earlier.survey,
-    wall.points(earlier.survey, earlier.picks),
+    wall.points(earlier.survey, earlier.decisions),
   )
   claim every pair in result.pairs {
     (pair.verdict(tolerance) is :outward | :inward) == result.places.any(place => place.has(pair))
@@ -42,10 +42,11 @@ pub fn of(earlier: Archive, later: Archive, tolerance: Size) -> Comparison {
   // Nothing about the wall depends on the ring width.
   claim result.places == patches.find(result.pairs, later.grid(), tolerance)
 
-  claim result.roof.before == maps.build(:roof, earlier.survey, earlier.picks, later.map_grid())
-  claim result.roof.after == maps.build(:roof, later.survey, later.picks, later.map_grid())
-  claim result.floor.before == maps.build(:floor, earlier.survey, earlier.picks, later.map_grid())
-  claim result.floor.after == maps.build(:floor, later.survey, later.picks, later.map_grid())
+  claim result.roof.before == maps.build(:roof, earlier.survey, earlier.decisions, later.map_grid())
+  claim result.roof.after == maps.build(:roof, later.survey, later.decisions, later.map_grid())
+  claim result.floor.before
+    == maps.build(:floor, earlier.survey, earlier.decisions, later.map_grid())
+  claim result.floor.after == maps.build(:floor, later.survey, later.decisions, later.map_grid())
   claim result.roof.shows_what_moved(tolerance) and result.floor.shows_what_moved(tolerance)
 
   // No place rests on an estimate, on an echo that an operator ruled out or that's too near, or on
@@ -63,7 +64,7 @@ pub fn of(earlier: Archive, later: Archive, tolerance: Size) -> Comparison {
   claim every place in result.places {
     every pair in place {
       leeway.is_same_spot(pair.earlier, pair.later)
-        or every heard in wall.points(earlier.survey, earlier.picks) {
+        or every heard in wall.points(earlier.survey, earlier.decisions) {
           not is_repeated(heard, pair.later, tolerance)
         }
     }
@@ -76,7 +77,7 @@ pub fn of(earlier: Archive, later: Archive, tolerance: Size) -> Comparison {
         result.before,
         result.after,
         earlier.survey,
-        wall.points(earlier.survey, earlier.picks),
+        wall.points(earlier.survey, earlier.decisions),
         level,
         sector,
         tolerance,
@@ -87,7 +88,7 @@ pub fn of(earlier: Archive, later: Archive, tolerance: Size) -> Comparison {
   }
 
   (after, later_maps) = build_and_map(later)
-  heard = wall.points(earlier.survey, earlier.picks)
+  heard = wall.points(earlier.survey, earlier.decisions)
   before = shape.of_points(heard, later.grid())
   pairs = movement.pairs(before, after, earlier.survey, heard)
   proof none_is_hidden(before, after, earlier.survey, heard, pairs, tolerance)
@@ -100,19 +101,20 @@ pub fn of(earlier: Archive, later: Archive, tolerance: Size) -> Comparison {
 
 // The later survey's points take much memory, and aren't needed after this.
 fn build_and_map(later: Archive) -> (Shape, Maps) {
-  claim result.0 == shape.of_points(wall.points(later.survey, later.picks), later.grid())
-  claim result.1 == maps.of(later.survey, wall.points(later.survey, later.picks), later.map_grid())
+  claim result.0 == shape.of_points(wall.points(later.survey, later.decisions), later.grid())
+  claim result.1
+    == maps.of(later.survey, wall.points(later.survey, later.decisions), later.map_grid())
 
-  points = wall.points(later.survey, later.picks)
+  points = wall.points(later.survey, later.decisions)
   (shape.of_points(points, later.grid()), maps.of(later.survey, points, later.map_grid()))
 }
 
 spec fn is_evidence(point: WallPoint, archive: Archive) -> Bool {
   wall.traces_back(point, archive.survey)
-    and wall.obeys(point, archive.picks)
-    and wall.keeps_distance(point, archive.survey, archive.picks)
+    and wall.obeys(point, archive.decisions)
+    and wall.keeps_distance(point, archive.survey, archive.decisions)
     and choices.has_usable_echo(
-      archive.survey, archive.picks, point.source.sweep, point.source.direction,
+      archive.survey, archive.decisions, point.source.sweep, point.source.direction,
     )
 }
 

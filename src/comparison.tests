@@ -2,7 +2,7 @@ import math
 import ./caverns { Drum, surveyed }
 import ./grid { Grid }
 import ./helpers { aimed, archive_of, built_on, echo, ring, rings, survey_of }
-import ./picks { Beam }
+import ./decisions { Beam }
 import ./report
 import ./sample { Station }
 import ./survey { Survey, Sweep }
@@ -187,7 +187,7 @@ test "a pocket over an eighth deep is missed unless four directions see it, or o
   var later = rings(10_000, [20_000; 3])
   for direction in 18..18 + width { later.sweeps[1].directions[direction][0].range = 24_000 }
   var built = archive_of(later)
-  if is_picked { built.choose(Beam { sweep: 1, direction: 19 }, :accept(0)) }
+  if is_picked { built.choose(Beam { sweep: 1, direction: 19 }, :pick(0)) }
   expect of(archive_of(rings(10_000, [20_000; 3])), built, 250).places.size == count
 }
 

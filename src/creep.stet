@@ -18,8 +18,8 @@ pub data Creep { days: Size, change: Change, covered: Span?, is_thin: Bool }
 pub fn of(earlier: Archive, later: Archive) -> Creep {
   require earlier.survey.date <= later.survey.date
 
-  spec heard_earlier = wall.points(earlier.survey, earlier.picks)
-  spec heard_later = wall.points(later.survey, later.picks)
+  spec heard_earlier = wall.points(earlier.survey, earlier.decisions)
+  spec heard_later = wall.points(later.survey, later.decisions)
   spec used = matching.find(heard_earlier, heard_later, later.grid())
   spec shared = shared_wedges(shape.of_points(heard_earlier, later.grid()), used)
   claim result.days == later.survey.date.day_number() - earlier.survey.date.day_number()
@@ -34,8 +34,8 @@ pub fn of(earlier: Archive, later: Archive) -> Creep {
 
   claim if identical(earlier, later) { result.change is :unchanged | :not_known }
 
-  earlier_points = wall.points(earlier.survey, earlier.picks)
-  later_points = wall.points(later.survey, later.picks)
+  earlier_points = wall.points(earlier.survey, earlier.decisions)
+  later_points = wall.points(later.survey, later.decisions)
   matches = matching.find(earlier_points, later_points, later.grid())
   before = shape.of_points(earlier_points, later.grid())
   after = shape.of_points(later_points, later.grid())

@@ -1,7 +1,7 @@
 // Finds out whether a later echo lies beside a direction in which the earlier survey has no chosen
 // echo. Nothing is known of the earlier wall there, so no difference is evidence of movement.
 import ./leeway { same_depth }
-import ./picks { Beam }
+import ./decisions { Beam }
 import ./survey { Bearing, Depth, Survey, Sweep, Tilt, full_turn }
 import ./wall { Radius, WallPoint }
 

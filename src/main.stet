@@ -8,7 +8,7 @@ import ./comparison
 import ./creep
 import ./grid { Grid, SectorCount }
 import ./maps { Surface }
-import ./picks { Beam, Pick }
+import ./decisions { Beam, Decision }
 import ./readings
 import ./report
 import ./sample
@@ -29,31 +29,31 @@ type Command =
   | sweeps(survey: cli.File)  // list a survey's sweeps
   | echoes(survey: cli.File, sweep: Number)  // list a sweep's echoes, and which are chosen
   // overrule the automatic choice: ECHO is an echo's number, none or auto
-  | choose(survey: cli.File, sweep: Number, direction: Number, echo: Decision)
+  | choose(survey: cli.File, sweep: Number, direction: Number, echo: EchoWord)
   | sample(survey: cli.File, Sample)  // write an invented survey to a new file
 
 // People count sweeps, directions and echoes from 1. The format has room for no more than this.
 type Number = Int where 1 <= it <= 65_535
 
-// What the operator says about a direction. With no pick, it goes back to the automatic choice.
-type Decision { pick: Pick? }
+// What the operator says about a direction. With no decision, it goes back to the automatic choice.
+type EchoWord { decision: Decision? }
 
-Decision is FromText {
-  fn read(word: Str) -> Decision? {
+EchoWord is FromText {
+  fn read(word: Str) -> EchoWord? {
     match word {
-      "auto" => Decision { pick: none }
-      "none" => Decision { pick: :reject }
-      else => Decision { pick: :accept((try Number.of(try word.to_int())) - 1) }
+      "auto" => EchoWord { decision: none }
+      "none" => EchoWord { decision: :reject }
+      else => EchoWord { decision: :pick((try Number.of(try word.to_int())) - 1) }
     }
   }
 }
 
-Decision is Shown {
+EchoWord is Shown {
   fn text(self) -> Text {
-    match @pick {
+    match @decision {
       none => "auto"
       some(:reject) => "none"
-      some(:accept(echo)) => "{echo + 1}"
+      some(:pick(echo)) => "{echo + 1}"
     }
   }
 }
@@ -167,21 +167,24 @@ fn outlines(file: cli.File, options: Outlines) -> Text {
 
 fn map(file: cli.File, surface: Surface) -> Text {
   archive = load(file)
-  report.map(maps.build(surface, archive.survey, archive.picks, archive.map_grid()))
+  report.map(maps.build(surface, archive.survey, archive.decisions, archive.map_grid()))
 }
 
 fn echoes(file: cli.File, sweep: Number) -> Text {
   archive = load(file)
   if sweep > archive.survey.sweeps.size { fail refusal(file, "there's no sweep {sweep}") }
-  report.echoes(archive.survey, archive.picks, sweep - 1)
+  report.echoes(archive.survey, archive.decisions, sweep - 1)
 }
 
-fn choose(file: cli.File, beam: Beam, pick: Pick?) -> Text {
+fn choose(file: cli.File, beam: Beam, decision: Decision?) -> Text {
   revise(file, (edit archive) => {
-    earlier_picks = copy archive.picks
-    archive.choose(beam, pick) catch absent { fail refusal(file, "there's no such {absent.noun}") }
-    before = choices.in_sweep(archive.survey, earlier_picks, beam.sweep)
-    after = choices.in_sweep(archive.survey, archive.picks, beam.sweep)
+    earlier_decisions = copy archive.decisions
+    archive.choose(beam, decision) catch absent {
+      fail refusal(file, "there's no such {absent.noun}")
+    }
+
+    before = choices.in_sweep(archive.survey, earlier_decisions, beam.sweep)
+    after = choices.in_sweep(archive.survey, archive.decisions, beam.sweep)
     report.changed_choices(beam, before, after)
   })
 }
@@ -197,11 +200,11 @@ fn run(command: Command) -> Text {
     :floor(file) => map(file, :floor)
     :sweeps(file) => {
       archive = load(file)
-      report.sweeps(archive.survey, archive.picks)
+      report.sweeps(archive.survey, archive.decisions)
     }
     :echoes(file, sweep) => echoes(file, sweep)
-    :choose(file, sweep, direction, decision) => {
-      choose(file, Beam { sweep: sweep - 1, direction: direction - 1 }, decision.pick)
+    :choose(file, sweep, direction, word) => {
+      choose(file, Beam { sweep: sweep - 1, direction: direction - 1 }, word.decision)
     }
     :sample(file, options) => {
       io.save_new(file.path(), readings.encode(sample.make(options.later)))

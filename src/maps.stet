@@ -1,7 +1,7 @@
 // Maps the roof and the floor, from the chosen echoes of the tilted sweeps.
 import ./choices
 import ./grid { Grid }
-import ./picks { Picks }
+import ./decisions { Decisions }
 import ./sketch { Sketch }
 import ./survey { Survey }
 import ./wall { WallPoint }
@@ -22,8 +22,8 @@ pub fn of(survey: Survey, points: [WallPoint], grid: Grid) -> Maps {
   Maps { roof: draw(:roof, survey, points, grid), floor: draw(:floor, survey, points, grid) }
 }
 
-pub fn build(surface: Surface, survey: Survey, picks: Picks, grid: Grid) -> Sketch {
-  claim result == draw(surface, survey, wall.points(survey, picks), grid)
+pub fn build(surface: Surface, survey: Survey, decisions: Decisions, grid: Grid) -> Sketch {
+  claim result == draw(surface, survey, wall.points(survey, decisions), grid)
 
   // A point is the echo that was chosen in its direction, at its own depth. The operator hasn't
   // overruled it, and it isn't too near unless they picked it.
@@ -31,14 +31,14 @@ pub fn build(surface: Surface, survey: Survey, picks: Picks, grid: Grid) -> Sket
     every cell in cells {
       if cell is some(point) {
         wall.traces_back(point, survey)
-          and wall.is_chosen(point, survey, choices.in_sweep(survey, picks, point.source.sweep))
-          and wall.obeys(point, picks)
-          and wall.keeps_distance(point, survey, picks)
+          and wall.is_chosen(point, survey, choices.in_sweep(survey, decisions, point.source.sweep))
+          and wall.obeys(point, decisions)
+          and wall.keeps_distance(point, survey, decisions)
       }
     }
   }
 
-  draw(surface, survey, wall.points(survey, picks), grid)
+  draw(surface, survey, wall.points(survey, decisions), grid)
 }
 
 // A map is a sketch whose rows are rings, from the well outward. The grid's step is their width.

@@ -9,7 +9,7 @@ import ./grid { Grid }
 import ./maps { Maps, Surface }
 import ./movement { Compared }
 import ./patches { Patch }
-import ./picks { Beam, Picks }
+import ./decisions { Beam, Decisions }
 import ./shape { Shape }
 import ./sketch { Sketch }
 import ./survey { Survey }
@@ -32,12 +32,12 @@ fn columns(rows: [List<Text>], numbers: Size) -> Text {
   unicode.format_table(rows, List.filled(numbers, Align.right))
 }
 
-pub fn sweeps(survey: Survey, picks: Picks) -> Text {
+pub fn sweeps(survey: Survey, decisions: Decisions) -> Text {
   var rows: List<List<Text>> = [
     ["sweep", "depth m", "tilt °", "compass °", "directions", "estimated", "operator"],
   ]
   for index, sweep in survey.sweeps {
-    chosen = choices.in_sweep(survey, picks, index)
+    chosen = choices.in_sweep(survey, decisions, index)
     rows.push([
       "{index + 1}",
       meters(sweep.depth),
@@ -61,10 +61,10 @@ fn describe(choice: Choice) -> Text {
   }
 }
 
-pub fn echoes(survey: Survey, picks: Picks, sweep_index: Size) -> Text {
+pub fn echoes(survey: Survey, decisions: Decisions, sweep_index: Size) -> Text {
   sweep = survey.sweeps[sweep_index]
   var rows: List<List<Text>> = [["direction", "bearing °", "wall", "echoes: range m (strength)"]]
-  for direction, choice in choices.in_sweep(survey, picks, sweep_index) {
+  for direction, choice in choices.in_sweep(survey, decisions, sweep_index) {
     var row: List<Text> = ["{direction + 1}", degrees(sweep.bearing(direction)), describe(choice)]
     var heard = List<Text>()
     for index, echo in sweep.directions[direction] {

@@ -3,7 +3,7 @@ import math { pi }
 import ./choices
 import ./estimates
 import ./grid { Grid, Level }
-import ./picks { Picks }
+import ./decisions { Decisions }
 import ./sketch { Sketch }
 import ./survey { Survey }
 import ./wall { Radius, Source, WallDepth, WallPoint }
@@ -39,8 +39,8 @@ pub fn Span.cover(edit self, point: WallPoint) {
 pub data Shape { grid: Grid, top_level: Level, outlines: List<List<Vertex>>, span: Span? = none }
   where every outline in outlines { outline.size == grid.sectors }
 
-pub fn build(survey: Survey, picks: Picks, grid: Grid) -> Shape {
-  claim result.grid == grid and result == of_points(wall.points(survey, picks), grid)
+pub fn build(survey: Survey, decisions: Decisions, grid: Grid) -> Shape {
+  claim result.grid == grid and result == of_points(wall.points(survey, decisions), grid)
 
   // A measured vertex is one recorded echo, which came from that vertex's cell, which the operator
   // hasn't overruled, and which isn't too near unless they picked it.
@@ -48,8 +48,8 @@ pub fn build(survey: Survey, picks: Picks, grid: Grid) -> Shape {
     every sector, vertex in outline {
       if vertex is :measured(point) {
         wall.traces_back(point, survey)
-          and wall.obeys(point, picks)
-          and wall.keeps_distance(point, survey, picks)
+          and wall.obeys(point, decisions)
+          and wall.keeps_distance(point, survey, decisions)
           and grid.level_of(point) == result.top_level + row
           and grid.sector_of(point) == sector
       }
@@ -60,20 +60,20 @@ pub fn build(survey: Survey, picks: Picks, grid: Grid) -> Shape {
   claim every outline in result.outlines {
     every vertex in outline {
       if vertex is :measured(point) {
-        wall.is_chosen(point, survey, choices.in_sweep(survey, picks, point.source.sweep))
-          and choices.has_usable_echo(survey, picks, point.source.sweep, point.source.direction)
+        wall.is_chosen(point, survey, choices.in_sweep(survey, decisions, point.source.sweep))
+          and choices.has_usable_echo(survey, decisions, point.source.sweep, point.source.direction)
       }
     }
   }
 
   // A cell is only estimated if no chosen echo fell in it.
-  claim every point in wall.points(survey, picks) {
+  claim every point in wall.points(survey, decisions) {
     result.measured(grid.level_of(point), grid.sector_of(point)) is not none
   }
 
   // An echo that the operator picked is in the outline, unless another of theirs has its cell.
-  claim every beam, pick in picks {
-    if wall.has_direction(survey, beam) and pick is :accept(echo) {
+  claim every beam, decision in decisions {
+    if wall.has_direction(survey, beam) and decision is :pick(echo) {
       point =
         wall.locate(survey, Source { sweep: beam.sweep, direction: beam.direction, echo }, true)
       result.measured(grid.level_of(point), grid.sector_of(point)) is some(held) and held.is_picked
@@ -82,12 +82,12 @@ pub fn build(survey: Survey, picks: Picks, grid: Grid) -> Shape {
 
   // The volume runs from the highest chosen echo to the lowest, and has outlines for all of that.
   claim if result.span is some(ends) {
-    spans(ends, wall.points(survey, picks)) and result.covers(ends)
+    spans(ends, wall.points(survey, decisions)) and result.covers(ends)
   } else {
-    wall.points(survey, picks).is_empty() and result.outlines.is_empty()
+    wall.points(survey, decisions).is_empty() and result.outlines.is_empty()
   }
 
-  of_points(wall.points(survey, picks), grid)
+  of_points(wall.points(survey, decisions), grid)
 }
 
 // Choosing the echoes is most of a build's work, so a caller that maps them too does it just once.

@@ -1,6 +1,6 @@
 // Turns the chosen echoes into points on the cavern's wall.
 import ./choices { Choice }
-import ./picks { Beam, Picks }
+import ./decisions { Beam, Decisions }
 import ./survey { Bearing, Survey }
 
 // Names one recorded echo.
@@ -30,9 +30,9 @@ pub spec fn traces_back(point: WallPoint, survey: Survey) -> Bool {
 }
 
 // The point goes against nothing that the operator said, and is marked as theirs only if it is.
-pub spec fn obeys(point: WallPoint, picks: Picks) -> Bool {
-  match picks.get(Beam { sweep: point.source.sweep, direction: point.source.direction }) {
-    some(:accept(echo)) => point.is_picked and point.source.echo == echo
+pub spec fn obeys(point: WallPoint, decisions: Decisions) -> Bool {
+  match decisions.get(Beam { sweep: point.source.sweep, direction: point.source.direction }) {
+    some(:pick(echo)) => point.is_picked and point.source.echo == echo
     some(:reject) => false
     none => not point.is_picked
   }
@@ -40,19 +40,19 @@ pub spec fn obeys(point: WallPoint, picks: Picks) -> Bool {
 
 // The point's echo was recorded at the survey's shortest range or beyond, or the operator picked
 // it.
-pub spec fn keeps_distance(point: WallPoint, survey: Survey, picks: Picks) -> Bool {
+pub spec fn keeps_distance(point: WallPoint, survey: Survey, decisions: Decisions) -> Bool {
   Source { sweep, direction, echo } = point.source
   survey.sweeps.get(sweep)?.directions.get(direction)?.get(echo) is some(heard)
-    and (heard.range >= survey.min_range or picks.get(Beam { sweep, direction }) == :accept(echo))
+    and (heard.range >= survey.min_range or decisions.get(Beam { sweep, direction }) == :pick(echo))
 }
 
 // The point's echo isn't a repeat of a stronger one, or the operator picked it.
-spec fn is_no_repeat(point: WallPoint, survey: Survey, picks: Picks) -> Bool {
+spec fn is_no_repeat(point: WallPoint, survey: Survey, decisions: Decisions) -> Bool {
   Source { sweep, direction, echo } = point.source
   survey.sweeps.get(sweep)?.directions.get(direction) is some(heard)
     and echo < heard.size
     and (not choices.is_repeat(heard[echo], heard, survey.min_range)
-      or picks.get(Beam { sweep, direction }) == :accept(echo))
+      or decisions.get(Beam { sweep, direction }) == :pick(echo))
 }
 
 // The point is the echo that was chosen in its direction, so a direction that's listed as estimated
@@ -102,27 +102,27 @@ pub fn nearest_int(length: F64) -> Int {
   length.round().to_int() else panic("a length in a cavern is finite")
 }
 
-pub fn points(survey: Survey, picks: Picks) -> List<WallPoint> {
-  claim every point in result { traces_back(point, survey) and obeys(point, picks) }
+pub fn points(survey: Survey, decisions: Decisions) -> List<WallPoint> {
+  claim every point in result { traces_back(point, survey) and obeys(point, decisions) }
   claim every point in result {
-    is_chosen(point, survey, choices.in_sweep(survey, picks, point.source.sweep))
+    is_chosen(point, survey, choices.in_sweep(survey, decisions, point.source.sweep))
   }
 
   // Outlines, volumes and comparisons all come from these points, so none rests on too near an
   // echo.
-  claim every point in result { keeps_distance(point, survey, picks) }
+  claim every point in result { keeps_distance(point, survey, decisions) }
 
   // Nor does any rest on a repeat.
-  claim every point in result { is_no_repeat(point, survey, picks) }
+  claim every point in result { is_no_repeat(point, survey, decisions) }
 
   // A direction with no usable echo gives no point.
   claim every point in result {
-    choices.has_usable_echo(survey, picks, point.source.sweep, point.source.direction)
+    choices.has_usable_echo(survey, decisions, point.source.sweep, point.source.direction)
   }
 
   // No chosen echo is dropped.
   claim every sweep in 0..survey.sweeps.size {
-    every direction, choice in choices.in_sweep(survey, picks, sweep) {
+    every direction, choice in choices.in_sweep(survey, decisions, sweep) {
       if choice.echo() is not none {
         result.any(point => is_from(point, Beam { sweep, direction }))
       }
@@ -130,15 +130,15 @@ pub fn points(survey: Survey, picks: Picks) -> List<WallPoint> {
   }
 
   // Every direction in which the operator picked an echo is there.
-  claim every beam, pick in picks {
-    if has_direction(survey, beam) and pick is :accept(_) {
+  claim every beam, decision in decisions {
+    if has_direction(survey, beam) and decision is :pick(_) {
       result.any(point => is_from(point, beam))
     }
   }
 
   var found = List<WallPoint>()
   for sweep in 0..survey.sweeps.size {
-    found.append(sweep_points(survey, sweep, choices.in_sweep(survey, picks, sweep)))
+    found.append(sweep_points(survey, sweep, choices.in_sweep(survey, decisions, sweep)))
   }
 
   found

@@ -47,9 +47,9 @@ test "an echo under the shortest range counts for as little as one below the noi
     }
   }
 
-  var chosen: Picks = Map()
-  if is_picked and not heard[0].is_empty() { chosen[Beam { sweep: 0, direction: 0 }] = :accept(0) }
-  expect points(Survey { ..survey, min_range }, chosen) == points(faint, chosen)
+  var decided: Decisions = Map()
+  if is_picked and not heard[0].is_empty() { decided[Beam { sweep: 0, direction: 0 }] = :pick(0) }
+  expect points(Survey { ..survey, min_range }, decided) == points(faint, decided)
 }
 
 test "a repeat counts for as little as an echo below the noise floor" (
@@ -71,7 +71,7 @@ test "a repeat counts for as little as an echo below the noise floor" (
     }
   }
 
-  var chosen: Picks = Map()
-  if is_picked and not heard[0].is_empty() { chosen[Beam { sweep: 0, direction: 0 }] = :accept(0) }
-  expect points(survey, chosen) == points(faint, chosen)
+  var decided: Decisions = Map()
+  if is_picked and not heard[0].is_empty() { decided[Beam { sweep: 0, direction: 0 }] = :pick(0) }
+  expect points(survey, decided) == points(faint, decided)
 }

@@ -4,7 +4,7 @@ import ../archive
 import ../grid { Grid, Step }
 import ../helpers { dated, echo, ring, rings, survey_of }
 import ../main { expect_output, expect_refusal, in_meters, with_survey }
-import ../picks { Beam, Pick }
+import ../decisions { Beam, Decision }
 import ../readings
 import ../shape
 import ../survey { MinRange, Survey, Sweep }
@@ -71,7 +71,7 @@ type Direction = Int where 0 <= it <= 4  // `square` has no direction 4.
 type EchoIndex = Int where 0 <= it <= 2
 
 type Action =
-  | accept(Direction, EchoIndex)
+  | pick(Direction, EchoIndex)
   | reject(Direction)
   | auto(Direction)
   | rebuild(fine: Bool)
@@ -81,25 +81,30 @@ type Action =
 type Actions = List<Action> where it.size <= 10
 
 // Runs `choose` on `square`, and keeps `model` in step with it.
-fn choose_in_both(edit model: picks.Picks, direction: Direction, word: Str, pick: Pick?) {
+fn choose_in_both(
+  edit model: decisions.Decisions,
+  direction: Direction,
+  word: Str,
+  decision: Decision?,
+) {
   heard = square().sweeps[0].directions.get(direction)
-  exists = heard is some(all) and not (pick is some(:accept(index)) and index >= all.size)
+  exists = heard is some(all) and not (decision is some(:pick(index)) and index >= all.size)
   expect run_command("choose a 1 {direction + 1} {word}").exit_code == if exists { 0 } else { 1 }
   if not exists { return }
   beam = Beam { sweep: 0, direction }
-  if pick is some(decided) { model[beam] = decided } else { _ = model.swap_remove(beam) }
+  if decision is some(decided) { model[beam] = decided } else { _ = model.swap_remove(beam) }
 }
 
 test "after any commands, the file has the readings, the choices and their outlines" (
   actions: Actions,
 ) with scenarios {
   with_survey(square(), () => {
-    var model: picks.Picks = Map(), grid = Grid {}, min_range = 1000, ring_width = 3000
+    var model: decisions.Decisions = Map(), grid = Grid {}, min_range = 1000, ring_width = 3000
     _ = run_command("build a")
     for action in actions {
       match action {
-        :accept(direction, index) =>
-          choose_in_both(edit model, direction, "{index + 1}", :accept(index))
+        :pick(direction, index) =>
+          choose_in_both(edit model, direction, "{index + 1}", :pick(index))
         :reject(direction) => choose_in_both(edit model, direction, "none", :reject)
         :auto(direction) => choose_in_both(edit model, direction, "auto", none)
         :rebuild(fine) => {
@@ -125,7 +130,7 @@ test "after any commands, the file has the readings, the choices and their outli
       file = read_file_bytes("a") else panic("the survey is still there")
       saved = archive.decode(file)
       expect file.starts_with(readings.encode(square()))
-      expect saved.picks == model and saved.ring_width == ring_width
+      expect saved.decisions == model and saved.ring_width == ring_width
       expect saved.survey == Survey { ..square(), min_range }
       expect saved.shape == shape.build(saved.survey, model, grid)
     }
