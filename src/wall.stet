@@ -1,4 +1,5 @@
 // Turns the chosen echoes into points on the cavern's wall.
+import ./allowed
 import ./choices { Choice }
 import ./decisions { Beam, Decisions }
 import ./survey { Bearing, Survey }
@@ -51,7 +52,7 @@ spec fn is_no_repeat(point: WallPoint, survey: Survey, decisions: Decisions) -> 
   Source { sweep, direction, echo } = point.source
   survey.sweeps.get(sweep)?.directions.get(direction) is some(heard)
     and echo < heard.size
-    and (not choices.is_repeat(heard[echo], heard, survey.min_range)
+    and (not allowed.is_repeat(heard[echo], heard, survey.min_range)
       or decisions.get(Beam { sweep, direction }) == :pick(echo))
 }
 
@@ -65,7 +66,7 @@ pub spec fn is_chosen(point: WallPoint, survey: Survey, chosen: [Choice]) -> Boo
     and (point.is_picked
       or choices.is_supported(
         survey.sweeps[sweep],
-        choices.threshold_of(survey),
+        allowed.threshold_of(survey),
         chosen,
         direction,
         echo,
