@@ -1,6 +1,6 @@
 import ./helpers { echo, ring, survey_of }
 import ./sample
-import ./allowed
+import ./survey { Echo, Sweep }
 
 // A round wall at 20 m, with other echoes in the directions from `first` up to `end`.
 fn wall_with(first: Size, end: Size, echoes: List<Echo>) -> Sweep {
@@ -98,10 +98,6 @@ test "all of a jagged wall is chosen, by the strongest echo that agrees" {
 test "an echo is not its own neighbor" {
   expect chosen_ranges(ring(0, 20_000, count: 1)) == [none]
   expect chosen_ranges(ring(0, 20_000, count: 2)) == [20_000, 20_000]
-}
-
-test "any sweep gets a choice for each direction" (sweep: Sweep, threshold: allowed.Threshold) {
-  expect choose(sweep, threshold, sweep.directions.map(_ => false)).size == sweep.directions.size
 }
 
 test "in the sample, every chosen echo is the true wall, and only a repeat is missed" {

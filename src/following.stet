@@ -1,5 +1,5 @@
 // Leads the wall into the pockets that the operator's picks point to. Like a trace, this only
-// proposes a wall, and the choices module decides what to accept.
+// proposes a wall, and the picks module decides what to accept.
 import ./survey { Range }
 import ./tracing { Candidate }
 

@@ -1,4 +1,4 @@
-// Traces the likeliest wall through one sweep's echoes. This only proposes a wall, and the choices
+// Traces the likeliest wall through one sweep's echoes. This only proposes a wall, and the support
 // module decides what to accept.
 //
 // A trace goes around the sweep, and takes at most one echo in each direction. It earns points for

@@ -2,6 +2,7 @@
 import ./allowed
 import ./choices { Choice }
 import ./decisions { Beam, Decisions }
+import ./support
 import ./survey { Bearing, Survey }
 
 // Names one recorded echo.
@@ -64,7 +65,7 @@ pub spec fn is_chosen(point: WallPoint, survey: Survey, chosen: [Choice]) -> Boo
     and direction < chosen.size
     and chosen[direction].echo() == echo
     and (point.is_picked
-      or choices.is_supported(
+      or support.is_supported(
         survey.sweeps[sweep],
         allowed.threshold_of(survey),
         chosen,
