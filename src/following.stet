@@ -3,34 +3,38 @@
 import ./survey { Range }
 import ./tracing { Candidate }
 
-// `wall` is what's chosen without the picks, and `usable` is what else could be. Each pick leads
-// as if it were the only one, and a direction takes the strongest echo that any of them leads to.
-pub fn follow(
-  wall: [Candidate?],
-  usable: [List<Candidate>],
-  picked: [Candidate?],
-) -> List<Candidate?> {
-  require usable.size == wall.size and picked.size == wall.size
+// What one direction can have.
+pub data Options {
+  unpicked: Candidate?,     // It has this echo without the picks.
+  picked: Candidate?,       // The operator picked this one.
+  usable: List<Candidate>,  // It may follow a neighbor's pick onto any of these.
+}
 
-  claim result.size == wall.size
+// Each pick leads as if it were the only one, and a direction takes the strongest echo that any of
+// them leads to.
+pub fn follow(directions: [Options]) -> List<Candidate?> {
+  claim result.size == directions.size
   claim every direction, taken in result {
-    if picked[direction] is none {
-      gains(wall[direction], taken, usable[direction])
+    options = directions[direction]
+    if options.picked is none {
+      gains(options.unpicked, taken, options.usable)
     } else {
-      taken == picked[direction]
+      taken == options.picked
     }
   }
 
-  var led = copy wall
-  for direction, pick in picked {
-    invariant every at, taken in led { gains(wall[at], taken, usable[at]) }
+  var led = directions.map(options => options.unpicked)
+  for direction, options in directions {
+    invariant every at, taken in led {
+      gains(directions[at].unpicked, taken, directions[at].usable)
+    }
 
-    range = pick?.range else continue
-    lead(edit led, wall, usable, direction, range, turn: -1)
-    lead(edit led, wall, usable, direction, range, turn: 1)
+    range = options.picked?.range else continue
+    lead(edit led, directions, direction, range, turn: -1)
+    lead(edit led, directions, direction, range, turn: 1)
   }
 
-  List.filled_by(wall.size, direction => picked[direction] else led[direction])
+  List.filled_by(directions.size, direction => directions[direction].picked else led[direction])
 }
 
 // A direction is as it was, or has a usable echo that's stronger than any that it had.
@@ -44,26 +48,22 @@ pub spec fn gains(before: Candidate?, after: Candidate?, usable: [Candidate]) ->
 // Goes one way around from a pick, for as long as the echoes carry on from it. A direction that
 // stays on its wall ends the pocket. Past that, only empty directions follow, and they have to be
 // within reach of the pocket or next to one that did.
-fn lead(
-  edit led: List<Candidate?>,
-  wall: [Candidate?],
-  usable: [List<Candidate>],
-  start: Size,
-  picked: Range,
-  turn: Int,
-) {
-  require usable.size == wall.size and led.size == wall.size
+fn lead(edit led: List<Candidate?>, directions: [Options], start: Size, picked: Range, turn: Int) {
+  require led.size == directions.size
 
-  claim led.size == wall.size
-  claim every direction, taken in led { gains((old led)[direction], taken, usable[direction]) }
+  claim led.size == directions.size
+  claim every direction, taken in led {
+    gains((old led)[direction], taken, directions[direction].usable)
+  }
 
   var range = picked, last_step = tracing.reach, has_ended = false
-  for step in 1..wall.size {
+  for step in 1..directions.size {
     if step > last_step { return }
-    direction = (start + turn * step).floor_mod(wall.size)
-    if has_ended and wall[direction] is not none { continue }
-    next = follower(usable[direction], wall[direction], range) else {
-      if wall[direction] is not none { has_ended = true }
+    direction = (start + turn * step).floor_mod(directions.size)
+    options = directions[direction]
+    if has_ended and options.unpicked is not none { continue }
+    next = follower(options, range) else {
+      if options.unpicked is not none { has_ended = true }
       continue
     }
 
@@ -76,13 +76,13 @@ fn lead(
 
 // Returns a direction's strongest echo that agrees with this range. The direction only leaves its
 // wall for one that's both stronger and nearer to the range.
-fn follower(usable: [Candidate], wall: Candidate?, range: Range) -> Candidate? {
-  claim if result is some(next) { usable.has(next) }
+fn follower(options: Options, range: Range) -> Candidate? {
+  claim if result is some(next) { options.usable.has(next) }
 
-  usable
+  options.usable
     .filter(next => {
       tracing.agree(next.range, range)
-        and if wall is some(held) {
+        and if options.unpicked is some(held) {
           next.strength > held.strength and (next.range - range).abs() < (held.range - range).abs()
         } else {
           true

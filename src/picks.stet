@@ -3,11 +3,12 @@ import ./allowed { Threshold, candidate, candidates }
 import ./automatic { is_settled }
 import ./choices { Choice, follows }
 import ./decisions { Decision }
-import ./following
+import ./following { Options }
 import ./support {
   agreeing_neighbor, are_close, are_neighbors, automatic_choice, continues_wall, is_supported,
 }
 import ./survey { Echo, Sweep }
+import ./tracing { Candidate }
 
 // Returns the sweep's choices once the picks are in, and their neighbors have followed them.
 pub fn apply(
@@ -36,35 +37,9 @@ pub fn apply(
   }
 
   count = sweep.directions.size
-  wall = List.filled_by(count, direction => {
-    unpicked[direction].echo().map(echo => candidate(sweep.directions[direction], echo))
-  })
-
-  picked = List.filled_by(count, direction => {
-    if decisions[direction] is some(:pick(echo)) {
-      some(candidate(sweep.directions[direction], echo))
-    } else {
-      none
-    }
-  })
-
-  usable = List.filled_by(count, direction => {
-    if decisions[direction] == :reject {
-      []
-    } else {
-      candidates(sweep.directions[direction], threshold)
-    }
-  })
-
-  // A direction stays where it was if nothing agrees with the echo that it was led to.
-  led = following.follow(wall, usable, picked)
-  proposed = List.filled_by(count, direction => {
-    if picked[direction] is not none or agreeing_neighbor(led, direction) is not none {
-      led[direction]
-    } else {
-      wall[direction]
-    }
-  })
+  proposed = propose(List.filled_by(count, direction => {
+    options_in(sweep.directions[direction], threshold, decisions[direction], unpicked[direction])
+  }))
 
   var chosen = List.filled_by(count, direction => match decisions[direction] {
     some(:pick(echo)) => Choice.picked(echo)
@@ -72,11 +47,63 @@ pub fn apply(
     none => automatic_choice(proposed, direction)
   })
 
+  prove every direction, taken in proposed {
+    if taken is some(ours) { ours == candidate(sweep.directions[direction], ours.echo) }
+  }
+
+  prove every direction, choice in chosen {
+    if choice is :automatic(echo) { is_supported(sweep, threshold, chosen, direction, echo) }
+  }
+
   support.fill_gaps(edit chosen, sweep, List.filled_by(count, direction => {
     no_fainter(threshold, sweep.directions[direction], unpicked[direction])
   }))
 
   chosen
+}
+
+fn options_in(
+  heard: [Echo],
+  threshold: Threshold,
+  decision: Decision?,
+  unpicked: Choice,
+) -> Options {
+  Options {
+    unpicked: unpicked.echo().map(echo => candidate(heard, echo)),
+    picked: if decision is some(:pick(echo)) { candidate(heard, echo) } else { none },
+    usable: if decision == :reject { [] } else { candidates(heard, threshold) },
+  }
+}
+
+// A direction follows the picks, but stays where it was if nothing agrees with the echo that they
+// led it to.
+fn propose(directions: [Options]) -> List<Candidate?> {
+  claim result.size == directions.size
+  claim every direction, taken in result {
+    options = directions[direction]
+    if options.picked is not none {
+      taken == options.picked
+    } else {
+      following.gains(options.unpicked, taken, options.usable)
+    }
+  }
+
+  // An echo that a direction was led to still has a neighbor's that agrees with it.
+  claim every direction, taken in result {
+    options = directions[direction]
+    if options.picked is none and taken != options.unpicked {
+      any other in 0..result.size { support.agree_at(result, direction, other) }
+    }
+  }
+
+  led = following.follow(directions)
+  List.filled_by(directions.size, direction => {
+    if directions[direction].picked is not none or agreeing_neighbor(led, direction) is not none {
+      led[direction]
+    } else {
+      directions[direction].unpicked
+    }
+  })
 }
 
 // Raises a direction's threshold to the strength of the echo that was chosen there, if any was.

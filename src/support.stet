@@ -94,7 +94,7 @@ pub fn agreeing_neighbor(proposed: [Candidate?], direction: Size) -> Size? {
   none
 }
 
-spec fn agree_at(proposed: [Candidate?], a: Int, b: Int) -> Bool {
+pub spec fn agree_at(proposed: [Candidate?], a: Int, b: Int) -> Bool {
   are_neighbors(a, b, proposed.size)
     and proposed.get(a) is some(some(ours))
     and proposed.get(b) is some(some(theirs))
