@@ -1,7 +1,7 @@
 // A whole comparison, from two surveys and their operators' decisions to the places that moved.
 import ./archive { Archive }
 import ./choices
-import ./leeway { Leeway, Spot }
+import ./leeway { Leeway }
 import ./maps { Maps }
 import ./movement { Pair }
 import ./nearby
@@ -214,24 +214,14 @@ proof fn is_not_hidden(
 
   require before.at(pair.level - 1, pair.sector) is some(above) and above.depth <= pair.later.depth
   require before.at(pair.level + 1, pair.sector) is some(below) and below.depth >= pair.later.depth
-  require leeway.is_justified(
-    pair.leeway,
-    Spot {
-      row: pair.level - before.top_level,
-      sector: pair.sector,
-      earlier: pair.earlier,
-      later: pair.later,
-    },
-    sketch,
-    heard,
-  )
+  require leeway.is_justified(pair.leeway, pair.spot(before), sketch, heard)
 
   claim (pair.later.radius - pair.earlier.radius).abs()
     > tolerance + max(pair.leeway.outward, pair.leeway.inward)
 
   (row, sector, was, last) =
     (pair.level - before.top_level, pair.sector, pair.earlier, before.grid.sectors - 1)
-  spot = Spot { row, sector, earlier: was, later: pair.later }
+  spot = pair.spot(before)
   if sketch.at(row - 1, sector) is not none
       and sketch.at(row + 1, sector) is not none
       and sketch.at(row, if sector == 0 { last } else { sector - 1 }) is not none

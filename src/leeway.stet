@@ -13,29 +13,26 @@ pub const same_depth = 50
 // A tilted echo's depth depends on its range, so the echoes of a flat roof come in no sure order.
 const tilted_depth_error = 250
 
+// A cell of the earlier survey's outlines, and the echoes that the two surveys got from it.
+pub data Spot { row: Int, sector: Size, earlier: WallPoint, later: WallPoint }
+
 // How far outside and inside an earlier echo the earlier wall may have been, at a later echo's
 // spot.
 pub data Leeway { outward: Size = 0, inward: Size = 0 }
 
 // The later echo lies between the earlier one and its neighbors on that side, and the earlier wall
-// there may have had any radius between theirs. `finder` searches the earlier survey's outlines, in
-// which `earlier` is at this row and sector, and `heard` has all of that survey's chosen echoes.
-pub fn between(
-  earlier: WallPoint,
-  later: WallPoint,
-  finder: Finder,
-  heard: Index,
-  row: Size,
-  sector: Size,
-) -> Leeway {
-  proved require finder.sketch.at(row, sector) == earlier and heard.grid == finder.sketch.grid
+// there may have had any radius between theirs. `finder` searches the earlier survey's outlines,
+// and `heard` has all of that survey's chosen echoes.
+pub fn between(spot: Spot, finder: Finder, heard: Index) -> Leeway {
+  proved require finder.sketch.at(spot.row, spot.sector) == spot.earlier
+    and heard.grid == finder.sketch.grid
 
-  claim if is_same_spot(earlier, later) { result == Leeway {} }
-  claim is_justified(result, Spot { row, sector, earlier, later }, finder.sketch, heard.points)
-  claim allows_for_repeats(result, earlier, later, heard.points)
+  claim if is_same_spot(spot.earlier, spot.later) { result == Leeway {} }
+  claim is_justified(result, spot, finder.sketch, heard.points)
+  claim allows_for_repeats(result, spot.earlier, spot.later, heard.points)
 
-  var vertical = up_and_down(earlier, later, finder, row, sector)
-  var around = sideways(earlier, later, finder, row, sector)
+  Spot { earlier, later, .. } = spot
+  var vertical = up_and_down(spot, finder), around = sideways(spot, finder)
   closer = passed_over(earlier, later, heard)
   if is_same_depth(earlier, later) { around.widen(closer) } else { vertical.widen(closer) }
   Leeway { outward: vertical.outward + around.outward, inward: vertical.inward + around.inward }
@@ -85,23 +82,17 @@ fn is_clockwise(from: WallPoint, to: WallPoint) -> Bool {
   (to.bearing - from.bearing).floor_mod(full_turn) < full_turn / 2
 }
 
-fn up_and_down(
-  earlier: WallPoint,
-  later: WallPoint,
-  finder: Finder,
-  row: Size,
-  sector: Size,
-) -> Leeway {
-  proved require finder.sketch.at(row, sector) == earlier
+fn up_and_down(spot: Spot, finder: Finder) -> Leeway {
+  proved require finder.sketch.at(spot.row, spot.sector) == spot.earlier
 
-  claim if is_same_spot(earlier, later) { result == Leeway {} }
+  claim if is_same_spot(spot.earlier, spot.later) { result == Leeway {} }
   claim every bound: Leeway {
-    if covers_up_and_down(bound, Spot { row, sector, earlier, later }, finder.sketch) {
+    if covers_up_and_down(bound, spot, finder.sketch) {
       result.outward <= bound.outward and result.inward <= bound.inward
     }
   }
 
-  spec spot = Spot { row, sector, earlier, later }
+  Spot { row, sector, earlier, later } = spot
   reach = if earlier.is_level and later.is_level { -same_depth } else { tilted_depth_error }
   var found = Leeway {}
   for side in Side.all {
@@ -135,20 +126,15 @@ fn up_and_down(
   found
 }
 
-fn sideways(
-  earlier: WallPoint,
-  later: WallPoint,
-  finder: Finder,
-  row: Size,
-  sector: Size,
-) -> Leeway {
-  claim if earlier.bearing == later.bearing { result == Leeway {} }
+fn sideways(spot: Spot, finder: Finder) -> Leeway {
+  claim if spot.earlier.bearing == spot.later.bearing { result == Leeway {} }
   claim every bound: Leeway {
-    if covers_sideways(bound, Spot { row, sector, earlier, later }, finder.sketch) {
+    if covers_sideways(bound, spot, finder.sketch) {
       result.outward <= bound.outward and result.inward <= bound.inward
     }
   }
 
+  Spot { row, sector, earlier, later } = spot
   var found = Leeway {}
   if later.bearing != earlier.bearing and finder.around(row, sector) is some((left, right)) {
     found.cover(earlier, if is_clockwise(earlier, later) { right.radius } else { left.radius })
@@ -156,9 +142,6 @@ fn sideways(
 
   found
 }
-
-// A cell of the earlier survey's sketch, and the echoes that the two surveys got from it.
-pub spec data Spot { row: Int, sector: Int, earlier: WallPoint, later: WallPoint }
 
 // The leeway is no more than the earlier wall was measured to vary by on the later echo's side:
 // once up or down, and once sideways. The echoes near the later one count in just one of those.

@@ -34,6 +34,11 @@ pub data Pair {
   is_beside_gap: Bool = false,
 }
 
+// Where the pair is in the earlier shape's outlines.
+pub spec fn Pair.spot(self, earlier: Shape) -> Spot {
+  Spot { row: @level - earlier.top_level, sector: @sector, earlier: @earlier, later: @later }
+}
+
 pub Pair is Compared {
   fn row(self) -> Int { @level }
   fn sector(self) -> Size { @sector }
@@ -87,14 +92,7 @@ pub fn pairs(earlier: Shape, later: Shape, survey: Survey, heard: [WallPoint]) -
 
   // Elsewhere, only the earlier wall's measured slope can, or an empty direction nearby.
   claim every pair in result {
-    spot = Spot {
-      row: pair.level - earlier.top_level,
-      sector: pair.sector,
-      earlier: pair.earlier,
-      later: pair.later,
-    }
-
-    leeway.is_justified(pair.leeway, spot, earlier.without_estimates(), heard)
+    leeway.is_justified(pair.leeway, pair.spot(earlier), earlier.without_estimates(), heard)
   }
 
   claim every pair in result { has_its_gap(pair, earlier, survey, heard) }
@@ -112,19 +110,12 @@ pub fn pairs(earlier: Shape, later: Shape, survey: Survey, heard: [WallPoint]) -
     level = earlier.top_level + row
     for sector, vertex in outline {
       invariant every pair in found {
-        spot = Spot {
-          row: pair.level - earlier.top_level,
-          sector: pair.sector,
-          earlier: pair.earlier,
-          later: pair.later,
-        }
-
-        leeway.is_justified(pair.leeway, spot, sketch, heard)
+        leeway.is_justified(pair.leeway, pair.spot(earlier), sketch, heard)
       }
 
       :measured(before) = vertex else continue
       after = later.measured(level, sector) else continue
-      allowed = leeway.between(before, after, finder, index, row, sector)
+      allowed = leeway.between(Spot { row, sector, earlier: before, later: after }, finder, index)
       is_beside_gap = lies_toward_gap(before, after, finder, index, empty, row, sector)
       pair = Pair { level, sector, earlier: before, later: after, leeway: allowed, is_beside_gap }
       prove sketch.at(row - 1, sector) == earlier.at(level - 1, sector)
