@@ -1,7 +1,8 @@
 // A whole comparison, from two surveys and their operators' decisions to the places that moved.
 import ./archive { Archive }
 import ./choices
-import ./leeway { Leeway }
+import ./gaps
+import ./leeway { Leeway, Spot }
 import ./maps { Maps }
 import ./movement { Pair }
 import ./nearby
@@ -144,7 +145,12 @@ spec fn plainly_moved(
     and before.at(level + 1, sector) is some(below)
     and before.at(level, if sector == 0 { last } else { sector - 1 }) is some(left)
     and before.at(level, if sector == last { 0 } else { sector + 1 }) is some(right)
-    and not movement.has_gap_between(survey, heard, now, above, below)
+    and not gaps.has_gap_near(
+      Spot { row: level - before.top_level, sector, earlier: was, later: now },
+      before.without_estimates(),
+      survey,
+      heard,
+    )
     and gap(was, now)
       > tolerance
         + 2 * max(max(gap(was, above), gap(was, below)), max(gap(was, left), gap(was, right)))

@@ -1,7 +1,11 @@
-// Finds out whether a later echo lies beside a direction in which the earlier survey has no chosen
-// echo. Nothing is known of the earlier wall there, so no difference is evidence of movement.
-import ./leeway { same_depth }
+// A gap is a direction with no chosen echo. This finds out whether a later echo lies beside a gap
+// in the earlier survey. Nothing is known of the earlier wall there, so no difference is evidence
+// of movement.
 import ./decisions { Beam }
+import ./leeway { Spot, same_depth }
+import ./nearby { Index }
+import ./neighbors { Finder, Side }
+import ./sketch { Sketch }
 import ./survey { Bearing, Depth, Survey, Sweep, Tilt, full_turn }
 import ./wall { Radius, WallPoint }
 
@@ -9,15 +13,16 @@ import ./wall { Radius, WallPoint }
 // order from the top down at any distance from the well.
 type Stack = tilt(Tilt) | station(Depth)
 
-// `heard` is all of the survey's chosen echoes.
+// `outlines` searches the survey's outlines, and `heard` has all of its chosen echoes.
 pub type Gaps {
   pub readonly survey: read Survey,
-  pub readonly heard: [WallPoint],
+  pub readonly outlines: read Finder,
+  pub readonly heard: read Index,
   is_empty: List<List<Bool>>,
   slopes: List<F64>,
   stacks: Map<Stack, List<Size>>,
 }
-  claim marks_gaps(@is_empty, @heard)
+  claim marks_gaps(@is_empty, @heard.points)
 
 spec fn marks_gaps(is_empty: [List<Bool>], heard: [WallPoint]) -> Bool {
   every point in heard {
@@ -25,12 +30,13 @@ spec fn marks_gaps(is_empty: [List<Bool>], heard: [WallPoint]) -> Bool {
   }
 }
 
-pub fn Gaps.new(survey: Survey, heard: [WallPoint]) -> Gaps {
-  claim result.survey == survey and result.heard == heard
+pub fn Gaps.new(survey: Survey, outlines: Finder, heard: Index) -> Gaps {
+  claim result.survey == survey and result.outlines.sketch == outlines.sketch
+  claim result.heard.points == heard.points
 
   var is_empty = survey.sweeps.map(sweep => List.filled(sweep.directions.size, true))
-  for index, point in heard {
-    invariant marks_gaps(is_empty, heard[..index])
+  for index, point in heard.points {
+    invariant marks_gaps(is_empty, heard.points[..index])
 
     is_empty[point.source.sweep][point.source.direction] = false
   }
@@ -49,47 +55,37 @@ pub fn Gaps.new(survey: Survey, heard: [WallPoint]) -> Gaps {
   }))
 
   slopes = survey.sweeps.map(sweep => (F64(sweep.tilt) / 100.0).to_radians().tan())
-  Gaps { survey, heard, is_empty, slopes, stacks }
+  Gaps { survey, outlines, heard, is_empty, slopes, stacks }
 }
 
-// Says whether `later` lies between a chosen echo and an empty direction: sideways, in depth or
-// both. `earlier` is its cell's echo, and `known` has that, the others near it and the next up and
-// down.
-pub fn Gaps.is_beside(self, earlier: WallPoint, later: WallPoint, known: [WallPoint]) -> Bool {
+// Says whether the later echo lies between a chosen echo and a gap: sideways, in depth or both.
+pub fn Gaps.is_beside(self, spot: Spot) -> Bool {
   claim if result {
-    any sweep in 0..@survey.sweeps.size {
-      has_gap(@survey, @heard, sweep, later.bearing)
-        and (@survey.sweeps[sweep].tilt != 0
-          or is_within(@survey.sweeps[sweep].depth, later, known))
-    }
+    not leeway.is_same_spot(spot.earlier, spot.later)
+      and has_gap_near(spot, @outlines.sketch, @survey, @heard.points)
   }
 
+  Spot { earlier, later, .. } = spot
+  if leeway.is_same_depth(earlier, later) and earlier.bearing == later.bearing { return false }
+
+  known = @known_around(spot)
   window = @window_around(later, known)
-  var stacks = Set.of([Stack.tilt(0)])
-  for point in known {
-    sweep = @survey.sweeps[point.source.sweep]
-    stacks.extend([:tilt(sweep.tilt), :station(sweep.depth)])
+  @has_gap_at_tilted_echo(spot, known, window) or @has_gap_in_stacks(later, known, window)
+}
 
-    // A tilted direction's depth depends on its range, so take it to be that of the echo beside it.
-    if sweep.tilt != 0
-        and (point == earlier or window.top <= point.depth <= window.bottom)
-        and @empty_beside([point.source.sweep], later.bearing) is not none {
-      return true
-    }
+// Some sweep has a gap next to the later echo's bearing. If it's level, the cells above and below
+// don't screen it off.
+pub spec fn has_gap_near(spot: Spot, outlines: Sketch, survey: Survey, heard: [WallPoint]) -> Bool {
+  any index, sweep in survey.sweeps {
+    has_gap(survey, heard, index, spot.later.bearing)
+      and (sweep.tilt != 0
+        or not (screens(outlines.at(spot.row - 1, spot.sector), spot.later, sweep.depth)
+          or screens(outlines.at(spot.row + 1, spot.sector), spot.later, sweep.depth)))
   }
-
-  for stack in stacks {
-    for passes in @next_to(@stacks.get(stack) else continue, later) {
-      sweep = @empty_beside(passes, later.bearing) else continue
-      if window.top <= @depth_at(sweep, later.radius) <= window.bottom { return true }
-    }
-  }
-
-  false
 }
 
 // One of the sweep's two directions on either side of this bearing has no chosen echo.
-pub spec fn has_gap(survey: Survey, heard: [WallPoint], sweep: Size, bearing: Int) -> Bool {
+spec fn has_gap(survey: Survey, heard: [WallPoint], sweep: Size, bearing: Int) -> Bool {
   count = survey.sweeps[sweep].directions.size
   any direction in 0..count {
     apart = (survey.sweeps[sweep].bearing(direction) - bearing).abs()
@@ -98,21 +94,37 @@ pub spec fn has_gap(survey: Survey, heard: [WallPoint], sweep: Size, bearing: In
   }
 }
 
-// No level sweep's known echo lies between this depth and the later echo's, by more than 50 mm.
-pub spec fn is_within(depth: Int, later: WallPoint, known: [WallPoint]) -> Bool {
-  every point in known {
-    not point.is_level
-      or not (depth + 50 < point.depth <= later.depth or later.depth <= point.depth < depth - 50)
-  }
+// There's a level echo between the later one and this depth, and over 50 mm short of the depth.
+spec fn screens(echo: WallPoint?, later: WallPoint, depth: Int) -> Bool {
+  echo is some(point)
+    and point.is_level
+    and (depth + 50 < point.depth <= later.depth or later.depth <= point.depth < depth - 50)
 }
 
+// Returns the cell's earlier echo, the others near the later one, and the next up and down.
+fn Gaps.known_around(self, spot: Spot) -> List<WallPoint> {
+  claim if @outlines.sketch.at(spot.row - 1, spot.sector) is some(above) { result.has(above) }
+  claim if @outlines.sketch.at(spot.row + 1, spot.sector) is some(below) { result.has(below) }
+
+  var known = @heard.around(spot.later)
+  known.push(spot.earlier)
+  if @outlines.next(:above, spot.row, spot.sector) is some((_, next)) { known.push(next) }
+  if @outlines.next(:below, spot.row, spot.sector) is some((_, next)) { known.push(next) }
+  known
+}
+
+// A gap only counts at these depths.
 data Window { top: Int, bottom: Int }
+
+fn Window.has(self, depth: Int) -> Bool { @top <= depth <= @bottom }
 
 // Returns the depths from the next known echo above the later one to the next below it. A tilted
 // echo is only above or below if its beam is too, at the later one's distance from the well.
 fn Gaps.window_around(self, later: WallPoint, known: [WallPoint]) -> Window {
   claim every depth: Int {
-    if result.top <= depth <= result.bottom { is_within(depth, later, known) }
+    if result.top <= depth <= result.bottom {
+      every point in known { not screens(point, later, depth) }
+    }
   }
 
   var window = Window { top: Int.min_value(), bottom: Int.max_value() }
@@ -136,6 +148,48 @@ fn Gaps.window_around(self, later: WallPoint, known: [WallPoint]) -> Window {
   window
 }
 
+// A tilted direction's depth depends on its range, so this takes a gap in a known echo's tilted
+// sweep to be at the depth of that echo.
+fn Gaps.has_gap_at_tilted_echo(self, spot: Spot, known: [WallPoint], window: Window) -> Bool {
+  claim if result {
+    any index, sweep in @survey.sweeps {
+      sweep.tilt != 0 and has_gap(@survey, @heard.points, index, spot.later.bearing)
+    }
+  }
+
+  known.any(point => {
+    @survey.sweeps[point.source.sweep].tilt != 0
+      and (point == spot.earlier or window.has(point.depth))
+      and @sweep_with_gap([point.source.sweep], spot.later.bearing) is not none
+  })
+}
+
+// This takes a gap to be where its beam passes the later echo. It looks at the sweeps that pass
+// next to that, among the level ones and those that share a tilt or a station with a known echo.
+fn Gaps.has_gap_in_stacks(self, later: WallPoint, known: [WallPoint], window: Window) -> Bool {
+  claim if result {
+    any index, sweep in @survey.sweeps {
+      has_gap(@survey, @heard.points, index, later.bearing)
+        and (sweep.tilt != 0 or window.top <= sweep.depth <= window.bottom)
+    }
+  }
+
+  var stacks = Set.of([Stack.tilt(0)])
+  for point in known {
+    sweep = @survey.sweeps[point.source.sweep]
+    stacks.extend([:tilt(sweep.tilt), :station(sweep.depth)])
+  }
+
+  for stack in stacks {
+    for passes in @next_to(@stacks.get(stack) else continue, later) {
+      sweep = @sweep_with_gap(passes, later.bearing) else continue
+      if window.has(@depth_at(sweep, later.radius)) { return true }
+    }
+  }
+
+  false
+}
+
 // Returns the depth at which a sweep's beams pass this far from the well.
 fn Gaps.depth_at(self, sweep: Size, radius: Radius) -> Int {
   Sweep { depth, tilt, .. } = @survey.sweeps[sweep]
@@ -143,7 +197,7 @@ fn Gaps.depth_at(self, sweep: Size, radius: Radius) -> Int {
 }
 
 // Returns the sweeps of a stack that pass through the point's depth, or else those that pass next
-// above it and those that pass next below. A sweep may have been repeated, so there can be several.
+// above it and those that pass next below. Two sweeps may be in one place, so there can be several.
 fn Gaps.next_to(self, stack: [Size], point: WallPoint) -> [[Size]; 2] {
   (first, end) = @passing(stack, point.depth, point.radius)
   if first < end { return [stack[first..end], []] }
@@ -165,27 +219,36 @@ fn Gaps.passing(self, stack: [Size], depth: Int, radius: Radius) -> (Size, Size)
 }
 
 // Looks at these sweeps' nearest direction on each side of a bearing, and returns its sweep if it's
-// empty. Of two with one bearing, a chosen echo counts.
-fn Gaps.empty_beside(self, sweeps: [Size], bearing: Bearing) -> Size? {
+// a gap. Of two with one bearing, a chosen echo counts.
+fn Gaps.sweep_with_gap(self, sweeps: [Size], bearing: Bearing) -> Size? {
   claim if result is some(sweep) {
-    sweep < @survey.sweeps.size and has_gap(@survey, @heard, sweep, bearing)
+    sweep < @survey.sweeps.size and has_gap(@survey, @heard.points, sweep, bearing)
   }
 
   for is_clockwise in [false, true] {
-    sweep = try sweeps.min_by(sweep => @look(sweep, bearing, is_clockwise))
-    if @look(sweep, bearing, is_clockwise).1 { return sweep }
+    sweep = try sweeps.min_by(sweep => {
+      next = @look(sweep, bearing, is_clockwise)
+      (next.angle, next.is_gap)
+    })
+
+    if @look(sweep, bearing, is_clockwise).is_gap { return sweep }
   }
 
   none
 }
 
-// Returns the angle from a bearing to the sweep's next direction one way, and whether that's empty.
-fn Gaps.look(self, sweep: Size, bearing: Bearing, is_clockwise: Bool) -> (Int, Bool) {
-  claim if result.1 {
-    sweep < @survey.sweeps.size and has_gap(@survey, @heard, sweep, bearing)
+// A sweep's next direction one way from a bearing, which is `angle` away from it.
+data NextDirection { angle: Int, is_gap: Bool }
+
+fn Gaps.look(self, sweep: Size, bearing: Bearing, is_clockwise: Bool) -> NextDirection {
+  claim if result.is_gap {
+    sweep < @survey.sweeps.size and has_gap(@survey, @heard.points, sweep, bearing)
   }
 
   direction = @survey.sweeps[sweep].direction_from(bearing, is_clockwise)
   turned = @survey.sweeps[sweep].bearing(direction) - bearing
-  ((if is_clockwise { turned } else { -turned }).floor_mod(full_turn), @is_empty[sweep][direction])
+  NextDirection {
+    angle: (if is_clockwise { turned } else { -turned }).floor_mod(full_turn),
+    is_gap: @is_empty[sweep][direction],
+  }
 }

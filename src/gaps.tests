@@ -29,7 +29,7 @@ test "in depth, a gap counts only in the next sweep on the later echo's side, ho
   expect beside(earlier, ring(10_000 + lower, 20_000)) == expected
 }
 
-test "a sweep that was repeated fills its own gaps" {
+test "a second sweep at the same depth fills the first one's gaps" {
   earlier: List<Sweep> = [holed(ring(10_000, 20_000)), ring(10_020, 20_000)]
   expect beside(earlier, Sweep { ..ring(10_000, 20_000), correction: 100 }) == []
 }

@@ -95,7 +95,12 @@ pub fn pairs(earlier: Shape, later: Shape, survey: Survey, heard: [WallPoint]) -
     leeway.is_justified(pair.leeway, pair.spot(earlier), earlier.without_estimates(), heard)
   }
 
-  claim every pair in result { has_its_gap(pair, earlier, survey, heard) }
+  claim every pair in result {
+    if pair.is_beside_gap {
+      gaps.has_gap_near(pair.spot(earlier), earlier.without_estimates(), survey, heard)
+    }
+  }
+
   claim every pair in result {
     leeway.allows_for_repeats(pair.leeway, pair.earlier, pair.later, heard)
   }
@@ -104,82 +109,31 @@ pub fn pairs(earlier: Shape, later: Shape, survey: Survey, heard: [WallPoint]) -
   sketch = earlier.without_estimates()
   finder = Finder(sketch)
   index = Index(heard, earlier.grid)
-  empty = Gaps(survey, heard)
+  earlier_gaps = Gaps(survey, finder, index)
   var found = List<Pair>()
   for row, outline in earlier.outlines {
     level = earlier.top_level + row
     for sector, vertex in outline {
       invariant every pair in found {
         leeway.is_justified(pair.leeway, pair.spot(earlier), sketch, heard)
+          and if pair.is_beside_gap { gaps.has_gap_near(pair.spot(earlier), sketch, survey, heard) }
       }
 
       :measured(before) = vertex else continue
       after = later.measured(level, sector) else continue
-      allowed = leeway.between(Spot { row, sector, earlier: before, later: after }, finder, index)
-      is_beside_gap = lies_toward_gap(before, after, finder, index, empty, row, sector)
-      pair = Pair { level, sector, earlier: before, later: after, leeway: allowed, is_beside_gap }
-      prove sketch.at(row - 1, sector) == earlier.at(level - 1, sector)
-      prove sketch.at(row + 1, sector) == earlier.at(level + 1, sector)
-      prove has_its_gap(pair, earlier, survey, heard)
-      found.push(pair)
+      spot = Spot { row, sector, earlier: before, later: after }
+      found.push(Pair {
+        level,
+        sector,
+        earlier: before,
+        later: after,
+        leeway: leeway.between(spot, finder, index),
+        is_beside_gap: earlier_gaps.is_beside(spot),
+      })
     }
   }
 
   found
-}
-
-// The pair is only said to be beside a gap if there's one between the cells above and below it.
-pub spec fn has_its_gap(pair: Pair, earlier: Shape, survey: Survey, heard: [WallPoint]) -> Bool {
-  above = earlier.at(pair.level - 1, pair.sector)
-  below = earlier.at(pair.level + 1, pair.sector)
-  not pair.is_beside_gap or has_gap_between(survey, heard, pair.later, above, below)
-}
-
-// `earlier` is at this row and sector of the outlines that `finder` searches.
-fn lies_toward_gap(
-  earlier: WallPoint,
-  later: WallPoint,
-  finder: Finder,
-  heard: Index,
-  empty: Gaps,
-  row: Size,
-  sector: Size,
-) -> Bool {
-  spec above = finder.sketch.at(row - 1, sector)
-  spec below = finder.sketch.at(row + 1, sector)
-  claim if result {
-    not leeway.is_same_spot(earlier, later)
-      and has_gap_between(empty.survey, empty.heard, later, above, below)
-  }
-
-  if leeway.is_same_depth(earlier, later) and earlier.bearing == later.bearing { return false }
-
-  var known = heard.around(later)
-  known.push(earlier)
-  if finder.next(:above, row, sector) is some((_, next)) { known.push(next) }
-  if finder.next(:below, row, sector) is some((_, next)) { known.push(next) }
-  empty.is_beside(earlier, later, known)
-}
-
-// Some sweep has no chosen echo next to the later one's bearing. If it's level, it isn't more than
-// 50 mm past level points above and below.
-pub spec fn has_gap_between(
-  survey: Survey,
-  heard: [WallPoint],
-  later: WallPoint,
-  above: WallPoint?,
-  below: WallPoint?,
-) -> Bool {
-  any index, sweep in survey.sweeps {
-    gaps.has_gap(survey, heard, index, later.bearing)
-      and (sweep.tilt != 0
-        or (not (above is some(point)
-            and point.is_level
-            and sweep.depth + 50 < point.depth <= later.depth)
-          and not (below is some(point)
-            and point.is_level
-            and later.depth <= point.depth < sweep.depth - 50)))
-  }
 }
 
 // Says whether most of each shape's measured points weren't compared. It takes both, since a survey
