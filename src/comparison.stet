@@ -124,9 +124,9 @@ spec fn is_repeated(was: WallPoint, now: WallPoint, tolerance: Int) -> Bool {
 }
 
 // Level beams measured this cell in both surveys, and the earlier one measured the four cells
-// around it, with no empty direction between them. The shift is more than the tolerance plus twice
-// the most that any of those four differed by, or any earlier echo within half a cell of the later
-// one.
+// around it, with no gap between them. A gap at another depth, tilted or not, is no excuse. The
+// shift is more than the tolerance plus twice the most that any of those four differed by, or any
+// earlier echo within half a cell of the later one.
 spec fn plainly_moved(
   before: Shape,
   after: Shape,

@@ -106,6 +106,27 @@ test "an unchanged pocket never moves for want of earlier echoes from it" (
   expect compare(before, after, Grid { sectors: each(12, 72) }).places == []
 }
 
+test "echoes that were lost on the roof and the floor don't hide a slab between them" (
+  is_lost: [[Bool; 8]; 4],
+  sector: u8,
+  lower: i8,
+) {
+  // The tilted sweeps share the level ones' stations, and strike 40 m above and below them.
+  var earlier = rings(1_040_000, [20_000; 3], count: 8)
+  for index, lost in is_lost {
+    var sweep = aimed(1_040_000 + index / 2 * 1000, if index % 2 == 0 { 40_000 } else { -40_000 })
+    sweep.directions = List.filled_by(8, at => if lost[at] { [] } else { sweep.directions[0] })
+    earlier.sweeps.push(sweep)
+  }
+
+  var later = rings(1_040_000 + 3 * Int(lower), [20_000; 3], count: 8)
+  later.sweeps[1].correction = each(-100, 0, 100)
+  later.sweeps[1].directions[sector % 8][0].range = 21_000
+  found = compare(earlier, later, Grid { sectors: 8 })
+  expect found.places.map(place => place.map(pair => (Int(pair.level), Int(pair.sector))))
+    == [[(1041, Int(sector % 8))]]
+}
+
 // The tests below are behind README.md's account of what's shown and what's missed.
 
 fn expect_slab(found: Comparison, thickness: Int, levels: (Int, Int)) {

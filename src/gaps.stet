@@ -23,6 +23,8 @@ pub type Gaps {
   stacks: Map<Stack, List<Size>>,
 }
   claim marks_gaps(@is_empty, @heard.points)
+  claim @slopes.size == @survey.sweeps.size
+  claim every index, slope in @slopes { identical(slope, @survey.sweeps[index].slope()) }
 
 spec fn marks_gaps(is_empty: [List<Bool>], heard: [WallPoint]) -> Bool {
   every point in heard {
@@ -32,7 +34,7 @@ spec fn marks_gaps(is_empty: [List<Bool>], heard: [WallPoint]) -> Bool {
 
 pub fn Gaps.new(survey: Survey, outlines: Finder, heard: Index) -> Gaps {
   claim result.survey == survey and result.outlines.sketch == outlines.sketch
-  claim result.heard.points == heard.points
+  claim result.heard.points == heard.points and result.heard.grid == heard.grid
 
   var is_empty = survey.sweeps.map(sweep => List.filled(sweep.directions.size, true))
   for index, point in heard.points {
@@ -54,12 +56,15 @@ pub fn Gaps.new(survey: Survey, outlines: Finder, heard: Index) -> Gaps {
     (stack is :tilt(_) or survey.sweeps[sweep].tilt != 0) and is_empty[sweep].has(true)
   }))
 
-  slopes = survey.sweeps.map(sweep => (F64(sweep.tilt) / 100.0).to_radians().tan())
+  slopes = survey.sweeps.map(sweep => sweep.slope())
   Gaps { survey, outlines, heard, is_empty, slopes, stacks }
 }
 
 // Says whether the later echo lies between a chosen echo and a gap: sideways, in depth or both.
 pub fn Gaps.is_beside(self, spot: Spot) -> Bool {
+  proved require @outlines.sketch.at(spot.row, spot.sector) == spot.earlier
+  proved require @heard.grid == @outlines.sketch.grid
+
   claim if result {
     not leeway.is_same_spot(spot.earlier, spot.later)
       and has_gap_near(spot, @outlines.sketch, @survey, @heard.points)
@@ -73,14 +78,19 @@ pub fn Gaps.is_beside(self, spot: Spot) -> Bool {
   @has_gap_at_tilted_echo(spot, known, window) or @has_gap_in_stacks(later, known, window)
 }
 
-// Some sweep has a gap next to the later echo's bearing. If it's level, the cells above and below
-// don't screen it off.
+// Some sweep has a gap next to the later echo's bearing, and comes between the cells above and
+// below. That's either where its beams pass the later echo or, if it's tilted, at one of its echoes
+// there.
 pub spec fn has_gap_near(spot: Spot, outlines: Sketch, survey: Survey, heard: [WallPoint]) -> Bool {
   any index, sweep in survey.sweeps {
     has_gap(survey, heard, index, spot.later.bearing)
-      and (sweep.tilt != 0
-        or not (screens(outlines.at(spot.row - 1, spot.sector), spot.later, sweep.depth)
-          or screens(outlines.at(spot.row + 1, spot.sector), spot.later, sweep.depth)))
+      and ((passes_at(sweep, spot.later.radius) is some(depth)
+          and is_unscreened(depth, spot, outlines, survey))
+        or (sweep.tilt != 0 and any echo: WallPoint {
+          echo.source.sweep == index
+            and is_around(echo, spot, outlines, heard)
+            and (echo == spot.earlier or is_unscreened(echo.depth, spot, outlines, survey))
+        }))
   }
 }
 
@@ -94,15 +104,47 @@ spec fn has_gap(survey: Survey, heard: [WallPoint], sweep: Size, bearing: Int) -
   }
 }
 
-// There's a level echo between the later one and this depth, and over 50 mm short of the depth.
-spec fn screens(echo: WallPoint?, later: WallPoint, depth: Int) -> Bool {
-  echo is some(point)
-    and point.is_level
-    and (depth + 50 < point.depth <= later.depth or later.depth <= point.depth < depth - 50)
+// The depth of a sweep's beams, this far from the well.
+spec fn passes_at(sweep: Sweep, radius: Radius) -> Int? {
+  if sweep.tilt == 0 { return sweep.depth }
+  sweep.depth - try (F64(radius) * sweep.slope()).round().to_int()
+}
+
+// The echo is within half a cell of the later one, or in an outline at the spot's sector.
+spec fn is_around(echo: WallPoint, spot: Spot, outlines: Sketch, heard: [WallPoint]) -> Bool {
+  (heard.has(echo) and nearby.is_near(echo, spot.later, outlines.grid))
+    or any row in 0..outlines.rows.size { outlines.at(row, spot.sector) == echo }
+}
+
+// Neither the cell above the spot nor the one below has an echo that screens this depth from it.
+spec fn is_unscreened(depth: Int, spot: Spot, outlines: Sketch, survey: Survey) -> Bool {
+  not (outlines.at(spot.row - 1, spot.sector) is some(above)
+      and screens(above, depth, spot.later, survey))
+    and not (outlines.at(spot.row + 1, spot.sector) is some(below)
+      and screens(below, depth, spot.later, survey))
+}
+
+// The echo lies between the later one and this depth. If it's tilted, then so does its beam, at the
+// later one's distance from the well.
+spec fn screens(echo: WallPoint, depth: Int, later: WallPoint, survey: Survey) -> Bool {
+  lies_between(echo.depth, later.depth, depth)
+    and (echo.is_level
+      or (survey.sweeps.get(echo.source.sweep) is some(sweep)
+        and passes_at(sweep, later.radius) is some(beam)
+        and lies_between(beam, later.depth, depth)))
+}
+
+// Going from one depth to another, you pass `middle` with over 50 mm to go.
+spec fn lies_between(middle: Int, from: Int, to: Int) -> Bool {
+  to + 50 < middle <= from or from <= middle < to - 50
 }
 
 // Returns the cell's earlier echo, the others near the later one, and the next up and down.
 fn Gaps.known_around(self, spot: Spot) -> List<WallPoint> {
+  proved require @outlines.sketch.at(spot.row, spot.sector) == spot.earlier
+  proved require @heard.grid == @outlines.sketch.grid
+
+  claim every echo in result { is_around(echo, spot, @outlines.sketch, @heard.points) }
   claim if @outlines.sketch.at(spot.row - 1, spot.sector) is some(above) { result.has(above) }
   claim if @outlines.sketch.at(spot.row + 1, spot.sector) is some(below) { result.has(below) }
 
@@ -123,7 +165,7 @@ fn Window.has(self, depth: Int) -> Bool { @top <= depth <= @bottom }
 fn Gaps.window_around(self, later: WallPoint, known: [WallPoint]) -> Window {
   claim every depth: Int {
     if result.top <= depth <= result.bottom {
-      every point in known { not screens(point, later, depth) }
+      every point in known { not screens(point, depth, later, @survey) }
     }
   }
 
@@ -152,8 +194,11 @@ fn Gaps.window_around(self, later: WallPoint, known: [WallPoint]) -> Window {
 // sweep to be at the depth of that echo.
 fn Gaps.has_gap_at_tilted_echo(self, spot: Spot, known: [WallPoint], window: Window) -> Bool {
   claim if result {
-    any index, sweep in @survey.sweeps {
-      sweep.tilt != 0 and has_gap(@survey, @heard.points, index, spot.later.bearing)
+    any echo in known {
+      @survey.sweeps.get(echo.source.sweep) is some(sweep)
+        and sweep.tilt != 0
+        and has_gap(@survey, @heard.points, echo.source.sweep, spot.later.bearing)
+        and (echo == spot.earlier or window.top <= echo.depth <= window.bottom)
     }
   }
 
@@ -170,7 +215,8 @@ fn Gaps.has_gap_in_stacks(self, later: WallPoint, known: [WallPoint], window: Wi
   claim if result {
     any index, sweep in @survey.sweeps {
       has_gap(@survey, @heard.points, index, later.bearing)
-        and (sweep.tilt != 0 or window.top <= sweep.depth <= window.bottom)
+        and passes_at(sweep, later.radius) is some(depth)
+        and window.top <= depth <= window.bottom
     }
   }
 
@@ -192,6 +238,8 @@ fn Gaps.has_gap_in_stacks(self, later: WallPoint, known: [WallPoint], window: Wi
 
 // Returns the depth at which a sweep's beams pass this far from the well.
 fn Gaps.depth_at(self, sweep: Size, radius: Radius) -> Int {
+  claim sweep < @survey.sweeps.size and result == passes_at(@survey.sweeps[sweep], radius)
+
   Sweep { depth, tilt, .. } = @survey.sweeps[sweep]
   if tilt == 0 { depth } else { depth - wall.nearest_int(F64(radius) * @slopes[sweep]) }
 }

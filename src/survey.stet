@@ -38,6 +38,9 @@ pub fn Sweep.bearing(self, direction: Size) -> Bearing {
   (direction * full_turn / @directions.size + @correction).floor_mod(full_turn)
 }
 
+// Returns how far the sweep's beams rise, for each unit of distance from the well.
+pub fn Sweep.slope(self) -> F64 { (F64(@tilt) / 100.0).to_radians().tan() }
+
 // Returns the first direction that's met going one way from a bearing, which may be its own.
 pub fn Sweep.direction_from(self, bearing: Bearing, is_clockwise: Bool) -> Size {
   claim result < @directions.size
