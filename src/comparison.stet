@@ -66,7 +66,7 @@ pub fn of(earlier: Archive, later: Archive, tolerance: Size) -> Comparison {
     every pair in place {
       leeway.is_same_spot(pair.earlier, pair.later)
         or every heard in wall.points(earlier.survey, earlier.decisions) {
-          not is_repeated(heard, pair.later, tolerance)
+          not is_unchanged(heard, pair.later, tolerance)
         }
     }
   }
@@ -119,8 +119,10 @@ spec fn is_evidence(point: WallPoint, archive: Archive) -> Bool {
     )
 }
 
-spec fn is_repeated(was: WallPoint, now: WallPoint, tolerance: Int) -> Bool {
-  was.bearing == now.bearing and (was.depth - now.depth).abs() <= 50 and gap(was, now) <= tolerance
+spec fn is_unchanged(was: WallPoint, now: WallPoint, tolerance: Int) -> Bool {
+  was.bearing == now.bearing
+    and (was.depth - now.depth).abs() <= 50
+    and radius_difference(was, now) <= tolerance
 }
 
 // Level beams measured this cell in both surveys, and the earlier one measured the four cells
@@ -151,15 +153,20 @@ spec fn plainly_moved(
       survey,
       heard,
     )
-    and gap(was, now)
+    and radius_difference(was, now)
       > tolerance
-        + 2 * max(max(gap(was, above), gap(was, below)), max(gap(was, left), gap(was, right)))
+        + 2 * max(
+          max(radius_difference(was, above), radius_difference(was, below)),
+          max(radius_difference(was, left), radius_difference(was, right)),
+        )
     and every point in heard {
-      if nearby.is_near(point, now, before.grid) { gap(was, now) > tolerance + 2 * gap(was, point) }
+      if nearby.is_near(point, now, before.grid) {
+        radius_difference(was, now) > tolerance + 2 * radius_difference(was, point)
+      }
     }
 }
 
-spec fn gap(a: WallPoint, b: WallPoint) -> Int { (a.radius - b.radius).abs() }
+spec fn radius_difference(a: WallPoint, b: WallPoint) -> Int { (a.radius - b.radius).abs() }
 
 spec fn is_in_cells(built: Shape) -> Bool {
   every row, outline in built.outlines {
@@ -232,7 +239,7 @@ proof fn is_not_hidden(
       and sketch.at(row + 1, sector) is not none
       and sketch.at(row, if sector == 0 { last } else { sector - 1 }) is not none
       and sketch.at(row, if sector == last { 0 } else { sector + 1 }) is not none {
-    most = (gap(was, pair.later) - tolerance - 1) / 2
+    most = (radius_difference(was, pair.later) - tolerance - 1) / 2
     bound = Leeway { outward: most, inward: most }
     prove leeway.covers_up_and_down(bound, spot, sketch)
     prove leeway.covers_sideways(bound, spot, sketch)

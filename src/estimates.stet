@@ -12,7 +12,7 @@ pub fn radii(sketch: Sketch) -> List<List<Radius>> {
     if cells.all(cell => cell is none) { continue }
     measured_rows.push(row)
     for sector, cell in cells {
-      rows[row].push(cell?.radius else across_gap(sketch, finder, row, sector))
+      rows[row].push(cell?.radius else estimate_cell(sketch, finder, row, sector))
     }
   }
 
@@ -32,8 +32,8 @@ pub fn radii(sketch: Sketch) -> List<List<Radius>> {
   rows
 }
 
-// Interpolates up and down, or around the outline, whichever gap is shorter on the wall.
-fn across_gap(sketch: Sketch, finder: Finder, row: Size, sector: Size) -> Radius {
+// Interpolates up and down, or around the outline, whichever way is shorter on the wall.
+fn estimate_cell(sketch: Sketch, finder: Finder, row: Size, sector: Size) -> Radius {
   (left, right) = finder.around(row, sector) else panic("the row has a measured cell")
   radius = between(left, right)
   (some(above), some(below)) = finder.vertical(row, sector) else return radius

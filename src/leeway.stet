@@ -29,7 +29,7 @@ pub fn between(spot: Spot, finder: Finder, heard: Index) -> Leeway {
 
   claim if is_same_spot(spot.earlier, spot.later) { result == Leeway {} }
   claim is_justified(result, spot, finder.sketch, heard.points)
-  claim allows_for_repeats(result, spot.earlier, spot.later, heard.points)
+  claim covers_same_spot(result, spot.earlier, spot.later, heard.points)
 
   Spot { earlier, later, .. } = spot
   var vertical = up_and_down(spot, finder), around = sideways(spot, finder)
@@ -41,7 +41,7 @@ pub fn between(spot: Spot, finder: Finder, heard: Index) -> Leeway {
 // An outline keeps one echo to a cell, so others may have struck closer to the later echo.
 fn passed_over(earlier: WallPoint, later: WallPoint, heard: Index) -> Leeway {
   claim if is_same_spot(earlier, later) { result == Leeway {} }
-  claim allows_for_repeats(result, earlier, later, heard.points)
+  claim covers_same_spot(result, earlier, later, heard.points)
   claim every bound: Leeway {
     if covers_nearby(bound, earlier, later, heard.grid, heard.points) {
       result.outward <= bound.outward and result.inward <= bound.inward
@@ -51,7 +51,7 @@ fn passed_over(earlier: WallPoint, later: WallPoint, heard: Index) -> Leeway {
   others = heard.around(later)
   var found = Leeway {}
   for index, other in others {
-    invariant allows_for_repeats(found, earlier, later, others[..index])
+    invariant covers_same_spot(found, earlier, later, others[..index])
 
     if is_toward(earlier, later, other) { found.cover(earlier, other.radius) }
   }
@@ -219,7 +219,7 @@ pub spec fn covers_nearby(
 }
 
 // The leeway covers each earlier echo from the later one's spot, unless the outline's own is one.
-pub spec fn allows_for_repeats(
+pub spec fn covers_same_spot(
   leeway: Leeway,
   earlier: WallPoint,
   later: WallPoint,

@@ -5,7 +5,7 @@ import ./wall { Radius, WallPoint }
 
 pub data Match { earlier: WallPoint, later: WallPoint }
 
-pub fn Match.depth_gap(self) -> Int { (@earlier.depth - @later.depth).abs() }
+pub fn Match.depth_difference(self) -> Int { (@earlier.depth - @later.depth).abs() }
 
 // Returns a match for each cell in which both surveys have a level sweep's echo. A tilted one won't
 // do, since it can land anywhere on a flat roof, and slides along a sloping wall as that moves.
@@ -125,7 +125,7 @@ fn nearest(earlier: [WallPoint], later: [WallPoint], grid: Grid) -> Match? {
   claim if result is some(found) { earlier.has(found.earlier) and later.has(found.later) }
   claim every was in earlier {
     every now in later {
-      result is some(found) and found.depth_gap() <= (was.depth - now.depth).abs()
+      result is some(found) and found.depth_difference() <= (was.depth - now.depth).abs()
     }
   }
 
@@ -135,9 +135,9 @@ fn nearest(earlier: [WallPoint], later: [WallPoint], grid: Grid) -> Match? {
   candidates =
     adjacent(best_by_depth(earlier, earlier_widest, grid), best_by_depth(later, later_widest, grid))
 
-  least = try candidates.map(found => found.depth_gap()).min()
+  least = try candidates.map(found => found.depth_difference()).min()
   candidates
-    .filter(found => found.depth_gap() == least)
+    .filter(found => found.depth_difference() == least)
     .min_by(
       found => (
         not found.earlier.is_picked,
@@ -176,7 +176,9 @@ fn adjacent(earlier: Map<Int, WallPoint>, later: Map<Int, WallPoint>) -> List<Ma
   }
 
   claim every from, _ in earlier {
-    every to, _ in later { result.any(found => found.depth_gap() <= (from - to).abs()) }
+    every to, _ in later {
+      result.any(found => found.depth_difference() <= (from - to).abs())
+    }
   }
 
   depths = later.keys().sorted()
@@ -184,7 +186,7 @@ fn adjacent(earlier: Map<Int, WallPoint>, later: Map<Int, WallPoint>) -> List<Ma
   for depth, was in earlier {
     invariant every from, _ in earlier {
       every to in depths {
-        _rest.has(from) or matches.any(found => found.depth_gap() <= (from - to).abs())
+        _rest.has(from) or matches.any(found => found.depth_difference() <= (from - to).abs())
       }
     }
 

@@ -102,7 +102,7 @@ pub fn pairs(earlier: Shape, later: Shape, survey: Survey, heard: [WallPoint]) -
   }
 
   claim every pair in result {
-    leeway.allows_for_repeats(pair.leeway, pair.earlier, pair.later, heard)
+    leeway.covers_same_spot(pair.leeway, pair.earlier, pair.later, heard)
   }
 
   // The leeway comes from a sketch, which has no estimates in it.

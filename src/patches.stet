@@ -5,8 +5,8 @@ import ./movement { Compared }
 
 // Sweeps and directions may be sparser than the grid, so a patch carries on across cells that
 // weren't compared, up to this distance and this angle.
-const max_gap_distance = 5000
-const max_gap_angle = 2000
+const max_join_distance = 5000
+const max_join_angle = 2000
 
 // Neighboring cells that moved the same way, by row.
 pub type Patch<T> = List<T> where it.size > 0
@@ -72,7 +72,7 @@ fn adjacent<T: Compared>(pairs: [T], grid: Grid) -> List<(Size, Size)> {
   for index, pair in pairs {
     if last_in_sector[pair.sector()] is some(above) {
       steps = pair.row() - pairs[above].row()
-      if steps == 1 or steps * grid.step <= max_gap_distance { found.push((above, index)) }
+      if steps == 1 or steps * grid.step <= max_join_distance { found.push((above, index)) }
     }
 
     last_in_sector[pair.sector()] = index
@@ -81,7 +81,7 @@ fn adjacent<T: Compared>(pairs: [T], grid: Grid) -> List<(Size, Size)> {
     if pair.row() != pairs[first_in_row].row() { first_in_row = index }
     next = if pairs.get(index + 1)?.row() == pair.row() { index + 1 } else { first_in_row }
     sectors = (pairs[next].sector() - pair.sector()).floor_mod(grid.sectors)
-    if sectors == 1 or grid.bearing(sectors) <= max_gap_angle { found.push((index, next)) }
+    if sectors == 1 or grid.bearing(sectors) <= max_join_angle { found.push((index, next)) }
   }
 
   found
@@ -118,13 +118,13 @@ pub fn arc<T: Compared>(patch: Patch<T>, grid: Grid) -> (Size, Size)? {
   sectors.dedup()
   if sectors.size == grid.sectors { return none }
 
-  // The arc is what the widest gap leaves.
+  // The arc is what the widest stretch without a pair leaves.
   var first = sectors[0], last = sectors[sectors.size - 1]
   var widest = first + grid.sectors - last
   for index in 1..sectors.size {
-    gap = sectors[index] - sectors[index - 1]
-    if gap > widest {
-      (first, last, widest) = (sectors[index], sectors[index - 1], gap)
+    stretch = sectors[index] - sectors[index - 1]
+    if stretch > widest {
+      (first, last, widest) = (sectors[index], sectors[index - 1], stretch)
     }
   }
 

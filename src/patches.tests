@@ -32,7 +32,7 @@ test "cells join if they touch and moved the same way" {
   expect sizes(["...", "..."]) == []
 }
 
-test "a patch crosses a short gap, but not a long one" {
+test "a patch crosses a few cells that weren't compared, but not many" {
   expect sizes(["+", "", "", "", "", "+", "", "", "", "", "", "+"]) == [2, 1]
   expect sizes(["+   +    +"]) == [2, 1]
 }
@@ -53,7 +53,7 @@ table Mark | text: Str {
   outward  | "+"
   inward   | "-"
   steady   | "."
-  gap      | " "
+  skipped  | " "
 }
 
 test "every cell that moved is in exactly one patch, and no other is" (marks: List<[Mark; 8]>) {

@@ -96,7 +96,7 @@ test "levels between sweeps are estimated from those above and below" {
   expect is_near(shape.volume().estimated, pi * (441.0 + 484.0 + 529.0), 1e-9)
 }
 
-test "a gap in an outline is estimated across north" {
+test "unmeasured cells of an outline are estimated across north" {
   var sweep = ring(0, 20_000)
   sweep.directions[70][0].range = 20_900
   (sweep.directions[71], sweep.directions[0]) = ([], [])
@@ -104,7 +104,7 @@ test "a gap in an outline is estimated across north" {
   expect (outline[71], outline[0]) == (:estimated(20_600), :estimated(20_300))
 }
 
-test "a gap is estimated along its shorter side" {
+test "a cell is estimated along the shorter way between measured ones" {
   (apart, expected) = each((1000, 22_000), (10_000, 20_000))
   var middle = ring(apart, 20_000)
   middle.directions[9] = []
@@ -112,8 +112,8 @@ test "a gap is estimated along its shorter side" {
   expect shape.outlines[apart / 1000][9] == :estimated(expected)
 }
 
-test "the shorter gap wins by any margin, and the nearer end counts for more" {
-  // The gap around the outline is two sectors of a 20 m circle, or 3.49 m.
+test "an estimate takes the shorter way by any margin, and its nearer end counts for more" {
+  // The way around the outline is two sectors of a 20 m circle, or 3.49 m.
   (step, expected) = each((1100, 22_000), (1200, 20_000))
   var middle = ring(2 * step, 20_000)
   middle.directions[9] = []
