@@ -25,7 +25,9 @@ pub fn of(earlier: Archive, later: Archive) -> Creep {
   claim result.days == later.survey.date.day_number() - earlier.survey.date.day_number()
   claim result.change == change(shared.earlier, shared.later, result.days)
   claim (result.covered is none) == (result.change is :not_known)
-  claim if result.covered is some(span) { spans_earlier(span, used) }
+  claim if result.covered is some(span) {
+    shape.spans(span, used.map(found => found.earlier.depth))
+  }
 
   // Whatever is estimated or tilted, or was reached by only one survey, it takes two level echoes
   // from one cell.
@@ -44,7 +46,11 @@ pub fn of(earlier: Archive, later: Archive) -> Creep {
   Creep {
     days,
     change: change(wedges.earlier, wedges.later, days),
-    covered: if wedges.earlier == 0 { none } else { earlier_span(matches) },
+    covered: if wedges.earlier == 0 {
+      none
+    } else {
+      shape.span_of(matches.map(found => found.earlier.depth))
+    },
     is_thin: movement.is_thin(compared_count(before, after), before, after),
   }
 }
@@ -56,19 +62,6 @@ spec fn has_narrower(narrow: [WallPoint], wide: [WallPoint], grid: Grid) -> Bool
       matching.are_comparable(near, far, grid) and near.radius < far.radius
     }
   }
-}
-
-fn earlier_span(matches: [Match]) -> Span? {
-  claim if result is some(span) { spans_earlier(span, matches) } else { matches.is_empty() }
-
-  depths = matches.map(found => found.earlier.depth)
-  Span { top: try depths.min(), bottom: try depths.max() }
-}
-
-spec fn spans_earlier(span: Span, matches: [Match]) -> Bool {
-  matches.any(found => found.earlier.depth == span.top)
-    and matches.any(found => found.earlier.depth == span.bottom)
-    and every found in matches { span.top <= found.earlier.depth <= span.bottom }
 }
 
 // The warning is that of a comparison, which takes the cells that tilted sweeps measured too.

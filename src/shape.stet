@@ -33,6 +33,18 @@ pub fn Span.cover(edit self, point: WallPoint) {
   (@top, @bottom) = (min(@top, point.depth), max(@bottom, point.depth))
 }
 
+pub fn span_of(depths: [WallDepth]) -> Span? {
+  claim if result is some(span) { spans(span, depths) } else { depths.is_empty() }
+
+  Span { top: try depths.min(), bottom: try depths.max() }
+}
+
+pub spec fn spans(span: Span, depths: [WallDepth]) -> Bool {
+  depths.has(span.top)
+    and depths.has(span.bottom)
+    and every depth in depths { span.top <= depth <= span.bottom }
+}
+
 // The outlines run downward from `top_level`, and each has a vertex for every sector. The span is
 // that of all the chosen echoes, whether or not an outline kept them. There's none if there are no
 // outlines, or if they were saved before shapes had one.
@@ -82,7 +94,7 @@ pub fn build(survey: Survey, decisions: Decisions, grid: Grid) -> Shape {
 
   // The volume runs from the highest chosen echo to the lowest, and has outlines for all of that.
   claim if result.span is some(ends) {
-    spans(ends, wall.points(survey, decisions)) and result.covers(ends)
+    spans(ends, wall.points(survey, decisions).map(point => point.depth)) and result.covers(ends)
   } else {
     wall.points(survey, decisions).is_empty() and result.outlines.is_empty()
   }
@@ -109,13 +121,13 @@ pub fn of_points(points: [WallPoint], grid: Grid) -> Shape {
   }
 
   claim if result.span is some(ends) {
-    spans(ends, points) and result.covers(ends)
+    spans(ends, points.map(point => point.depth)) and result.covers(ends)
   } else {
     points.is_empty() and result.outlines.is_empty()
   }
 
   drawn = sketch.draw(points, grid)
-  span = span_of(points)
+  span = span_of(points.map(point => point.depth))
   proof ends_meet(span, points, grid, drawn.top_level, drawn.top_level + drawn.rows.size - 1)
   radii = estimates.radii(drawn)
   outlines = List.filled_by(drawn.rows.size, row => {
@@ -131,19 +143,6 @@ pub fn of_points(points: [WallPoint], grid: Grid) -> Shape {
   Shape { grid, top_level: drawn.top_level, outlines, span }
 }
 
-fn span_of(points: [WallPoint]) -> Span? {
-  claim if result is some(span) { spans(span, points) } else { points.is_empty() }
-
-  depths = points.map(point => point.depth)
-  Span { top: try depths.min(), bottom: try depths.max() }
-}
-
-spec fn spans(span: Span, points: [WallPoint]) -> Bool {
-  points.any(point => point.depth == span.top)
-    and points.any(point => point.depth == span.bottom)
-    and every point in points { span.top <= point.depth <= span.bottom }
-}
-
 // The first and the last outline are within half a step of the span's ends.
 pub spec fn Shape.covers(self, span: Span) -> Bool {
   @outlines.size > 0
@@ -155,7 +154,7 @@ pub spec fn Shape.covers(self, span: Span) -> Bool {
 // The highest point has the first level, and the lowest has the last.
 proof fn ends_meet(span: Span?, points: [WallPoint], grid: Grid, first: Int, last: Int) {
   require if span is some(ends) {
-    spans(ends, points)
+    spans(ends, points.map(point => point.depth))
       and points.any(point => grid.level_of(point) == first)
       and points.any(point => grid.level_of(point) == last)
       and every point in points { first <= grid.level_of(point) <= last }
