@@ -12,6 +12,7 @@ pub data Share { total: i128, yearly: i128? }
 pub type Change = not_known | unchanged | shrunk(Share) | grown(Share)
 
 // `covered` runs from the highest earlier echo that was used to the lowest, if the change is known.
+// `is_thin` is a comparison's, which takes the cells that tilted sweeps measured too.
 pub data Creep { days: Size, change: Change, covered: Span?, is_thin: Bool }
 
 // Both surveys are built afresh on the later one's grid, as in a comparison.
@@ -51,7 +52,7 @@ pub fn of(earlier: Archive, later: Archive) -> Creep {
     } else {
       shape.span_of(matches.map(found => found.earlier.depth))
     },
-    is_thin: movement.is_thin(compared_count(before, after), before, after),
+    is_thin: movement.is_thin(before, after),
   }
 }
 
@@ -62,20 +63,6 @@ spec fn has_narrower(narrow: [WallPoint], wide: [WallPoint], grid: Grid) -> Bool
       matching.are_comparable(near, far, grid) and near.radius < far.radius
     }
   }
-}
-
-// The warning is that of a comparison, which takes the cells that tilted sweeps measured too.
-fn compared_count(before: Shape, after: Shape) -> Size {
-  var count = 0
-  for row, outline in before.outlines {
-    for sector, vertex in outline {
-      if vertex is :measured(_) and after.measured(before.top_level + row, sector) is not none {
-        count += 1
-      }
-    }
-  }
-
-  count
 }
 
 // The volume between the matched cells and the well, in each survey. That's a sum of heights times

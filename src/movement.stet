@@ -111,33 +111,46 @@ pub fn pairs(earlier: Shape, later: Shape, survey: Survey, heard: [WallPoint]) -
   index = Index(heard, earlier.grid)
   earlier_gaps = Gaps(survey, finder, index)
   var found = List<Pair>()
-  for row, outline in earlier.outlines {
-    level = earlier.top_level + row
-    for sector, vertex in outline {
-      invariant every pair in found {
-        leeway.is_justified(pair.leeway, pair.spot(earlier), sketch, heard)
-          and if pair.is_beside_gap { gaps.has_gap_near(pair.spot(earlier), sketch, survey, heard) }
-      }
-
-      :measured(before) = vertex else continue
-      after = later.measured(level, sector) else continue
-      spot = Spot { row, sector, earlier: before, later: after }
-      found.push(Pair {
-        level,
-        sector,
-        earlier: before,
-        later: after,
-        leeway: leeway.between(spot, finder, index),
-        is_beside_gap: earlier_gaps.is_beside(spot),
-      })
+  for_each_spot(earlier, later, spot => {
+    invariant every pair in found {
+      earlier.at(pair.level, pair.sector) == pair.earlier
+        and later.at(pair.level, pair.sector) == pair.later
     }
-  }
+
+    invariant every pair in found {
+      leeway.is_justified(pair.leeway, pair.spot(earlier), sketch, heard)
+        and leeway.covers_same_spot(pair.leeway, pair.earlier, pair.later, heard)
+        and if pair.is_beside_gap { gaps.has_gap_near(pair.spot(earlier), sketch, survey, heard) }
+    }
+
+    found.push(Pair {
+      level: earlier.top_level + spot.row,
+      sector: spot.sector,
+      earlier: spot.earlier,
+      later: spot.later,
+      leeway: leeway.between(spot, finder, index),
+      is_beside_gap: earlier_gaps.is_beside(spot),
+    })
+  })
 
   found
 }
 
+// Visits the cells that are compared, which are those that both shapes measured.
+fn for_each_spot(earlier: Shape, later: Shape, visit: fn(Spot)) {
+  for row, outline in earlier.outlines {
+    for sector, vertex in outline {
+      :measured(before) = vertex else continue
+      after = later.measured(earlier.top_level + row, sector) else continue
+      visit(Spot { row, sector, earlier: before, later: after })
+    }
+  }
+}
+
 // Says whether most of each shape's measured points weren't compared. It takes both, since a survey
 // that covers only a part of the other may be compared in full.
-pub fn is_thin(compared: Size, earlier: Shape, later: Shape) -> Bool {
+pub fn is_thin(earlier: Shape, later: Shape) -> Bool {
+  var compared = 0
+  for_each_spot(earlier, later, _ => { compared += 1 })
   2 * compared < min(earlier.measured_count(), later.measured_count())
 }

@@ -212,7 +212,7 @@ pub fn comparison(earlier: Survey, later: Survey, found: Comparison) -> Text {
 
     """
 
-  if movement.is_thin(pairs.size, before, after) { output.add(thin_warning) }
+  if movement.is_thin(before, after) { output.add(thin_warning) }
   output.add(findings("wall", "depth m", pairs.size, places, after.grid, tolerance))
   output + map_comparison(:roof, roof, tolerance) + map_comparison(:floor, floor, tolerance)
 }
