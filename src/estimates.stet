@@ -1,6 +1,6 @@
 // Estimates the wall's radius in the cells that no echo measured.
 import math { tau }
-import ./neighbors { Finder, Neighbor }
+import ./neighbors { Finder, Neighbor, Side }
 import ./sketch { Sketch }
 import ./wall { Radius }
 
@@ -19,8 +19,8 @@ pub fn radii(sketch: Sketch) -> List<List<Radius>> {
   // A row with no echo at all lies between the rows above and below, which are now complete.
   for row in 0..rows.size {
     if not rows[row].is_empty() { continue }
-    (some(above), some(below)) =
-      neighbors.either_side(measured_rows, row) else panic("the top and bottom rows are measured")
+    above = neighbors.last_under(measured_rows, row) else panic("the top row is measured")
+    below = neighbors.first_over(measured_rows, row) else panic("the bottom row is measured")
     rows[row] = List.filled_by(sketch.grid.sectors, sector => {
       between(
         Neighbor { radius: rows[above][sector], cells_away: row - above },
@@ -36,11 +36,17 @@ pub fn radii(sketch: Sketch) -> List<List<Radius>> {
 fn estimate_cell(sketch: Sketch, finder: Finder, row: Size, sector: Size) -> Radius {
   (left, right) = finder.around(row, sector) else panic("the row has a measured cell")
   radius = between(left, right)
-  (some(above), some(below)) = finder.vertical(row, sector) else return radius
+  above = next_in_sector(finder, :above, row, sector) else return radius
+  below = next_in_sector(finder, :below, row, sector) else return radius
 
   width = tau * F64(radius * (left.cells_away + right.cells_away)) / F64(sketch.grid.sectors)
   height = F64(sketch.grid.step * (above.cells_away + below.cells_away))
   if height < width { between(above, below) } else { radius }
+}
+
+fn next_in_sector(finder: Finder, side: Side, row: Size, sector: Size) -> Neighbor? {
+  (found, point) = try finder.next(side, row, sector)
+  Neighbor { radius: point.radius, cells_away: (found - row).abs() }
 }
 
 fn between(a: Neighbor, b: Neighbor) -> Radius {

@@ -62,15 +62,6 @@ pub fn Finder.new(sketch: Sketch) -> Finder {
   Finder { sketch, rows_in_sector, sectors_in_row }
 }
 
-// Returns the neighbors above and below.
-pub fn Finder.vertical(self, row: Size, sector: Size) -> (Neighbor?, Neighbor?) {
-  (above, below) = either_side(@rows_in_sector[sector], row)
-  (
-    above.map(other => @neighbor(other, sector, row - other)),
-    below.map(other => @neighbor(other, sector, other - row)),
-  )
-}
-
 // Returns the row and the point of the neighbor on one side.
 pub fn Finder.next(self, side: Side, row: Size, sector: Size) -> (Size, WallPoint)? {
   claim if result is some((found, point)) {
@@ -84,8 +75,8 @@ pub fn Finder.next(self, side: Side, row: Size, sector: Size) -> (Size, WallPoin
     }
   }
 
-  (above, below) = either_side(@rows_in_sector[sector], row)
-  other = try if side is :above { above } else { below }
+  rows = @rows_in_sector[sector]
+  other = try if side is :above { last_under(rows, row) } else { first_over(rows, row) }
   (other, @point(other, sector))
 }
 
@@ -151,7 +142,7 @@ pub fn Finder.around(self, row: Size, sector: Size) -> (Neighbor, Neighbor)? {
   }
 
   measured = @sectors_in_row[row]
-  (before, after) = either_side(measured, sector)
+  (before, after) = (last_under(measured, sector), first_over(measured, sector))
   if before is none and after is none { return none }
 
   // With nothing on one side, carry on past north.
@@ -172,23 +163,28 @@ fn Finder.point(self, row: Int, sector: Int) -> WallPoint {
   @sketch.rows[row][sector] else panic("only measured cells are listed")
 }
 
-// Returns the nearest of some sorted numbers below and above `middle`.
-pub fn either_side(sorted: [Int], middle: Int) -> (Int?, Int?) {
-  claim if result.0 is some(below) { below < middle and sorted.has(below) }
-  claim if result.1 is some(above) { above > middle and sorted.has(above) }
+// Returns the last of some sorted numbers that's less than `limit`.
+pub fn last_under(sorted: [Int], limit: Int) -> Int? {
+  claim if result is some(last) { last < limit and sorted.has(last) }
+  claim if is_rising(sorted) {
+    every number in sorted { number >= limit or (result is some(last) and number <= last) }
+  }
+
+  sorted.get(sorted.partition_point(number => number < limit) - 1)
+}
+
+// Returns the first of some sorted numbers that's more than `limit`.
+pub fn first_over(sorted: [Int], limit: Int) -> Int? {
+  claim if result is some(first) { first > limit and sorted.has(first) }
   claim if is_rising(sorted) {
     every number in sorted {
-      (number >= middle or (result.0 is some(below) and number <= below))
-        and (number <= middle or (result.1 is some(above) and above <= number))
+      number <= limit or (result is some(first) and first <= number)
     }
   }
 
-  (
-    sorted.get(sorted.partition_point(number => number < middle) - 1),
-    sorted.get(sorted.partition_point(number => number <= middle)),
-  )
+  sorted.get(sorted.partition_point(number => number <= limit))
 }
 
-expect either_side([2, 5, 9], 5) == (2, 9)
-expect either_side([2, 5, 9], 6) == (5, 9)
-expect either_side([2], 2) == (none, none)
+expect last_under([2, 5, 9], 5) == 2 and first_over([2, 5, 9], 5) == 9
+expect last_under([2, 5, 9], 6) == 5 and first_over([2, 5, 9], 6) == 9
+expect last_under([2], 2) is none and first_over([2], 2) is none

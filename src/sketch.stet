@@ -59,7 +59,11 @@ pub fn draw(points: [WallPoint], grid: Grid) -> Sketch {
   for point in points {
     (row, sector) = (grid.level_of(point) - top_level, grid.sector_of(point))
     edit cell = rows[row][sector]
-    if cell is some(held) and not is_better(point, held, widest[row][sector], grid) { continue }
+    radius = widest[row][sector]
+    if cell is some(held) and not (rank(point, radius, grid) < rank(held, radius, grid)) {
+      continue
+    }
+
     cell = point
   }
 
@@ -71,8 +75,4 @@ pub fn draw(points: [WallPoint], grid: Grid) -> Sketch {
 // one cell, and its outline is its rim, so those that are well inside the widest come last.
 pub fn rank(point: WallPoint, widest: Radius, grid: Grid) -> (Bool, Bool, F64) {
   (not point.is_picked, point.radius < widest - widest / 8, grid.offset(point).length())
-}
-
-fn is_better(point: WallPoint, rival: WallPoint, widest: Radius, grid: Grid) -> Bool {
-  rank(point, widest, grid) < rank(rival, widest, grid)
 }
