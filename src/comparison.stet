@@ -1,6 +1,7 @@
 // A whole comparison, from two surveys and their operators' decisions to the places that moved.
 import ./archive { Archive }
 import ./choices
+import ./cells { Cells }
 import ./gaps
 import ./leeway { Leeway, Spot }
 import ./maps { Maps }
@@ -8,7 +9,6 @@ import ./movement { Pair }
 import ./nearby
 import ./patches { Patch }
 import ./shape { Shape }
-import ./sketch { Sketch }
 import ./survey { Survey }
 import ./vertical { MapComparison }
 import ./wall { WallPoint }
@@ -150,6 +150,7 @@ spec fn plainly_moved(
     and not gaps.has_gap_near(
       Spot { row: level - before.top_level, sector, earlier: was, later: now },
       before.without_estimates(),
+      before.grid,
       survey,
       heard,
     )
@@ -211,23 +212,23 @@ proof fn is_not_hidden(
   after: Shape,
   survey: Survey,
   heard: [WallPoint],
-  sketch: Sketch,
+  measured: Cells,
   pair: Pair,
   tolerance: Size,
 ) {
   require plainly_moved(before, after, survey, heard, pair.level, pair.sector, tolerance)
   require before.at(pair.level, pair.sector) == pair.earlier
     and after.at(pair.level, pair.sector) == pair.later
-  require sketch.grid == before.grid and sketch.rows.size == before.outlines.size
-  require every row in 0..sketch.rows.size {
-    every sector in 0..sketch.grid.sectors {
-      sketch.at(row, sector) == before.at(before.top_level + row, sector)
+  require measured.sectors == before.grid.sectors and measured.rows.size == before.outlines.size
+  require every row in 0..measured.rows.size {
+    every sector in 0..measured.sectors {
+      measured.at(row, sector) == before.at(before.top_level + row, sector)
     }
   }
 
   require before.at(pair.level - 1, pair.sector) is some(above) and above.depth <= pair.later.depth
   require before.at(pair.level + 1, pair.sector) is some(below) and below.depth >= pair.later.depth
-  require leeway.is_justified(pair.leeway, pair.spot(before), sketch, heard)
+  require leeway.is_justified(pair.leeway, pair.spot(before), measured, before.grid, heard)
 
   claim (pair.later.radius - pair.earlier.radius).abs()
     > tolerance + max(pair.leeway.outward, pair.leeway.inward)
@@ -235,14 +236,14 @@ proof fn is_not_hidden(
   (row, sector, was, last) =
     (pair.level - before.top_level, pair.sector, pair.earlier, before.grid.sectors - 1)
   spot = pair.spot(before)
-  if sketch.at(row - 1, sector) is not none
-      and sketch.at(row + 1, sector) is not none
-      and sketch.at(row, if sector == 0 { last } else { sector - 1 }) is not none
-      and sketch.at(row, if sector == last { 0 } else { sector + 1 }) is not none {
+  if measured.at(row - 1, sector) is not none
+      and measured.at(row + 1, sector) is not none
+      and measured.at(row, if sector == 0 { last } else { sector - 1 }) is not none
+      and measured.at(row, if sector == last { 0 } else { sector + 1 }) is not none {
     most = (radius_difference(was, pair.later) - tolerance - 1) / 2
     bound = Leeway { outward: most, inward: most }
-    prove leeway.covers_up_and_down(bound, spot, sketch)
-    prove leeway.covers_sideways(bound, spot, sketch)
-    prove leeway.covers_nearby(bound, was, pair.later, sketch.grid, heard)
+    prove leeway.covers_up_and_down(bound, spot, measured)
+    prove leeway.covers_sideways(bound, spot, measured)
+    prove leeway.covers_nearby(bound, was, pair.later, before.grid, heard)
   }
 }

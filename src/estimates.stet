@@ -1,18 +1,19 @@
 // Estimates the wall's radius in the cells that no echo measured.
 import math { tau }
+import ./cells { Cells }
+import ./grid { Step }
 import ./neighbors { Finder, Neighbor, Side }
-import ./sketch { Sketch }
 import ./wall { Radius }
 
-// Returns a radius for every cell. A measured cell keeps its own.
-pub fn radii(sketch: Sketch) -> List<List<Radius>> {
-  finder = Finder(sketch)
-  var rows = List.filled(sketch.rows.size, List<Radius>()), measured_rows = List<Int>()
-  for row, cells in sketch.rows {
+// Returns a radius for every cell of outlines that are a step apart. A measured cell keeps its own.
+pub fn radii(measured: Cells, step: Step) -> List<List<Radius>> {
+  finder = Finder(measured)
+  var rows = List.filled(measured.rows.size, List<Radius>()), measured_rows = List<Int>()
+  for row, cells in measured.rows {
     if cells.all(cell => cell is none) { continue }
     measured_rows.push(row)
     for sector, cell in cells {
-      rows[row].push(cell?.radius else estimate_cell(sketch, finder, row, sector))
+      rows[row].push(cell?.radius else estimate_cell(finder, step, row, sector))
     }
   }
 
@@ -21,7 +22,7 @@ pub fn radii(sketch: Sketch) -> List<List<Radius>> {
     if not rows[row].is_empty() { continue }
     above = neighbors.last_under(measured_rows, row) else panic("the top row is measured")
     below = neighbors.first_over(measured_rows, row) else panic("the bottom row is measured")
-    rows[row] = List.filled_by(sketch.grid.sectors, sector => {
+    rows[row] = List.filled_by(measured.sectors, sector => {
       between(
         Neighbor { radius: rows[above][sector], cells_away: row - above },
         Neighbor { radius: rows[below][sector], cells_away: below - row },
@@ -33,14 +34,14 @@ pub fn radii(sketch: Sketch) -> List<List<Radius>> {
 }
 
 // Interpolates up and down, or around the outline, whichever way is shorter on the wall.
-fn estimate_cell(sketch: Sketch, finder: Finder, row: Size, sector: Size) -> Radius {
+fn estimate_cell(finder: Finder, step: Step, row: Size, sector: Size) -> Radius {
   (left, right) = finder.around(row, sector) else panic("the row has a measured cell")
   radius = between(left, right)
-  above = next_in_sector(finder, :above, row, sector) else return radius
-  below = next_in_sector(finder, :below, row, sector) else return radius
+  above = next_in_sector(finder, :toward_first, row, sector) else return radius
+  below = next_in_sector(finder, :toward_last, row, sector) else return radius
 
-  width = tau * F64(radius * (left.cells_away + right.cells_away)) / F64(sketch.grid.sectors)
-  height = F64(sketch.grid.step * (above.cells_away + below.cells_away))
+  width = tau * F64(radius * (left.cells_away + right.cells_away)) / F64(finder.cells.sectors)
+  height = F64(step * (above.cells_away + below.cells_away))
   if height < width { between(above, below) } else { radius }
 }
 

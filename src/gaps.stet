@@ -1,11 +1,12 @@
 // A gap is a direction with no chosen echo. This finds out whether a later echo lies beside a gap
 // in the earlier survey. Nothing is known of the earlier wall there, so no difference is evidence
 // of movement.
+import ./cells { Cells }
 import ./decisions { Beam }
+import ./grid { Grid }
 import ./leeway { Spot, same_depth }
 import ./nearby { Index }
-import ./neighbors { Finder, Side }
-import ./sketch { Sketch }
+import ./neighbors { Finder }
 import ./survey { Bearing, Depth, Survey, Sweep, Tilt, full_turn }
 import ./wall { Radius, WallPoint }
 
@@ -33,7 +34,7 @@ spec fn marks_gaps(is_empty: [List<Bool>], heard: [WallPoint]) -> Bool {
 }
 
 pub fn Gaps.new(survey: Survey, outlines: Finder, heard: Index) -> Gaps {
-  claim result.survey == survey and result.outlines.sketch == outlines.sketch
+  claim result.survey == survey and result.outlines.cells == outlines.cells
   claim result.heard.points == heard.points and result.heard.grid == heard.grid
 
   var is_empty = survey.sweeps.map(sweep => List.filled(sweep.directions.size, true))
@@ -62,12 +63,11 @@ pub fn Gaps.new(survey: Survey, outlines: Finder, heard: Index) -> Gaps {
 
 // Says whether the later echo lies between a chosen echo and a gap: sideways, in depth or both.
 pub fn Gaps.is_beside(self, spot: Spot) -> Bool {
-  proved require @outlines.sketch.at(spot.row, spot.sector) == spot.earlier
-  proved require @heard.grid == @outlines.sketch.grid
+  proved require @outlines.cells.at(spot.row, spot.sector) == spot.earlier
 
   claim if result {
     not leeway.is_same_spot(spot.earlier, spot.later)
-      and has_gap_near(spot, @outlines.sketch, @survey, @heard.points)
+      and has_gap_near(spot, @outlines.cells, @heard.grid, @survey, @heard.points)
   }
 
   Spot { earlier, later, .. } = spot
@@ -81,14 +81,20 @@ pub fn Gaps.is_beside(self, spot: Spot) -> Bool {
 // Some sweep has a gap next to the later echo's bearing, and comes between the cells above and
 // below. That's either where its beams pass the later echo or, if it's tilted, at one of its echoes
 // there.
-pub spec fn has_gap_near(spot: Spot, outlines: Sketch, survey: Survey, heard: [WallPoint]) -> Bool {
+pub spec fn has_gap_near(
+  spot: Spot,
+  outlines: Cells,
+  grid: Grid,
+  survey: Survey,
+  heard: [WallPoint],
+) -> Bool {
   any index, sweep in survey.sweeps {
     has_gap(survey, heard, index, spot.later.bearing)
       and ((passes_at(sweep, spot.later.radius) is some(depth)
           and is_unscreened(depth, spot, outlines, survey))
         or (sweep.tilt != 0 and any echo: WallPoint {
           echo.source.sweep == index
-            and is_around(echo, spot, outlines, heard)
+            and is_around(echo, spot, outlines, grid, heard)
             and (echo == spot.earlier or is_unscreened(echo.depth, spot, outlines, survey))
         }))
   }
@@ -111,13 +117,19 @@ spec fn passes_at(sweep: Sweep, radius: Radius) -> Int? {
 }
 
 // The echo is within half a cell of the later one, or in an outline at the spot's sector.
-spec fn is_around(echo: WallPoint, spot: Spot, outlines: Sketch, heard: [WallPoint]) -> Bool {
-  (heard.has(echo) and nearby.is_near(echo, spot.later, outlines.grid))
+spec fn is_around(
+  echo: WallPoint,
+  spot: Spot,
+  outlines: Cells,
+  grid: Grid,
+  heard: [WallPoint],
+) -> Bool {
+  (heard.has(echo) and nearby.is_near(echo, spot.later, grid))
     or any row in 0..outlines.rows.size { outlines.at(row, spot.sector) == echo }
 }
 
 // Neither the cell above the spot nor the one below has an echo that screens this depth from it.
-spec fn is_unscreened(depth: Int, spot: Spot, outlines: Sketch, survey: Survey) -> Bool {
+spec fn is_unscreened(depth: Int, spot: Spot, outlines: Cells, survey: Survey) -> Bool {
   not (outlines.at(spot.row - 1, spot.sector) is some(above)
       and screens(above, depth, spot.later, survey))
     and not (outlines.at(spot.row + 1, spot.sector) is some(below)
@@ -141,17 +153,19 @@ spec fn lies_between(middle: Int, from: Int, to: Int) -> Bool {
 
 // Returns the cell's earlier echo, the others near the later one, and the next up and down.
 fn Gaps.known_around(self, spot: Spot) -> List<WallPoint> {
-  proved require @outlines.sketch.at(spot.row, spot.sector) == spot.earlier
-  proved require @heard.grid == @outlines.sketch.grid
+  proved require @outlines.cells.at(spot.row, spot.sector) == spot.earlier
 
-  claim every echo in result { is_around(echo, spot, @outlines.sketch, @heard.points) }
-  claim if @outlines.sketch.at(spot.row - 1, spot.sector) is some(above) { result.has(above) }
-  claim if @outlines.sketch.at(spot.row + 1, spot.sector) is some(below) { result.has(below) }
+  claim every echo in result {
+    is_around(echo, spot, @outlines.cells, @heard.grid, @heard.points)
+  }
+
+  claim if @outlines.cells.at(spot.row - 1, spot.sector) is some(above) { result.has(above) }
+  claim if @outlines.cells.at(spot.row + 1, spot.sector) is some(below) { result.has(below) }
 
   var known = @heard.around(spot.later)
   known.push(spot.earlier)
-  if @outlines.next(:above, spot.row, spot.sector) is some((_, next)) { known.push(next) }
-  if @outlines.next(:below, spot.row, spot.sector) is some((_, next)) { known.push(next) }
+  if @outlines.next(:toward_first, spot.row, spot.sector) is some((_, next)) { known.push(next) }
+  if @outlines.next(:toward_last, spot.row, spot.sector) is some((_, next)) { known.push(next) }
   known
 }
 

@@ -1,9 +1,9 @@
 // Two surveys seldom strike the wall at the same spot, so on a sloping or broken wall their radii
 // differ even if nothing has moved. This works out how much of a difference that could explain.
+import ./cells { Cells }
 import ./grid { Grid }
 import ./nearby { Index }
 import ./neighbors { Finder, Side }
-import ./sketch { Sketch }
 import ./survey { full_turn }
 import ./wall { Radius, WallPoint }
 
@@ -24,11 +24,10 @@ pub data Leeway { outward: Size = 0, inward: Size = 0 }
 // there may have had any radius between theirs. `finder` searches the earlier survey's outlines,
 // and `heard` has all of that survey's chosen echoes.
 pub fn between(spot: Spot, finder: Finder, heard: Index) -> Leeway {
-  proved require finder.sketch.at(spot.row, spot.sector) == spot.earlier
-    and heard.grid == finder.sketch.grid
+  proved require finder.cells.at(spot.row, spot.sector) == spot.earlier
 
   claim if is_same_spot(spot.earlier, spot.later) { result == Leeway {} }
-  claim is_justified(result, spot, finder.sketch, heard.points)
+  claim is_justified(result, spot, finder.cells, heard.grid, heard.points)
   claim covers_same_spot(result, spot.earlier, spot.later, heard.points)
 
   Spot { earlier, later, .. } = spot
@@ -83,11 +82,11 @@ fn is_clockwise(from: WallPoint, to: WallPoint) -> Bool {
 }
 
 fn up_and_down(spot: Spot, finder: Finder) -> Leeway {
-  proved require finder.sketch.at(spot.row, spot.sector) == spot.earlier
+  proved require finder.cells.at(spot.row, spot.sector) == spot.earlier
 
   claim if is_same_spot(spot.earlier, spot.later) { result == Leeway {} }
   claim every bound: Leeway {
-    if covers_up_and_down(bound, spot, finder.sketch) {
+    if covers_up_and_down(bound, spot, finder.cells) {
       result.outward <= bound.outward and result.inward <= bound.inward
     }
   }
@@ -97,18 +96,19 @@ fn up_and_down(spot: Spot, finder: Finder) -> Leeway {
   var found = Leeway {}
   for side in Side.all {
     invariant every bound: Leeway {
-      if covers_up_and_down(bound, spot, finder.sketch) {
+      if covers_up_and_down(bound, spot, finder.cells) {
         found.outward <= bound.outward and found.inward <= bound.inward
       }
     }
 
-    // Cover the neighbors on this side, until one of them is past the later echo.
+    // Cover the neighbors on this side, until one of them is past the later echo. The rows
+    // run downward, so the side's sign is that of its change in depth.
     var at = row, depth = earlier.depth
-    while side.downward * (depth - later.depth) < reach {
-      invariant finder.sketch.at(at, sector)?.depth == depth and side.downward * (at - row) >= 0
-      invariant at == row or is_in_reach(at, spot, finder.sketch)
+    while side.sign * (depth - later.depth) < reach {
+      invariant finder.cells.at(at, sector)?.depth == depth and side.sign * (at - row) >= 0
+      invariant at == row or is_in_reach(at, spot, finder.cells)
       invariant every bound: Leeway {
-        if covers_up_and_down(bound, spot, finder.sketch) {
+        if covers_up_and_down(bound, spot, finder.cells) {
           found.outward <= bound.outward and found.inward <= bound.inward
         }
       }
@@ -129,7 +129,7 @@ fn up_and_down(spot: Spot, finder: Finder) -> Leeway {
 fn sideways(spot: Spot, finder: Finder) -> Leeway {
   claim if spot.earlier.bearing == spot.later.bearing { result == Leeway {} }
   claim every bound: Leeway {
-    if covers_sideways(bound, spot, finder.sketch) {
+    if covers_sideways(bound, spot, finder.cells) {
       result.outward <= bound.outward and result.inward <= bound.inward
     }
   }
@@ -145,18 +145,24 @@ fn sideways(spot: Spot, finder: Finder) -> Leeway {
 
 // The leeway is no more than the earlier wall was measured to vary by on the later echo's side:
 // once up or down, and once sideways. The echoes near the later one count in just one of those.
-pub spec fn is_justified(leeway: Leeway, spot: Spot, sketch: Sketch, heard: [WallPoint]) -> Bool {
+pub spec fn is_justified(
+  leeway: Leeway,
+  spot: Spot,
+  outlines: Cells,
+  grid: Grid,
+  heard: [WallPoint],
+) -> Bool {
   Spot { earlier, later, .. } = spot
   is_beside = earlier.is_level and later.is_level and (earlier.depth - later.depth).abs() <= 50
   every vertical: Leeway {
     every around: Leeway {
-      if covers_up_and_down(vertical, spot, sketch)
-          and covers_sideways(around, spot, sketch)
+      if covers_up_and_down(vertical, spot, outlines)
+          and covers_sideways(around, spot, outlines)
           and covers_nearby(
             if is_beside { around } else { vertical },
             earlier,
             later,
-            sketch.grid,
+            grid,
             heard,
           ) {
         leeway.outward <= vertical.outward + around.outward
@@ -171,23 +177,23 @@ pub spec fn covers(bound: Leeway, point: WallPoint, radius: Int) -> Bool {
 }
 
 // The bound covers each measured cell that's in reach, and a closed cavern if an end is in reach.
-pub spec fn covers_up_and_down(bound: Leeway, spot: Spot, sketch: Sketch) -> Bool {
-  (every row in 0..sketch.rows.size {
-    if sketch.at(row, spot.sector) is some(point) and is_in_reach(row, spot, sketch) {
+pub spec fn covers_up_and_down(bound: Leeway, spot: Spot, outlines: Cells) -> Bool {
+  (every row in 0..outlines.rows.size {
+    if outlines.at(row, spot.sector) is some(point) and is_in_reach(row, spot, outlines) {
       covers(bound, spot.earlier, point.radius)
     }
   })
-    and if is_in_reach(-1, spot, sketch) or is_in_reach(sketch.rows.size, spot, sketch) {
+    and if is_in_reach(-1, spot, outlines) or is_in_reach(outlines.rows.size, spot, outlines) {
       covers(bound, spot.earlier, 0)
     }
 }
 
 // On the way from the spot to this row, no earlier echo has got past the later one. Two level beams
 // have when they're within 50 mm, and otherwise it takes 250 mm beyond.
-pub spec fn is_in_reach(row: Int, spot: Spot, sketch: Sketch) -> Bool {
+pub spec fn is_in_reach(row: Int, spot: Spot, outlines: Cells) -> Bool {
   margin = if spot.earlier.is_level and spot.later.is_level { -50 } else { 250 }
-  row != spot.row and every nearer in 0..sketch.rows.size {
-    if sketch.at(nearer, spot.sector) is some(point) {
+  row != spot.row and every nearer in 0..outlines.rows.size {
+    if outlines.at(nearer, spot.sector) is some(point) {
       (not (row < nearer <= spot.row) or spot.later.depth - point.depth < margin)
         and (not (spot.row <= nearer < row) or point.depth - spot.later.depth < margin)
     }
@@ -195,11 +201,11 @@ pub spec fn is_in_reach(row: Int, spot: Spot, sketch: Sketch) -> Bool {
 }
 
 // The bound covers the next measured cell of the outline, toward the later echo's bearing.
-pub spec fn covers_sideways(bound: Leeway, spot: Spot, sketch: Sketch) -> Bool {
+pub spec fn covers_sideways(bound: Leeway, spot: Spot, outlines: Cells) -> Bool {
   turned = neighbors.turn(spot.earlier.bearing, spot.later.bearing, true, 36_000)
-  turned == 0 or every sector in 0..sketch.grid.sectors {
-    if neighbors.is_next_around(sketch, spot.row, spot.sector, turned < 18_000, sector)
-        and sketch.at(spot.row, sector) is some(point) {
+  turned == 0 or every sector in 0..outlines.sectors {
+    if neighbors.is_next_around(outlines, spot.row, spot.sector, turned < 18_000, sector)
+        and outlines.at(spot.row, sector) is some(point) {
       covers(bound, spot.earlier, point.radius)
     }
   }

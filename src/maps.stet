@@ -1,8 +1,8 @@
 // Maps the roof and the floor, from the chosen echoes of the tilted sweeps.
+import ./cells { Cells }
 import ./choices
 import ./grid { Grid }
 import ./decisions { Decisions }
-import ./sketch { Sketch }
 import ./survey { Survey }
 import ./wall { WallPoint }
 
@@ -15,19 +15,22 @@ pub table Surface | upward: Int {
 // Grows toward the surface, so the highest roof point and the lowest floor point reach farthest.
 pub fn Surface.reach(self, point: WallPoint) -> Int { -@upward * point.depth }
 
-pub data Maps { roof: Sketch, floor: Sketch }
+// There's a row of cells for each ring, from the well outward.
+pub data SurfaceMap { grid: Grid, cells: Cells } where cells.sectors == grid.sectors
+
+pub data Maps { roof: SurfaceMap, floor: SurfaceMap }
 
 // `points` is all of the survey's chosen echoes.
 pub fn of(survey: Survey, points: [WallPoint], grid: Grid) -> Maps {
   Maps { roof: draw(:roof, survey, points, grid), floor: draw(:floor, survey, points, grid) }
 }
 
-pub fn build(surface: Surface, survey: Survey, decisions: Decisions, grid: Grid) -> Sketch {
+pub fn build(surface: Surface, survey: Survey, decisions: Decisions, grid: Grid) -> SurfaceMap {
   claim result == draw(surface, survey, wall.points(survey, decisions), grid)
 
   // A point is the echo that was chosen in its direction, at its own depth. The operator hasn't
   // overruled it, and it isn't too near unless they picked it.
-  claim every cells in result.rows {
+  claim every cells in result.cells.rows {
     every cell in cells {
       if cell is some(point) {
         wall.traces_back(point, survey)
@@ -41,12 +44,12 @@ pub fn build(surface: Surface, survey: Survey, decisions: Decisions, grid: Grid)
   draw(surface, survey, wall.points(survey, decisions), grid)
 }
 
-// A map is a sketch whose rows are rings, from the well outward. The grid's step is their width.
-pub fn draw(surface: Surface, survey: Survey, points: [WallPoint], grid: Grid) -> Sketch {
-  claim result.grid == grid and result.top_level == 0
+// The grid's step is the rings' width.
+pub fn draw(surface: Surface, survey: Survey, points: [WallPoint], grid: Grid) -> SurfaceMap {
+  claim result.grid == grid
 
   // A cell holds only one of the given points, and one that lies in it and on the surface.
-  claim every ring, cells in result.rows {
+  claim every ring, cells in result.cells.rows {
     every sector, cell in cells {
       if cell is some(point) {
         points.has(point)
@@ -60,7 +63,7 @@ pub fn draw(surface: Surface, survey: Survey, points: [WallPoint], grid: Grid) -
   // Every point on the surface is in its cell, unless one that comes before it is.
   claim every point in points {
     if is_on(surface, point, survey, points, grid) {
-      result.at(grid.ring_of(point), grid.sector_of(point)) is some(held)
+      result.cells.at(grid.ring_of(point), grid.sector_of(point)) is some(held)
         and not comes_before(surface, point, held)
     }
   }
@@ -86,7 +89,7 @@ pub fn draw(surface: Surface, survey: Survey, points: [WallPoint], grid: Grid) -
     cell = point
   }
 
-  Sketch { grid, top_level: 0, rows }
+  SurfaceMap { grid, cells: Cells { sectors: grid.sectors, rows } }
 }
 
 // Returns, for each cell, how far toward the surface the level sweeps found the wall, in that ring

@@ -15,13 +15,13 @@ fn heard(sweep: Size, depth: Int, radius: Int, bearing: Int = 0) -> WallPoint {
 }
 
 fn mapped(surface: Surface, points: [WallPoint]) -> List<WallPoint> {
-  draw(surface, fan(), points, coarse).points()
+  draw(surface, fan(), points, coarse).cells.points()
 }
 
 test "an echo belongs to the nearest ring, or the outer in a tie" {
   (radius, expected) = each((0, 0), (1499, 0), (1500, 1), (4499, 1), (4500, 2), (500_000, 167))
   point = heard(0, 1000, radius, bearing: 9000)
-  expect draw(:roof, fan(), [point], coarse).rows[expected][2] == point
+  expect draw(:roof, fan(), [point], coarse).cells.rows[expected][2] == point
 }
 
 test "upward sweeps map the roof, downward ones the floor, and level ones neither" {

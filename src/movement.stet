@@ -92,12 +92,24 @@ pub fn pairs(earlier: Shape, later: Shape, survey: Survey, heard: [WallPoint]) -
 
   // Elsewhere, only the earlier wall's measured slope can, or an empty direction nearby.
   claim every pair in result {
-    leeway.is_justified(pair.leeway, pair.spot(earlier), earlier.without_estimates(), heard)
+    leeway.is_justified(
+      pair.leeway,
+      pair.spot(earlier),
+      earlier.without_estimates(),
+      earlier.grid,
+      heard,
+    )
   }
 
   claim every pair in result {
     if pair.is_beside_gap {
-      gaps.has_gap_near(pair.spot(earlier), earlier.without_estimates(), survey, heard)
+      gaps.has_gap_near(
+        pair.spot(earlier),
+        earlier.without_estimates(),
+        earlier.grid,
+        survey,
+        heard,
+      )
     }
   }
 
@@ -105,9 +117,9 @@ pub fn pairs(earlier: Shape, later: Shape, survey: Survey, heard: [WallPoint]) -
     leeway.covers_same_spot(pair.leeway, pair.earlier, pair.later, heard)
   }
 
-  // The leeway comes from a sketch, which has no estimates in it.
-  sketch = earlier.without_estimates()
-  finder = Finder(sketch)
+  // No estimate has a part in the leeway.
+  measured = earlier.without_estimates()
+  finder = Finder(measured)
   index = Index(heard, earlier.grid)
   earlier_gaps = Gaps(survey, finder, index)
   var found = List<Pair>()
@@ -118,9 +130,11 @@ pub fn pairs(earlier: Shape, later: Shape, survey: Survey, heard: [WallPoint]) -
     }
 
     invariant every pair in found {
-      leeway.is_justified(pair.leeway, pair.spot(earlier), sketch, heard)
+      leeway.is_justified(pair.leeway, pair.spot(earlier), measured, earlier.grid, heard)
         and leeway.covers_same_spot(pair.leeway, pair.earlier, pair.later, heard)
-        and if pair.is_beside_gap { gaps.has_gap_near(pair.spot(earlier), sketch, survey, heard) }
+        and if pair.is_beside_gap {
+          gaps.has_gap_near(pair.spot(earlier), measured, earlier.grid, survey, heard)
+        }
     }
 
     found.push(Pair {

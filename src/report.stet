@@ -6,12 +6,11 @@ import ./choices { Choice }
 import ./comparison { Comparison }
 import ./creep { Creep, Share }
 import ./grid { Grid }
-import ./maps { Maps, Surface }
+import ./maps { Maps, Surface, SurfaceMap }
 import ./movement { Compared }
 import ./patches { Patch }
 import ./decisions { Beam, Decisions }
 import ./shape { Shape }
-import ./sketch { Sketch }
 import ./survey { Survey }
 import ./vertical { MapComparison }
 import ./wall { Source, WallPoint }
@@ -119,8 +118,8 @@ table label(surface: Surface) -> Str {
   :floor => "Floor:   "
 }
 
-fn map_total(surface: Surface, drawn: Sketch) -> Text {
-  points = drawn.points()
+fn map_total(surface: Surface, drawn: SurfaceMap) -> Text {
+  points = drawn.cells.points()
   farthest = points.max_by(point => surface.reach(point)) else return ""
   count = points.size.with_noun("point", "points")
   extreme = if surface is :roof { "highest" } else { "lowest" }
@@ -156,9 +155,9 @@ pub fn outlines(shape: Shape, first: Size, end: Size) -> Text {
 
 // Returns a map's points as CSV. The ring and the bearing are the cell's, and the depth is the
 // echo's.
-pub fn map(drawn: Sketch) -> Text {
+pub fn map(drawn: SurfaceMap) -> Text {
   var csv = "ring_m,bearing_deg,depth_m,status,sweep,direction,echo\n"
-  for ring, cells in drawn.rows {
+  for ring, cells in drawn.cells.rows {
     radius = meters(ring * drawn.grid.step)
     for sector, cell in cells {
       point = cell else continue
@@ -219,8 +218,8 @@ pub fn comparison(earlier: Survey, later: Survey, found: Comparison) -> Text {
 
 fn map_comparison(surface: Surface, found: MapComparison, tolerance: Size) -> Text {
   MapComparison { before, after, pairs, places } = found
-  points = after.points().size
-  if points == 0 and before.points().is_empty() { return "" }
+  points = after.cells.points().size
+  if points == 0 and before.cells.points().is_empty() { return "" }
 
   unclear = pairs.count(pair => pair.verdict(tolerance) is :unclear)
   counts = "{pairs.size.with_commas()} of {points.with_commas()} points compared"

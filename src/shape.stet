@@ -1,10 +1,11 @@
 // A cavern's shape: an outline of its wall at each level of the grid.
 import math { pi }
+import ./cells { Cells }
 import ./choices
 import ./estimates
 import ./grid { Grid, Level }
 import ./decisions { Decisions }
-import ./sketch { Sketch }
+import ./sketch
 import ./survey { Survey }
 import ./wall { Radius, Source, WallDepth, WallPoint }
 
@@ -128,11 +129,11 @@ pub fn of_points(points: [WallPoint], grid: Grid) -> Shape {
 
   drawn = sketch.draw(points, grid)
   span = span_of(points.map(point => point.depth))
-  proof ends_meet(span, points, grid, drawn.top_level, drawn.top_level + drawn.rows.size - 1)
-  radii = estimates.radii(drawn)
-  outlines = List.filled_by(drawn.rows.size, row => {
+  proof ends_meet(span, points, grid, drawn.top_level, drawn.top_level + drawn.cells.rows.size - 1)
+  radii = estimates.radii(drawn.cells, grid.step)
+  outlines = List.filled_by(drawn.cells.rows.size, row => {
     List.filled_by(grid.sectors, sector => {
-      if drawn.rows[row][sector] is some(point) {
+      if drawn.cells.rows[row][sector] is some(point) {
         Vertex.measured(point)
       } else {
         Vertex.estimated(radii[row][sector])
@@ -193,15 +194,15 @@ pub fn Shape.measured_count(self) -> Int {
   @outlines.sum(outline => outline.count(vertex => vertex is :measured(_)))
 }
 
-pub fn Shape.without_estimates(self) -> Sketch {
-  claim result.grid == @grid and result.rows.size == @outlines.size
+pub fn Shape.without_estimates(self) -> Cells {
+  claim result.sectors == @grid.sectors and result.rows.size == @outlines.size
   claim every row, cells in result.rows {
     cells.size == @grid.sectors
       and every sector, cell in cells { cell == @outlines[row][sector].point() }
   }
 
   rows = @outlines.map(outline => outline.map(vertex => vertex.point()))
-  Sketch { grid: @grid, top_level: @top_level, rows }
+  Cells { sectors: @grid.sectors, rows }
 }
 
 // Returns the position of the outline at exactly this depth.

@@ -1,28 +1,17 @@
 // Sorts the wall points into the grid's cells, and keeps the best one in each.
+import ./cells { Cells }
 import ./grid { Grid, Level }
 import ./wall { Radius, WallPoint }
 
-// There's a row for each level from the highest point to the lowest, with a cell for each sector.
-// A map of the roof or the floor is a sketch too, with a row for each ring.
-pub data Sketch { grid: Grid, top_level: Level, rows: List<List<WallPoint?>> }
-  where every cells in rows { cells.size == grid.sectors }
-
-// The point in a cell, or none if the cell is empty or outside the sketch.
-pub spec fn Sketch.at(self, row: Int, sector: Int) -> WallPoint? {
-  if 0 <= row < @rows.size and 0 <= sector < @rows[row].size { @rows[row][sector] } else { none }
-}
-
-// Returns the points by row, and then by sector.
-pub fn Sketch.points(self) -> List<WallPoint> {
-  @rows.flat_map(cells => cells.filter_map(cell => cell))
-}
+// There's a row of cells for each level, from the highest point's down to the lowest's.
+pub data Sketch { top_level: Level, cells: Cells }
 
 pub fn draw(points: [WallPoint], grid: Grid) -> Sketch {
-  claim result.grid == grid
-  claim every cells in result.rows { cells.size == grid.sectors }
+  claim result.cells.sectors == grid.sectors
+  claim every cells in result.cells.rows { cells.size == grid.sectors }
 
   // A cell holds only one of the given points, and one that lies in it.
-  claim every row, cells in result.rows {
+  claim every row, cells in result.cells.rows {
     every sector, cell in cells {
       if cell is some(point) {
         points.has(point)
@@ -34,19 +23,21 @@ pub fn draw(points: [WallPoint], grid: Grid) -> Sketch {
 
   // Every point's cell is measured, and an automatic point never displaces the operator's.
   claim every point in points {
-    result.rows[grid.level_of(point) - result.top_level][grid.sector_of(point)] is some(held)
+    result.cells.rows[grid.level_of(point) - result.top_level][grid.sector_of(point)] is some(held)
       and (held.is_picked or not point.is_picked)
   }
 
   // The rows reach no farther than the points.
-  claim result.rows.is_empty() == points.is_empty()
+  claim result.cells.rows.is_empty() == points.is_empty()
   claim points.is_empty()
     or (points.any(point => grid.level_of(point) == result.top_level)
-      and points.any(point => grid.level_of(point) == result.top_level + result.rows.size - 1))
+      and points.any(
+        point => grid.level_of(point) == result.top_level + result.cells.rows.size - 1
+      ))
 
   levels = points.map(point => grid.level_of(point))
   (some(top_level), some(bottom_level)) = (levels.min(), levels.max())
-    else return Sketch { grid, top_level: 0, rows: [] }
+    else return Sketch { top_level: 0, cells: Cells { sectors: grid.sectors, rows: [] } }
 
   row_count = bottom_level - top_level + 1
   var widest = List.filled(row_count, List<Radius>.filled(grid.sectors, 0))
@@ -67,7 +58,7 @@ pub fn draw(points: [WallPoint], grid: Grid) -> Sketch {
     cell = point
   }
 
-  Sketch { grid, top_level, rows }
+  Sketch { top_level, cells: Cells { sectors: grid.sectors, rows } }
 }
 
 // Orders the points of a cell, whose greatest radius is `widest`. The operator's comes first, and

@@ -1,9 +1,10 @@
 // Compares two maps of the roof, or two of the floor, in the cells that both of them have.
+import ./cells { Cells }
+import ./maps { SurfaceMap }
 import ./movement { Compared, Verdict }
 import ./neighbors { Finder }
 import ./patches { Patch }
 import ./shape { Span }
-import ./sketch { Sketch }
 import ./wall { WallPoint }
 
 // The earlier map has to reach this far past a later echo, both toward the well and away from it.
@@ -30,8 +31,8 @@ pub MapPair is Compared {
 }
 
 pub data MapComparison {
-  before: Sketch,
-  after: Sketch,
+  before: SurfaceMap,
+  after: SurfaceMap,
   pairs: List<MapPair>,
   places: List<Patch<MapPair>>,
 }
@@ -40,19 +41,19 @@ pub data MapComparison {
 pub spec fn MapComparison.shows_what_moved(self, tolerance: Size) -> Bool {
   (every place in @places {
     every pair in place {
-      @before.at(pair.ring, pair.sector) == pair.earlier
-        and @after.at(pair.ring, pair.sector) == pair.later
-        and has_moved(@before, pair.ring, pair.sector, pair.earlier, pair.later, tolerance)
+      @before.cells.at(pair.ring, pair.sector) == pair.earlier
+        and @after.cells.at(pair.ring, pair.sector) == pair.later
+        and has_moved(@before.cells, pair.ring, pair.sector, pair.earlier, pair.later, tolerance)
         and pair.verdict(tolerance) == place[0].verdict(tolerance)
         and pair.verdict(tolerance)
           == if pair.later.depth < pair.earlier.depth { :up } else { :down }
     }
   })
-    and every ring in 0..@before.rows.size {
-      every sector in 0..@before.grid.sectors {
-        if @before.at(ring, sector) is some(was)
-            and @after.at(ring, sector) is some(now)
-            and has_moved(@before, ring, sector, was, now, tolerance) {
+    and every ring in 0..@before.cells.rows.size {
+      every sector in 0..@before.cells.sectors {
+        if @before.cells.at(ring, sector) is some(was)
+            and @after.cells.at(ring, sector) is some(now)
+            and has_moved(@before.cells, ring, sector, was, now, tolerance) {
           @places.any(place => place.any(pair => pair.ring == ring and pair.sector == sector))
         }
       }
@@ -61,7 +62,7 @@ pub spec fn MapComparison.shows_what_moved(self, tolerance: Size) -> Bool {
 
 // The rule for a cell that has the point `was` in the earlier map, and `now` in the later.
 spec fn has_moved(
-  earlier: Sketch,
+  earlier: Cells,
   ring: Int,
   sector: Int,
   was: WallPoint,
@@ -75,7 +76,7 @@ spec fn has_moved(
           or is_all_above(earlier, ring, sector, now.depth - tolerance))))
 }
 
-spec fn straddles(earlier: Sketch, sector: Int, now: WallPoint) -> Bool {
+spec fn straddles(earlier: Cells, sector: Int, now: WallPoint) -> Bool {
   (any ring in 0..earlier.rows.size {
     earlier.at(ring, sector) is some(point) and point.radius < now.radius - 1000
   })
@@ -84,10 +85,10 @@ spec fn straddles(earlier: Sketch, sector: Int, now: WallPoint) -> Bool {
     }
 }
 
-spec fn is_all_below(earlier: Sketch, ring: Int, sector: Int, depth: Int) -> Bool {
-  every beside in 0..earlier.grid.sectors {
+spec fn is_all_below(earlier: Cells, ring: Int, sector: Int, depth: Int) -> Bool {
+  every beside in 0..earlier.sectors {
     every other in 0..earlier.rows.size {
-      if is_beside(sector, beside, earlier.grid.sectors)
+      if is_beside(sector, beside, earlier.sectors)
           and nearest(earlier, ring, other, beside) is some(point) {
         point.depth > depth
       }
@@ -95,10 +96,10 @@ spec fn is_all_below(earlier: Sketch, ring: Int, sector: Int, depth: Int) -> Boo
   }
 }
 
-spec fn is_all_above(earlier: Sketch, ring: Int, sector: Int, depth: Int) -> Bool {
-  every beside in 0..earlier.grid.sectors {
+spec fn is_all_above(earlier: Cells, ring: Int, sector: Int, depth: Int) -> Bool {
+  every beside in 0..earlier.sectors {
     every other in 0..earlier.rows.size {
-      if is_beside(sector, beside, earlier.grid.sectors)
+      if is_beside(sector, beside, earlier.sectors)
           and nearest(earlier, ring, other, beside) is some(point) {
         point.depth < depth
       }
@@ -113,7 +114,7 @@ spec fn is_beside(a: Int, b: Int, count: Int) -> Bool {
 
 // A sector's point in the ring `other`, if it has none between there and `ring`. So it's the one in
 // that ring, the nearest inward or the nearest outward.
-spec fn nearest(earlier: Sketch, ring: Int, other: Int, sector: Int) -> WallPoint? {
+spec fn nearest(earlier: Cells, ring: Int, other: Int, sector: Int) -> WallPoint? {
   if every between in min(ring, other) + 1..max(ring, other) {
     earlier.at(between, sector) is none
   } {
@@ -123,30 +124,43 @@ spec fn nearest(earlier: Sketch, ring: Int, other: Int, sector: Int) -> WallPoin
   }
 }
 
-spec fn is_in_rings(map: Sketch) -> Bool {
-  every ring, cells in map.rows {
+spec fn is_in_rings(map: SurfaceMap) -> Bool {
+  every ring, cells in map.cells.rows {
     every cell in cells {
       if cell is some(point) { map.grid.ring_of(point) == ring }
     }
   }
 }
 
+// In each sector, a later row's point is no nearer the well.
+spec fn runs_outward(cells: Cells) -> Bool {
+  every inner in 0..cells.rows.size {
+    every outer in inner..cells.rows.size {
+      every sector in 0..cells.sectors {
+        if cells.at(inner, sector) is some(near) and cells.at(outer, sector) is some(far) {
+          near.radius <= far.radius
+        }
+      }
+    }
+  }
+}
+
 // The pairs and the places come from the well outward.
-pub fn compare(take before: Sketch, take after: Sketch, tolerance: Size) -> MapComparison {
+pub fn compare(take before: SurfaceMap, take after: SurfaceMap, tolerance: Size) -> MapComparison {
   require before.grid == after.grid
   proved require is_in_rings(before)
 
   claim result.before == old before and result.after == old after
   claim result.shows_what_moved(tolerance)
 
-  found = pairs(before, after)
+  found = pairs(before.cells, after.cells)
   places = patches.find(found, after.grid, tolerance)
   MapComparison { before, after, pairs: found, places }
 }
 
-fn pairs(earlier: Sketch, later: Sketch) -> List<MapPair> {
-  require earlier.grid == later.grid
-  proved require is_in_rings(earlier)
+fn pairs(earlier: Cells, later: Cells) -> List<MapPair> {
+  require earlier.sectors == later.sectors
+  proved require runs_outward(earlier)
 
   claim every pair in result {
     earlier.at(pair.ring, pair.sector) == pair.earlier
@@ -156,7 +170,7 @@ fn pairs(earlier: Sketch, later: Sketch) -> List<MapPair> {
 
   // No cell that both maps have is passed over.
   claim every ring in 0..earlier.rows.size {
-    every sector in 0..earlier.grid.sectors {
+    every sector in 0..earlier.sectors {
       if earlier.at(ring, sector) is not none and later.at(ring, sector) is not none {
         result.any(pair => pair.ring == ring and pair.sector == sector)
       }
@@ -166,7 +180,7 @@ fn pairs(earlier: Sketch, later: Sketch) -> List<MapPair> {
   finder = Finder(earlier)
   var found = List<MapPair>()
   for ring in 0..min(earlier.rows.size, later.rows.size) {
-    for sector in 0..earlier.grid.sectors {
+    for sector in 0..earlier.sectors {
       was = earlier.rows[ring][sector] else continue
       now = later.rows[ring][sector] else continue
       expected = expected_depths(was, now, finder, ring, sector)
@@ -185,15 +199,15 @@ fn expected_depths(
   ring: Size,
   sector: Size,
 ) -> Span? {
-  proved require finder.sketch.at(ring, sector) == was and is_in_rings(finder.sketch)
+  proved require finder.cells.at(ring, sector) == was and runs_outward(finder.cells)
 
-  claim is_expected(result, finder.sketch, ring, sector, was, now)
+  claim is_expected(result, finder.cells, ring, sector, was, now)
 
   var span = Span { top: was.depth, bottom: was.depth }
   if was.radius == 0 and now.radius == 0 { return span }
   if not is_straddled(now, finder, sector) { return none }
 
-  last = finder.sketch.grid.sectors - 1
+  last = finder.cells.sectors - 1
   cover_nearest(edit span, finder, ring, if sector == 0 { last } else { sector - 1 })
   cover_nearest(edit span, finder, ring, sector)
   cover_nearest(edit span, finder, ring, if sector == last { 0 } else { sector + 1 })
@@ -202,9 +216,9 @@ fn expected_depths(
 
 // Rings come in order of radius, so the sector's first and last points are the ones to ask.
 fn is_straddled(now: WallPoint, finder: Finder, sector: Size) -> Bool {
-  proved require is_in_rings(finder.sketch)
+  proved require runs_outward(finder.cells)
 
-  claim result == straddles(finder.sketch, sector, now)
+  claim result == straddles(finder.cells, sector, now)
 
   (innermost, outermost) = finder.ends(sector) else return false
   now.radius - innermost.radius > margin and outermost.radius - now.radius > margin
@@ -213,29 +227,28 @@ fn is_straddled(now: WallPoint, finder: Finder, sector: Size) -> Bool {
 // Widens the span to hold a sector's point in this ring, and its nearest inward and outward.
 fn cover_nearest(edit span: Span, finder: Finder, ring: Size, sector: Size) {
   claim span.top <= old span.top and span.bottom >= old span.bottom
-  claim every other in 0..finder.sketch.rows.size {
-    if nearest(finder.sketch, ring, other, sector) is some(point) {
+  claim every other in 0..finder.cells.rows.size {
+    if nearest(finder.cells, ring, other, sector) is some(point) {
       span.top <= point.depth <= span.bottom
     }
   }
 
-  claim span.top == old span.top or any other in 0..finder.sketch.rows.size {
-    nearest(finder.sketch, ring, other, sector)?.depth == span.top
+  claim span.top == old span.top or any other in 0..finder.cells.rows.size {
+    nearest(finder.cells, ring, other, sector)?.depth == span.top
   }
 
-  claim span.bottom == old span.bottom or any other in 0..finder.sketch.rows.size {
-    nearest(finder.sketch, ring, other, sector)?.depth == span.bottom
+  claim span.bottom == old span.bottom or any other in 0..finder.cells.rows.size {
+    nearest(finder.cells, ring, other, sector)?.depth == span.bottom
   }
 
-  // A map's first row is at the well, so the row above is inward.
-  if finder.next(:above, ring, sector) is some((_, point)) { span.cover(point) }
-  if finder.sketch.rows[ring][sector] is some(point) { span.cover(point) }
-  if finder.next(:below, ring, sector) is some((_, point)) { span.cover(point) }
+  if finder.next(:toward_first, ring, sector) is some((_, inward)) { span.cover(inward) }
+  if finder.cells.rows[ring][sector] is some(point) { span.cover(point) }
+  if finder.next(:toward_last, ring, sector) is some((_, outward)) { span.cover(outward) }
 }
 
 spec fn is_expected(
   expected: Span?,
-  earlier: Sketch,
+  earlier: Cells,
   ring: Int,
   sector: Int,
   was: WallPoint,

@@ -5,7 +5,7 @@ import ./wall { Radius, WallDepth }
 const rings = Grid { step: 3000, sectors: 8 }
 
 // Makes a map from each point's sector, radius and depth. A cell keeps the last that it's given.
-fn map_of(points: [(Int, Radius, WallDepth)], grid: Grid = rings) -> Sketch {
+fn map_of(points: [(Int, Radius, WallDepth)], grid: Grid = rings) -> SurfaceMap {
   var rows = List<List<WallPoint?>>()
   for (sector, radius, depth) in points {
     point = point_at(depth, grid.bearing(sector), radius)
@@ -13,14 +13,14 @@ fn map_of(points: [(Int, Radius, WallDepth)], grid: Grid = rings) -> Sketch {
     rows[grid.ring_of(point)][sector] = point
   }
 
-  Sketch { grid, top_level: 0, rows }
+  SurfaceMap { grid, cells: Cells { sectors: grid.sectors, rows } }
 }
 
 fn verdicts(
   earlier: [(Int, Radius, WallDepth)],
   later: [(Int, Radius, WallDepth)],
 ) -> List<Verdict> {
-  pairs(map_of(earlier), map_of(later)).map(pair => pair.verdict(250))
+  pairs(map_of(earlier).cells, map_of(later).cells).map(pair => pair.verdict(250))
 }
 
 test "at the well itself, any shift beyond the tolerance is movement" {
@@ -57,7 +57,7 @@ test "a map's shift has to pass the nearest points in its sector and the two bes
 test "a cell that only one map has isn't compared" {
   (a, b) = (map_of([(0, 0, 0), (0, 9000, 0)]), map_of([(1, 0, 4000), (0, 3000, 4000)]))
   (earlier, later) = each((a, b), (b, a), (a, map_of([])), (map_of([]), a))
-  expect pairs(earlier, later).is_empty()
+  expect pairs(earlier.cells, later.cells).is_empty()
 }
 
 test "a place crosses 5 m of rings that weren't compared, and places come from the well outward" {
@@ -75,7 +75,7 @@ type QuarterMeters = Int where -4 <= it <= 4
 
 const narrow = Grid { step: 1000, sectors: 8 }
 
-fn drawn_map(points: [Drawn]) -> Sketch {
+fn drawn_map(points: [Drawn]) -> SurfaceMap {
   map_of(
     points.map(it => (it.turn.floor_mod(8), 500 * it.half_meters, 250 * it.quarter_meters)),
     narrow,
@@ -110,10 +110,10 @@ test "any two maps compare as the slow rule says" (earlier: [Drawn; 16], later: 
   tolerance = each(0, 250)
   (before, after) = (drawn_map(earlier), drawn_map(later))
   var expected = List<(WallPoint, Verdict)>()
-  for now in after.points() {
-    for was in before.points() {
+  for now in after.cells.points() {
+    for was in before.cells.points() {
       if was.bearing != now.bearing or narrow.ring_of(was) != narrow.ring_of(now) { continue }
-      expected.push((now, slow_verdict(before.points(), was, now, tolerance)))
+      expected.push((now, slow_verdict(before.cells.points(), was, now, tolerance)))
     }
   }
 
