@@ -5,6 +5,7 @@ import ./grid { Grid, Step }
 import ./maps { Maps }
 import ./decisions { Beam, Decision, Decisions }
 import ./readings
+import ./rings { Rings }
 import ./shape { Shape }
 import ./survey { MinRange, Survey }
 import ./wall
@@ -170,10 +171,10 @@ pub fn Archive.encode(self) -> List<u8> {
 pub fn Archive.grid(self) -> Grid { @shape?.grid else Grid {} }
 
 // Returns the rings and sectors of the roof's and the floor's maps.
-pub fn Archive.map_grid(self) -> Grid {
-  claim result.step == @ring_width and result.sectors == @grid().sectors
+pub fn Archive.rings(self) -> Rings {
+  claim result.width == @ring_width and result.sectors == @grid().sectors
 
-  Grid { step: @ring_width, sectors: @grid().sectors }
+  Rings { width: @ring_width, sectors: @grid().sectors }
 }
 
 // Builds the outlines, and returns the maps, which aren't saved.
@@ -181,14 +182,14 @@ pub fn Archive.build(edit self, grid: Grid, min_range: MinRange, ring_width: Ste
   claim identical(@decisions, old @decisions)
   claim @survey.min_range == min_range and @ring_width == ring_width
   claim @shape == shape.build(@survey, @decisions, grid) and @grid() == grid
-  claim result.roof == maps.build(:roof, @survey, @decisions, @map_grid())
-  claim result.floor == maps.build(:floor, @survey, @decisions, @map_grid())
+  claim result.roof == maps.build(:roof, @survey, @decisions, @rings())
+  claim result.floor == maps.build(:floor, @survey, @decisions, @rings())
 
   @survey.min_range = min_range
   @ring_width = ring_width
   points = wall.points(@survey, @decisions)
   @shape = shape.of_points(points, grid)
-  maps.of(@survey, points, @map_grid())
+  maps.of(@survey, points, @rings())
 }
 
 // Records the operator's decision, or with none takes it back, and builds the outlines again.

@@ -43,11 +43,10 @@ pub fn of(earlier: Archive, later: Archive, tolerance: Size) -> Comparison {
   // Nothing about the wall depends on the ring width.
   claim result.places == patches.find(result.pairs, later.grid(), tolerance)
 
-  claim result.roof.before == maps.build(:roof, earlier.survey, earlier.decisions, later.map_grid())
-  claim result.roof.after == maps.build(:roof, later.survey, later.decisions, later.map_grid())
-  claim result.floor.before
-    == maps.build(:floor, earlier.survey, earlier.decisions, later.map_grid())
-  claim result.floor.after == maps.build(:floor, later.survey, later.decisions, later.map_grid())
+  claim result.roof.before == maps.build(:roof, earlier.survey, earlier.decisions, later.rings())
+  claim result.roof.after == maps.build(:roof, later.survey, later.decisions, later.rings())
+  claim result.floor.before == maps.build(:floor, earlier.survey, earlier.decisions, later.rings())
+  claim result.floor.after == maps.build(:floor, later.survey, later.decisions, later.rings())
   claim result.roof.shows_what_moved(tolerance) and result.floor.shows_what_moved(tolerance)
 
   // No place rests on an estimate, on an echo that an operator ruled out or that's too near, or on
@@ -94,7 +93,7 @@ pub fn of(earlier: Archive, later: Archive, tolerance: Size) -> Comparison {
   pairs = movement.pairs(before, after, earlier.survey, heard)
   proof none_is_hidden(before, after, earlier.survey, heard, pairs, tolerance)
   places = patches.find(pairs, after.grid, tolerance)
-  earlier_maps = maps.of(earlier.survey, heard, later.map_grid())
+  earlier_maps = maps.of(earlier.survey, heard, later.rings())
   roof = vertical.compare(take earlier_maps.roof, take later_maps.roof, tolerance)
   floor = vertical.compare(take earlier_maps.floor, take later_maps.floor, tolerance)
   Comparison { before, after, tolerance, pairs, places, roof, floor }
@@ -103,11 +102,10 @@ pub fn of(earlier: Archive, later: Archive, tolerance: Size) -> Comparison {
 // The later survey's points take much memory, and aren't needed after this.
 fn build_and_map(later: Archive) -> (Shape, Maps) {
   claim result.0 == shape.of_points(wall.points(later.survey, later.decisions), later.grid())
-  claim result.1
-    == maps.of(later.survey, wall.points(later.survey, later.decisions), later.map_grid())
+  claim result.1 == maps.of(later.survey, wall.points(later.survey, later.decisions), later.rings())
 
   points = wall.points(later.survey, later.decisions)
-  (shape.of_points(points, later.grid()), maps.of(later.survey, points, later.map_grid()))
+  (shape.of_points(points, later.grid()), maps.of(later.survey, points, later.rings()))
 }
 
 spec fn is_evidence(point: WallPoint, archive: Archive) -> Bool {

@@ -278,7 +278,7 @@ test "a flat roof or floor that moved is shown on its map, and the other map has
   found = compare(Drum {}.survey(2024), later.survey(2026))
   (moved, steady) = if roof == 1000 { (found.floor, found.roof) } else { (found.roof, found.floor) }
   expect moved.places.size == count
-  expect patches.arc(moved.places[0], moved.after.grid) is none
+  expect patches.arc(moved.places[0], moved.after.rings) is none
   expect moved.places.all(place => place.all(pair => (pair.shift() - shift).abs() < 150))
   expect steady.pairs.size > 500 and steady.places.is_empty()
 

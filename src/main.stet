@@ -167,7 +167,7 @@ fn outlines(file: cli.File, options: Outlines) -> Text {
 
 fn map(file: cli.File, surface: Surface) -> Text {
   archive = load(file)
-  report.map(maps.build(surface, archive.survey, archive.decisions, archive.map_grid()))
+  report.map(maps.build(surface, archive.survey, archive.decisions, archive.rings()))
 }
 
 fn echoes(file: cli.File, sweep: Number) -> Text {

@@ -1,10 +1,11 @@
 // Maps the roof and the floor, from the chosen echoes of the tilted sweeps.
 import ./cells { Cells }
 import ./choices
-import ./grid { Grid }
 import ./decisions { Decisions }
+import ./rings { Rings }
 import ./survey { Survey }
 import ./wall { WallPoint }
+import ./grid { Layout }
 
 // `upward` is the sign of the tilt that looks at it.
 pub table Surface | upward: Int {
@@ -16,17 +17,17 @@ pub table Surface | upward: Int {
 pub fn Surface.reach(self, point: WallPoint) -> Int { -@upward * point.depth }
 
 // There's a row of cells for each ring, from the well outward.
-pub data SurfaceMap { grid: Grid, cells: Cells } where cells.sectors == grid.sectors
+pub data SurfaceMap { rings: Rings, cells: Cells } where cells.sectors == rings.sectors
 
 pub data Maps { roof: SurfaceMap, floor: SurfaceMap }
 
 // `points` is all of the survey's chosen echoes.
-pub fn of(survey: Survey, points: [WallPoint], grid: Grid) -> Maps {
-  Maps { roof: draw(:roof, survey, points, grid), floor: draw(:floor, survey, points, grid) }
+pub fn of(survey: Survey, points: [WallPoint], rings: Rings) -> Maps {
+  Maps { roof: draw(:roof, survey, points, rings), floor: draw(:floor, survey, points, rings) }
 }
 
-pub fn build(surface: Surface, survey: Survey, decisions: Decisions, grid: Grid) -> SurfaceMap {
-  claim result == draw(surface, survey, wall.points(survey, decisions), grid)
+pub fn build(surface: Surface, survey: Survey, decisions: Decisions, rings: Rings) -> SurfaceMap {
+  claim result == draw(surface, survey, wall.points(survey, decisions), rings)
 
   // A point is the echo that was chosen in its direction, at its own depth. The operator hasn't
   // overruled it, and it isn't too near unless they picked it.
@@ -41,55 +42,54 @@ pub fn build(surface: Surface, survey: Survey, decisions: Decisions, grid: Grid)
     }
   }
 
-  draw(surface, survey, wall.points(survey, decisions), grid)
+  draw(surface, survey, wall.points(survey, decisions), rings)
 }
 
-// The grid's step is the rings' width.
-pub fn draw(surface: Surface, survey: Survey, points: [WallPoint], grid: Grid) -> SurfaceMap {
-  claim result.grid == grid
+pub fn draw(surface: Surface, survey: Survey, points: [WallPoint], rings: Rings) -> SurfaceMap {
+  claim result.rings == rings
 
   // A cell holds only one of the given points, and one that lies in it and on the surface.
   claim every ring, cells in result.cells.rows {
     every sector, cell in cells {
       if cell is some(point) {
         points.has(point)
-          and grid.ring_of(point) == ring
-          and grid.sector_of(point) == sector
-          and is_on(surface, point, survey, points, grid)
+          and rings.ring_of(point) == ring
+          and rings.sector_of(point) == sector
+          and is_on(surface, point, survey, points, rings)
       }
     }
   }
 
   // Every point on the surface is in its cell, unless one that comes before it is.
   claim every point in points {
-    if is_on(surface, point, survey, points, grid) {
-      result.cells.at(grid.ring_of(point), grid.sector_of(point)) is some(held)
+    if is_on(surface, point, survey, points, rings) {
+      result.cells.at(rings.ring_of(point), rings.sector_of(point)) is some(held)
         and not comes_before(surface, point, held)
     }
   }
 
   var ring_count = 0
-  for point in points { ring_count = max(ring_count, grid.ring_of(point) + 1) }
+  for point in points { ring_count = max(ring_count, rings.ring_of(point) + 1) }
 
-  walls = wall_reach(surface, points, grid, ring_count)
-  var rows = List.filled(ring_count, List<WallPoint?>.filled(grid.sectors, none))
+  walls = wall_reach(surface, points, rings, ring_count)
+  var rows = List.filled(ring_count, List<WallPoint?>.filled(rings.sectors, none))
   for index, point in points {
     invariant every done in points[..index] {
-      if is_on(surface, done, survey, points, grid) {
-        rows[grid.ring_of(done)][grid.sector_of(done)] is some(held)
+      if is_on(surface, done, survey, points, rings) {
+        rows[rings.ring_of(done)][rings.sector_of(done)] is some(held)
           and not comes_before(surface, done, held)
       }
     }
 
     if survey.sweeps[point.source.sweep].tilt * surface.upward <= 0 { continue }
-    (ring, sector) = (grid.ring_of(point), grid.sector_of(point))
+    (ring, sector) = (rings.ring_of(point), rings.sector_of(point))
     if walls[ring][sector] is some(reach) and reach > surface.reach(point) { continue }
     edit cell = rows[ring][sector]
     if cell is some(held) and not is_better(surface, point, held) { continue }
     cell = point
   }
 
-  SurfaceMap { grid, cells: Cells { sectors: grid.sectors, rows } }
+  SurfaceMap { rings, cells: Cells { sectors: rings.sectors, rows } }
 }
 
 // Returns, for each cell, how far toward the surface the level sweeps found the wall, in that ring
@@ -97,54 +97,54 @@ pub fn draw(surface: Surface, survey: Survey, points: [WallPoint], grid: Grid) -
 fn wall_reach(
   surface: Surface,
   points: [WallPoint],
-  grid: Grid,
+  rings: Rings,
   ring_count: Size,
 ) -> List<List<Int?>> {
-  proved require every point in points { grid.ring_of(point) < ring_count }
+  proved require every point in points { rings.ring_of(point) < ring_count }
 
-  claim result.size == ring_count and every cells in result { cells.size == grid.sectors }
+  claim result.size == ring_count and every cells in result { cells.size == rings.sectors }
   claim every ring, cells in result {
     every sector, cell in cells {
-      if cell is some(reach) { is_reached(surface, points, grid, ring, sector, reach) }
+      if cell is some(reach) { is_reached(surface, points, rings, ring, sector, reach) }
     }
   }
 
   claim every point in points {
-    every ring in 0..=grid.ring_of(point) {
+    every ring in 0..=rings.ring_of(point) {
       if point.is_level {
-        is_at_least(result[ring][grid.sector_of(point)], surface.reach(point))
+        is_at_least(result[ring][rings.sector_of(point)], surface.reach(point))
       }
     }
   }
 
-  var rows = List.filled(ring_count, List<Int?>.filled(grid.sectors, none))
+  var rows = List.filled(ring_count, List<Int?>.filled(rings.sectors, none))
   for index, point in points {
     invariant every done in points[..index] {
       if done.is_level {
-        is_at_least(rows[grid.ring_of(done)][grid.sector_of(done)], surface.reach(done))
+        is_at_least(rows[rings.ring_of(done)][rings.sector_of(done)], surface.reach(done))
       }
     }
 
     if not point.is_level { continue }
-    edit cell = rows[grid.ring_of(point)][grid.sector_of(point)]
+    edit cell = rows[rings.ring_of(point)][rings.sector_of(point)]
     cell = farther(cell, surface.reach(point))
   }
 
   for ring in reverse 1..ring_count {
     invariant every point in points {
-      every inner in min(ring - 1, grid.ring_of(point))..=grid.ring_of(point) {
+      every inner in min(ring - 1, rings.ring_of(point))..=rings.ring_of(point) {
         if point.is_level {
-          is_at_least(rows[inner][grid.sector_of(point)], surface.reach(point))
+          is_at_least(rows[inner][rings.sector_of(point)], surface.reach(point))
         }
       }
     }
 
-    for sector in 0..grid.sectors {
+    for sector in 0..rings.sectors {
       invariant every point in points {
-        first = if grid.sector_of(point) < sector { ring - 1 } else { ring }
-        every inner in min(first, grid.ring_of(point))..=grid.ring_of(point) {
+        first = if rings.sector_of(point) < sector { ring - 1 } else { ring }
+        every inner in min(first, rings.ring_of(point))..=rings.ring_of(point) {
           if point.is_level {
-            is_at_least(rows[inner][grid.sector_of(point)], surface.reach(point))
+            is_at_least(rows[inner][rings.sector_of(point)], surface.reach(point))
           }
         }
       }
@@ -160,15 +160,15 @@ fn wall_reach(
 spec fn is_reached(
   surface: Surface,
   points: [WallPoint],
-  grid: Grid,
+  rings: Rings,
   ring: Int,
   sector: Int,
   reach: Int,
 ) -> Bool {
   any point in points {
     point.is_level
-      and grid.sector_of(point) == sector
-      and grid.ring_of(point) >= ring
+      and rings.sector_of(point) == sector
+      and rings.ring_of(point) >= ring
       and surface.reach(point) == reach
   }
 }
@@ -192,14 +192,14 @@ pub spec fn is_on(
   point: WallPoint,
   survey: Survey,
   points: [WallPoint],
-  grid: Grid,
+  rings: Rings,
 ) -> Bool {
   survey.sweeps.get(point.source.sweep) is some(sweep)
     and (if surface is :roof { sweep.tilt > 0 } else { sweep.tilt < 0 })
     and every other in points {
       not (other.is_level
-        and grid.sector_of(other) == grid.sector_of(point)
-        and grid.ring_of(other) >= grid.ring_of(point)
+        and rings.sector_of(other) == rings.sector_of(point)
+        and rings.ring_of(other) >= rings.ring_of(point)
         and is_beyond(surface, other, point))
     }
 }

@@ -2,7 +2,7 @@ import ./helpers { ring, survey_of }
 import ./survey { Sweep }
 import ./wall { Source }
 
-const coarse = Grid { step: 3000, sectors: 8 }
+const coarse = Rings { width: 3000, sectors: 8 }
 
 // Sweep 0 looks up, sweep 1 is level and sweep 2 looks down. The next three do the same.
 fn fan() -> Survey {

@@ -1,5 +1,5 @@
 // Matches the echoes that creep is measured between.
-import ./grid { Grid }
+import ./grid { Grid, Layout }
 import ./sketch
 import ./wall { Radius, WallPoint }
 

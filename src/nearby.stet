@@ -1,5 +1,5 @@
 // Finds all of a survey's chosen echoes around a spot, including those that its outlines pass over.
-import ./grid { Grid }
+import ./grid { Grid, Layout }
 import ./survey { full_turn }
 import ./wall { WallPoint }
 

@@ -1,6 +1,6 @@
 // Gathers the cells that moved into patches of wall, roof or floor.
 import graph { UnionFind }
-import ./grid { Grid }
+import ./grid { Layout }
 import ./movement { Compared }
 
 // Sweeps and directions may be sparser than the grid, so a patch carries on across cells that
@@ -13,7 +13,7 @@ pub type Patch<T> = List<T> where it.size > 0
 
 // `pairs` has to be in order of row and then sector. The patches come in order of their first
 // pairs.
-pub fn find<T: Compared>(pairs: [T], grid: Grid, tolerance: Size) -> List<Patch<T>> {
+pub fn find<T: Compared>(pairs: [T], layout: any Layout, tolerance: Size) -> List<Patch<T>> {
   // Every pair that moved is in a patch.
   claim every pair in pairs {
     if pair.verdict(tolerance).is_movement() { result.any(patch => patch.has(pair)) }
@@ -29,7 +29,7 @@ pub fn find<T: Compared>(pairs: [T], grid: Grid, tolerance: Size) -> List<Patch<
   }
 
   var joined = UnionFind.new()
-  for (a, b) in adjacent(pairs, grid) {
+  for (a, b) in adjacent(pairs, layout) {
     if pairs[a].verdict(tolerance) == pairs[b].verdict(tolerance) { _ = joined.union(a, b) }
   }
 
@@ -66,13 +66,15 @@ spec fn joins_alike<T: Compared>(joined: UnionFind, pairs: [T], tolerance: Size)
 }
 
 // Returns the positions of every two pairs that are next to each other.
-fn adjacent<T: Compared>(pairs: [T], grid: Grid) -> List<(Size, Size)> {
-  var found = List<(Size, Size)>(), last_in_sector = List<Size?>.filled(grid.sectors, none)
+fn adjacent<T: Compared>(pairs: [T], layout: any Layout) -> List<(Size, Size)> {
+  var found = List<(Size, Size)>(), last_in_sector = List<Size?>.filled(layout.sector_count(), none)
   var first_in_row = 0
   for index, pair in pairs {
     if last_in_sector[pair.sector()] is some(above) {
       steps = pair.row() - pairs[above].row()
-      if steps == 1 or steps * grid.step <= max_join_distance { found.push((above, index)) }
+      if steps == 1 or steps * layout.row_spacing() <= max_join_distance {
+        found.push((above, index))
+      }
     }
 
     last_in_sector[pair.sector()] = index
@@ -80,8 +82,8 @@ fn adjacent<T: Compared>(pairs: [T], grid: Grid) -> List<(Size, Size)> {
     // Past north, the last pair of a row meets the first.
     if pair.row() != pairs[first_in_row].row() { first_in_row = index }
     next = if pairs.get(index + 1)?.row() == pair.row() { index + 1 } else { first_in_row }
-    sectors = (pairs[next].sector() - pair.sector()).floor_mod(grid.sectors)
-    if sectors == 1 or grid.bearing(sectors) <= max_join_angle { found.push((index, next)) }
+    sectors = (pairs[next].sector() - pair.sector()).floor_mod(layout.sector_count())
+    if sectors == 1 or layout.bearing(sectors) <= max_join_angle { found.push((index, next)) }
   }
 
   found
@@ -107,7 +109,7 @@ pub spec fn is_on_arc(sector: Int, first: Int, last: Int) -> Bool {
 
 // Returns the first and last sectors of the shortest clockwise arc that holds a patch, or none if
 // it goes all the way around.
-pub fn arc<T: Compared>(patch: Patch<T>, grid: Grid) -> (Size, Size)? {
+pub fn arc<T: Compared>(patch: Patch<T>, layout: any Layout) -> (Size, Size)? {
   claim if result is some((first, last)) {
     patch.all(pair => is_on_arc(pair.sector(), first, last))
       and patch.any(pair => pair.sector() == first)
@@ -116,11 +118,11 @@ pub fn arc<T: Compared>(patch: Patch<T>, grid: Grid) -> (Size, Size)? {
 
   var sectors = patch.map(pair => pair.sector()).sorted()
   sectors.dedup()
-  if sectors.size == grid.sectors { return none }
+  if sectors.size == layout.sector_count() { return none }
 
   // The arc is what the widest stretch without a pair leaves.
   var first = sectors[0], last = sectors[sectors.size - 1]
-  var widest = first + grid.sectors - last
+  var widest = first + layout.sector_count() - last
   for index in 1..sectors.size {
     stretch = sectors[index] - sectors[index - 1]
     if stretch > widest {

@@ -1,3 +1,4 @@
+import ./grid { Grid }
 import ./helpers { point_at }
 import ./leeway { Leeway }
 import ./movement { Pair }

@@ -5,7 +5,7 @@ import unicode { Align }
 import ./choices { Choice }
 import ./comparison { Comparison }
 import ./creep { Creep, Share }
-import ./grid { Grid }
+import ./grid { Layout }
 import ./maps { Maps, Surface, SurfaceMap }
 import ./movement { Compared }
 import ./patches { Patch }
@@ -158,10 +158,10 @@ pub fn outlines(shape: Shape, first: Size, end: Size) -> Text {
 pub fn map(drawn: SurfaceMap) -> Text {
   var csv = "ring_m,bearing_deg,depth_m,status,sweep,direction,echo\n"
   for ring, cells in drawn.cells.rows {
-    radius = meters(ring * drawn.grid.step)
+    radius = meters(ring * drawn.rings.width)
     for sector, cell in cells {
       point = cell else continue
-      csv.add("{radius},{degrees(drawn.grid.bearing(sector))},{meters(point.depth)},")
+      csv.add("{radius},{degrees(drawn.rings.bearing(sector))},{meters(point.depth)},")
       csv.add(measured_cells(point))
     }
   }
@@ -224,7 +224,7 @@ fn map_comparison(surface: Surface, found: MapComparison, tolerance: Size) -> Te
   unclear = pairs.count(pair => pair.verdict(tolerance) is :unclear)
   counts = "{pairs.size.with_commas()} of {points.with_commas()} points compared"
   "{label(surface)} {counts}, {unclear.with_commas()} unclear\n"
-    + findings(surface.name, "ring m", pairs.size, places, after.grid, tolerance)
+    + findings(surface.name, "ring m", pairs.size, places, after.rings, tolerance)
 }
 
 // Says where the wall, the roof or the floor has moved. `heading` is for the column of rows.
@@ -233,7 +233,7 @@ fn findings<T: Compared>(
   heading: Str,
   compared: Size,
   places: [Patch<T>],
-  grid: Grid,
+  layout: any Layout,
   tolerance: Size,
 ) -> Text {
   if compared == 0 {
@@ -246,11 +246,16 @@ fn findings<T: Compared>(
   }
 
   count = places.size.with_noun("place", "places")
-  "The {noun} has moved {amount} in {count}:\n{patch_table(heading, places, grid, tolerance)}"
+  "The {noun} has moved {amount} in {count}:\n{patch_table(heading, places, layout, tolerance)}"
 }
 
 // The last two columns name the echoes behind the largest shift, as sweep/direction/echo.
-fn patch_table<T: Compared>(heading: Str, found: [Patch<T>], grid: Grid, tolerance: Size) -> Text {
+fn patch_table<T: Compared>(
+  heading: Str,
+  found: [Patch<T>],
+  layout: any Layout,
+  tolerance: Size,
+) -> Text {
   var rows: List<List<Text>> = [
     [heading, "bearing °", "points", "mean m", "most m", "moved", "earlier echo", "later echo"],
   ]
@@ -259,8 +264,8 @@ fn patch_table<T: Compared>(heading: Str, found: [Patch<T>], grid: Grid, toleran
     largest = patches.largest_shift(patch)
     (earlier, later) = largest.echoes()
     rows.push([
-      "{meters(first * grid.step)} to {meters(last * grid.step)}",
-      bearings(patch, grid),
+      "{meters(first * layout.row_spacing())} to {meters(last * layout.row_spacing())}",
+      bearings(patch, layout),
       patch.size.with_commas(),
       meters(patch.sum(pair => pair.shift().abs()) / patch.size),
       meters(largest.shift().abs()),
@@ -273,9 +278,9 @@ fn patch_table<T: Compared>(heading: Str, found: [Patch<T>], grid: Grid, toleran
   columns(rows, 5)
 }
 
-fn bearings<T: Compared>(patch: Patch<T>, grid: Grid) -> Text {
-  (first, last) = patches.arc(patch, grid) else return "all around"
-  "{degrees(grid.bearing(first))} to {degrees(grid.bearing(last))}"
+fn bearings<T: Compared>(patch: Patch<T>, layout: any Layout) -> Text {
+  (first, last) = patches.arc(patch, layout) else return "all around"
+  "{degrees(layout.bearing(first))} to {degrees(layout.bearing(last))}"
 }
 
 pub fn creep(earlier: Survey, later: Survey, found: Creep) -> Text {

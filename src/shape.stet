@@ -3,7 +3,7 @@ import math { pi }
 import ./cells { Cells }
 import ./choices
 import ./estimates
-import ./grid { Grid, Level }
+import ./grid { Grid, Layout, Level }
 import ./decisions { Decisions }
 import ./sketch
 import ./survey { Survey }

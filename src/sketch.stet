@@ -1,6 +1,6 @@
 // Sorts the wall points into the grid's cells, and keeps the best one in each.
 import ./cells { Cells }
-import ./grid { Grid, Level }
+import ./grid { Grid, Layout, Level }
 import ./wall { Radius, WallPoint }
 
 // There's a row of cells for each level, from the highest point's down to the lowest's.

@@ -127,7 +127,7 @@ spec fn nearest(earlier: Cells, ring: Int, other: Int, sector: Int) -> WallPoint
 spec fn is_in_rings(map: SurfaceMap) -> Bool {
   every ring, cells in map.cells.rows {
     every cell in cells {
-      if cell is some(point) { map.grid.ring_of(point) == ring }
+      if cell is some(point) { map.rings.ring_of(point) == ring }
     }
   }
 }
@@ -147,14 +147,14 @@ spec fn runs_outward(cells: Cells) -> Bool {
 
 // The pairs and the places come from the well outward.
 pub fn compare(take before: SurfaceMap, take after: SurfaceMap, tolerance: Size) -> MapComparison {
-  require before.grid == after.grid
+  require before.rings == after.rings
   proved require is_in_rings(before)
 
   claim result.before == old before and result.after == old after
   claim result.shows_what_moved(tolerance)
 
   found = pairs(before.cells, after.cells)
-  places = patches.find(found, after.grid, tolerance)
+  places = patches.find(found, after.rings, tolerance)
   MapComparison { before, after, pairs: found, places }
 }
 

@@ -1,19 +1,20 @@
-import ./grid { Grid }
 import ./helpers { point_at }
+import ./rings { Rings }
 import ./wall { Radius, WallDepth }
+import ./grid { Layout }
 
-const rings = Grid { step: 3000, sectors: 8 }
+const coarse = Rings { width: 3000, sectors: 8 }
 
 // Makes a map from each point's sector, radius and depth. A cell keeps the last that it's given.
-fn map_of(points: [(Int, Radius, WallDepth)], grid: Grid = rings) -> SurfaceMap {
+fn map_of(points: [(Int, Radius, WallDepth)], rings: Rings = coarse) -> SurfaceMap {
   var rows = List<List<WallPoint?>>()
   for (sector, radius, depth) in points {
-    point = point_at(depth, grid.bearing(sector), radius)
-    rows.grow_to(max(rows.size, grid.ring_of(point) + 1), List.filled(grid.sectors, none))
-    rows[grid.ring_of(point)][sector] = point
+    point = point_at(depth, rings.bearing(sector), radius)
+    rows.grow_to(max(rows.size, rings.ring_of(point) + 1), List.filled(rings.sectors, none))
+    rows[rings.ring_of(point)][sector] = point
   }
 
-  SurfaceMap { grid, cells: Cells { sectors: grid.sectors, rows } }
+  SurfaceMap { rings, cells: Cells { sectors: rings.sectors, rows } }
 }
 
 fn verdicts(
@@ -61,7 +62,7 @@ test "a cell that only one map has isn't compared" {
 }
 
 test "a place crosses 5 m of rings that weren't compared, and places come from the well outward" {
-  fine = Grid { step: 1000, sectors: 8 }
+  fine = Rings { width: 1000, sectors: 8 }
   earlier = map_of([0, 2000, 7000, 13_000, 20_000].map(radius => (3, radius, 0)), fine)
   later = map_of([2000, 7000, 13_000].map(radius => (3, radius, 900)), fine)
   expect compare(earlier, later, 250).places.map(place => patches.rows(place)) == [(2, 7), (13, 13)]
@@ -73,7 +74,7 @@ type Turn = Int where -2 <= it <= 1
 type HalfMeters = Int where 0 <= it <= 12
 type QuarterMeters = Int where -4 <= it <= 4
 
-const narrow = Grid { step: 1000, sectors: 8 }
+const narrow = Rings { width: 1000, sectors: 8 }
 
 fn drawn_map(points: [Drawn]) -> SurfaceMap {
   map_of(

@@ -2,10 +2,10 @@
 import codec
 import server/scenarios { run_command, write_file }
 import ../archive
-import ../grid { Grid }
 import ../helpers { echo, ring, survey_of }
 import ../main { expect_output, with_survey }
 import ../readings
+import ../rings { Rings }
 import ./fixtures { neck, old_file }
 
 test "an old file keeps its choices and outlines, and has no shortest range" with scenarios {
@@ -38,7 +38,7 @@ const work_without_rings = """
 test "a file that was built before there were maps has rings of 3 m" {
   work = codec.from_hex(work_without_rings.replace("\n", "")) else panic("it's hex")
   opened = archive.decode(readings.encode(neck()) + work)
-  expect opened.map_grid() == Grid { step: 3000, sectors: 8 } and opened.survey.min_range == 500
+  expect opened.rings() == Rings { width: 3000, sectors: 8 } and opened.survey.min_range == 500
   expect archive.decode(old_file()).ring_width == 3000
 }
 
