@@ -91,6 +91,8 @@ pub fn of(earlier: Archive, later: Archive, tolerance: Size) -> Comparison {
   heard = wall.points(earlier.survey, earlier.decisions)
   before = shape.of_points(heard, later.grid())
   pairs = movement.pairs(before, after, earlier.survey, heard)
+  prove every pair in pairs { is_evidence(pair.earlier, earlier) }
+  prove every pair in pairs { is_evidence(pair.later, later) }
   proof none_is_hidden(before, after, earlier.survey, heard, pairs, tolerance)
   places = patches.find(pairs, after.grid, tolerance)
   earlier_maps = maps.of(earlier.survey, heard, later.rings())
