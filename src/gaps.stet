@@ -219,7 +219,8 @@ fn Gaps.has_gap_at_tilted_echo(self, spot: Spot, known: [WallPoint], window: Win
   known.any(point => {
     @survey.sweeps[point.source.sweep].tilt != 0
       and (point == spot.earlier or window.has(point.depth))
-      and @sweep_with_gap([point.source.sweep], spot.later.bearing) is not none
+      and (@look(point.source.sweep, spot.later.bearing, is_clockwise: false).is_gap
+        or @look(point.source.sweep, spot.later.bearing, is_clockwise: true).is_gap)
   })
 }
 
