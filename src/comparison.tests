@@ -286,7 +286,7 @@ test "a flat roof or floor that moved is shown on its map, and the other map has
   expect steady.pairs.all(pair => pair.ring == 10 or pair.verdict(250) == :steady)
 }
 
-test "a roof fall is printed as README.md shows, and is mostly unclear at the well and the rim" {
+test "a roof fall is printed as one place, and is mostly unclear at the well and the rim" {
   (earlier, later) = (Drum {}.survey(2024), Drum { roof: 996.0 }.survey(2026))
   found = compare(earlier, later)
   expect report.comparison(earlier, later, found).ends_with("""

@@ -2,24 +2,19 @@
 # Follows README.md's tour with the built program, $PROGRAM, in an empty folder.
 set -e
 
-"$PROGRAM" sample 2024.scs
-"$PROGRAM" sample 2026.scs --later
-cp 2026.scs recorded
+# Each of its commands has to print just what's shown below it.
+sed -n '/^## Try it/,/^## Settings/s/^    //p' "$(dirname "$0")/../README.md" > shown
+grep -q '^$ cavern compare' shown
+sed -n 's/^$ cavern //p' shown > commands
+while read -r arguments; do
+  echo "$ cavern $arguments"
+  "$PROGRAM" $arguments
+done < commands > printed
+diff shown printed
 
-"$PROGRAM" build 2026.scs | grep -q 'Volume:   241,878 m³'
-"$PROGRAM" compare 2024.scs 2026.scs > report
-grep -q 'in 2 places' report
-grep -q '^1030.000 to 1036.000   75.00 to 105.00 .* outward' report
-grep -q '^1062.000 to 1074.000  200.00 to 250.00 .* inward' report
-grep -q '^No compared roof point' report
-grep -q '^No compared floor point' report
-"$PROGRAM" creep 2024.scs 2026.scs > report
-diff - report << END
-Cavern Salzgrund 7
-Between:  2024-05-14 and 2026-05-14, 730 days
-Creep:    no change
-Covers:   from 1010.000 m to 1090.000 m
-END
+# The commands that it only mentions work too.
+"$PROGRAM" sample recorded --later
+"$PROGRAM" sweeps 2026.scs | grep -q '^ *39  1031.000'
 "$PROGRAM" roof 2026.scs | grep -q '^3.000,0.00,'
 "$PROGRAM" floor 2026.scs | grep -q '^3.000,0.00,'
 
