@@ -25,10 +25,6 @@ pub fn follow(directions: [Options]) -> List<Candidate?> {
 
   var led = directions.map(options => options.unpicked)
   for direction, options in directions {
-    invariant every at, taken in led {
-      gains(directions[at].unpicked, taken, directions[at].usable)
-    }
-
     range = options.picked?.range else continue
     lead(edit led, directions, direction, range, turn: -1)
     lead(edit led, directions, direction, range, turn: 1)

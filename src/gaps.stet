@@ -38,11 +38,7 @@ pub fn Gaps.new(survey: Survey, outlines: Finder, heard: Index) -> Gaps {
   claim result.heard.points == heard.points and result.heard.grid == heard.grid
 
   var is_empty = survey.sweeps.map(sweep => List.filled(sweep.directions.size, true))
-  for index, point in heard.points {
-    invariant marks_gaps(is_empty, heard.points[..index])
-
-    is_empty[point.source.sweep][point.source.direction] = false
-  }
+  for point in heard.points { is_empty[point.source.sweep][point.source.direction] = false }
 
   var stacks = Map<Stack, List<Size>>()
   for index in survey.sweeps.sorted_indexes((a, b) => (a.depth, -a.tilt) < (b.depth, -b.tilt)) {

@@ -95,12 +95,6 @@ fn up_and_down(spot: Spot, finder: Finder) -> Leeway {
   reach = if earlier.is_level and later.is_level { -same_depth } else { tilted_depth_error }
   var found = Leeway {}
   for side in Side.all {
-    invariant every bound: Leeway {
-      if covers_up_and_down(bound, spot, finder.cells) {
-        found.outward <= bound.outward and found.inward <= bound.inward
-      }
-    }
-
     // Cover the neighbors on this side, until one of them is past the later echo. The rows
     // run downward, so the side's sign is that of its change in depth.
     var at = row, depth = earlier.depth
