@@ -1,9 +1,9 @@
 // A whole survey file: the sonar's readings, and the work that's been saved beside them.
 import bytes { Bytes }
 import crc
+import ./decisions { Beam, Decision, Decisions }
 import ./grid { Grid, Step }
 import ./maps { Maps }
-import ./decisions { Beam, Decision, Decisions }
 import ./readings
 import ./rings { Rings }
 import ./shape { Shape }

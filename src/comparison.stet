@@ -1,7 +1,7 @@
 // A whole comparison, from two surveys and their operators' decisions to the places that moved.
 import ./archive { Archive }
-import ./choices
 import ./cells { Cells }
+import ./choices
 import ./gaps
 import ./leeway { Leeway, Spot }
 import ./maps { Maps }

@@ -1,8 +1,8 @@
 import math
 import ./caverns { Drum, surveyed }
+import ./decisions { Beam }
 import ./grid { Grid }
 import ./helpers { aimed, archive_of, built_on, echo, ring, rings, survey_of }
-import ./decisions { Beam }
 import ./report
 import ./sample { Station }
 import ./survey { Survey, Sweep }
@@ -127,7 +127,7 @@ test "echoes that were lost on the roof and the floor don't hide a slab between 
     == [[(1041, Int(sector % 8))]]
 }
 
-// The tests below are behind README.md's account of what's shown and what's missed.
+// The tests below are behind README.md's limits, and show what's found and what's missed.
 
 fn expect_slab(found: Comparison, thickness: Int, levels: (Int, Int)) {
   expect found.places.size == 1

@@ -6,9 +6,9 @@ import ./archive { Archive }
 import ./choices
 import ./comparison
 import ./creep
+import ./decisions { Beam, Decision }
 import ./grid { Grid, SectorCount }
 import ./maps { Surface }
-import ./decisions { Beam, Decision }
 import ./readings
 import ./report
 import ./sample

@@ -1,9 +1,9 @@
 // Runs the real main on a simulated machine. The tests of single commands are in commands/, and
 // those here are for what they all share.
 import server/scenarios { CommandResult, read_file_bytes, run_command, write_file }
+import ./commands/fixtures { cylinder, pocketed, square, with_pipe }
 import ./helpers { rings }
 import ./survey { Survey }
-import ./commands/fixtures { cylinder, pocketed, square, with_pipe }
 
 // Runs a test's commands on a machine that has this survey in the file `a`.
 pub fn with_survey(survey: Survey, scene: fn()) {

@@ -2,10 +2,10 @@
 import ./cells { Cells }
 import ./choices
 import ./decisions { Decisions }
+import ./grid { Layout }
 import ./rings { Rings }
 import ./survey { Survey }
 import ./wall { WallPoint }
-import ./grid { Layout }
 
 // `upward` is the sign of the tilt that looks at it.
 pub table Surface | upward: Int {

@@ -5,11 +5,11 @@ import unicode { Align }
 import ./choices { Choice }
 import ./comparison { Comparison }
 import ./creep { Creep, Share }
+import ./decisions { Beam, Decisions }
 import ./grid { Layout }
 import ./maps { Maps, Surface, SurfaceMap }
 import ./movement { Compared }
 import ./patches { Patch }
-import ./decisions { Beam, Decisions }
 import ./shape { Shape }
 import ./survey { Survey }
 import ./vertical { MapComparison }

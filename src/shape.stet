@@ -2,9 +2,9 @@
 import math { pi }
 import ./cells { Cells }
 import ./choices
+import ./decisions { Decisions }
 import ./estimates
 import ./grid { Grid, Layout, Level }
-import ./decisions { Decisions }
 import ./sketch
 import ./survey { Survey }
 import ./wall { Radius, Source, WallDepth, WallPoint }

@@ -1,7 +1,7 @@
+import ./grid { Layout }
 import ./helpers { point_at }
 import ./rings { Rings }
 import ./wall { Radius, WallDepth }
-import ./grid { Layout }
 
 const coarse = Rings { width: 3000, sectors: 8 }
 

@@ -1,10 +1,10 @@
 // Tests of `cavern choose`.
 import server/scenarios { check_all_or_nothing, check_concurrent, read_file_bytes, run_command }
 import ../archive
+import ../decisions { Beam, Decision }
 import ../grid { Grid, Step }
 import ../helpers { dated, echo, ring, rings, survey_of }
 import ../main { expect_output, expect_refusal, in_meters, with_survey }
-import ../decisions { Beam, Decision }
 import ../readings
 import ../shape
 import ../survey { MinRange, Survey, Sweep }
